@@ -1,0 +1,128 @@
+// Where all of the snow is, and everything that lies in it. Other modules can only change a Ledger
+// through these methods, so its rules hold whatever the weather, the children or the player do.
+import ./cell { Cell, Dye, Grams, Percent, Thing, sticky_dampness }
+import ./spiral { Layer, Spiral }
+
+// `scattered` lists every thing that was ever put in the yard.
+pub type Ledger {
+  pub readonly cells: List<Cell>,
+  pub readonly spirals: List<Spiral> = [],
+  pub readonly meltwater: Grams = 0,
+  pub readonly fallen: Grams = 0,
+  pub readonly scattered: List<Thing> = [],
+}
+  // Snow on the lawn, snow in the balls and meltwater add up to what fell.
+  claim @cells.sum(cell => cell.snow) + @spirals.sum(ball => ball.snow) + @meltwater == @fallen
+  // No leaf or pebble is ever lost, copied or turned into something else.
+  claim every thing: Thing {
+    @cells.sum(cell => copies(cell.things, thing)) + @spirals.sum(ball => wound_copies(ball, thing))
+      == copies(@scattered, thing)
+  }
+
+spec fn copies(things: [Thing], thing: Thing) -> Int { things.count(other => other == thing) }
+
+spec fn wound_copies(ball: Spiral, thing: Thing) -> Int {
+  ball.layers.sum(layer => copies(layer.things, thing))
+}
+
+spec fn same_except<T: Equal>(now: [T], before: [T], changed: Int) -> Bool {
+  now.size == before.size and every k in 0..now.size { k == changed or now[k] == before[k] }
+}
+
+pub fn Ledger.new(cell_count: Size) -> Ledger { Ledger { cells: List.filled(cell_count, Cell {}) } }
+
+// ## The lawn
+
+pub fn Ledger.snow_on(edit self, at: Size, snow: Grams) {
+  require at < @cells.size
+  claim @fallen == old @fallen + snow and @cells[at].snow == old @cells[at].snow + snow
+
+  @cells[at].snow += snow
+  @fallen += snow
+}
+
+// Melts up to `most` of a cell's snow. Its dye drains away with the last of it.
+pub fn Ledger.melt_cell(edit self, at: Size, most: Grams) {
+  require at < @cells.size
+  claim @cells[at].snow == max(old @cells[at].snow - most, 0)
+  claim @fallen == old @fallen
+
+  melted = min(most, @cells[at].snow)
+  @cells[at].snow -= melted
+  @meltwater += melted
+  if @cells[at].snow == 0 { @cells[at].dye = none }
+}
+
+pub fn Ledger.set_dampness(edit self, at: Size, dampness: Percent) {
+  require at < @cells.size
+
+  @cells[at].dampness = dampness
+}
+
+// Only snow takes a dye.
+pub fn Ledger.set_dye(edit self, at: Size, dye: Dye?) {
+  require at < @cells.size
+
+  if @cells[at].snow > 0 { @cells[at].dye = dye }
+}
+
+pub fn Ledger.scatter(edit self, at: Size, thing: Thing) {
+  require at < @cells.size
+  claim @cells[at].things == old @cells[at].things + [thing]
+
+  @cells[at].things.push(thing)
+  @scattered.push(thing)
+}
+
+// ## The balls
+
+// Returns the number of an empty spiral for a new ball. One that has melted away is used again.
+pub fn Ledger.empty_spiral(edit self) -> Size {
+  claim result < @spirals.size and @spirals[result].layers.is_empty()
+
+  if @spirals.find_where(ball => ball.layers.is_empty()) is some(unused) { return unused }
+  @spirals.push(Spiral())
+  @spirals.size - 1
+}
+
+// Rolls a ball over a cell, and returns whether the cell stuck to it.
+pub fn Ledger.peel(edit self, ball: Size, at: Size) -> Bool {
+  require ball < @spirals.size and at < @cells.size
+  spec met = old @cells[at]
+
+  claim result == (met.snow > 0 and met.dampness >= sticky_dampness)
+  claim if not result { identical(self, old self) }
+
+  // All that was on the cell becomes the ball's outermost layer.
+  claim if result {
+    @spirals[ball].layers
+      == old @spirals[ball].layers
+        + [Layer { from: at, snow: met.snow, dye: met.dye, things: met.things }]
+  }
+
+  claim if result { @cells[at].snow == 0 and @cells[at].things.is_empty() }
+  claim same_except(@cells, old @cells, at) and same_except(@spirals, old @spirals, ball)
+  claim @fallen == old @fallen and @meltwater == old @meltwater
+
+  if not @cells[at].is_sticky() { return false }
+  peeled = replace(edit @cells[at], Cell {})
+  @spirals[ball].wind(Layer { from: at, snow: peeled.snow, dye: peeled.dye, things: peeled.things })
+  true
+}
+
+// Melts a ball's outermost layer, drops its things on a cell, and returns that layer.
+pub fn Ledger.melt_layer(edit self, ball: Size, onto: Size) -> Layer {
+  require ball < @spirals.size and onto < @cells.size
+  require @spirals[ball].layers.size > 0
+
+  // What was gathered last is released first, even among the things of one layer.
+  claim old @spirals[ball].layers == @spirals[ball].layers + [result]
+  claim @cells[onto].things == old @cells[onto].things + result.things.reversed()
+  claim same_except(@cells, old @cells, onto) and same_except(@spirals, old @spirals, ball)
+  claim @fallen == old @fallen and @meltwater == old @meltwater + result.snow
+
+  layer = @spirals[ball].unwind()
+  @meltwater += layer.snow
+  @cells[onto].things.append(layer.things.reversed())
+  layer
+}
