@@ -1,0 +1,43 @@
+import shading { Vec2, vec2 }
+
+const lawn = Yard { columns: 120, rows: 60 }
+const in_sun = vec2(100, 25)
+const in_shade = vec2(35, 26)
+
+fn run(edit weather: Weather, edit ledger: Ledger, season: Season, seconds: Int) {
+  weather.begin(season)
+  for _ in 0..seconds * 60 { weather.step(edit ledger) }
+}
+
+fn percent_sticky(ledger: Ledger, around: Vec2) -> Int {
+  cells = lawn.cells_within(around, 10)
+  cells.count(cell => ledger.cells[cell].is_sticky()) * 100 / cells.size
+}
+
+test "snow falls as powder, and the sun dampens it except in the shade" {
+  var ledger = Ledger(lawn.cell_count()), weather = Weather(lawn, edit ledger)
+  run(edit weather, edit ledger, :snowfall, 13)
+  expect percent_sticky(ledger, in_sun) == 0
+  run(edit weather, edit ledger, :winter, 5)
+  expect percent_sticky(ledger, in_sun) == 100
+  expect 0 < percent_sticky(ledger, in_shade) < 15
+}
+
+test "a thaw lasts until the lawn is bare, and one snowfall covers it again" {
+  var ledger = Ledger(lawn.cell_count()), weather = Weather(lawn, edit ledger)
+  one_night = ledger.fallen
+  run(edit weather, edit ledger, :thaw, 11)
+  expect not weather.is_over(ledger)
+  run(edit weather, edit ledger, :thaw, 25)
+  expect weather.is_over(ledger) and ledger.meltwater == one_night
+  run(edit weather, edit ledger, :snowfall, 13)
+  expect ledger.fallen == 2 * one_night
+}
+
+test "the thaw waits for someone who's playing" {
+  var ledger = Ledger(lawn.cell_count()), weather = Weather(lawn, edit ledger)
+  run(edit weather, edit ledger, :winter, 111)
+  expect weather.is_over(ledger)
+  weather.prolong_winter()
+  expect not weather.is_over(ledger)
+}

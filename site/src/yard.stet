@@ -1,0 +1,62 @@
+// The lie of the land. Places are measured in cells, each 5 cm across, from the lawn's top left
+// corner.
+import shading { Vec2, abs, fract, noise, smoothstep, sqrt, vec2 }
+
+pub const cell_meters: F32 = 0.05
+
+// The low sun stands beyond the top left corner, so every shadow falls this way.
+pub const shadow_direction = vec2(0.8, 0.6)
+
+pub type Side = Int where 1 <= it <= 1000
+pub data Yard { columns: Side, rows: Side }
+
+// A lawn of about 100 square meters, whose shape suits a window with this width over height.
+pub fn Yard.shaped_for(aspect: F32) -> Yard {
+  stretch = sqrt(aspect.clamp(0.4, 2.2))
+  Yard {
+    columns: (200 * stretch).to_int_clamped(1, 1000),
+    rows: (190 / stretch).to_int_clamped(1, 1000),
+  }
+}
+
+pub fn Yard.size(self) -> Vec2 { vec2(F32(@columns), F32(@rows)) }
+
+pub fn Yard.cell_count(self) -> Size { @columns * @rows }
+
+// The cell at a place, or the nearest one if that's off the lawn.
+pub fn Yard.cell_at(self, at: Vec2) -> Size {
+  at.y.to_int_clamped(0, @rows - 1) * @columns + at.x.to_int_clamped(0, @columns - 1)
+}
+
+pub fn Yard.center_of(self, cell: Size) -> Vec2 {
+  vec2(F32(cell % @columns), F32(cell / @columns)) + 0.5
+}
+
+// The nearest place that's at least `margin` from the hedge.
+pub fn Yard.keep_inside(self, at: Vec2, margin: F32) -> Vec2 {
+  at.max(vec2(margin, margin)).min(@size() - margin)
+}
+
+pub fn Yard.cells_within(self, center: Vec2, radius: F32) -> List<Size> {
+  (first, last) = (@cell_at(center - radius), @cell_at(center + radius))
+  var found = List<Size>()
+  for row in first / @columns..=last / @columns {
+    for column in first % @columns..=last % @columns {
+      cell = row * @columns + column
+      if (@center_of(cell) - center).length_squared() <= radius * radius { found.push(cell) }
+    }
+  }
+
+  found
+}
+
+// How deep a place is in the long shadows of the fir and the hedge, from 0 to 1. The snow there
+// stays powder.
+pub fn shade(at: Vec2) -> F32 {
+  (along, across) = (at.dot(shadow_direction), abs(at.cross(shadow_direction)))
+  ragged = noise(at * 0.3) * 3
+  boughs = 1.15 - fract(along / 21 + across / 70) * 0.4
+  fir = smoothstep(2.5, -2.5, across + ragged - (118 - along) * 0.4 * boughs)
+  hedge = smoothstep(7, 3, min(at.x, at.y) - ragged)
+  max(fir, hedge)
+}
