@@ -55,7 +55,8 @@ pub fn Yard.cells_within(self, center: Vec2, radius: F32) -> List<Size> {
 pub fn shade(at: Vec2) -> F32 {
   (along, across) = (at.dot(shadow_direction), abs(at.cross(shadow_direction)))
   ragged = noise(at * 0.3) * 3
-  boughs = 1.15 - fract(along / 21 + across / 70) * 0.4
+  tier = fract(along / 21 + across / 70)
+  boughs = 0.72 + smoothstep(0, 0.25, tier) * (1 - tier) * 0.6
   fir = smoothstep(2.5, -2.5, across + ragged - (118 - along) * 0.4 * boughs)
   hedge = smoothstep(7, 3, min(at.x, at.y) - ragged)
   max(fir, hedge)

@@ -1,0 +1,64 @@
+// The lawn: grass, under whatever snow the ledger says is there.
+import graphics { RenderPass, Sampler, Texture }
+import shading { Rgb, Rgba, Vec2, floor, fract, mix, noise, rgb, saturate, sin, smoothstep, vec2 }
+import ../rules/cell { Cell }
+import ../world { World }
+import ../yard { shadow_direction }
+import ./light { Light, backdrop, snow_white }
+import ./scenery { Scenery, turf }
+
+const plain_data = Sampler { repeats: false, srgb: false, mipmaps: false }
+
+// `snow` has a pixel for each cell, with its grams in red and its dampness in green.
+data Ground { size: Vec2, snow: Texture, scenery: Scenery, light: Light }
+
+pub fn draw(edit pass: RenderPass, world: World, scenery: Scenery, light: Light) {
+  snow = graphics.create_texture(world.ledger.cells.map(snow_pixel), world.yard.columns, plain_data)
+  ground = Ground { size: world.yard.size(), snow, scenery, light }
+  pass.fill(pixel => ground.color_at(pixel.position_2d()))
+}
+
+fn snow_pixel(cell: Cell) -> u32 { u32(min(cell.snow, 255)) | (u32(cell.dampness) << 8) }
+
+fn Ground.grams_at(self, at: Vec2) -> F32 { @snow.sample(at / @size).r * 255 }
+
+fn Ground.color_at(self, at: Vec2) -> Rgb {
+  past_edge = (at - @size / 2).abs() - @size / 2
+  if max(past_edge.x, past_edge.y) > 5 { return backdrop }
+
+  // Looking a little to one side turns the cells' square corners into crumbs.
+  relief = @scenery.relief.sample(@scenery.uv(at))
+  crumbled = at + vec2(relief.a - 0.5, noise(at * 0.8) - 0.5) * 1.5
+  grams = @grams_at(crumbled)
+  sunshine = 1 - relief.b * 0.72
+
+  // A bank of snow shades the ground behind it, and its own sunward face is bright.
+  bank = @grams_at(crumbled - shadow_direction * 1.6) - grams
+  rise = @grams_at(crumbled + shadow_direction * 0.9) - @grams_at(crumbled - shadow_direction * 0.9)
+  face = smoothstep(8, 70, rise) * 0.3 - smoothstep(-8, -70, rise) * 0.9
+
+  grass = @grass_color(at, sunshine * smoothstep(60, 5, bank))
+  snow = @snow_color(at, relief, sunshine * (1 + face))
+  grass.mix(snow, smoothstep(0, 9, grams - relief.a * 26))
+}
+
+fn Ground.grass_color(self, at: Vec2, sunshine: F32) -> Rgb {
+  patches = rgb(0.7, 0.88, 1).mix(rgb(1.3, 1.12, 0.9), noise(at * 0.05))
+  @light.on(@scenery.grass.sample(at / turf.size).rgb() * patches, sunshine * 1.2)
+}
+
+fn Ground.snow_color(self, at: Vec2, relief: Rgba, sunshine: F32) -> Rgb {
+  powder = smoothstep(58, 48, @snow.sample(at / @size).g * 255)
+  lean = mix(relief.r, relief.g, powder)
+  @light.on(snow_white, sunshine * 0.86 + lean * (0.4 + sunshine * 0.5))
+    + glitter(at, @light.time) * mix(0.12, 0.7, powder)
+}
+
+// Here and there a crystal catches the light for a moment.
+fn glitter(at: Vec2, time: F32) -> F32 {
+  chance = noise(at.map(floor) * 7)
+  center = vec2(fract(chance * 37), fract(chance * 91)) * 0.4 + 0.3
+  flash =
+    saturate(sin(chance * 900 + time * (0.3 + chance))).powi(40) * smoothstep(0.6, 0.9, chance)
+  flash * smoothstep(0.3, 0.08, (at.map(fract) - center).length())
+}

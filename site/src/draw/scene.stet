@@ -1,0 +1,20 @@
+// Draws one frame, from the ground up.
+import browser
+import graphics { Frame }
+import ../layout { Layout }
+import ../world { World }
+import ./ground
+import ./light { Light, backdrop }
+import ./scenery { Scenery }
+
+pub fn draw(canvas: HTMLCanvasElement, world: World, layout: Layout, scenery: Scenery) {
+  frame = Frame.new(canvas)
+  camera = layout.yard_camera()
+
+  // The shaders' clock starts again each hour, since an F32 can't time a long visit finely.
+  light = Light(world.mood.dusk, F32(world.time.floor_mod(3600)), camera.size.y / F32(frame.height))
+  frame.render_to_screen(backdrop, (edit pass) => {
+    pass.camera = camera
+    ground.draw(edit pass, world, scenery, light)
+  })
+}

@@ -1,0 +1,32 @@
+// Helpers for the tests that open the page and look at its picture.
+import test_tabs { BrowserTab, TestColor, css, open_blank_tab, wait }
+
+pub fn open_yard(width: Int = 800, height: Int = 500) -> BrowserTab {
+  tab = open_blank_tab()
+  tab.add_gpu()
+  tab.resize(width, height)
+  tab.set_frame_rate(10)
+  tab.visit("/")
+  wait(300ms)
+  tab
+}
+
+// Takes some steps without drawing, which is much quicker, and then draws.
+pub fn unseen(tab: BrowserTab, steps: fn()) {
+  tab.set_gpu_drawing(false)
+  steps()
+  tab.set_gpu_drawing(true)
+  wait(200ms)
+}
+
+pub fn skip(tab: BrowserTab, time: Duration) { unseen(tab, () => wait(time)) }
+
+pub fn color(tab: BrowserTab, x: Int, y: Int) -> TestColor {
+  tab.color_at(css("canvas"), F64(x), F64(y))
+}
+
+pub fn is_sunlit_snow(seen: TestColor) -> Bool { min(seen.r, min(seen.g, seen.b)) > 215 }
+
+pub fn is_shaded_snow(seen: TestColor) -> Bool { 150 < seen.r < 210 and seen.b > seen.r + 25 }
+
+pub fn is_green(seen: TestColor) -> Bool { seen.g > seen.r + 15 and seen.g > seen.b + 10 }
