@@ -1,5 +1,5 @@
 import test_tabs { open_tab, wait }
-import ./looking { color, is_shaded_snow, is_sunlit_snow, open_yard }
+import ./looking { color, count_near, is_leafy, is_shaded_snow, is_sunlit_snow, open_yard }
 
 with test_tabs
 
@@ -9,8 +9,9 @@ test "a browser without WebGPU is told so" {
   expect tab.is_visible("This page needs WebGPU.")
 }
 
-test "the lawn is white in the sun, and blue in the fir's shadow" {
+test "the lawn is white in the sun, blue in the fir's shadow, and has a hedge" {
   tab = open_yard()
   expect is_sunlit_snow(color(tab, 400, 100))
   expect is_shaded_snow(color(tab, 170, 135))
+  expect count_near(tab, 777, 250, 6, is_leafy) > 8
 }

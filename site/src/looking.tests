@@ -30,3 +30,18 @@ pub fn is_sunlit_snow(seen: TestColor) -> Bool { min(seen.r, min(seen.g, seen.b)
 pub fn is_shaded_snow(seen: TestColor) -> Bool { 150 < seen.r < 210 and seen.b > seen.r + 25 }
 
 pub fn is_green(seen: TestColor) -> Bool { seen.g > seen.r + 15 and seen.g > seen.b + 10 }
+
+// How many of 25 points in a square around (x, y) have a color that passes the test.
+pub fn count_near(
+  tab: BrowserTab,
+  x: Int,
+  y: Int,
+  reach: Int,
+  passes: fn(TestColor) -> Bool,
+) -> Int {
+  List
+    .filled_by(25, k => color(tab, x + (k % 5 - 2) * reach / 2, y + (k / 5 - 2) * reach / 2))
+    .count(passes)
+}
+
+pub fn is_leafy(seen: TestColor) -> Bool { seen.r + 15 < seen.g < 150 and seen.g > seen.b }

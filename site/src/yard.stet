@@ -50,6 +50,24 @@ pub fn Yard.cells_within(self, center: Vec2, radius: F32) -> List<Size> {
   found
 }
 
+// Places about `spacing` apart, all the way round the lawn and this many cells out from it.
+pub fn Yard.border(self, out: F32, spacing: F32) -> List<Vec2> {
+  (near, far) = (vec2(-out, -out), @size() + out)
+  corners = [near, vec2(far.x, near.y), far, vec2(near.x, far.y)]
+  var places = List<Vec2>()
+  for side, from in corners {
+    to = corners[(side + 1) % 4]
+    count = ((to - from).length() / spacing).to_int_clamped()
+    for k in 0..count { places.push(from.mix(to, F32(k) / F32(count))) }
+  }
+
+  places
+}
+
+// The trees stand at three of the corners, and the fir has the top left one.
+pub fn Yard.maple(self) -> Vec2 { vec2(F32(@columns) + 3, -4) }
+pub fn Yard.birch(self) -> Vec2 { vec2(-6, F32(@rows) + 5) }
+
 // How deep a place is in the long shadows of the fir and the hedge, from 0 to 1. The snow there
 // stays powder.
 pub fn shade(at: Vec2) -> F32 {

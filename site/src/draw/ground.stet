@@ -30,7 +30,8 @@ fn Ground.color_at(self, at: Vec2) -> Rgb {
   relief = @scenery.relief.sample(@scenery.uv(at))
   crumbled = at + vec2(relief.a - 0.5, noise(at * 0.8) - 0.5) * 1.5
   grams = @grams_at(crumbled)
-  sunshine = 1 - relief.b * 0.72
+  branches = @scenery.snowy_plants.sample(@scenery.uv(at - shadow_direction * 8), mip_level: 1.5).a
+  sunshine = 1 - max(relief.b, branches * 0.8) * 0.72
 
   // A bank of snow shades the ground behind it, and its own sunward face is bright.
   bank = @grams_at(crumbled - shadow_direction * 1.6) - grams

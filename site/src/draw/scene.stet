@@ -3,6 +3,7 @@ import browser
 import graphics { Frame }
 import ../layout { Layout }
 import ../world { World }
+import ./canopy
 import ./ground
 import ./light { Light, backdrop }
 import ./scenery { Scenery }
@@ -16,5 +17,6 @@ pub fn draw(canvas: HTMLCanvasElement, world: World, layout: Layout, scenery: Sc
   frame.render_to_screen(backdrop, (edit pass) => {
     pass.camera = camera
     ground.draw(edit pass, world, scenery, light)
+    canopy.draw(edit pass, scenery, world.mood.frost, light)
   })
 }

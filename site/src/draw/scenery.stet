@@ -3,10 +3,11 @@ import graphics { RenderPass, Texture }
 import shading { Camera2d, Rgba, Vec2, noise, rgba, sin, srgb, transparent, vec2 }
 import ../dice { Dice }
 import ../yard { Yard, shade, shadow_direction }
+import ./plants
 import ./sprigs { Sprig }
 
 // The textures reach this many cells past each side of the lawn.
-const margin = 40
+const margin = 60
 
 // The grass is one square of turf, which repeats.
 pub const turf = Camera2d { top_left: vec2(0, 0), size: vec2(56, 56) }
@@ -15,7 +16,14 @@ pub const turf = Camera2d { top_left: vec2(0, 0), size: vec2(56, 56) }
 pub type Detail = Int where 2 <= it <= 8
 
 // `relief` holds what `relief_at` returns.
-pub data Scenery { area: Camera2d, detail: Detail, grass: Texture, relief: Texture }
+pub data Scenery {
+  area: Camera2d,
+  detail: Detail,
+  grass: Texture,
+  relief: Texture,
+  snowy_plants: Texture,
+  leafy_plants: Texture,
+}
 
 pub fn Scenery.new(yard: Yard, detail: Detail) -> Scenery {
   area = Camera2d { top_left: vec2(-margin, -margin), size: yard.size() + 2 * margin }
@@ -23,6 +31,8 @@ pub fn Scenery.new(yard: Yard, detail: Detail) -> Scenery {
     area,
     detail,
     grass: paint_sprigs(turf, detail, srgb(0x3d7a2c).opaque(), grass_blades()),
+    snowy_plants: paint_sprigs(area, detail, transparent, plants.around(yard, true)),
+    leafy_plants: paint_sprigs(area, detail, transparent, plants.around(yard, false)),
     relief: paint(area, detail, transparent, (edit pass) => {
       pass.fill_with_alpha(:replace, pixel => relief_at(pixel.position_2d()))
     }),
