@@ -30,7 +30,7 @@ task find_gpu {
 task play {
   run while @screen is some(canvas)
 
-  var world = World(Yard.shaped_for(size_of(canvas).x / size_of(canvas).y))
+  var world = World(Yard.shaped_for(size_of(canvas).x / size_of(canvas).y), Random.below(1_000_000))
   var last_frame = await Window.next_frame(), unspent = step_seconds / 4
   loop {
     now = await Window.next_frame()

@@ -1,5 +1,7 @@
 import test_tabs { open_tab, wait }
-import ./looking { color, count_near, is_leafy, is_shaded_snow, is_sunlit_snow, open_yard }
+import ./looking {
+  color, count_near, is_leafy, is_shaded_snow, is_stony, is_sunlit_snow, is_warm, open_yard,
+}
 
 with test_tabs
 
@@ -10,8 +12,16 @@ test "a browser without WebGPU is told so" {
 }
 
 test "the lawn is white in the sun, blue in the fir's shadow, and has a hedge" {
+  set_time_limit(5m)
   tab = open_yard()
   expect is_sunlit_snow(color(tab, 400, 100))
   expect is_shaded_snow(color(tab, 170, 135))
   expect count_near(tab, 777, 250, 6, is_leafy) > 8
+}
+
+test "leaves and pebbles lie in their own patches" {
+  set_time_limit(5m)
+  tab = open_yard()
+  expect count_near(tab, 363, 363, 16, is_warm) > 3
+  expect count_near(tab, 422, 215, 12, is_stony) > 1
 }

@@ -45,3 +45,7 @@ pub fn count_near(
 }
 
 pub fn is_leafy(seen: TestColor) -> Bool { seen.r + 15 < seen.g < 150 and seen.g > seen.b }
+
+pub fn is_warm(seen: TestColor) -> Bool { seen.r > seen.b + 70 }
+
+pub fn is_stony(seen: TestColor) -> Bool { 60 < seen.g < 180 and (seen.r - seen.b).abs() < 35 }

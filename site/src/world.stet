@@ -1,5 +1,7 @@
 // The whole yard, and everything that moves in it. Nothing here needs a GPU.
 import shading { mix, saturate }
+import ./dice { Dice }
+import ./litter
 import ./rules/ledger { Ledger }
 import ./weather { Season, Weather, step_seconds }
 import ./yard { Yard }
@@ -20,12 +22,14 @@ pub type World {
   pub readonly weather: Weather,
   pub readonly mood: Mood = Mood {},
   pub readonly time: F64 = 0,
+  dice: Dice,
 }
 
-pub fn World.new(yard: Yard) -> World {
-  var ledger = Ledger(yard.cell_count())
+pub fn World.new(yard: Yard, seed: Int) -> World {
+  var ledger = Ledger(yard.cell_count()), dice = Dice(seed)
   weather = Weather(yard, edit ledger)
-  World { yard, ledger, weather }
+  litter.strew(edit ledger, yard, edit dice)
+  World { yard, ledger, weather, dice }
 }
 
 pub fn World.begin(edit self, season: Season) { @weather.begin(season) }

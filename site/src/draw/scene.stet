@@ -7,6 +7,7 @@ import ./canopy
 import ./ground
 import ./light { Light, backdrop }
 import ./scenery { Scenery }
+import ./things
 
 pub fn draw(canvas: HTMLCanvasElement, world: World, layout: Layout, scenery: Scenery) {
   frame = Frame.new(canvas)
@@ -17,6 +18,7 @@ pub fn draw(canvas: HTMLCanvasElement, world: World, layout: Layout, scenery: Sc
   frame.render_to_screen(backdrop, (edit pass) => {
     pass.camera = camera
     ground.draw(edit pass, world, scenery, light)
+    things.draw(edit pass, things.on_lawn(world), light)
     canopy.draw(edit pass, scenery, world.mood.frost, light)
   })
 }

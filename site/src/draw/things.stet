@@ -1,0 +1,70 @@
+// Draws things, which look the same on the lawn, on a ball and inside one.
+import gpu
+import graphics { RenderPass }
+import math { tau }
+import shading { Quad, Rgb, Rgba, Vec2, direction, mix, random, rgb, smoothstep, srgb, vec2 }
+import ../rules/cell { Kind, Thing }
+import ../world { World }
+import ../yard { shadow_direction }
+import ./light { Light, dome_exposure }
+import ./shapes
+
+// A typical radius in cells, and the two colors that things of a kind range between.
+table style(kind: Kind) -> (F32, u32, u32) {
+  :maple_leaf => (2.9, 0xd1301c, 0xf58a22)
+  :birch_leaf => (2.2, 0xf7cf35, 0xd9931f)
+  :pebble     => (1.4, 0x66738a, 0xc2b3a3)
+  :berry      => (0.9, 0xf02238, 0xb80f40)
+  :cone       => (2.1, 0x70452a, 0x99643a)
+  :twig       => (4.0, 0x54382a, 0x85603f)
+  :carrot     => (3.8, 0xff7a14, 0xff9022)
+  :mitten     => (3.2, 0x14a5a0, 0x7a4fd0)
+  :pot        => (4.0, 0xffffff, 0xffffff)
+}
+
+// `facing` has a length of 1.
+pub data Figure { kind: Kind, at: Vec2, facing: Vec2, radius: F32, color: Rgb, opacity: F32 = 1 }
+
+// `scale` is the size of a cell in the camera's units.
+pub fn Figure.new(thing: Thing, at: Vec2, scale: F32 = 1) -> Figure {
+  (radius, first, second) = style(thing.kind)
+  seed = Int(thing.look) * 3
+  Figure {
+    kind: thing.kind,
+    at,
+    facing: direction(random(seed) * tau),
+    radius: radius * scale * mix(0.8, 1.15, random(seed + 1)),
+    color: srgb(first).mix(srgb(second), random(seed + 2)),
+  }
+}
+
+// Each is a little off its cell's center, which hides the grid.
+pub fn on_lawn(world: World) -> List<Figure> {
+  var figures = List<Figure>()
+  for number, cell in world.ledger.cells {
+    for thing in cell.things {
+      figures.push(Figure(thing, world.yard.center_of(number) + direction(F32(thing.look)) * 0.3))
+    }
+  }
+
+  figures
+}
+
+pub fn draw(edit pass: RenderPass, figures: [Figure], light: Light) {
+  pass.draw_quads(
+    gpu.Buffer.of(figures),
+    :premultiplied,
+    figure => Quad.square(figure.at, figure.radius * 1.35),
+    (pixel, figure) => figure.color_at(pixel.position_2d(), light),
+  )
+}
+
+fn Figure.color_at(self, place: Vec2, light: Light) -> Rgba {
+  (offset, unturn) = ((place - @at) / @radius, @facing * vec2(1, -1))
+  shape = shapes.sample(@kind, offset.rotate(unturn), @color)
+  sunward = shapes.sample(@kind, (offset - shadow_direction * 0.16).rotate(unturn), @color)
+  shadow = rgb(0.01, 0.03, 0.1).opaque() * (smoothstep(0.16, -0.06, sunward.distance) * 0.45)
+  lit = light.on(shape.color, 0.3 + dome_exposure(offset * 0.85))
+    * (0.7 + dome_exposure(offset) * 0.4)
+  shadow.mix(lit.opaque(), light.coverage(shape.distance * @radius)) * @opacity
+}
