@@ -1,6 +1,7 @@
 import test_tabs { open_tab, wait }
 import ./looking {
-  color, count_near, is_leafy, is_shaded_snow, is_stony, is_sunlit_snow, is_warm, open_yard,
+  color, count_near, is_leafy, is_shaded_snow, is_sky_blue, is_stony, is_sunlit_snow, is_warm,
+  open_yard, skip,
 }
 
 with test_tabs
@@ -19,9 +20,11 @@ test "the lawn is white in the sun, blue in the fir's shadow, and has a hedge" {
   expect count_near(tab, 777, 250, 6, is_leafy) > 8
 }
 
-test "leaves and pebbles lie in their own patches" {
+test "leaves, pebbles and spilled paint lie in their own patches" {
   set_time_limit(5m)
   tab = open_yard()
   expect count_near(tab, 363, 363, 16, is_warm) > 3
   expect count_near(tab, 422, 215, 12, is_stony) > 1
+  skip(tab, 1s)
+  expect count_near(tab, 466, 320, 50, is_sky_blue) > 1
 }

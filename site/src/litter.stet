@@ -1,5 +1,6 @@
 // Leaves, pebbles and whatever else is lying about.
-import shading { Vec2, vec2 }
+import math { tau }
+import shading { Vec2, direction, random, vec2 }
 import ./dice { Dice }
 import ./rules/cell { Kind, Thing }
 import ./rules/ledger { Ledger }
@@ -37,3 +38,6 @@ fn Patch.scatter(self, edit ledger: Ledger, yard: Yard, edit dice: Dice) {
     ledger.scatter(yard.cell_at(at), Thing { kind: @kind, look: dice.bits() })
   }
 }
+
+// The way that a thing points, wherever it is.
+pub fn facing(thing: Thing) -> Vec2 { direction(random(thing.look) * tau) }

@@ -2,6 +2,7 @@
 import shading { mix, saturate }
 import ./dice { Dice }
 import ./litter
+import ./paint { Spill }
 import ./rules/ledger { Ledger }
 import ./weather { Season, Weather, step_seconds }
 import ./yard { Yard }
@@ -22,6 +23,7 @@ pub type World {
   pub readonly weather: Weather,
   pub readonly mood: Mood = Mood {},
   pub readonly time: F64 = 0,
+  spills: List<Spill>,
   dice: Dice,
 }
 
@@ -29,14 +31,21 @@ pub fn World.new(yard: Yard, seed: Int) -> World {
   var ledger = Ledger(yard.cell_count()), dice = Dice(seed)
   weather = Weather(yard, edit ledger)
   litter.strew(edit ledger, yard, edit dice)
-  World { yard, ledger, weather, dice }
+  paint.set_out_pots(edit ledger, yard, edit dice)
+  spills = paint.tip_pots(ledger, yard)
+  World { yard, ledger, weather, spills, dice }
 }
 
-pub fn World.begin(edit self, season: Season) { @weather.begin(season) }
+pub fn World.begin(edit self, season: Season) {
+  @weather.begin(season)
+  if season == :winter { @spills = paint.tip_pots(@ledger, @yard) }
+}
 
 pub fn World.step(edit self) {
   @time += step_seconds
   @weather.step(edit @ledger)
   if @weather.is_over(@ledger) { @begin(@weather.season.next) }
   @mood.step(@weather.season)
+  for edit spill in @spills { spill.step(edit @ledger, @yard, edit @dice) }
+  @spills.retain(spill => spill.is_running())
 }

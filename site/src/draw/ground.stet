@@ -1,6 +1,7 @@
 // The lawn: grass, under whatever snow the ledger says is there.
 import graphics { RenderPass, Sampler, Texture }
 import shading { Rgb, Rgba, Vec2, floor, fract, mix, noise, rgb, saturate, sin, smoothstep, vec2 }
+import ../paint { color_of }
 import ../rules/cell { Cell }
 import ../world { World }
 import ../yard { shadow_direction }
@@ -9,16 +10,23 @@ import ./scenery { Scenery, turf }
 
 const plain_data = Sampler { repeats: false, srgb: false, mipmaps: false }
 
-// `snow` has a pixel for each cell, with its grams in red and its dampness in green.
-data Ground { size: Vec2, snow: Texture, scenery: Scenery, light: Light }
+// `snow` has a pixel for each cell, with its grams in red and its dampness in green. `dye` has
+// its color, premultiplied by its strength.
+data Ground { size: Vec2, snow: Texture, dye: Texture, scenery: Scenery, light: Light }
 
 pub fn draw(edit pass: RenderPass, world: World, scenery: Scenery, light: Light) {
   snow = graphics.create_texture(world.ledger.cells.map(snow_pixel), world.yard.columns, plain_data)
-  ground = Ground { size: world.yard.size(), snow, scenery, light }
+  dye = graphics.create_texture(world.ledger.cells.map(dye_pixel), world.yard.columns, plain_data)
+  ground = Ground { size: world.yard.size(), snow, dye, scenery, light }
   pass.fill(pixel => ground.color_at(pixel.position_2d()))
 }
 
 fn snow_pixel(cell: Cell) -> u32 { u32(min(cell.snow, 255)) | (u32(cell.dampness) << 8) }
+
+fn dye_pixel(cell: Cell) -> u32 {
+  dye = cell.dye else return 0
+  (color_of(dye.paint).opaque() * (F32(dye.strength) / 100)).to_bytes()
+}
 
 fn Ground.grams_at(self, at: Vec2) -> F32 { @snow.sample(at / @size).r * 255 }
 
@@ -39,7 +47,7 @@ fn Ground.color_at(self, at: Vec2) -> Rgb {
   face = smoothstep(8, 70, rise) * 0.3 - smoothstep(-8, -70, rise) * 0.9
 
   grass = @grass_color(at, sunshine * smoothstep(60, 5, bank))
-  snow = @snow_color(at, relief, sunshine * (1 + face))
+  snow = @snow_color(at, @dye.sample(crumbled / @size), relief, sunshine * (1 + face))
   grass.mix(snow, smoothstep(0, 9, grams - relief.a * 26))
 }
 
@@ -48,10 +56,11 @@ fn Ground.grass_color(self, at: Vec2, sunshine: F32) -> Rgb {
   @light.on(@scenery.grass.sample(at / turf.size).rgb() * patches, sunshine * 1.2)
 }
 
-fn Ground.snow_color(self, at: Vec2, relief: Rgba, sunshine: F32) -> Rgb {
+fn Ground.snow_color(self, at: Vec2, dye: Rgba, relief: Rgba, sunshine: F32) -> Rgb {
   powder = smoothstep(58, 48, @snow.sample(at / @size).g * 255)
   lean = mix(relief.r, relief.g, powder)
-  @light.on(snow_white, sunshine * 0.86 + lean * (0.4 + sunshine * 0.5))
+  color = snow_white.mix(dye.rgb() / max(dye.a, 0.01), dye.a * (2 - dye.a))
+  @light.on(color, sunshine * 0.86 + lean * (0.4 + sunshine * 0.5))
     + glitter(at, @light.time) * mix(0.12, 0.7, powder)
 }
 

@@ -1,8 +1,9 @@
 // Draws things, which look the same on the lawn, on a ball and inside one.
 import gpu
 import graphics { RenderPass }
-import math { tau }
 import shading { Quad, Rgb, Rgba, Vec2, direction, mix, random, rgb, smoothstep, srgb, vec2 }
+import ../litter
+import ../paint { color_of, paint_in }
 import ../rules/cell { Kind, Thing }
 import ../world { World }
 import ../yard { shadow_direction }
@@ -29,12 +30,13 @@ pub data Figure { kind: Kind, at: Vec2, facing: Vec2, radius: F32, color: Rgb, o
 pub fn Figure.new(thing: Thing, at: Vec2, scale: F32 = 1) -> Figure {
   (radius, first, second) = style(thing.kind)
   seed = Int(thing.look) * 3
+  natural = srgb(first).mix(srgb(second), random(seed + 2))
   Figure {
     kind: thing.kind,
     at,
-    facing: direction(random(seed) * tau),
+    facing: litter.facing(thing),
     radius: radius * scale * mix(0.8, 1.15, random(seed + 1)),
-    color: srgb(first).mix(srgb(second), random(seed + 2)),
+    color: if thing.kind == :pot { color_of(paint_in(thing)) } else { natural },
   }
 }
 
