@@ -1,10 +1,4 @@
-const lawn = Yard { columns: 200, rows: 150 }
-
-fn snowy() -> Ledger {
-  var ledger = Ledger(lawn.cell_count())
-  for at in 0..lawn.cell_count() { ledger.snow_on(at, 70) }
-  ledger
-}
+import ./lawns { lawn, snowy }
 
 test "a new color covers the old one only where it's poured" {
   var ledger = snowy()

@@ -1,0 +1,113 @@
+// A snowball as a thing that rolls. What it's made of is kept in the ledger, as a spiral.
+import shading { Vec2, Vec3, direction, saturate, sqrt, vec2, vec3 }
+import ./rules/cell { Grams }
+import ./rules/ledger { Ledger }
+import ./weather { step_seconds }
+import ./yard { Yard }
+
+// A ball weighs this many grams times the cube of its radius, which makes it 290 kg a cubic meter.
+pub const density: F32 = 150
+
+// The track that a ball peels is this share of its width.
+const grip: F32 = 0.74
+
+const handful_radius: F32 = 3
+const fewest_cells_to_pack = 14
+
+pub fn radius_of(snow: Grams) -> F32 { (F32(snow) / density).cbrt() }
+
+// How a ball has turned, as two of its own axes. z points up at the viewer.
+pub type Spin { x: Vec3 = vec3(1, 0, 0), y: Vec3 = vec3(0, 1, 0) }
+
+pub fn Spin.to_yard(self, on_ball: Vec3) -> Vec3 {
+  @x * on_ball.x + @y * on_ball.y + @x.cross(@y) * on_ball.z
+}
+
+pub fn Spin.to_ball(self, in_yard: Vec3) -> Vec3 {
+  vec3(in_yard.dot(@x), in_yard.dot(@y), in_yard.dot(@x.cross(@y)))
+}
+
+// The axes are squared up each time, so that rounding never bends the ball.
+fn Spin.roll(edit self, heading: Vec2, angle: F32) {
+  (x, y) = (tipped(@x, heading, angle).normalize_or_zero(), tipped(@y, heading, angle))
+  (@x, @y) = (x, (y - x * x.dot(y)).normalize_or_zero())
+}
+
+fn tipped(axis: Vec3, heading: Vec2, angle: F32) -> Vec3 {
+  ahead = axis.xy().dot(heading)
+  turned = vec2(ahead, axis.z).rotate(direction(-angle))
+  Vec3.of(axis.xy() + heading * (turned.x - ahead), turned.y)
+}
+
+// Where a layer stuck: on which side of the ball, and how far from its center.
+pub data Spot { side: Vec3, radius: F32 }
+
+// `spiral` is its number in the ledger, and `spots` has an item for each of that spiral's layers.
+pub data Ball {
+  spiral: Size,
+  at: Vec2,
+  radius: F32 = 0,
+  velocity: Vec2 = Vec2.zero(),
+  spin: Spin = Spin {},
+  spots: List<Spot> = [],
+}
+
+// Packs a handful of snow into a new ball, if enough of it is damp.
+pub fn pack(edit ledger: Ledger, yard: Yard, at: Vec2) -> Ball? {
+  handful = yard.cells_within(at, handful_radius)
+  if handful.count(cell => ledger.cells[cell].is_sticky()) < fewest_cells_to_pack { return none }
+  var ball = Ball { spiral: ledger.empty_spiral(), at }
+  ball.gather(edit ledger, yard, handful_radius)
+  ball
+}
+
+// Pushes for one step, toward a velocity in cells a second. A larger ball is slower to answer, and
+// can't be made to go as fast.
+pub fn Ball.push(edit self, wanted: Vec2) {
+  speed = min(wanted.length(), 900 / (6 + @radius))
+  @velocity = @velocity.mix(wanted.normalize_or_zero() * speed, step_seconds * 110 / (4 + @radius))
+}
+
+pub fn Ball.roll(edit self, edit ledger: Ledger, yard: Yard) {
+  @velocity = if @velocity.length() < 0.05 {
+    Vec2.zero()
+  } else {
+    @velocity * (1 - step_seconds * 3)
+  }
+
+  travel = yard.keep_inside(@at + @velocity * step_seconds, @radius) - @at
+  heading = travel.normalize() else return
+  @at += travel
+  @spin.roll(heading, travel.length() / @radius)
+  @gather(edit ledger, yard, @radius * grip)
+}
+
+fn Ball.gather(edit self, edit ledger: Ledger, yard: Yard, reach: F32) {
+  for cell in yard.cells_within(@at, reach) {
+    if not ledger.peel(@spiral, cell) { continue }
+    @radius = radius_of(ledger.spirals[@spiral].snow)
+    offset = (yard.center_of(cell) - @at) / reach * 0.9
+    underside = Vec3.of(offset, -sqrt(saturate(1 - offset.length_squared())))
+    @spots.push(Spot { side: @spin.to_ball(underside), radius: @radius })
+  }
+}
+
+// Balls that overlap move apart, and the lighter one gives way the most.
+pub fn jostle(edit balls: [Ball]) {
+  for k in 0..balls.size {
+    for other in 0..k {
+      apart = balls[k].at - balls[other].at
+      overlap = balls[k].radius + balls[other].radius - apart.length()
+      if overlap <= 0 { continue }
+      shove = (apart.normalize() else vec2(1, 0)) * overlap
+      share = 1 / (1 + (balls[k].radius / balls[other].radius).powi(3))
+      balls[k].bump(shove * share)
+      balls[other].bump(shove * (share - 1))
+    }
+  }
+}
+
+fn Ball.bump(edit self, shove: Vec2) {
+  @at += shove
+  @velocity += shove * 8
+}
