@@ -1,7 +1,7 @@
 import test_tabs { open_tab, wait }
 import ./looking {
-  color, count_near, is_leafy, is_shaded_snow, is_sky_blue, is_stony, is_sunlit_snow, is_warm,
-  open_yard, skip,
+  color, count_near, drag_through, is_green, is_leafy, is_red, is_shaded_snow, is_sky_blue,
+  is_stony, is_sunlit_snow, is_warm, open_yard, skip,
 }
 
 with test_tabs
@@ -27,4 +27,19 @@ test "leaves, pebbles and spilled paint lie in their own patches" {
   expect count_near(tab, 422, 215, 12, is_stony) > 1
   skip(tab, 1s)
   expect count_near(tab, 466, 320, 50, is_sky_blue) > 1
+}
+
+test "a drag rolls a ball, which has mittens behind it, a shadow and a green track" {
+  set_time_limit(5m)
+  tab = open_yard()
+  expect is_sunlit_snow(color(tab, 620, 430))
+  drag_through(tab, [(470, 430), (720, 430), (720, 330)])
+  expect is_green(color(tab, 620, 430))
+  expect is_shaded_snow(color(tab, 745, 348))
+  expect count_near(tab, 720, 358, 12, is_red) > 2
+
+  // Back on its own track, the ball stands out against the grass.
+  tab.pointer_up()
+  drag_through(tab, [(720, 330), (720, 430), (620, 430)])
+  expect count_near(tab, 615, 426, 6, is_sunlit_snow) > 15
 }

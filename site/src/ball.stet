@@ -61,6 +61,8 @@ pub fn pack(edit ledger: Ledger, yard: Yard, at: Vec2) -> Ball? {
   ball
 }
 
+pub fn Ball.distance_to(self, at: Vec2) -> F32 { (at - @at).length() - @radius }
+
 // Pushes for one step, toward a velocity in cells a second. A larger ball is slower to answer, and
 // can't be made to go as fast.
 pub fn Ball.push(edit self, wanted: Vec2) {

@@ -12,3 +12,8 @@ pub fn Layout.yard_camera(self) -> Camera2d {
   size = @window * ((@yard.size() + 2 * hedge_shown) / @window).max_abs_component()
   Camera2d { top_left: (@yard.size() - size) / 2, size }
 }
+
+pub fn Layout.to_yard(self, at: Vec2) -> Vec2 {
+  camera = @yard_camera()
+  camera.top_left + at / @window * camera.size
+}

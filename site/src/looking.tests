@@ -51,3 +51,19 @@ pub fn is_warm(seen: TestColor) -> Bool { seen.r > seen.b + 70 }
 pub fn is_stony(seen: TestColor) -> Bool { 60 < seen.g < 180 and (seen.r - seen.b).abs() < 35 }
 
 pub fn is_sky_blue(seen: TestColor) -> Bool { seen.b > seen.r + 80 and seen.g > seen.r + 40 }
+
+pub fn point(tab: BrowserTab, x: Int, y: Int) { tab.point_at(css("canvas"), F64(x), F64(y)) }
+
+// Presses at the first point, and drags through the others with a pause at each. The pointer is
+// left down.
+pub fn drag_through(tab: BrowserTab, points: [(Int, Int)]) {
+  unseen(tab, () => {
+    for k, (x, y) in points {
+      point(tab, x, y)
+      if k == 0 { tab.pointer_down() }
+      wait(2s)
+    }
+  })
+}
+
+pub fn is_red(seen: TestColor) -> Bool { seen.r > seen.g + 90 and seen.r > seen.b + 90 }

@@ -1,5 +1,6 @@
 // The whole yard, and everything that moves in it. Nothing here needs a GPU.
-import shading { mix, saturate }
+import shading { Vec2, mix, saturate }
+import ./ball { Ball, jostle, pack }
 import ./dice { Dice }
 import ./litter
 import ./paint { Spill }
@@ -21,6 +22,7 @@ pub type World {
   pub readonly yard: Yard,
   pub readonly ledger: Ledger,
   pub readonly weather: Weather,
+  pub readonly balls: List<Ball> = [],
   pub readonly mood: Mood = Mood {},
   pub readonly time: F64 = 0,
   spills: List<Spill>,
@@ -36,6 +38,34 @@ pub fn World.new(yard: Yard, seed: Int) -> World {
   World { yard, ledger, weather, spills, dice }
 }
 
+// ## The balls
+
+// A ball goes by the number of its spiral.
+pub fn World.ball(self, number: Size?) -> read Ball? {
+  @balls.first_where(ball => ball.spiral == number)
+}
+
+// A small ball is hard to hit, so a near miss counts.
+pub fn World.ball_under(self, at: Vec2) -> Size? {
+  nearest = try @balls.min_by(ball => ball.distance_to(at))
+  if nearest.distance_to(at) < 4 { nearest.spiral } else { none }
+}
+
+pub fn World.pack(edit self, at: Vec2) -> Size? {
+  @balls.push(try pack(edit @ledger, @yard, at))
+  @balls.last()?.spiral
+}
+
+pub fn World.push(edit self, number: Size, velocity: Vec2) {
+  for edit ball in @balls {
+    if ball.spiral == number { ball.push(velocity) }
+  }
+}
+
+// ## Time
+
+pub fn World.prolong_winter(edit self) { @weather.prolong_winter() }
+
 pub fn World.begin(edit self, season: Season) {
   @weather.begin(season)
   if season == :winter { @spills = paint.tip_pots(@ledger, @yard) }
@@ -48,4 +78,6 @@ pub fn World.step(edit self) {
   @mood.step(@weather.season)
   for edit spill in @spills { spill.step(edit @ledger, @yard, edit @dice) }
   @spills.retain(spill => spill.is_running())
+  jostle(edit @balls)
+  for edit ball in @balls { ball.roll(edit @ledger, @yard) }
 }

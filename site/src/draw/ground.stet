@@ -30,6 +30,11 @@ fn dye_pixel(cell: Cell) -> u32 {
 
 fn Ground.grams_at(self, at: Vec2) -> F32 { @snow.sample(at / @size).r * 255 }
 
+fn Ground.grams_around(self, at: Vec2) -> F32 {
+  (a, b) = (vec2(0.7, 0.3), vec2(-0.3, 0.7))
+  (@grams_at(at + a) + @grams_at(at - a) + @grams_at(at + b) + @grams_at(at - b)) / 4
+}
+
 fn Ground.color_at(self, at: Vec2) -> Rgb {
   past_edge = (at - @size / 2).abs() - @size / 2
   if max(past_edge.x, past_edge.y) > 5 { return backdrop }
@@ -37,7 +42,7 @@ fn Ground.color_at(self, at: Vec2) -> Rgb {
   // Looking a little to one side turns the cells' square corners into crumbs.
   relief = @scenery.relief.sample(@scenery.uv(at))
   crumbled = at + vec2(relief.a - 0.5, noise(at * 0.8) - 0.5) * 1.5
-  grams = @grams_at(crumbled)
+  grams = @grams_around(crumbled)
   branches = @scenery.snowy_plants.sample(@scenery.uv(at - shadow_direction * 8), mip_level: 1.5).a
   sunshine = 1 - max(relief.b, branches * 0.8) * 0.72
 
@@ -59,7 +64,10 @@ fn Ground.grass_color(self, at: Vec2, sunshine: F32) -> Rgb {
 fn Ground.snow_color(self, at: Vec2, dye: Rgba, relief: Rgba, sunshine: F32) -> Rgb {
   powder = smoothstep(58, 48, @snow.sample(at / @size).g * 255)
   lean = mix(relief.r, relief.g, powder)
-  color = snow_white.mix(dye.rgb() / max(dye.a, 0.01), dye.a * (2 - dye.a))
+  color = snow_white.mix(
+    dye.rgb() / max(dye.a, 0.01),
+    saturate(dye.a * (1.9 - dye.a) * (1.2 - relief.a * 0.4)),
+  )
   @light.on(color, sunshine * 0.86 + lean * (0.4 + sunshine * 0.5))
     + glitter(at, @light.time) * mix(0.12, 0.7, powder)
 }

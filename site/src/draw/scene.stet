@@ -1,15 +1,17 @@
 // Draws one frame, from the ground up.
 import browser
 import graphics { Frame }
-import ../layout { Layout }
-import ../world { World }
+import ../session { Session }
+import ./balls
 import ./canopy
 import ./ground
 import ./light { Light, backdrop }
+import ./people
 import ./scenery { Scenery }
 import ./things
 
-pub fn draw(canvas: HTMLCanvasElement, world: World, layout: Layout, scenery: Scenery) {
+pub fn draw(canvas: HTMLCanvasElement, session: Session, scenery: Scenery) {
+  (world, layout) = (session.world, session.layout())
   frame = Frame.new(canvas)
   camera = layout.yard_camera()
 
@@ -19,6 +21,8 @@ pub fn draw(canvas: HTMLCanvasElement, world: World, layout: Layout, scenery: Sc
     pass.camera = camera
     ground.draw(edit pass, world, scenery, light)
     things.draw(edit pass, things.on_lawn(world), light)
+    balls.draw(edit pass, world, light)
+    things.draw(edit pass, people.mittens(session.hand, world), light)
     canopy.draw(edit pass, scenery, world.mood.frost, light)
   })
 }

@@ -1,0 +1,28 @@
+import ./lawns { lawn }
+
+fn drag(edit hand: Hand, edit world: World, from: Vec2, to: Vec2) {
+  hand.at = from
+  hand.press(edit world)
+  hand.at = to
+  for _ in 0..180 {
+    hand.step(edit world)
+    world.step()
+  }
+
+  hand.release()
+}
+
+test "a drag packs a ball and brings it along, and the next drag takes the same ball" {
+  var world = World(lawn, 1), hand = Hand()
+  drag(edit hand, edit world, vec2(120, 30), vec2(160, 60))
+  drag(edit hand, edit world, vec2(161, 61), vec2(130, 110))
+  expect world.balls.size == 1
+  expect (world.balls[0].at - vec2(130, 110)).length() < 1
+}
+
+test "a press in the powder, or off the lawn, packs nothing" {
+  var world = World(lawn, 1), hand = Hand()
+  hand.at = each(vec2(30, 24), vec2(-500, 900))
+  hand.press(edit world)
+  expect world.balls.is_empty()
+}
