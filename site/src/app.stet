@@ -3,6 +3,7 @@ import browser
 import gpu
 import graphics
 import shading { Vec2, sqrt, vec2 }
+import ./controls { Toolbar }
 import ./draw/scene
 import ./draw/scenery { Scenery }
 import ./session { Request, Session }
@@ -66,7 +67,7 @@ fn draw(canvas: HTMLCanvasElement, session: Session) {
 }
 
 view Page() {
-  <main>
+  <main class="dark">
     <canvas
       role="img"
       aria-label="A snowy yard, seen from above"
@@ -76,6 +77,7 @@ view Page() {
       on.pointerup={@requests.push(:release)}
       on.pointercancel={@requests.push(:release)}
     ></canvas>
+    <Toolbar on.request={@requests.push(value)}/>
     if @has_gpu == false { <p>"This page needs WebGPU."</p> }
   </main>
 }

@@ -1,7 +1,7 @@
 import test_tabs { open_tab, wait }
 import ./looking {
   color, count_near, drag_through, is_green, is_leafy, is_red, is_shaded_snow, is_sky_blue,
-  is_stony, is_sunlit_snow, is_warm, open_yard, skip,
+  is_stony, is_sunlit_snow, is_violet, is_warm, is_watery, open_yard, skip,
 }
 
 with test_tabs
@@ -42,4 +42,20 @@ test "a drag rolls a ball, which has mittens behind it, a shadow and a green tra
   tab.pointer_up()
   drag_through(tab, [(720, 330), (720, 430), (620, 430)])
   expect count_near(tab, 615, 426, 6, is_sunlit_snow) > 15
+}
+
+test "the thaw bares the lawn, and melts a ball into a puddle and a ring of its color" {
+  set_time_limit(5m)
+  tab = open_yard()
+  drag_through(tab, [(470, 430), (700, 400), (650, 240), (560, 200)])
+  tab.pointer_up()
+  tab.click("Thaw")
+  skip(tab, 21s)
+  expect is_green(color(tab, 400, 440))
+  expect count_near(tab, 560, 175, 2, is_watery) > 12
+  skip(tab, 20s)
+  expect is_green(color(tab, 560, 200))
+  for side in [-1, 1] {
+    expect List.filled_by(30, k => color(tab, 560 + side * (45 + k), 200)).any(is_violet)
+  }
 }

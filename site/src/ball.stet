@@ -43,6 +43,8 @@ fn tipped(axis: Vec3, heading: Vec2, angle: F32) -> Vec3 {
 pub data Spot { side: Vec3, radius: F32 }
 
 // `spiral` is its number in the ledger, and `spots` has an item for each of that spiral's layers.
+// `softened` is how deep the thaw has reached into layers that haven't melted yet, and `drops`
+// counts the layers that have dropped things.
 pub data Ball {
   spiral: Size,
   at: Vec2,
@@ -50,6 +52,8 @@ pub data Ball {
   velocity: Vec2 = Vec2.zero(),
   spin: Spin = Spin {},
   spots: List<Spot> = [],
+  softened: F32 = 0,
+  drops: Size = 0,
 }
 
 // Packs a handful of snow into a new ball, if enough of it is damp.

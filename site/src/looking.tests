@@ -67,3 +67,7 @@ pub fn drag_through(tab: BrowserTab, points: [(Int, Int)]) {
 }
 
 pub fn is_red(seen: TestColor) -> Bool { seen.r > seen.g + 90 and seen.r > seen.b + 90 }
+
+pub fn is_watery(seen: TestColor) -> Bool { seen.b > seen.r + 15 and seen.g > seen.r + 15 }
+
+pub fn is_violet(seen: TestColor) -> Bool { seen.b > seen.g + 60 and seen.r > seen.g + 15 }

@@ -2,11 +2,12 @@
 import shading { Vec2 }
 import ./hand { Hand }
 import ./layout { Layout }
+import ./weather { Season }
 import ./world { World }
 import ./yard { Yard }
 
 // What the page can ask for. Places are in CSS pixels.
-pub type Request = point(Vec2) | press(Vec2) | release
+pub type Request = point(Vec2) | press(Vec2) | release | begin(Season)
 
 pub type Session { pub readonly world: World, pub readonly hand: Hand = Hand(), pub window: Vec2 }
 
@@ -21,6 +22,7 @@ pub fn Session.handle(edit self, request: Request) {
     :point(at) => @point(at)
     :press(at) => @press(at)
     :release => @hand.release()
+    :begin(season) => @world.begin(season)
   }
 }
 

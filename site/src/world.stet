@@ -5,16 +5,20 @@ import ./dice { Dice }
 import ./litter
 import ./paint { Spill }
 import ./rules/ledger { Ledger }
+import ./thaw { Thaw }
 import ./weather { Season, Weather, step_seconds }
 import ./yard { Yard }
 
 // These run from 0 to 1, and follow the season gradually. `dusk` is the dark of a snowfall, `frost`
-// is the snow on the hedge and the trees, and `bloom` is how far the flowers have opened.
-pub data Mood { dusk: F32 = 0, frost: F32 = 1, bloom: F32 = 0 }
+// is the snow on the hedge and the trees, `warmth` melts the balls, and `bloom` is how far the
+// flowers have opened.
+pub data Mood { dusk: F32 = 0, frost: F32 = 1, warmth: F32 = 0, bloom: F32 = 0 }
 
 fn Mood.step(edit self, season: Season) {
   @dusk = mix(@dusk, if season == :snowfall { 1 } else { 0 }, step_seconds / 2.2)
   @frost = saturate(@frost + step_seconds / (if season is :thaw | :spring { -16 } else { 6 }))
+  @warmth =
+    saturate(@warmth + step_seconds / (if @frost < 0.4 and season == :thaw { 6 } else { -1 }))
   @bloom = saturate(@bloom + step_seconds / (if season == :spring { 9 } else { -3 }))
 }
 
@@ -23,6 +27,7 @@ pub type World {
   pub readonly ledger: Ledger,
   pub readonly weather: Weather,
   pub readonly balls: List<Ball> = [],
+  pub readonly thaw: Thaw = Thaw(),
   pub readonly mood: Mood = Mood {},
   pub readonly time: F64 = 0,
   spills: List<Spill>,
@@ -78,6 +83,16 @@ pub fn World.step(edit self) {
   @mood.step(@weather.season)
   for edit spill in @spills { spill.step(edit @ledger, @yard, edit @dice) }
   @spills.retain(spill => spill.is_running())
+  @thaw.step(@weather.season == :snowfall)
+  @move_balls()
+}
+
+fn World.move_balls(edit self) {
   jostle(edit @balls)
-  for edit ball in @balls { ball.roll(edit @ledger, @yard) }
+  for edit ball in @balls {
+    ball.roll(edit @ledger, @yard)
+    @thaw.melt(edit ball, edit @ledger, @yard, @mood.warmth)
+  }
+
+  @balls.retain(ball => not ball.spots.is_empty())
 }

@@ -12,12 +12,19 @@ const plain_data = Sampler { repeats: false, srgb: false, mipmaps: false }
 
 // `snow` has a pixel for each cell, with its grams in red and its dampness in green. `dye` has
 // its color, premultiplied by its strength.
-data Ground { size: Vec2, snow: Texture, dye: Texture, scenery: Scenery, light: Light }
+data Ground {
+  size: Vec2,
+  snow: Texture,
+  dye: Texture,
+  stains: Texture,
+  scenery: Scenery,
+  light: Light,
+}
 
-pub fn draw(edit pass: RenderPass, world: World, scenery: Scenery, light: Light) {
+pub fn draw(edit pass: RenderPass, world: World, stains: Texture, scenery: Scenery, light: Light) {
   snow = graphics.create_texture(world.ledger.cells.map(snow_pixel), world.yard.columns, plain_data)
   dye = graphics.create_texture(world.ledger.cells.map(dye_pixel), world.yard.columns, plain_data)
-  ground = Ground { size: world.yard.size(), snow, dye, scenery, light }
+  ground = Ground { size: world.yard.size(), snow, dye, stains, scenery, light }
   pass.fill(pixel => ground.color_at(pixel.position_2d()))
 }
 
@@ -57,8 +64,11 @@ fn Ground.color_at(self, at: Vec2) -> Rgb {
 }
 
 fn Ground.grass_color(self, at: Vec2, sunshine: F32) -> Rgb {
-  patches = rgb(0.7, 0.88, 1).mix(rgb(1.3, 1.12, 0.9), noise(at * 0.05))
-  @light.on(@scenery.grass.sample(at / turf.size).rgb() * patches, sunshine * 1.2)
+  mown_stripe = smoothstep(-0.2, 0.2, sin(at.x * 0.19))
+  patches = rgb(0.7, 0.85, 1).mix(rgb(1.5, 1.2, 0.9), noise(at * 0.05) * 0.7 + mown_stripe * 0.3)
+  (blades, stain) = (@scenery.grass.sample(at / turf.size).rgb(), @stains.sample(at / @size))
+  color = blades * patches * (1 - stain.a) + stain.rgb() * (0.62 + blades.g)
+  @light.on(color, sunshine * 1.2)
 }
 
 fn Ground.snow_color(self, at: Vec2, dye: Rgba, relief: Rgba, sunshine: F32) -> Rgb {

@@ -105,9 +105,11 @@ fn Garden.grow_branch(edit self, from: Vec2, span: Vec2, radius: F32, bark: Rgb,
         span.rotate(direction(F32(side) * @dice.between(0.2, 0.65))) * @dice.between(0.62, 0.88)
       @grow_branch(to, fork, radius * taper, bark, buds)
     }
-  } else {
-    for _ in 0..7 {
-      (at, size) = (@dice.near(from, 5), @dice.between(0.5, 1.2))
+  }
+
+  if radius < 1.2 {
+    for _ in 0..3 + (radius * 12).to_int_clamped() {
+      (at, size) = (@dice.near(to, 3 + radius * 6), @dice.between(0.5, 1.2))
       if not @is_snowy { @dab(at, size, buds * (0.6 + size * 0.45)) }
     }
   }

@@ -30,7 +30,7 @@ pub fn Scenery.new(yard: Yard, detail: Detail) -> Scenery {
   Scenery {
     area,
     detail,
-    grass: paint_sprigs(turf, detail, srgb(0x3d7a2c).opaque(), grass_blades()),
+    grass: paint_sprigs(turf, detail, srgb(0x3f8534).opaque(), grass_blades()),
     snowy_plants: paint_sprigs(area, detail, transparent, plants.around(yard, true)),
     leafy_plants: paint_sprigs(area, detail, transparent, plants.around(yard, false)),
     relief: paint(area, detail, transparent, (edit pass) => {
@@ -64,7 +64,7 @@ fn grass_blades() -> List<Sprig> {
   var dice = Dice(1), blades = List<Sprig>()
   for _ in 0..3600 {
     (root, lean) = (dice.within(turf.size) - 3, dice.heading() + vec2(0.3, -0.8))
-    color = srgb(0x45993a).mix(srgb(0xa0d455), dice.between(0, 1))
+    color = srgb(0x48993c).mix(srgb(0x7fbf4e), dice.between(0, 1))
     for corner in [vec2(0, 0), vec2(1, 0), vec2(0, 1), vec2(1, 1)] {
       from = root + corner * turf.size
       if max(from.x, from.y) > turf.size.x + 3 { continue }

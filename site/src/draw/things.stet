@@ -5,6 +5,7 @@ import shading { Quad, Rgb, Rgba, Vec2, direction, mix, random, rgb, smoothstep,
 import ../litter
 import ../paint { color_of, paint_in }
 import ../rules/cell { Kind, Thing }
+import ../thaw { Slide }
 import ../world { World }
 import ../yard { shadow_direction }
 import ./light { Light, dome_exposure }
@@ -45,11 +46,18 @@ pub fn on_lawn(world: World) -> List<Figure> {
   var figures = List<Figure>()
   for number, cell in world.ledger.cells {
     for thing in cell.things {
-      figures.push(Figure(thing, world.yard.center_of(number) + direction(F32(thing.look)) * 0.3))
+      resting = Figure(thing, world.yard.center_of(number) + direction(F32(thing.look)) * 0.3)
+      slide = world.thaw.slides.first_where(slide => slide.cell == number and slide.thing == thing)
+      figures.push(if slide is some(moving) { resting.partway(moving) } else { resting })
     }
   }
 
   figures
+}
+
+fn Figure.partway(self, slide: Slide) -> Figure {
+  at = @at.mix(slide.from, (1 - slide.progress).powi(3))
+  Figure { ..self, at, facing: @facing.rotate(direction((at - @at).length() * 0.3)) }
 }
 
 pub fn draw(edit pass: RenderPass, figures: [Figure], light: Light) {

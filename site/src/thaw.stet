@@ -1,0 +1,72 @@
+// How balls melt from the outside, and the rings that they leave on the grass.
+import shading { Vec2, direction }
+import ./ball { Ball, radius_of }
+import ./rules/cell { Paint, Thing }
+import ./rules/ledger { Ledger }
+import ./weather { step_seconds }
+import ./yard { Yard }
+
+// In a full thaw, a ball's radius shrinks by this many cells a second.
+const shrink_rate: F32 = 0.5
+
+// Turning by this much for each layer spreads any run of layers evenly round a ring.
+const golden_angle: F32 = 2.399963
+
+// What leaves a ball of this radius slides off its side, and comes to rest this far from its
+// center.
+pub fn ring_radius(radius: F32) -> F32 { 1 + radius * (1.6 + radius * 0.06) }
+
+// Dye that has soaked into the grass. `along` is the way that its ring runs there.
+pub data Stain { at: Vec2, along: Vec2, paint: Paint, strength: F32 }
+
+// The ledger has this thing on its cell already, but it's shown on its way until `progress` is 1.
+pub data Slide { thing: Thing, cell: Size, from: Vec2, progress: F32 = 0 }
+
+pub type Thaw { pub readonly stains: List<Stain> = [], pub readonly slides: List<Slide> = [] }
+
+pub fn Thaw.new() -> Thaw { Thaw {} }
+
+// Melts a ball for one step. `warmth` runs from 0 to 1.
+pub fn Thaw.melt(edit self, edit ball: Ball, edit ledger: Ledger, yard: Yard, warmth: F32) {
+  ball.softened += shrink_rate * warmth * step_seconds
+  while ledger.spirals[ball.spiral].layers.last()?.snow is some(outermost) {
+    smaller = radius_of(ledger.spirals[ball.spiral].snow - outermost)
+    if ball.radius - smaller >= ball.softened { return }
+    @shed_layer(edit ball, edit ledger, yard)
+    ball.spots.pop()
+    ball.softened -= ball.radius - smaller
+    ball.radius = smaller
+  }
+}
+
+fn Thaw.shed_layer(edit self, edit ball: Ball, edit ledger: Ledger, yard: Yard) {
+  // Things take their turns apart from the dye, so that even a few of them make a ring.
+  has_things = ledger.spirals[ball.spiral].layers.last()?.things.is_empty() == false
+  if has_things { ball.drops += 1 }
+  outward = direction(F32(if has_things { ball.drops } else { ball.spots.size }) * golden_angle)
+  at = ball.at + outward * ring_radius(ball.radius)
+  cell = yard.cell_at(yard.keep_inside(at, 3))
+  layer = ledger.melt_layer(ball.spiral, cell)
+  for thing in layer.things {
+    @slides.push(Slide { thing, cell, from: ball.at + outward * ball.radius })
+  }
+
+  if layer.dye is some(dye) {
+    @stains.push(Stain {
+      at,
+      along: outward.perpendicular(),
+      paint: dye.paint,
+      strength: F32(dye.strength) / 100,
+    })
+  }
+}
+
+// Stains last until new snow washes them out.
+pub fn Thaw.step(edit self, is_snowing: Bool) {
+  for edit slide in @slides { slide.progress += step_seconds }
+  @slides.retain(slide => slide.progress < 1)
+  if is_snowing {
+    for edit stain in @stains { stain.strength -= step_seconds / 6 }
+    @stains.retain(stain => stain.strength > 0)
+  }
+}
