@@ -32,16 +32,16 @@ test "leaves, pebbles and spilled paint lie in their own patches" {
 test "a drag rolls a ball, which has mittens behind it, a shadow and a green track" {
   set_time_limit(5m)
   tab = open_yard()
-  expect is_sunlit_snow(color(tab, 620, 430))
-  drag_through(tab, [(470, 430), (720, 430), (720, 330)])
-  expect is_green(color(tab, 620, 430))
-  expect is_shaded_snow(color(tab, 745, 348))
-  expect count_near(tab, 720, 358, 12, is_red) > 2
+  expect is_sunlit_snow(color(tab, 490, 430))
+  drag_through(tab, [(340, 430), (590, 430), (590, 330)])
+  expect is_green(color(tab, 490, 430))
+  expect is_shaded_snow(color(tab, 615, 348))
+  expect count_near(tab, 590, 358, 12, is_red) > 2
 
   // Back on its own track, the ball stands out against the grass.
   tab.pointer_up()
-  drag_through(tab, [(720, 330), (720, 430), (620, 430)])
-  expect count_near(tab, 615, 426, 6, is_sunlit_snow) > 15
+  drag_through(tab, [(590, 330), (590, 430), (490, 430)])
+  expect count_near(tab, 485, 426, 6, is_sunlit_snow) > 15
 }
 
 test "the thaw bares the lawn, and melts a ball into a puddle and a ring of its color" {
@@ -58,4 +58,13 @@ test "the thaw bares the lawn, and melts a ball into a puddle and a ring of its 
   for side in [-1, 1] {
     expect List.filled_by(30, k => color(tab, 560 + side * (45 + k), 200)).any(is_violet)
   }
+}
+
+test "the plate in the corner shows the spiral of the ball that's being rolled" {
+  set_time_limit(5m)
+  tab = open_yard()
+  drag_through(tab, [(470, 430), (700, 400), (650, 240), (560, 200)])
+  across = List.filled_by(60, k => color(tab, 712 - k, 352))
+  expect across.count(is_green) > 3 and across.count(is_sunlit_snow) > 10
+  expect count_near(tab, 712, 352, 48, is_violet) > 0
 }

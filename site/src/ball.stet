@@ -65,6 +65,8 @@ pub fn pack(edit ledger: Ledger, yard: Yard, at: Vec2) -> Ball? {
   ball
 }
 
+pub fn Ball.is_rolling(self) -> Bool { @velocity.length() > 1 }
+
 pub fn Ball.distance_to(self, at: Vec2) -> F32 { (at - @at).length() - @radius }
 
 // Pushes for one step, toward a velocity in cells a second. A larger ball is slower to answer, and

@@ -2,6 +2,7 @@
 import shading { Vec2 }
 import ./hand { Hand }
 import ./layout { Layout }
+import ./slicer { Slicer }
 import ./weather { Season }
 import ./world { World }
 import ./yard { Yard }
@@ -9,7 +10,12 @@ import ./yard { Yard }
 // What the page can ask for. Places are in CSS pixels.
 pub type Request = point(Vec2) | press(Vec2) | release | begin(Season)
 
-pub type Session { pub readonly world: World, pub readonly hand: Hand = Hand(), pub window: Vec2 }
+pub type Session {
+  pub readonly world: World,
+  pub readonly hand: Hand = Hand(),
+  pub readonly slicer: Slicer = Slicer(),
+  pub window: Vec2,
+}
 
 pub fn Session.new(window: Vec2, seed: Int) -> Session {
   Session { world: World(Yard.shaped_for(window.x / window.y), seed), window }
@@ -36,4 +42,5 @@ fn Session.press(edit self, at: Vec2) {
 pub fn Session.step(edit self) {
   @hand.step(edit @world)
   @world.step()
+  @slicer.step(@world, @hand.held)
 }

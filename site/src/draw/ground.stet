@@ -8,7 +8,8 @@ import ../yard { shadow_direction }
 import ./light { Light, backdrop, snow_white }
 import ./scenery { Scenery, turf }
 
-const plain_data = Sampler { repeats: false, srgb: false, mipmaps: false }
+// For a texture whose bytes are amounts, and not sRGB colors.
+pub const plain_data = Sampler { repeats: false, srgb: false, mipmaps: false }
 
 // `snow` has a pixel for each cell, with its grams in red and its dampness in green. `dye` has
 // its color, premultiplied by its strength.

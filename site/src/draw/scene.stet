@@ -1,9 +1,11 @@
 // Draws one frame, from the ground up.
 import browser
-import graphics { Frame }
+import graphics { Frame, RenderPass }
+import shading { Camera2d, Vec2 }
 import ../session { Session }
 import ./balls
 import ./canopy
+import ./faces
 import ./ground
 import ./light { Light, backdrop }
 import ./meltwater
@@ -19,6 +21,7 @@ pub fn draw(canvas: HTMLCanvasElement, session: Session, scenery: Scenery) {
   // The shaders' clock starts again each hour, since an F32 can't time a long visit finely.
   light = Light(world.mood.dusk, F32(world.time.floor_mod(3600)), camera.size.y / F32(frame.height))
   stains = meltwater.paint_stains(edit frame, world, scenery.detail)
+  daylight = Light(0, light.time, layout.window.y / F32(frame.height))
   frame.render_to_screen(backdrop, (edit pass) => {
     pass.camera = camera
     ground.draw(edit pass, world, stains, scenery, light)
@@ -27,5 +30,15 @@ pub fn draw(canvas: HTMLCanvasElement, session: Session, scenery: Scenery) {
     balls.draw(edit pass, world, light)
     things.draw(edit pass, people.mittens(session.hand, world), light)
     canopy.draw(edit pass, scenery, world.mood.frost, light)
+
+    pass.camera = Camera2d { top_left: Vec2.zero(), size: layout.window }
+    draw_slice(edit pass, session, daylight)
   })
+}
+
+fn draw_slice(edit pass: RenderPass, session: Session, light: Light) {
+  ball = session.world.ball(session.slicer.ball) else return
+  (layout, layers) = (session.layout(), session.world.ledger.spirals[ball.spiral].layers)
+  faces.draw_plate(edit pass, layout.plate(), light)
+  faces.draw(edit pass, ball, layers, layout.plate().center, layout.slice_scale(ball.radius), light)
 }
