@@ -1,7 +1,7 @@
 import test_tabs { open_tab, wait }
 import ./looking {
-  color, count_near, drag_through, is_green, is_leafy, is_red, is_shaded_snow, is_sky_blue,
-  is_stony, is_sunlit_snow, is_violet, is_warm, is_watery, open_yard, skip,
+  color, count_near, drag_through, is_dark, is_gold, is_green, is_leafy, is_red, is_shaded_snow,
+  is_sky_blue, is_stony, is_sunlit_snow, is_violet, is_warm, is_watery, open_yard, point, skip,
 }
 
 with test_tabs
@@ -67,4 +67,21 @@ test "the plate in the corner shows the spiral of the ball that's being rolled" 
   across = List.filled_by(60, k => color(tab, 712 - k, 352))
   expect across.count(is_green) > 3 and across.count(is_sunlit_snow) > 10
   expect count_near(tab, 712, 352, 48, is_violet) > 0
+}
+
+test "tapping a ball opens its slice, where the core is tied to the start of its path" {
+  set_time_limit(5m)
+  tab = open_yard()
+  drag_through(tab, [(470, 430), (700, 400), (650, 240), (560, 200)])
+  tab.pointer_up()
+  tab.pointer_down()
+  tab.pointer_up()
+  point(tab, 620, 190)
+  skip(tab, 1s)
+  expect is_gold(color(tab, 620, 190)) and is_gold(color(tab, 247, 340))
+
+  // The path is a white line with a dark edge, down the middle of the track.
+  expect is_sunlit_snow(color(tab, 305, 332))
+  expect List.filled_by(6, k => color(tab, 305, 332 + k)).any(is_dark)
+  expect count_near(tab, 620, 190, 80, is_sunlit_snow) > 10
 }

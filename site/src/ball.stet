@@ -39,8 +39,8 @@ fn tipped(axis: Vec3, heading: Vec2, angle: F32) -> Vec3 {
   Vec3.of(axis.xy() + heading * (turned.x - ahead), turned.y)
 }
 
-// Where a layer stuck: on which side of the ball, and how far from its center.
-pub data Spot { side: Vec3, radius: F32 }
+// Where a layer stuck: on which side of the ball, how far from its center, and where the ball was.
+pub data Spot { side: Vec3, radius: F32, ball_at: Vec2 }
 
 // `spiral` is its number in the ledger, and `spots` has an item for each of that spiral's layers.
 // `softened` is how deep the thaw has reached into layers that haven't melted yet, and `drops`
@@ -96,7 +96,7 @@ fn Ball.gather(edit self, edit ledger: Ledger, yard: Yard, reach: F32) {
     @radius = radius_of(ledger.spirals[@spiral].snow)
     offset = (yard.center_of(cell) - @at) / reach * 0.9
     underside = Vec3.of(offset, -sqrt(saturate(1 - offset.length_squared())))
-    @spots.push(Spot { side: @spin.to_ball(underside), radius: @radius })
+    @spots.push(Spot { side: @spin.to_ball(underside), radius: @radius, ball_at: @at })
   }
 }
 

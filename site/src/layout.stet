@@ -1,33 +1,63 @@
 // Where things are in the window, in CSS pixels.
-import shading { Camera2d, Vec2, vec2 }
+import shading { Camera2d, Vec2, mix, vec2 }
 import ./yard { Yard }
 
-// This many cells of hedge show on each side of the lawn.
-const hedge_shown = 11
-
-// The buttons take up this much of the bottom of the window.
+// The buttons take up this much of the bottom of the window, and a slice's caption needs this much
+// room below it.
 const toolbar_height = 60
+const caption_height = 90
 
 pub data Disc { center: Vec2, radius: F32 }
 
-pub data Layout { window: Vec2, yard: Yard }
+pub fn Disc.has(self, at: Vec2) -> Bool { (at - @center).length() <= @radius }
+
+// As `openness` goes from 0 to 1, the yard makes room and the plate grows to fill it.
+pub data Layout { window: Vec2, yard: Yard, openness: F32 }
+
+fn Layout.is_wide(self) -> Bool { @window.x > @window.y }
 
 // The part of the yard that the window shows, in cells.
 pub fn Layout.yard_camera(self) -> Camera2d {
-  size = @window * ((@yard.size() + 2 * hedge_shown) / @window).max_abs_component()
-  Camera2d { top_left: (@yard.size() - size) / 2, size }
+  room = @window.mix(@window * (if @is_wide() { vec2(0.53, 1) } else { vec2(1, 0.44) }), @openness)
+  hedge_shown = mix(11, 19, @openness)
+  cells_per_pixel = ((@yard.size() + 2 * hedge_shown) / room).max_abs_component()
+  Camera2d {
+    top_left: (@yard.size() - room * cells_per_pixel) / 2,
+    size: @window * cells_per_pixel,
+  }
 }
+
+pub fn Layout.pixels_per_cell(self) -> F32 { @window.y / @yard_camera().size.y }
 
 pub fn Layout.to_yard(self, at: Vec2) -> Vec2 {
   camera = @yard_camera()
   camera.top_left + at / @window * camera.size
 }
 
+pub fn Layout.to_window(self, at: Vec2) -> Vec2 {
+  camera = @yard_camera()
+  (at - camera.top_left) / camera.size * @window
+}
+
 // The plate that shows a slice.
 pub fn Layout.plate(self) -> Disc {
+  (small, large) = (@corner_plate(), @open_plate())
+  Disc {
+    center: small.center.mix(large.center, @openness),
+    radius: mix(small.radius, large.radius, @openness),
+  }
+}
+
+fn Layout.corner_plate(self) -> Disc {
   radius = min(@window.x, @window.y) * 0.1 + 24
   lift: F32 = if @window.x < 1100 { toolbar_height } else { 0 }
   Disc { center: @window - radius - vec2(14, 14 + lift), radius }
+}
+
+pub fn Layout.open_plate(self) -> Disc {
+  top_left = @window * (if @is_wide() { vec2(0.55, 0.06) } else { vec2(0, 0.44) })
+  room = @window - vec2(0, toolbar_height + caption_height) - top_left
+  Disc { center: top_left + room / 2, radius: max(min(room.x, room.y) * 0.47, 30) }
 }
 
 // How many pixels a cell takes on the plate. A small ball doesn't fill it.

@@ -71,3 +71,7 @@ pub fn is_red(seen: TestColor) -> Bool { seen.r > seen.g + 90 and seen.r > seen.
 pub fn is_watery(seen: TestColor) -> Bool { seen.b > seen.r + 15 and seen.g > seen.r + 15 }
 
 pub fn is_violet(seen: TestColor) -> Bool { seen.b > seen.g + 60 and seen.r > seen.g + 15 }
+
+pub fn is_gold(seen: TestColor) -> Bool { seen.r > 245 and 190 < seen.g < 210 and seen.b < 80 }
+
+pub fn is_dark(seen: TestColor) -> Bool { max(seen.r, max(seen.g, seen.b)) < 100 }

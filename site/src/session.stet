@@ -1,5 +1,5 @@
 // One person's visit: the world, their hand in it, and how it's laid out in their window.
-import shading { Vec2 }
+import shading { Vec2, smoothstep }
 import ./hand { Hand }
 import ./layout { Layout }
 import ./slicer { Slicer }
@@ -8,39 +8,71 @@ import ./world { World }
 import ./yard { Yard }
 
 // What the page can ask for. Places are in CSS pixels.
-pub type Request = point(Vec2) | press(Vec2) | release | begin(Season)
+pub type Request = point(Vec2) | press(Vec2) | release | open_slice | close_slice | begin(Season)
 
+// A press that strays no more than this many pixels is a tap.
+const tap_slack = 6
+
+// `tap` is where a ball was pressed, until the pointer strays from there.
 pub type Session {
   pub readonly world: World,
   pub readonly hand: Hand = Hand(),
   pub readonly slicer: Slicer = Slicer(),
   pub window: Vec2,
+  pointer: Vec2 = Vec2.zero(),
+  tap: Vec2? = none,
 }
 
 pub fn Session.new(window: Vec2, seed: Int) -> Session {
   Session { world: World(Yard.shaped_for(window.x / window.y), seed), window }
 }
 
-pub fn Session.layout(self) -> Layout { Layout { window: @window, yard: @world.yard } }
+pub fn Session.layout(self) -> Layout {
+  Layout { window: @window, yard: @world.yard, openness: smoothstep(0, 1, @slicer.openness) }
+}
 
 pub fn Session.handle(edit self, request: Request) {
   match request {
     :point(at) => @point(at)
     :press(at) => @press(at)
-    :release => @hand.release()
+    :release => @release()
+    :open_slice => @slicer.open(@slicer.ball)
+    :close_slice => @slicer.close()
     :begin(season) => @world.begin(season)
   }
 }
 
-fn Session.point(edit self, at: Vec2) { @hand.at = @layout().to_yard(at) }
+fn Session.point(edit self, at: Vec2) {
+  @pointer = at
+  @hand.at = @layout().to_yard(at)
+  if @tap is some(start) and (at - start).length() > tap_slack { @tap = none }
+}
 
 fn Session.press(edit self, at: Vec2) {
   @point(at)
-  @hand.press(edit @world)
+  if @pointer_on_slice() is not none {
+    @slicer.open(@slicer.ball)
+  } else {
+    if @world.ball_under(@hand.at) is not none { @tap = at }
+    @hand.press(edit @world)
+  }
+}
+
+fn Session.release(edit self) {
+  if @tap.take() is not none { @slicer.open(@hand.held) }
+  @hand.release()
+}
+
+// Where the pointer is, in cells from the center of the slice, if it's on the plate.
+fn Session.pointer_on_slice(self) -> Vec2? {
+  ball = try @world.ball(@slicer.ball)
+  plate = @layout().plate()
+  if not plate.has(@pointer) { return none }
+  (@pointer - plate.center) / @layout().slice_scale(ball.radius)
 }
 
 pub fn Session.step(edit self) {
   @hand.step(edit @world)
   @world.step()
-  @slicer.step(@world, @hand.held)
+  @slicer.step(@world, @hand.held, @pointer_on_slice())
 }

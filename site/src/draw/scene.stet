@@ -7,6 +7,7 @@ import ./balls
 import ./canopy
 import ./faces
 import ./ground
+import ./journey
 import ./light { Light, backdrop }
 import ./meltwater
 import ./people
@@ -39,6 +40,17 @@ pub fn draw(canvas: HTMLCanvasElement, session: Session, scenery: Scenery) {
 fn draw_slice(edit pass: RenderPass, session: Session, light: Light) {
   ball = session.world.ball(session.slicer.ball) else return
   (layout, layers) = (session.layout(), session.world.ledger.spirals[ball.spiral].layers)
+  if layout.openness > 0 {
+    journey.draw_path(edit pass, ball, layers, layout, light)
+
+    // The ball in the yard is cut open too.
+    scale = layout.pixels_per_cell() * layout.openness
+    faces.draw(edit pass, ball, layers, layout.to_window(ball.at), scale, light)
+  }
+
   faces.draw_plate(edit pass, layout.plate(), light)
   faces.draw(edit pass, ball, layers, layout.plate().center, layout.slice_scale(ball.radius), light)
+  if layout.openness > 0 {
+    journey.draw_thread(edit pass, ball, session.slicer.bead, layout, light)
+  }
 }

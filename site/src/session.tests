@@ -1,0 +1,42 @@
+import shading { vec2 }
+
+fn run(edit session: Session, seconds: Int) {
+  for _ in 0..seconds * 60 { session.step() }
+}
+
+fn with_a_ball() -> Session {
+  var session = Session(vec2(800, 500), 1)
+  session.handle(:press(vec2(300, 430)))
+  session.handle(:point(vec2(560, 430)))
+  run(edit session, 3)
+  session.handle(:release)
+  session
+}
+
+test "a tap on a ball slices it, and a drag doesn't" {
+  var session = with_a_ball()
+  moved = each(2, 30)
+  session.handle(:press(vec2(560, 430)))
+  session.handle(:point(vec2(560 + F32(moved), 430)))
+  session.handle(:release)
+  expect session.slicer.is_open == (moved == 2)
+}
+
+test "a press on the plate opens it, and packs no ball under it" {
+  var session = with_a_ball()
+  count = session.world.balls.size
+  session.handle(:press(session.layout().plate().center))
+  expect session.slicer.is_open and session.world.balls.size == count
+}
+
+test "the slice closes when the last ball has melted" {
+  var session = with_a_ball()
+  session.handle(:open_slice)
+  session.handle(:begin(:thaw))
+  while not session.world.balls.is_empty() {
+    expect session.slicer.is_open
+    session.step()
+  }
+
+  expect not session.slicer.is_open
+}
