@@ -1,7 +1,8 @@
 import test_tabs { open_tab, wait }
 import ./looking {
-  color, count_near, drag_through, is_dark, is_gold, is_green, is_leafy, is_red, is_shaded_snow,
-  is_sky_blue, is_stony, is_sunlit_snow, is_violet, is_warm, is_watery, open_yard, point, skip,
+  color, count_near, drag_through, is_dark, is_gold, is_green, is_leafy, is_navy, is_red,
+  is_shaded_snow, is_sky_blue, is_stony, is_sunlit_snow, is_violet, is_warm, is_watery, open_yard,
+  point, skip,
 }
 
 with test_tabs
@@ -84,4 +85,11 @@ test "tapping a ball opens its slice, where the core is tied to the start of its
   expect is_sunlit_snow(color(tab, 305, 332))
   expect List.filled_by(6, k => color(tab, 305, 332 + k)).any(is_dark)
   expect count_near(tab, 620, 190, 80, is_sunlit_snow) > 10
+}
+
+test "two children are already rolling in the first picture" {
+  set_time_limit(5m)
+  tab = open_yard()
+  expect count_near(tab, 303, 237, 12, is_navy) > 2
+  expect count_near(tab, 594, 266, 12, is_warm) > 2
 }

@@ -75,3 +75,5 @@ pub fn is_violet(seen: TestColor) -> Bool { seen.b > seen.g + 60 and seen.r > se
 pub fn is_gold(seen: TestColor) -> Bool { seen.r > 245 and 190 < seen.g < 210 and seen.b < 80 }
 
 pub fn is_dark(seen: TestColor) -> Bool { max(seen.r, max(seen.g, seen.b)) < 100 }
+
+pub fn is_navy(seen: TestColor) -> Bool { seen.r < 60 and seen.b > seen.g + 60 }

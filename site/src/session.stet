@@ -13,6 +13,9 @@ pub type Request = point(Vec2) | press(Vec2) | release | open_slice | close_slic
 // A press that strays no more than this many pixels is a tap.
 const tap_slack = 6
 
+// The children are already at work in the first picture.
+const head_start_steps = 9 * 60
+
 // `tap` is where a ball was pressed, until the pointer strays from there.
 pub type Session {
   pub readonly world: World,
@@ -24,7 +27,10 @@ pub type Session {
 }
 
 pub fn Session.new(window: Vec2, seed: Int) -> Session {
-  Session { world: World(Yard.shaped_for(window.x / window.y), seed), window }
+  var world = World(Yard.shaped_for(window.x / window.y), seed)
+  world.let_children_in()
+  for _ in 0..head_start_steps { world.step() }
+  Session { world, window }
 }
 
 pub fn Session.layout(self) -> Layout {

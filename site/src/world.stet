@@ -1,6 +1,7 @@
 // The whole yard, and everything that moves in it. Nothing here needs a GPU.
-import shading { Vec2, mix, saturate }
+import shading { Vec2, mix, saturate, vec2 }
 import ./ball { Ball, jostle, pack }
+import ./child { Child }
 import ./dice { Dice }
 import ./litter
 import ./paint { Spill }
@@ -27,6 +28,7 @@ pub type World {
   pub readonly ledger: Ledger,
   pub readonly weather: Weather,
   pub readonly balls: List<Ball> = [],
+  pub readonly children: List<Child> = [],
   pub readonly thaw: Thaw = Thaw(),
   pub readonly mood: Mood = Mood {},
   pub readonly time: F64 = 0,
@@ -41,6 +43,13 @@ pub fn World.new(yard: Yard, seed: Int) -> World {
   paint.set_out_pots(edit ledger, yard, edit dice)
   spills = paint.tip_pots(ledger, yard)
   World { yard, ledger, weather, spills, dice }
+}
+
+pub fn World.let_children_in(edit self) {
+  for (share, heading) in [(vec2(0.08, 0.5), vec2(1, 0)), (vec2(0.85, 0.2), vec2(-1, 0))] {
+    at = @yard.size() * share
+    @children.push(Child { at, heading, goal: at })
+  }
 }
 
 // ## The balls
@@ -62,6 +71,7 @@ pub fn World.pack(edit self, at: Vec2) -> Size? {
 }
 
 pub fn World.push(edit self, number: Size, velocity: Vec2) {
+  for edit child in @children { child.give_up(number) }
   for edit ball in @balls {
     if ball.spiral == number { ball.push(velocity) }
   }
@@ -84,7 +94,15 @@ pub fn World.step(edit self) {
   for edit spill in @spills { spill.step(edit @ledger, @yard, edit @dice) }
   @spills.retain(spill => spill.is_running())
   @thaw.step(@weather.season == :snowfall)
+  @move_children()
   @move_balls()
+}
+
+fn World.move_children(edit self) {
+  may_roll = @weather.season == :winter
+  for edit child in @children {
+    child.step(edit @balls, edit @ledger, @yard, edit @dice, may_roll)
+  }
 }
 
 fn World.move_balls(edit self) {

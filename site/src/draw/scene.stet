@@ -29,6 +29,7 @@ pub fn draw(canvas: HTMLCanvasElement, session: Session, scenery: Scenery) {
     meltwater.draw_puddles(edit pass, world, light)
     things.draw(edit pass, things.on_lawn(world), light)
     balls.draw(edit pass, world, light)
+    people.draw_children(edit pass, world.children, light)
     things.draw(edit pass, people.mittens(session.hand, world), light)
     canopy.draw(edit pass, scenery, world.mood.frost, light)
 

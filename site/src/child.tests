@@ -1,0 +1,30 @@
+import ./lawns { lawn, snowy }
+
+fn play(seconds: Int, may_roll: Bool) -> (Child, List<Ball>) {
+  var ledger = snowy(), luck = Dice(1), balls = List<Ball>()
+  var child = Child { at: vec2(50, 50), goal: vec2(60, 50) }
+  for _ in 0..seconds * 60 {
+    child.step(edit balls, edit ledger, lawn, edit luck, may_roll)
+    for edit rolled in balls { rolled.roll(edit ledger, lawn) }
+  }
+
+  (child, balls)
+}
+
+test "a child rolls one ball until it's large, and then starts another" {
+  (_, balls) = play(80, true)
+  expect balls.size >= 2 and balls[0].radius >= 9 and not balls[0].is_rolling()
+}
+
+test "out of season, a child only walks about" {
+  (child, balls) = play(40, false)
+  expect balls.is_empty() and child.stride > 100
+}
+
+test "a child lets go of the ball that the player takes, and of no other" {
+  var child = play(5, true).0
+  child.give_up(1)
+  expect child.errand is :rolling(0, _)
+  child.give_up(0)
+  expect child.errand is :resting
+}
