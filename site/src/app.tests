@@ -93,3 +93,12 @@ test "two children are already rolling in the first picture" {
   expect count_near(tab, 303, 237, 12, is_navy) > 2
   expect count_near(tab, 594, 266, 12, is_warm) > 2
 }
+
+test "a ball only presses a groove in the powder under the fir" {
+  set_time_limit(5m)
+  tab = open_yard()
+  untouched = color(tab, 170, 100)
+  drag_through(tab, [(330, 100), (90, 100)])
+  groove = color(tab, 170, 100)
+  expect groove.r < untouched.r - 15 and groove.b > groove.g
+}

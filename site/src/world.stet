@@ -5,6 +5,7 @@ import ./child { Child }
 import ./dice { Dice }
 import ./litter
 import ./paint { Spill }
+import ./prints { Prints }
 import ./rules/ledger { Ledger }
 import ./thaw { Thaw }
 import ./weather { Season, Weather, step_seconds }
@@ -29,6 +30,7 @@ pub type World {
   pub readonly weather: Weather,
   pub readonly balls: List<Ball> = [],
   pub readonly children: List<Child> = [],
+  pub readonly prints: Prints = Prints(),
   pub readonly thaw: Thaw = Thaw(),
   pub readonly mood: Mood = Mood {},
   pub readonly time: F64 = 0,
@@ -96,12 +98,15 @@ pub fn World.step(edit self) {
   @thaw.step(@weather.season == :snowfall)
   @move_children()
   @move_balls()
+  @prints.step(@ledger, @yard, @weather.season == :snowfall)
 }
 
 fn World.move_children(edit self) {
   may_roll = @weather.season == :winter
   for edit child in @children {
+    stride = child.stride
     child.step(edit @balls, edit @ledger, @yard, edit @dice, may_roll)
+    @prints.follow_child(child, stride)
   }
 }
 
@@ -109,6 +114,7 @@ fn World.move_balls(edit self) {
   jostle(edit @balls)
   for edit ball in @balls {
     ball.roll(edit @ledger, @yard)
+    @prints.follow_ball(ball)
     @thaw.melt(edit ball, edit @ledger, @yard, @mood.warmth)
   }
 

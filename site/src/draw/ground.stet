@@ -1,7 +1,11 @@
 // The lawn: grass, under whatever snow the ledger says is there.
-import graphics { RenderPass, Sampler, Texture }
-import shading { Rgb, Rgba, Vec2, floor, fract, mix, noise, rgb, saturate, sin, smoothstep, vec2 }
+import gpu
+import graphics { Fragment, RenderPass, Sampler, Texture }
+import shading {
+  Quad, Rgb, Rgba, Vec2, floor, fract, mix, noise, rgb, saturate, sin, smoothstep, vec2, white,
+}
 import ../paint { color_of }
+import ../prints { Print }
 import ../rules/cell { Cell }
 import ../world { World }
 import ../yard { shadow_direction }
@@ -27,6 +31,16 @@ pub fn draw(edit pass: RenderPass, world: World, stains: Texture, scenery: Scene
   dye = graphics.create_texture(world.ledger.cells.map(dye_pixel), world.yard.columns, plain_data)
   ground = Ground { size: world.yard.size(), snow, dye, stains, scenery, light }
   pass.fill(pixel => ground.color_at(pixel.position_2d()))
+  pass.draw_quads(
+    gpu.Buffer.of(world.prints.all),
+    :multiply,
+    print => Quad {
+      center: print.at,
+      across: print.heading * print.size.x,
+      down: print.heading.perpendicular() * print.size.y,
+    },
+    (pixel, print) => ground.tint_of(print, pixel),
+  )
 }
 
 fn snow_pixel(cell: Cell) -> u32 { u32(min(cell.snow, 255)) | (u32(cell.dampness) << 8) }
@@ -81,6 +95,14 @@ fn Ground.snow_color(self, at: Vec2, dye: Rgba, relief: Rgba, sunshine: F32) -> 
   )
   @light.on(color, sunshine * 0.86 + lean * (0.4 + sunshine * 0.5))
     + glitter(at, @light.time) * mix(0.12, 0.7, powder)
+}
+
+// A print is darkest under its sunward wall, and shows only where there's snow.
+fn Ground.tint_of(self, print: Print, pixel: Fragment) -> Rgba {
+  at = pixel.position_2d()
+  inside = smoothstep(0.5, 0.36, (pixel.uv - 0.5).length()) * smoothstep(15, 35, @grams_at(at))
+  wall = 0.7 - (at - print.at).dot(shadow_direction) / print.size.y * 0.4
+  white.mix(rgb(0.5, 0.6, 0.8), inside * wall * print.depth).opaque()
 }
 
 // Here and there a crystal catches the light for a moment.
