@@ -1,8 +1,8 @@
 import test_tabs { open_tab, wait }
 import ./looking {
-  color, count_near, drag_through, is_dark, is_gold, is_green, is_leafy, is_navy, is_red,
-  is_shaded_snow, is_sky_blue, is_stony, is_sunlit_snow, is_violet, is_warm, is_watery, open_yard,
-  point, skip,
+  color, count_near, drag_through, is_dark, is_dusky, is_gold, is_green, is_leafy, is_navy, is_red,
+  is_shaded_snow, is_sky_blue, is_stony, is_white, is_violet, is_warm, is_watery, open_yard, point,
+  skip,
 }
 
 with test_tabs
@@ -16,7 +16,7 @@ test "a browser without WebGPU is told so" {
 test "the lawn is white in the sun, blue in the fir's shadow, and has a hedge" {
   set_time_limit(5m)
   tab = open_yard()
-  expect is_sunlit_snow(color(tab, 400, 100))
+  expect is_white(color(tab, 400, 100))
   expect is_shaded_snow(color(tab, 170, 135))
   expect count_near(tab, 777, 250, 6, is_leafy) > 8
 }
@@ -33,7 +33,7 @@ test "leaves, pebbles and spilled paint lie in their own patches" {
 test "a drag rolls a ball, which has mittens behind it, a shadow and a green track" {
   set_time_limit(5m)
   tab = open_yard()
-  expect is_sunlit_snow(color(tab, 490, 430))
+  expect is_white(color(tab, 490, 430))
   drag_through(tab, [(340, 430), (590, 430), (590, 330)])
   expect is_green(color(tab, 490, 430))
   expect is_shaded_snow(color(tab, 615, 348))
@@ -42,7 +42,7 @@ test "a drag rolls a ball, which has mittens behind it, a shadow and a green tra
   // Back on its own track, the ball stands out against the grass.
   tab.pointer_up()
   drag_through(tab, [(590, 330), (590, 430), (490, 430)])
-  expect count_near(tab, 485, 426, 6, is_sunlit_snow) > 15
+  expect count_near(tab, 485, 426, 6, is_white) > 15
 }
 
 test "the thaw bares the lawn, and melts a ball into a puddle and a ring of its color" {
@@ -66,7 +66,7 @@ test "the plate in the corner shows the spiral of the ball that's being rolled" 
   tab = open_yard()
   drag_through(tab, [(470, 430), (700, 400), (650, 240), (560, 200)])
   across = List.filled_by(60, k => color(tab, 712 - k, 352))
-  expect across.count(is_green) > 3 and across.count(is_sunlit_snow) > 10
+  expect across.count(is_green) > 3 and across.count(is_white) > 10
   expect count_near(tab, 712, 352, 48, is_violet) > 0
 }
 
@@ -82,9 +82,9 @@ test "tapping a ball opens its slice, where the core is tied to the start of its
   expect is_gold(color(tab, 620, 190)) and is_gold(color(tab, 247, 340))
 
   // The path is a white line with a dark edge, down the middle of the track.
-  expect is_sunlit_snow(color(tab, 305, 332))
+  expect is_white(color(tab, 305, 332))
   expect List.filled_by(6, k => color(tab, 305, 332 + k)).any(is_dark)
-  expect count_near(tab, 620, 190, 80, is_sunlit_snow) > 10
+  expect count_near(tab, 620, 190, 80, is_white) > 10
 }
 
 test "two children are already rolling in the first picture" {
@@ -101,4 +101,22 @@ test "a ball only presses a groove in the powder under the fir" {
   drag_through(tab, [(330, 100), (90, 100)])
   groove = color(tab, 170, 100)
   expect groove.r < untouched.r - 15 and groove.b > groove.g
+}
+
+test "daisies follow the thaw, and then snow falls by lamplight and covers the lawn again" {
+  set_time_limit(5m)
+  tab = open_yard()
+  tab.click("Thaw")
+  skip(tab, 28s)
+  expect count_near(tab, 222, 272, 8, is_white) == 0
+  skip(tab, 18s)
+  expect count_near(tab, 222, 272, 8, is_white) > 0
+
+  tab.click("Snow")
+  skip(tab, 11s)
+
+  // Flakes cover about one point in a hundred.
+  lawn = List.filled_by(500, k => color(tab, 250 + k % 50 * 6, 385 + k / 50 * 5))
+  expect lawn.count(is_dusky) > 400 and lawn.any(is_white)
+  expect count_near(tab, 345, 30, 4, seen => seen.r > 240) > 5
 }

@@ -25,7 +25,7 @@ pub fn color(tab: BrowserTab, x: Int, y: Int) -> TestColor {
   tab.color_at(css("canvas"), F64(x), F64(y))
 }
 
-pub fn is_sunlit_snow(seen: TestColor) -> Bool { min(seen.r, min(seen.g, seen.b)) > 215 }
+pub fn is_white(seen: TestColor) -> Bool { min(seen.r, min(seen.g, seen.b)) > 215 }
 
 pub fn is_shaded_snow(seen: TestColor) -> Bool { 150 < seen.r < 210 and seen.b > seen.r + 25 }
 
@@ -77,3 +77,5 @@ pub fn is_gold(seen: TestColor) -> Bool { seen.r > 245 and 190 < seen.g < 210 an
 pub fn is_dark(seen: TestColor) -> Bool { max(seen.r, max(seen.g, seen.b)) < 100 }
 
 pub fn is_navy(seen: TestColor) -> Bool { seen.r < 60 and seen.b > seen.g + 60 }
+
+pub fn is_dusky(seen: TestColor) -> Bool { 100 < seen.r < 160 and seen.b > seen.r + 40 }

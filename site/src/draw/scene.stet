@@ -5,7 +5,9 @@ import shading { Camera2d, Vec2 }
 import ../session { Session }
 import ./balls
 import ./canopy
+import ./evening
 import ./faces
+import ./flowers
 import ./ground
 import ./journey
 import ./light { Light, backdrop }
@@ -27,11 +29,13 @@ pub fn draw(canvas: HTMLCanvasElement, session: Session, scenery: Scenery) {
     pass.camera = camera
     ground.draw(edit pass, world, stains, scenery, light)
     meltwater.draw_puddles(edit pass, world, light)
+    flowers.draw(edit pass, world, light)
     things.draw(edit pass, things.on_lawn(world), light)
     balls.draw(edit pass, world, light)
     people.draw_children(edit pass, world.children, light)
     things.draw(edit pass, people.mittens(session.hand, world), light)
     canopy.draw(edit pass, scenery, world.mood.frost, light)
+    evening.draw(edit pass, world.yard, world.mood.dusk, light.time)
 
     pass.camera = Camera2d { top_left: Vec2.zero(), size: layout.window }
     draw_slice(edit pass, session, daylight)
