@@ -7,3 +7,20 @@ canvas { position: fixed; inset: 0; width: 100%; height: 100%; touch-action: non
 
 .panel { position: fixed; border-radius: 16px; background: #101c2ee8; box-shadow: 0 2px 12px #0004; }
 .toolbar { bottom: 8px; left: 50%; translate: -50%; display: flex; gap: 2px; padding: 4px; }
+.toolbar > div { display: flex; }
+.toolbar > div + div { padding-left: 2px; border-left: 1px solid #fff3; }
+.toolbar [aria-pressed="true"] { background: #ffffff2e; }
+.toolbar .paint { padding-inline: 7px; }
+.toolbar .paint svg { color: var(--paint); fill: var(--paint); scale: 1.2; }
+.paint-cherry { --paint: #f5407c; }
+.paint-marigold { --paint: #ff8a30; }
+.paint-lemon { --paint: #ffdc38; }
+.paint-sky { --paint: #22b4f2; }
+.paint-violet { --paint: #9d5cf2; }
+
+/* On a phone the buttons keep their words only for screen readers. */
+@media (max-width: 720px) {
+  .toolbar button { padding-inline: 8px; min-width: 0; }
+  .toolbar .paint { padding-inline: 5px; }
+  .toolbar span { position: absolute; width: 1px; overflow: hidden; clip-path: inset(50%); }
+}

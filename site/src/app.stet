@@ -3,15 +3,18 @@ import browser
 import gpu
 import graphics
 import shading { Vec2, sqrt, vec2 }
+import widgets/tooltips
 import ./controls { Toolbar }
 import ./draw/scene
 import ./draw/scenery { Scenery }
+import ./hand { Tool }
 import ./session { Request, Session }
 import ./weather { step_seconds }
 
 var screen: HTMLCanvasElement? = none
 var has_gpu: Bool? = none
 var painted: Scenery? = none
+var tool = Tool.roll
 var requests: List<Request> = []
 
 // A browser may take its GPU away, as after a long sleep. Only the scenery is lost with it.
@@ -47,6 +50,7 @@ task play {
       unspent -= step_seconds
     }
 
+    @tool = session.hand.tool
     draw(canvas, session)
   }
 }
@@ -77,7 +81,8 @@ view Page() {
       on.pointerup={@requests.push(:release)}
       on.pointercancel={@requests.push(:release)}
     ></canvas>
-    <Toolbar on.request={@requests.push(value)}/>
+    <Toolbar tool={@tool} on.request={@requests.push(value)}/>
+    <tooltips.Tooltips/>
     if @has_gpu == false { <p>"This page needs WebGPU."</p> }
   </main>
 }

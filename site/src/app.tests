@@ -120,3 +120,16 @@ test "daisies follow the thaw, and then snow falls by lamplight and covers the l
   expect lawn.count(is_dusky) > 400 and lawn.any(is_white)
   expect count_near(tab, 345, 30, 4, seen => seen.r > 240) > 5
 }
+
+test "the tools pour a stroke of paint, and scatter leaves" {
+  set_time_limit(5m)
+  tab = open_yard()
+  tab.click("Pour violet")
+  drag_through(tab, [(250, 425), (450, 425)])
+  tab.pointer_up()
+  expect tab.attribute("Pour violet", "aria-pressed") == "true"
+  expect is_violet(color(tab, 350, 425)) and count_near(tab, 590, 420, 10, is_warm) == 0
+  tab.click("Scatter")
+  drag_through(tab, [(590, 420)])
+  expect count_near(tab, 590, 420, 10, is_warm) > 12
+}

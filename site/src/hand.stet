@@ -1,30 +1,53 @@
 // What the player does in the yard.
 import shading { Vec2, vec2 }
+import ./rules/cell { Paint }
 import ./world { World }
+
+pub type Tool = roll | scatter | pour(Paint)
 
 // `held` is the number of the ball that's being pushed, and `heading` is the way it was last
 // pushed.
 pub type Hand {
+  pub tool: Tool = :roll,
   pub at: Vec2 = Vec2.zero(),
   pub readonly is_pressed: Bool = false,
   pub readonly held: Size? = none,
   pub readonly heading: Vec2 = vec2(0, -1),
+  last_at: Vec2 = Vec2.zero(),
+  steps_pressed: Size = 0,
+  handfuls: Size = 0,
 }
 
 pub fn Hand.new() -> Hand { Hand {} }
 
 // A quick tap may be over before the next step, so a press acts at once.
 pub fn Hand.press(edit self, edit world: World) {
-  @is_pressed = true
+  (@is_pressed, @last_at, @steps_pressed) = (true, @at, 0)
   @step(edit world)
 }
 
-pub fn Hand.release(edit self) { (@is_pressed, @held) = (false, none) }
+pub fn Hand.release(edit self) {
+  if @is_pressed and @tool == :scatter { @handfuls += 1 }
+  (@is_pressed, @held) = (false, none)
+}
 
 pub fn Hand.step(edit self, edit world: World) {
   if not @is_pressed { return }
   world.prolong_winter()
-  @roll(edit world)
+  match @tool {
+    :roll => @roll(edit world)
+    :scatter => if @steps_pressed % 3 == 0 { world.sprinkle(@at, @handfuls) }
+    :pour(paint) => @pour(edit world, paint)
+  }
+
+  @last_at = @at
+  @steps_pressed += 1
+}
+
+// Paint falls all along the way that the hand has come, so that a quick stroke has no gaps.
+fn Hand.pour(self, edit world: World, paint: Paint) {
+  drops = ((@at - @last_at).length() / 2).to_int_clamped(1, 500)
+  for k in 1..=drops { world.pour(paint, @last_at.mix(@at, F32(k) / F32(drops))) }
 }
 
 // An empty hand takes the ball that's under it, or else tries to pack a new one.

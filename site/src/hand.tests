@@ -26,3 +26,10 @@ test "a press in the powder, or off the lawn, packs nothing" {
   hand.press(edit world)
   expect world.balls.is_empty()
 }
+
+test "scattering stops when the yard has 2,000 things" {
+  var world = World(lawn, 1), hand = Hand()
+  hand.tool = :scatter
+  for _ in 0..2100 { hand.press(edit world) }
+  expect world.ledger.scattered.size == 2000
+}

@@ -6,6 +6,11 @@ import ./rules/cell { Kind, Thing }
 import ./rules/ledger { Ledger }
 import ./yard { Yard }
 
+// Things never leave the yard, so the player's supply has to end somewhere.
+pub const most_things = 2000
+
+const handfuls: [Kind; 5] = [:maple_leaf, :pebble, :birch_leaf, :berry, :cone]
+
 data Patch { kind: Kind, count: Size, center: Vec2, spread: F32 }
 
 // Each kind lies in patches of its own, so that a ball gathers them in runs, and each run melts out
@@ -30,6 +35,13 @@ fn patches(yard: Yard) -> List<Patch> {
 
 pub fn strew(edit ledger: Ledger, yard: Yard, edit dice: Dice) {
   for patch in patches(yard) { patch.scatter(edit ledger, yard, edit dice) }
+}
+
+// Drops one thing from the player's hand. Each handful is of the next kind.
+pub fn sprinkle(edit ledger: Ledger, yard: Yard, edit dice: Dice, at: Vec2, handful: Size) {
+  if ledger.scattered.size >= most_things { return }
+  patch = Patch { kind: handfuls[handful % handfuls.size], count: 1, center: at, spread: 7 }
+  patch.scatter(edit ledger, yard, edit dice)
 }
 
 fn Patch.scatter(self, edit ledger: Ledger, yard: Yard, edit dice: Dice) {

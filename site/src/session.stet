@@ -1,6 +1,6 @@
 // One person's visit: the world, their hand in it, and how it's laid out in their window.
 import shading { Vec2, smoothstep }
-import ./hand { Hand }
+import ./hand { Hand, Tool }
 import ./layout { Layout }
 import ./slicer { Slicer }
 import ./weather { Season }
@@ -8,7 +8,14 @@ import ./world { World }
 import ./yard { Yard }
 
 // What the page can ask for. Places are in CSS pixels.
-pub type Request = point(Vec2) | press(Vec2) | release | open_slice | close_slice | begin(Season)
+pub type Request =
+  | point(Vec2)
+  | press(Vec2)
+  | release
+  | choose(Tool)
+  | open_slice
+  | close_slice
+  | begin(Season)
 
 // A press that strays no more than this many pixels is a tap.
 const tap_slack = 6
@@ -42,6 +49,7 @@ pub fn Session.handle(edit self, request: Request) {
     :point(at) => @point(at)
     :press(at) => @press(at)
     :release => @release()
+    :choose(tool) => @hand.tool = tool
     :open_slice => @slicer.open(@slicer.ball)
     :close_slice => @slicer.close()
     :begin(season) => @world.begin(season)
@@ -59,7 +67,7 @@ fn Session.press(edit self, at: Vec2) {
   if @pointer_on_slice() is not none {
     @slicer.open(@slicer.ball)
   } else {
-    if @world.ball_under(@hand.at) is not none { @tap = at }
+    if @hand.tool == :roll and @world.ball_under(@hand.at) is not none { @tap = at }
     @hand.press(edit @world)
   }
 }

@@ -6,6 +6,7 @@ import ./dice { Dice }
 import ./litter
 import ./paint { Spill }
 import ./prints { Prints }
+import ./rules/cell { Paint }
 import ./rules/ledger { Ledger }
 import ./thaw { Thaw }
 import ./weather { Season, Weather, step_seconds }
@@ -52,6 +53,14 @@ pub fn World.let_children_in(edit self) {
     at = @yard.size() * share
     @children.push(Child { at, heading, goal: at })
   }
+}
+
+pub fn World.pour(edit self, color: Paint, at: Vec2) {
+  paint.pour(edit @ledger, @yard, color, @dice.near(at, 2), @dice.between(3, 6))
+}
+
+pub fn World.sprinkle(edit self, at: Vec2, handful: Size) {
+  litter.sprinkle(edit @ledger, @yard, edit @dice, at, handful)
 }
 
 // ## The balls
