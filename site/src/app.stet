@@ -7,14 +7,15 @@ import widgets/tooltips
 import ./controls { Toolbar }
 import ./draw/scene
 import ./draw/scenery { Scenery }
-import ./hand { Tool }
+import ./readout { Readout }
 import ./session { Request, Session }
+import ./signs { Heading, SliceCaption }
 import ./weather { step_seconds }
 
 var screen: HTMLCanvasElement? = none
 var has_gpu: Bool? = none
 var painted: Scenery? = none
-var tool = Tool.roll
+var shown = Readout {}
 var requests: List<Request> = []
 
 // A browser may take its GPU away, as after a long sleep. Only the scenery is lost with it.
@@ -50,7 +51,7 @@ task play {
       unspent -= step_seconds
     }
 
-    @tool = session.hand.tool
+    @shown = Readout.of(session)
     draw(canvas, session)
   }
 }
@@ -81,8 +82,15 @@ view Page() {
       on.pointerup={@requests.push(:release)}
       on.pointercancel={@requests.push(:release)}
     ></canvas>
-    <Toolbar tool={@tool} on.request={@requests.push(value)}/>
+    if @has_gpu == true {
+      <Heading hint={@shown.hint} tally={@shown.tally}/>
+      if @shown.caption is some(caption) {
+        <SliceCaption caption={caption} on.close={@requests.push(:close_slice)}/>
+      }
+      <Toolbar shown={@shown} on.request={@requests.push(value)}/>
+    } else if @has_gpu == false {
+      <p class="apology">"This page needs WebGPU."</p>
+    }
     <tooltips.Tooltips/>
-    if @has_gpu == false { <p>"This page needs WebGPU."</p> }
   </main>
 }

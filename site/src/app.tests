@@ -1,4 +1,4 @@
-import test_tabs { open_tab, wait }
+import test_tabs { css, open_tab, wait }
 import ./looking {
   color, count_near, drag_through, is_dark, is_dusky, is_gold, is_green, is_leafy, is_navy, is_red,
   is_shaded_snow, is_sky_blue, is_stony, is_white, is_violet, is_warm, is_watery, open_yard, point,
@@ -132,4 +132,24 @@ test "the tools pour a stroke of paint, and scatter leaves" {
   tab.click("Scatter")
   drag_through(tab, [(590, 420)])
   expect count_near(tab, 590, 420, 10, is_warm) > 12
+}
+
+test "the page shows a tally that adds up, and a caption for an open slice" {
+  set_time_limit(5m)
+  tab = open_yard()
+  tab.set_gpu_drawing(false)
+  expect tab.is_visible("Drag on sunny snow to roll a ball. Tap a ball to slice it.")
+  tab.click("Slice")
+  wait(2s)
+  expect tab.has_text(css(".caption"), "cm across")
+    and tab.has_text(css(".caption"), "1 lost mitten")
+  tab.click("Close")
+  tab.click("Thaw")
+  wait(3s)
+  expect tab.count(css(".caption")) == 0
+  expect tab.is_visible("The thaw has come. What was gathered last drops first.")
+
+  figures = tab.texts(css(".tally b")).filter_map(text => text.replace(",", "").to_int())
+  [lawn, rolled, melted, fallen] = figures else panic("the tally should have four figures")
+  expect lawn + rolled + melted == fallen and lawn > melted > rolled > 0
 }

@@ -1,10 +1,12 @@
 // The buttons that lie over the picture.
 import icons { Icon }
-import ./hand { Tool }
+import ./readout { Readout }
 import ./rules/cell { Paint }
 import ./session { Request }
 
-pub view Toolbar(tool: Tool, on.request: Request) {
+pub view Toolbar(shown: Readout, on.request: Request) {
+  (tool, is_sliced) = (shown.tool, shown.caption is not none)
+
   <footer class="toolbar panel">
     <div role="group" aria-label="Tools">
       <button class="ghost" aria-pressed={tool == :roll} on.click={on.request(:choose(:roll))}>
@@ -28,6 +30,16 @@ pub view Toolbar(tool: Tool, on.request: Request) {
           <Icon name={icons.droplet}/>
         </button>
       }
+    </div>
+    <div>
+      <button
+        class="ghost"
+        aria-pressed={is_sliced}
+        disabled={not shown.can_slice}
+        on.click={on.request(:toggle_slice)}
+      >
+        <Icon name={icons.shell}/><span>"Slice"</span>
+      </button>
     </div>
     <div role="group" aria-label="Weather">
       <button class="ghost" on.click={on.request(:begin(:snowfall))}>

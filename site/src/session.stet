@@ -13,7 +13,7 @@ pub type Request =
   | press(Vec2)
   | release
   | choose(Tool)
-  | open_slice
+  | toggle_slice
   | close_slice
   | begin(Season)
 
@@ -50,7 +50,7 @@ pub fn Session.handle(edit self, request: Request) {
     :press(at) => @press(at)
     :release => @release()
     :choose(tool) => @hand.tool = tool
-    :open_slice => @slicer.open(@slicer.ball)
+    :toggle_slice => if @slicer.is_open { @slicer.close() } else { @slicer.open(@slicer.ball) }
     :close_slice => @slicer.close()
     :begin(season) => @world.begin(season)
   }

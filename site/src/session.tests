@@ -31,7 +31,7 @@ test "a press on the plate opens it, and packs no ball under it" {
 
 test "the slice closes when the last ball has melted" {
   var session = with_a_ball()
-  session.handle(:open_slice)
+  session.handle(:toggle_slice)
   session.handle(:begin(:thaw))
   while not session.world.balls.is_empty() {
     expect session.slicer.is_open

@@ -1,0 +1,21 @@
+import shading { vec2 }
+import ./rules/cell { Thing }
+import ./rules/spiral { Layer }
+
+test "a caption gives a ball's size, and counts what's in it" {
+  var sliced = Spiral()
+  sliced.wind(Layer { from: 0, snow: 100_000, dye: none, things: [] })
+  expect contents_of(sliced) == "No leaves or pebbles"
+  things = [Kind.berry, Kind.maple_leaf, Kind.berry].map(kind => Thing { kind, look: 0 })
+  sliced.wind(Layer { from: 1, snow: 50_000, dye: none, things })
+  expect size_of(sliced) == "100 cm across, 150 kg"
+  expect contents_of(sliced) == "1 maple leaf, 2 berries"
+}
+
+test "a press in the powder is explained for as long as it lasts" {
+  var visit = Session(vec2(800, 500), 1)
+  visit.handle(:press(vec2(150, 120)))
+  expect hint(visit) == "There isn't enough damp snow here. Try in the sun."
+  visit.handle(:release)
+  expect hint(visit) == "Drag on sunny snow to roll a ball. Tap a ball to slice it."
+}
