@@ -26,8 +26,9 @@ canvas { position: fixed; inset: 0; width: 100%; height: 100%; touch-action: non
 .toolbar > div { display: flex; }
 .toolbar > div + div { padding-left: 2px; border-left: 1px solid #fff3; }
 .toolbar [aria-pressed="true"] { background: #ffffff2e; }
-.toolbar .paint { padding-inline: 7px; }
-.toolbar .paint svg { color: var(--paint); fill: var(--paint); scale: 1.2; }
+.toolbar button:has(.paint) { padding-inline: 7px; }
+.paint + span { display: none; }
+.toolbar .paint { color: var(--paint); fill: var(--paint); scale: 1.2; }
 .paint-cherry { --paint: #f5407c; }
 .paint-marigold { --paint: #ff8a30; }
 .paint-lemon { --paint: #ffdc38; }
@@ -39,6 +40,6 @@ canvas { position: fixed; inset: 0; width: 100%; height: 100%; touch-action: non
 /* On a phone the buttons keep their words only for screen readers. */
 @media (max-width: 720px) {
   .toolbar button { padding-inline: 8px; min-width: 0; }
-  .toolbar .paint { padding-inline: 5px; }
-  .toolbar span { position: absolute; width: 1px; overflow: hidden; clip-path: inset(50%); }
+  .toolbar button:has(.paint) { padding-inline: 5px; }
+  .toolbar span { display: none; }
 }

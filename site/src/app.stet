@@ -7,8 +7,9 @@ import widgets/tooltips
 import ./controls { Toolbar }
 import ./draw/scene
 import ./draw/scenery { Scenery }
+import ./input
 import ./readout { Readout }
-import ./session { Request, Session }
+import ./session { Session }
 import ./signs { Heading, SliceCaption }
 import ./weather { step_seconds }
 
@@ -16,7 +17,6 @@ var screen: HTMLCanvasElement? = none
 var has_gpu: Bool? = none
 var painted: Scenery? = none
 var shown = Readout {}
-var requests: List<Request> = []
 
 // A browser may take its GPU away, as after a long sleep. Only the scenery is lost with it.
 task find_gpu {
@@ -43,7 +43,7 @@ task play {
     unspent = min(unspent + F32(now - last_frame) / 1000, 6.25 * step_seconds)
     last_frame = now
     session.window = size_of(canvas)
-    for request in @requests.take() { session.handle(request) }
+    for request in input.take_requests() { session.handle(request) }
     if @has_gpu != true { continue }
 
     while unspent >= step_seconds {
@@ -60,8 +60,6 @@ fn size_of(canvas: HTMLCanvasElement) -> Vec2 {
   vec2(F32(max(canvas.client_width, 1)), F32(max(canvas.client_height, 1)))
 }
 
-fn place_of(event: PointerEvent) -> Vec2 { vec2(F32(event.x), F32(event.y)) }
-
 fn draw(canvas: HTMLCanvasElement, session: Session) {
   graphics.resize_to_display(canvas)
   pixels_per_cell =
@@ -72,22 +70,22 @@ fn draw(canvas: HTMLCanvasElement, session: Session) {
 }
 
 view Page() {
-  <main class="dark">
+  <main class="dark" on.keydown={input.press_key(event)} on.keyup={input.release_key(event)}>
     <canvas
       role="img"
-      aria-label="A snowy yard, seen from above"
+      aria-label="A snowy yard, seen from above. Drag or hold the arrow keys to roll a snowball, and press N to start another."
       on.mount={@screen = element}
-      on.pointerdown={@requests.push(:press(place_of(event)))}
-      on.pointermove={@requests.push(:point(place_of(event)))}
-      on.pointerup={@requests.push(:release)}
-      on.pointercancel={@requests.push(:release)}
+      on.pointerdown={input.press_pointer(event)}
+      on.pointermove={input.move_pointer(event)}
+      on.pointerup={input.release_pointer(event)}
+      on.pointercancel={input.release_pointer(event)}
     ></canvas>
     if @has_gpu == true {
       <Heading hint={@shown.hint} tally={@shown.tally}/>
       if @shown.caption is some(caption) {
-        <SliceCaption caption={caption} on.close={@requests.push(:close_slice)}/>
+        <SliceCaption caption={caption} on.close={input.request(:close_slice)}/>
       }
-      <Toolbar shown={@shown} on.request={@requests.push(value)}/>
+      <Toolbar shown={@shown} on.request={input.request(value)}/>
     } else if @has_gpu == false {
       <p class="apology">"This page needs WebGPU."</p>
     }

@@ -2,7 +2,7 @@ import test_tabs { css, open_tab, wait }
 import ./looking {
   color, count_near, drag_through, is_dark, is_dusky, is_gold, is_green, is_leafy, is_navy, is_red,
   is_shaded_snow, is_sky_blue, is_stony, is_white, is_violet, is_warm, is_watery, open_yard, point,
-  skip,
+  skip, unseen,
 }
 
 with test_tabs
@@ -152,4 +152,26 @@ test "the page shows a tally that adds up, and a caption for an open slice" {
   figures = tab.texts(css(".tally b")).filter_map(text => text.replace(",", "").to_int())
   [lawn, rolled, melted, fallen] = figures else panic("the tally should have four figures")
   expect lawn + rolled + melted == fallen and lawn > melted > rolled > 0
+}
+
+test "the keys alone can roll a ball and slice it" {
+  set_time_limit(5m)
+  tab = open_yard()
+  unseen(tab, () => {
+    for key in ["right", "up"] {
+      tab.key_down(key)
+      wait(2s)
+      tab.key_up(key)
+      wait(1s)
+    }
+  })
+
+  expect is_green(color(tab, 500, 403))
+
+  tab.set_gpu_drawing(false)
+  for (key, captions) in [("c", 1), ("escape", 0)] {
+    tab.press(key)
+    wait(1s)
+    expect tab.count(css(".caption")) == captions
+  }
 }

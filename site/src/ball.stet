@@ -11,6 +11,9 @@ pub const density: F32 = 150
 // The track that a ball peels is this share of its width.
 const grip: F32 = 0.74
 
+// The rate at which a ball loses its speed, per second.
+const rolling_drag: F32 = 3
+
 const handful_radius: F32 = 3
 const fewest_cells_to_pack = 14
 
@@ -80,7 +83,7 @@ pub fn Ball.roll(edit self, edit ledger: Ledger, yard: Yard) {
   @velocity = if @velocity.length() < 0.05 {
     Vec2.zero()
   } else {
-    @velocity * (1 - step_seconds * 3)
+    @velocity * (1 - step_seconds * rolling_drag)
   }
 
   travel = yard.keep_inside(@at + @velocity * step_seconds, @radius) - @at

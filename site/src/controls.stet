@@ -1,53 +1,77 @@
-// The buttons that lie over the picture.
+// The buttons that lie over the picture, and the keys that do the same jobs.
 import icons { Icon }
+import shading { Vec2, vec2 }
+import widgets/shortcuts { Command }
 import ./readout { Readout }
 import ./rules/cell { Paint }
 import ./session { Request }
 
-pub view Toolbar(shown: Readout, on.request: Request) {
-  (tool, is_sliced) = (shown.tool, shown.caption is not none)
+const roll = Command { id: Request.choose(:roll), label: "Roll", keys: "r" }
+const scatter = Command { id: Request.choose(:scatter), label: "Scatter", keys: "l" }
+const slice = Command { id: Request.toggle_slice, label: "Slice", keys: "c" }
+const close = Command { id: Request.close_slice, label: "Close", keys: "escape" }
+const new_ball = Command { id: Request.leave_ball, label: "New ball", keys: "n" }
+const snow = Command { id: Request.begin(:snowfall), label: "Snow", keys: "s" }
+const thaw = Command { id: Request.begin(:thaw), label: "Thaw", keys: "t" }
 
+fn pour(paint: Paint) -> Command<Request> {
+  Command { id: Request.choose(:pour(paint)), label: "Pour {paint.name}", keys: "{Int(paint) + 1}" }
+}
+
+pub const commands: List<Command<Request>> =
+  [roll, scatter, slice, close, new_ball, snow, thaw] + Paint.all.map(pour)
+
+pub table arrow_of(key: Str) -> Vec2? {
+  "ArrowLeft"  => vec2(-1, 0)
+  "ArrowRight" => vec2(1, 0)
+  "ArrowUp"    => vec2(0, -1)
+  "ArrowDown"  => vec2(0, 1)
+  else         => none
+}
+
+pub view Toolbar(shown: Readout, on.request: Request) {
   <footer class="toolbar panel">
     <div role="group" aria-label="Tools">
-      <button class="ghost" aria-pressed={tool == :roll} on.click={on.request(:choose(:roll))}>
-        <Icon name={icons.hand}/><span>"Roll"</span>
-      </button>
-      <button
-        class="ghost"
-        aria-pressed={tool == :scatter}
-        on.click={on.request(:choose(:scatter))}
-      >
-        <Icon name={icons.leaf}/><span>"Scatter"</span>
-      </button>
+      <Button command={roll} aria-pressed={shown.tool == :roll} on.run={on.request(value)}>
+        <Icon name={icons.hand}/>
+      </Button>
+      <Button command={scatter} aria-pressed={shown.tool == :scatter} on.run={on.request(value)}>
+        <Icon name={icons.leaf}/>
+      </Button>
       for paint in Paint.all {
-        <button
-          class="ghost paint paint-{paint.name}"
-          aria-label="Pour {paint.name}"
-          data-tip="Pour {paint.name}"
-          aria-pressed={tool == :pour(paint)}
-          on.click={on.request(:choose(:pour(paint)))}
-        >
-          <Icon name={icons.droplet}/>
-        </button>
+        is_chosen = shown.tool == :pour(paint)
+        <Button command={pour(paint)} aria-pressed={is_chosen} on.run={on.request(value)}>
+          <Icon name={icons.droplet} class="paint paint-{paint.name}"/>
+        </Button>
       }
     </div>
     <div>
-      <button
-        class="ghost"
-        aria-pressed={is_sliced}
+      <Button
+        command={slice}
+        aria-pressed={shown.caption is not none}
         disabled={not shown.can_slice}
-        on.click={on.request(:toggle_slice)}
+        on.run={on.request(value)}
       >
-        <Icon name={icons.shell}/><span>"Slice"</span>
-      </button>
+        <Icon name={icons.shell}/>
+      </Button>
     </div>
     <div role="group" aria-label="Weather">
-      <button class="ghost" on.click={on.request(:begin(:snowfall))}>
-        <Icon name={icons.snowflake}/><span>"Snow"</span>
-      </button>
-      <button class="ghost" on.click={on.request(:begin(:thaw))}>
-        <Icon name={icons.sun}/><span>"Thaw"</span>
-      </button>
+      <Button command={snow} on.run={on.request(value)}><Icon name={icons.snowflake}/></Button>
+      <Button command={thaw} on.run={on.request(value)}><Icon name={icons.sun}/></Button>
     </div>
   </footer>
+}
+
+view Button(command: Command<Request>, children: view(), on.run: Request, ...button) {
+  <button
+    class="ghost"
+    aria-label={command.label}
+    data-tip={command.label}
+    data-tip-keys={command.keys.upper_ascii()}
+    on.click={on.run(command.id)}
+    ...
+  >
+    children()
+    <span>{command.label}</span>
+  </button>
 }

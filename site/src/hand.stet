@@ -9,16 +9,17 @@ pub type Tool = roll | scatter | pour(Paint)
 // pushed.
 pub type Hand {
   pub tool: Tool = :roll,
-  pub at: Vec2 = Vec2.zero(),
+  pub at: Vec2,
   pub readonly is_pressed: Bool = false,
   pub readonly held: Size? = none,
   pub readonly heading: Vec2 = vec2(0, -1),
+  last_held: Size? = none,
   last_at: Vec2 = Vec2.zero(),
   steps_pressed: Size = 0,
   handfuls: Size = 0,
 }
 
-pub fn Hand.new() -> Hand { Hand {} }
+pub fn Hand.new(at: Vec2 = Vec2.zero()) -> Hand { Hand { at } }
 
 // A quick tap may be over before the next step, so a press acts at once.
 pub fn Hand.press(edit self, edit world: World) {
@@ -28,7 +29,25 @@ pub fn Hand.press(edit self, edit world: World) {
 
 pub fn Hand.release(edit self) {
   if @is_pressed and @tool == :scatter { @handfuls += 1 }
+  @last_held = @held else @last_held
   (@is_pressed, @held) = (false, none)
+}
+
+// The arrow keys keep the hand just ahead of the ball that it had last, or else move it at about
+// the same speed.
+pub fn Hand.steer(edit self, edit world: World, toward: Vec2) {
+  if not @is_pressed and @tool == :roll { @held = @last_held }
+  ahead = if world.ball(@held) is some(ball) { ball.at + toward * 7 } else { @at + toward * 0.6 }
+  @at = world.yard.keep_inside(ahead, 0)
+  if not @is_pressed { @press(edit world) }
+}
+
+// Steps aside from the last ball, so that the arrow keys start a new one.
+pub fn Hand.leave_ball(edit self, world: World) {
+  @release()
+  if world.ball(@last_held.take()) is some(ball) {
+    @at = ball.at + (world.yard.size() / 2 - ball.at).normalize_or_zero() * (ball.radius + 12)
+  }
 }
 
 pub fn Hand.step(edit self, edit world: World) {

@@ -1,5 +1,5 @@
 // One person's visit: the world, their hand in it, and how it's laid out in their window.
-import shading { Vec2, smoothstep }
+import shading { Vec2, smoothstep, vec2 }
 import ./hand { Hand, Tool }
 import ./layout { Layout }
 import ./slicer { Slicer }
@@ -12,6 +12,8 @@ pub type Request =
   | point(Vec2)
   | press(Vec2)
   | release
+  | steer(Vec2)
+  | leave_ball
   | choose(Tool)
   | toggle_slice
   | close_slice
@@ -26,18 +28,20 @@ const head_start_steps = 9 * 60
 // `tap` is where a ball was pressed, until the pointer strays from there.
 pub type Session {
   pub readonly world: World,
-  pub readonly hand: Hand = Hand(),
+  pub readonly hand: Hand,
   pub readonly slicer: Slicer = Slicer(),
   pub window: Vec2,
   pointer: Vec2 = Vec2.zero(),
   tap: Vec2? = none,
+  steering: Vec2? = none,
 }
 
 pub fn Session.new(window: Vec2, seed: Int) -> Session {
   var world = World(Yard.shaped_for(window.x / window.y), seed)
   world.let_children_in()
   for _ in 0..head_start_steps { world.step() }
-  Session { world, window }
+  hand = Hand(at: world.yard.size() * vec2(0.5, 0.85))
+  Session { world, hand, window }
 }
 
 pub fn Session.layout(self) -> Layout {
@@ -49,6 +53,8 @@ pub fn Session.handle(edit self, request: Request) {
     :point(at) => @point(at)
     :press(at) => @press(at)
     :release => @release()
+    :steer(toward) => @steer(toward)
+    :leave_ball => @hand.leave_ball(@world)
     :choose(tool) => @hand.tool = tool
     :toggle_slice => if @slicer.is_open { @slicer.close() } else { @slicer.open(@slicer.ball) }
     :close_slice => @slicer.close()
@@ -77,6 +83,11 @@ fn Session.release(edit self) {
   @hand.release()
 }
 
+fn Session.steer(edit self, toward: Vec2) {
+  was_steering = replace(edit @steering, toward.normalize()) is not none
+  if was_steering and @steering is none { @hand.release() }
+}
+
 // Where the pointer is, in cells from the center of the slice, if it's on the plate.
 fn Session.pointer_on_slice(self) -> Vec2? {
   ball = try @world.ball(@slicer.ball)
@@ -86,6 +97,7 @@ fn Session.pointer_on_slice(self) -> Vec2? {
 }
 
 pub fn Session.step(edit self) {
+  if @steering is some(toward) { @hand.steer(edit @world, toward) }
   @hand.step(edit @world)
   @world.step()
   @slicer.step(@world, @hand.held, @pointer_on_slice())

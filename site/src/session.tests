@@ -1,5 +1,3 @@
-import shading { vec2 }
-
 fn run(edit session: Session, seconds: Int) {
   for _ in 0..seconds * 60 { session.step() }
 }
@@ -39,4 +37,23 @@ test "the slice closes when the last ball has melted" {
   }
 
   expect not session.slicer.is_open
+}
+
+test "one arrow key after another pushes the same ball, until it's left" {
+  var session = Session(vec2(800, 500), 1), pushed = List<Size?>()
+  pause = each(0, 1)
+  for toward in [vec2(1, 0), vec2(0, -1), vec2(-1, 0)] {
+    session.handle(:steer(toward))
+    run(edit session, 1)
+    pushed.push(session.hand.held)
+    session.handle(:steer(Vec2.zero()))
+    run(edit session, pause)
+  }
+
+  expect pushed.all(number => number == 2)
+
+  session.handle(:leave_ball)
+  session.handle(:steer(vec2(-1, 0)))
+  run(edit session, 1)
+  expect session.hand.held is some(other) and other != 2
 }
