@@ -1,4 +1,4 @@
-import test_tabs { css, open_tab, wait }
+import test_tabs { becomes_true, css, open_tab, wait }
 import ./looking {
   color, count_near, drag_through, is_dark, is_dusky, is_gold, is_green, is_leafy, is_navy, is_red,
   is_shaded_snow, is_sky_blue, is_stony, is_white, is_violet, is_warm, is_watery, open_yard, point,
@@ -174,4 +174,34 @@ test "the keys alone can roll a ball and slice it" {
     wait(1s)
     expect tab.count(css(".caption")) == captions
   }
+}
+
+test "on a phone everything fits, and a second finger doesn't take the ball from the first" {
+  set_time_limit(5m)
+  tab = open_yard(width: 360, height: 740)
+  for panel in tab.bounding_boxes(css(".panel")) { expect 0 <= panel.x <= 360 - panel.width }
+  unseen(tab, () => {
+    tab.finger_down(css("canvas"), 200, 650)
+    wait(200ms)
+    tab.finger_down(css("canvas"), 300, 480, finger: 2)
+    tab.finger_up(finger: 2)
+    tab.finger_move(css("canvas"), 100, 630)
+    wait(2s)
+  })
+
+  expect is_green(color(tab, 150, 640)) and is_white(color(tab, 300, 480))
+}
+
+test "the yard is as it was after the GPU has been lost and found" {
+  set_time_limit(5m)
+  tab = open_yard()
+  drag_through(tab, [(340, 430), (590, 430)])
+  tab.pointer_up()
+
+  // Drawing stays on, since the page has to paint its scenery again.
+  tab.lose_gpu()
+  expect becomes_true(1s, () => not tab.is_visible("Thaw"))
+  expect becomes_true(10s, () => tab.is_visible("Thaw"))
+  wait(200ms)
+  expect is_green(color(tab, 490, 430)) and is_white(color(tab, 250, 430))
 }

@@ -2,8 +2,8 @@
 import shading { Camera2d, Vec2, mix, vec2 }
 import ./yard { Yard }
 
-// The buttons take up this much of the bottom of the window, and a slice's caption needs this much
-// room below it.
+// The room that style.css gives to the words and the buttons.
+const signs_height = 70
 const toolbar_height = 60
 const caption_height = 90
 
@@ -18,11 +18,18 @@ fn Layout.is_wide(self) -> Bool { @window.x > @window.y }
 
 // The part of the yard that the window shows, in cells.
 pub fn Layout.yard_camera(self) -> Camera2d {
-  room = @window.mix(@window * (if @is_wide() { vec2(0.53, 1) } else { vec2(1, 0.44) }), @openness)
+  (share, top) = if @is_wide() {
+    (vec2(0.53, 1), vec2(0, 0))
+  } else {
+    (vec2(1, 0.47), vec2(0, signs_height))
+  }
+
+  room = @window.mix(@window * share - top, @openness)
+  center = top * @openness + room / 2
   hedge_shown = mix(11, 19, @openness)
   cells_per_pixel = ((@yard.size() + 2 * hedge_shown) / room).max_abs_component()
   Camera2d {
-    top_left: (@yard.size() - room * cells_per_pixel) / 2,
+    top_left: @yard.size() / 2 - center * cells_per_pixel,
     size: @window * cells_per_pixel,
   }
 }
@@ -55,7 +62,7 @@ fn Layout.corner_plate(self) -> Disc {
 }
 
 pub fn Layout.open_plate(self) -> Disc {
-  top_left = @window * (if @is_wide() { vec2(0.55, 0.06) } else { vec2(0, 0.44) })
+  top_left = @window * (if @is_wide() { vec2(0.55, 0.06) } else { vec2(0, 0.48) })
   room = @window - vec2(0, toolbar_height + caption_height) - top_left
   Disc { center: top_left + room / 2, radius: max(min(room.x, room.y) * 0.47, 30) }
 }
