@@ -44,9 +44,21 @@ pub fn sprinkle(edit ledger: Ledger, yard: Yard, edit dice: Dice, at: Vec2, hand
   patch.scatter(edit ledger, yard, edit dice)
 }
 
+// Somewhere in one of this kind's patches.
+pub fn place_for(kind: Kind, yard: Yard, edit dice: Dice) -> Vec2 {
+  require kind != :pot
+
+  patch = dice.pick(patches(yard).filter(patch => patch.kind == kind))
+  patch.any_place(yard, edit dice)
+}
+
+fn Patch.any_place(self, yard: Yard, edit dice: Dice) -> Vec2 {
+  yard.keep_inside(dice.near(@center, @spread), 3)
+}
+
 fn Patch.scatter(self, edit ledger: Ledger, yard: Yard, edit dice: Dice) {
   for _ in 0..@count {
-    at = yard.keep_inside(dice.near(@center, @spread), 3)
+    at = @any_place(yard, edit dice)
     ledger.scatter(yard.cell_at(at), Thing { kind: @kind, look: dice.bits() })
   }
 }

@@ -15,7 +15,7 @@ pub fn color_of(paint: Paint) -> Rgb { colors[Int(paint)] }
 pub fn paint_in(pot: Thing) -> Paint { Paint.all[Int(pot.look) % Paint.all.size] }
 
 // Where each pot begins, as a share of the lawn's size.
-table first_place(paint: Paint) -> Vec2 {
+pub table first_place(paint: Paint) -> Vec2 {
   :cherry   => vec2(0.39, 0.5)
   :marigold => vec2(0.14, 0.52)
   :lemon    => vec2(0.63, 0.25)

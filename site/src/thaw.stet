@@ -20,7 +20,7 @@ pub fn ring_radius(radius: F32) -> F32 { 1 + radius * (1.6 + radius * 0.06) }
 pub data Stain { at: Vec2, along: Vec2, paint: Paint, strength: F32 }
 
 // The ledger has this thing on its cell already, but it's shown on its way until `progress` is 1.
-pub data Slide { thing: Thing, cell: Size, from: Vec2, progress: F32 = 0 }
+pub data Slide { thing: Thing, cell: Size, from: Vec2, seconds: F32 = 1, progress: F32 = 0 }
 
 pub type Thaw { pub readonly stains: List<Stain> = [], pub readonly slides: List<Slide> = [] }
 
@@ -61,9 +61,11 @@ fn Thaw.shed_layer(edit self, edit ball: Ball, edit ledger: Ledger, yard: Yard) 
   }
 }
 
+pub fn Thaw.show_slides(edit self, take slides: List<Slide>) { @slides.append(slides) }
+
 // Stains last until new snow washes them out.
 pub fn Thaw.step(edit self, is_snowing: Bool) {
-  for edit slide in @slides { slide.progress += step_seconds }
+  for edit slide in @slides { slide.progress += step_seconds / slide.seconds }
   @slides.retain(slide => slide.progress < 1)
   if is_snowing {
     for edit stain in @stains { stain.strength -= step_seconds / 6 }

@@ -10,6 +10,7 @@ import ./rules/cell { Paint }
 import ./rules/ledger { Ledger }
 import ./thaw { Thaw }
 import ./weather { Season, Weather, step_seconds }
+import ./wind
 import ./yard { Yard }
 
 // These run from 0 to 1, and follow the season gradually. `dusk` is the dark of a snowfall, `frost`
@@ -93,6 +94,10 @@ pub fn World.push(edit self, number: Size, velocity: Vec2) {
 pub fn World.prolong_winter(edit self) { @weather.prolong_winter() }
 
 pub fn World.begin(edit self, season: Season) {
+  if @weather.season == :spring and season == :snowfall {
+    @thaw.show_slides(wind.blow(edit @ledger, @yard, edit @dice))
+  }
+
   @weather.begin(season)
   if season == :winter { @spills = paint.tip_pots(@ledger, @yard) }
 }

@@ -43,11 +43,12 @@ pub fn Figure.new(thing: Thing, at: Vec2, scale: F32 = 1) -> Figure {
 
 // Each is a little off its cell's center, which hides the grid.
 pub fn on_lawn(world: World) -> List<Figure> {
+  slides = Map.of(world.thaw.slides, slide => ((slide.cell, slide.thing), slide))
   var figures = List<Figure>()
   for number, cell in world.ledger.cells {
     for thing in cell.things {
       resting = Figure(thing, world.yard.center_of(number) + direction(F32(thing.look)) * 0.3)
-      slide = world.thaw.slides.first_where(slide => slide.cell == number and slide.thing == thing)
+      slide = slides.get((number, thing))
       figures.push(if slide is some(moving) { resting.partway(moving) } else { resting })
     }
   }

@@ -74,6 +74,14 @@ pub fn Ledger.scatter(edit self, at: Size, thing: Thing) {
   @scattered.push(thing)
 }
 
+pub fn Ledger.move_thing(edit self, from: Size, position: Size, to: Size) {
+  require from < @cells.size and to < @cells.size
+  require position < @cells[from].things.size
+
+  thing = @cells[from].things.remove(position)
+  @cells[to].things.push(thing)
+}
+
 // ## The balls
 
 // Returns the number of an empty spiral for a new ball. One that has melted away is used again.
