@@ -57,3 +57,44 @@ test "one arrow key after another pushes the same ball, until it's left" {
   run(edit session, 1)
   expect session.hand.held is some(other) and other != 2
 }
+
+type Gesture =
+  | press(u8, u8)
+  | point(u8, u8)
+  | release
+  | steer(i8, i8)
+  | leave
+  | slice
+  | choose(Tool)
+  | begin(Season)
+
+// The places reach well past each edge of the window.
+fn Gesture.request(self) -> Request {
+  match self {
+    :press(x, y) => :press(vec2(F32(x) * 4, F32(y) * 3) - 100)
+    :point(x, y) => :point(vec2(F32(x) * 4, F32(y) * 3) - 100)
+    :release => :release
+    :steer(x, y) => :steer(vec2(F32(x), F32(y)))
+    :leave => :leave_ball
+    :slice => :toggle_slice
+    :choose(tool) => :choose(tool)
+    :begin(season) => :begin(season)
+  }
+}
+
+test "whatever the player does, each ball stays on the lawn and matches its spiral" (
+  gestures: List<(Gesture, u8)>,
+) {
+  set_time_limit(5m)
+  var session = with_a_ball()
+  for (gesture, steps) in gestures {
+    session.handle(gesture.request())
+    for _ in 0..=steps { session.step() }
+    (balls, spirals) = (session.world.balls, session.world.ledger.spirals)
+    expect balls.size == spirals.count(spiral => spiral.snow > 0)
+    for ball in balls {
+      expect ball.spots.size == spirals[ball.spiral].layers.size
+      expect session.world.yard.keep_inside(ball.at, ball.radius - 1) == ball.at
+    }
+  }
+}

@@ -1,6 +1,6 @@
 // Where all of the snow is, and everything that lies in it. Other modules can only change a Ledger
 // through these methods, so its rules hold whatever the weather, the children or the player do.
-import ./cell { Cell, Dye, Grams, Percent, Thing, sticky_dampness }
+import ./cell { Cell, Dye, Grams, Percent, Thing }
 import ./spiral { Layer, Spiral }
 
 // `scattered` lists every thing that was ever put in the yard.
@@ -29,6 +29,12 @@ spec fn same_except<T: Equal>(now: [T], before: [T], changed: Int) -> Bool {
   now.size == before.size and every k in 0..now.size { k == changed or now[k] == before[k] }
 }
 
+spec fn only_lawn_changed(now: Ledger, before: Ledger) -> Bool {
+  now.spirals == before.spirals
+    and now.meltwater == before.meltwater
+    and now.fallen == before.fallen
+}
+
 pub fn Ledger.new(cell_count: Size) -> Ledger { Ledger { cells: List.filled(cell_count, Cell {}) } }
 
 // ## The lawn
@@ -36,6 +42,7 @@ pub fn Ledger.new(cell_count: Size) -> Ledger { Ledger { cells: List.filled(cell
 pub fn Ledger.snow_on(edit self, at: Size, snow: Grams) {
   require at < @cells.size
   claim @fallen == old @fallen + snow and @cells[at].snow == old @cells[at].snow + snow
+  claim @spirals == old @spirals and @meltwater == old @meltwater
 
   @cells[at].snow += snow
   @fallen += snow
@@ -45,7 +52,7 @@ pub fn Ledger.snow_on(edit self, at: Size, snow: Grams) {
 pub fn Ledger.melt_cell(edit self, at: Size, most: Grams) {
   require at < @cells.size
   claim @cells[at].snow == max(old @cells[at].snow - most, 0)
-  claim @fallen == old @fallen
+  claim @fallen == old @fallen and @spirals == old @spirals
 
   melted = min(most, @cells[at].snow)
   @cells[at].snow -= melted
@@ -55,6 +62,7 @@ pub fn Ledger.melt_cell(edit self, at: Size, most: Grams) {
 
 pub fn Ledger.set_dampness(edit self, at: Size, dampness: Percent) {
   require at < @cells.size
+  claim only_lawn_changed(self, old self)
 
   @cells[at].dampness = dampness
 }
@@ -62,6 +70,7 @@ pub fn Ledger.set_dampness(edit self, at: Size, dampness: Percent) {
 // Only snow takes a dye.
 pub fn Ledger.set_dye(edit self, at: Size, dye: Dye?) {
   require at < @cells.size
+  claim only_lawn_changed(self, old self)
 
   if @cells[at].snow > 0 { @cells[at].dye = dye }
 }
@@ -69,6 +78,7 @@ pub fn Ledger.set_dye(edit self, at: Size, dye: Dye?) {
 pub fn Ledger.scatter(edit self, at: Size, thing: Thing) {
   require at < @cells.size
   claim @cells[at].things == old @cells[at].things + [thing]
+  claim only_lawn_changed(self, old self)
 
   @cells[at].things.push(thing)
   @scattered.push(thing)
@@ -77,6 +87,7 @@ pub fn Ledger.scatter(edit self, at: Size, thing: Thing) {
 pub fn Ledger.move_thing(edit self, from: Size, position: Size, to: Size) {
   require from < @cells.size and to < @cells.size
   require position < @cells[from].things.size
+  claim only_lawn_changed(self, old self)
 
   thing = @cells[from].things.remove(position)
   @cells[to].things.push(thing)
@@ -87,6 +98,8 @@ pub fn Ledger.move_thing(edit self, from: Size, position: Size, to: Size) {
 // Returns the number of an empty spiral for a new ball. One that has melted away is used again.
 pub fn Ledger.empty_spiral(edit self) -> Size {
   claim result < @spirals.size and @spirals[result].layers.is_empty()
+  claim every k, ball in old @spirals { @spirals[k] == ball }
+  claim identical(self, Ledger { ..old self, spirals: @spirals })
 
   if @spirals.find_where(ball => ball.layers.is_empty()) is some(unused) { return unused }
   @spirals.push(Spiral())
@@ -98,7 +111,7 @@ pub fn Ledger.peel(edit self, ball: Size, at: Size) -> Bool {
   require ball < @spirals.size and at < @cells.size
   spec met = old @cells[at]
 
-  claim result == (met.snow > 0 and met.dampness >= sticky_dampness)
+  claim result == (met.snow > 0 and met.dampness >= 50)
   claim if not result { identical(self, old self) }
 
   // All that was on the cell becomes the ball's outermost layer.
