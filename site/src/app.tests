@@ -1,8 +1,8 @@
 import test_tabs { becomes_true, css, open_tab, wait }
 import ./looking {
-  color, count_near, drag_through, is_dark, is_dusky, is_gold, is_green, is_leafy, is_navy, is_red,
-  is_shaded_snow, is_sky_blue, is_stony, is_white, is_violet, is_warm, is_watery, open_yard, point,
-  skip, unseen,
+  around, color, count_near, drag_through, is_dark, is_dusky, is_gold, is_green, is_leafy, is_navy,
+  is_red, is_shaded_snow, is_sky_blue, is_stony, is_violet, is_warm, is_watery, is_white, open_yard,
+  point, skip, unseen,
 }
 
 with test_tabs
@@ -204,4 +204,37 @@ test "the yard is as it was after the GPU has been lost and found" {
   expect becomes_true(10s, () => tab.is_visible("Thaw"))
   wait(200ms)
   expect is_green(color(tab, 490, 430)) and is_white(color(tab, 250, 430))
+}
+
+test "paint and leaves show on a ball, then in its slice, and at last in a ring that flowers" {
+  set_time_limit(5m)
+  tab = open_yard()
+  tab.click("Pour violet")
+  drag_through(tab, [(200, 425), (400, 425)])
+  tab.pointer_up()
+  tab.click("Scatter")
+  drag_through(tab, [(460, 425)])
+  tab.pointer_up()
+
+  tab.click("Roll")
+  drag_through(tab, [(200, 425), (380, 425)])
+  expect count_near(tab, 380, 425, 8, is_violet) > 12
+  unseen(tab, () => {
+    point(tab, 510, 410)
+    wait(2s)
+  })
+
+  expect count_near(tab, 510, 410, 12, is_red) > 3
+  expect around(tab, 712, 352, 60).any(is_red)
+
+  tab.pointer_up()
+  tab.click("Thaw")
+  skip(tab, 32s)
+  expect around(tab, 510, 410, 48).count(is_warm) > 20
+  inner_ring = around(tab, 510, 410, 26)
+  expect inner_ring.count(is_violet) > 40
+  skip(tab, 14s)
+
+  // The crocuses add their golden hearts.
+  expect around(tab, 510, 410, 26).count(is_warm) > inner_ring.count(is_warm)
 }

@@ -25,12 +25,6 @@ pub fn color(tab: BrowserTab, x: Int, y: Int) -> TestColor {
   tab.color_at(css("canvas"), F64(x), F64(y))
 }
 
-pub fn is_white(seen: TestColor) -> Bool { min(seen.r, min(seen.g, seen.b)) > 215 }
-
-pub fn is_shaded_snow(seen: TestColor) -> Bool { 150 < seen.r < 210 and seen.b > seen.r + 25 }
-
-pub fn is_green(seen: TestColor) -> Bool { seen.g > seen.r + 15 and seen.g > seen.b + 10 }
-
 // How many of 25 points in a square around (x, y) have a color that passes the test.
 pub fn count_near(
   tab: BrowserTab,
@@ -44,13 +38,13 @@ pub fn count_near(
     .count(passes)
 }
 
-pub fn is_leafy(seen: TestColor) -> Bool { seen.r + 15 < seen.g < 150 and seen.g > seen.b }
-
-pub fn is_warm(seen: TestColor) -> Bool { seen.r > seen.b + 70 }
-
-pub fn is_stony(seen: TestColor) -> Bool { 60 < seen.g < 180 and (seen.r - seen.b).abs() < 35 }
-
-pub fn is_sky_blue(seen: TestColor) -> Bool { seen.b > seen.r + 80 and seen.g > seen.r + 40 }
+// The colors of 60 points on a circle.
+pub fn around(tab: BrowserTab, x: F64, y: F64, radius: F64) -> List<TestColor> {
+  List.filled_by(60, k => {
+    angle = F64(k * 6).to_radians()
+    tab.color_at(css("canvas"), x + angle.cos() * radius, y + angle.sin() * radius)
+  })
+}
 
 pub fn point(tab: BrowserTab, x: Int, y: Int) { tab.point_at(css("canvas"), F64(x), F64(y)) }
 
@@ -65,6 +59,22 @@ pub fn drag_through(tab: BrowserTab, points: [(Int, Int)]) {
     }
   })
 }
+
+// ## Colors
+
+pub fn is_white(seen: TestColor) -> Bool { min(seen.r, min(seen.g, seen.b)) > 215 }
+
+pub fn is_shaded_snow(seen: TestColor) -> Bool { 150 < seen.r < 210 and seen.b > seen.r + 25 }
+
+pub fn is_green(seen: TestColor) -> Bool { seen.g > seen.r + 15 and seen.g > seen.b + 10 }
+
+pub fn is_leafy(seen: TestColor) -> Bool { seen.r + 15 < seen.g < 150 and seen.g > seen.b }
+
+pub fn is_warm(seen: TestColor) -> Bool { seen.r > seen.b + 70 }
+
+pub fn is_stony(seen: TestColor) -> Bool { 60 < seen.g < 180 and (seen.r - seen.b).abs() < 35 }
+
+pub fn is_sky_blue(seen: TestColor) -> Bool { seen.b > seen.r + 80 and seen.g > seen.r + 40 }
 
 pub fn is_red(seen: TestColor) -> Bool { seen.r > seen.g + 90 and seen.r > seen.b + 90 }
 
