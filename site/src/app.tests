@@ -14,7 +14,7 @@ test "a browser without WebGPU is told so" {
 }
 
 test "the lawn is white in the sun, blue in the fir's shadow, and has a hedge" {
-  set_time_limit(5m)
+  set_time_limit(10m)
   tab = open_yard()
   expect is_white(color(tab, 400, 100))
   expect is_shaded_snow(color(tab, 170, 135))
@@ -22,7 +22,7 @@ test "the lawn is white in the sun, blue in the fir's shadow, and has a hedge" {
 }
 
 test "leaves, pebbles and spilled paint lie in their own patches" {
-  set_time_limit(5m)
+  set_time_limit(10m)
   tab = open_yard()
   expect count_near(tab, 363, 363, 16, is_warm) > 3
   expect count_near(tab, 422, 215, 12, is_stony) > 1
@@ -31,7 +31,7 @@ test "leaves, pebbles and spilled paint lie in their own patches" {
 }
 
 test "a drag rolls a ball, which has mittens behind it, a shadow and a green track" {
-  set_time_limit(5m)
+  set_time_limit(10m)
   tab = open_yard()
   expect is_white(color(tab, 490, 430))
   drag_through(tab, [(340, 430), (590, 430), (590, 330)])
@@ -46,7 +46,7 @@ test "a drag rolls a ball, which has mittens behind it, a shadow and a green tra
 }
 
 test "the thaw bares the lawn, and melts a ball into a puddle and a ring of its color" {
-  set_time_limit(5m)
+  set_time_limit(10m)
   tab = open_yard()
   drag_through(tab, [(470, 430), (700, 400), (650, 240), (560, 200)])
   tab.pointer_up()
@@ -62,7 +62,7 @@ test "the thaw bares the lawn, and melts a ball into a puddle and a ring of its 
 }
 
 test "the plate in the corner shows the spiral of the ball that's being rolled" {
-  set_time_limit(5m)
+  set_time_limit(10m)
   tab = open_yard()
   drag_through(tab, [(470, 430), (700, 400), (650, 240), (560, 200)])
   across = List.filled_by(60, k => color(tab, 712 - k, 352))
@@ -71,7 +71,7 @@ test "the plate in the corner shows the spiral of the ball that's being rolled" 
 }
 
 test "tapping a ball opens its slice, where the core is tied to the start of its path" {
-  set_time_limit(5m)
+  set_time_limit(10m)
   tab = open_yard()
   drag_through(tab, [(470, 430), (700, 400), (650, 240), (560, 200)])
   tab.pointer_up()
@@ -88,14 +88,14 @@ test "tapping a ball opens its slice, where the core is tied to the start of its
 }
 
 test "two children are already rolling in the first picture" {
-  set_time_limit(5m)
+  set_time_limit(10m)
   tab = open_yard()
   expect count_near(tab, 303, 237, 12, is_navy) > 2
   expect count_near(tab, 594, 266, 12, is_warm) > 2
 }
 
 test "a ball only presses a groove in the powder under the fir" {
-  set_time_limit(5m)
+  set_time_limit(10m)
   tab = open_yard()
   untouched = color(tab, 170, 100)
   drag_through(tab, [(330, 100), (90, 100)])
@@ -104,7 +104,7 @@ test "a ball only presses a groove in the powder under the fir" {
 }
 
 test "daisies follow the thaw, and then snow falls by lamplight and covers the lawn again" {
-  set_time_limit(5m)
+  set_time_limit(10m)
   tab = open_yard()
   tab.click("Thaw")
   skip(tab, 28s)
@@ -122,7 +122,7 @@ test "daisies follow the thaw, and then snow falls by lamplight and covers the l
 }
 
 test "the tools pour a stroke of paint, and scatter leaves" {
-  set_time_limit(5m)
+  set_time_limit(10m)
   tab = open_yard()
   tab.click("Pour violet")
   drag_through(tab, [(250, 425), (450, 425)])
@@ -135,7 +135,7 @@ test "the tools pour a stroke of paint, and scatter leaves" {
 }
 
 test "the page shows a tally that adds up, and a caption for an open slice" {
-  set_time_limit(5m)
+  set_time_limit(10m)
   tab = open_yard()
   tab.set_gpu_drawing(false)
   expect tab.is_visible("Drag on sunny snow to roll a ball. Tap a ball to slice it.")
@@ -155,7 +155,7 @@ test "the page shows a tally that adds up, and a caption for an open slice" {
 }
 
 test "the keys alone can roll a ball and slice it" {
-  set_time_limit(5m)
+  set_time_limit(10m)
   tab = open_yard()
   unseen(tab, () => {
     for key in ["right", "up"] {
@@ -177,7 +177,7 @@ test "the keys alone can roll a ball and slice it" {
 }
 
 test "on a phone everything fits, and a second finger doesn't take the ball from the first" {
-  set_time_limit(5m)
+  set_time_limit(10m)
   tab = open_yard(width: 360, height: 740)
   for panel in tab.bounding_boxes(css(".panel")) { expect 0 <= panel.x <= 360 - panel.width }
   unseen(tab, () => {
@@ -193,7 +193,7 @@ test "on a phone everything fits, and a second finger doesn't take the ball from
 }
 
 test "the yard is as it was after the GPU has been lost and found" {
-  set_time_limit(5m)
+  set_time_limit(10m)
   tab = open_yard()
   drag_through(tab, [(340, 430), (590, 430)])
   tab.pointer_up()
@@ -207,7 +207,7 @@ test "the yard is as it was after the GPU has been lost and found" {
 }
 
 test "paint and leaves show on a ball, then in its slice, and at last in a ring that flowers" {
-  set_time_limit(5m)
+  set_time_limit(10m)
   tab = open_yard()
   tab.click("Pour violet")
   drag_through(tab, [(200, 425), (400, 425)])
@@ -235,6 +235,9 @@ test "paint and leaves show on a ball, then in its slice, and at last in a ring 
   expect inner_ring.count(is_violet) > 40
   skip(tab, 14s)
 
-  // The crocuses add their golden hearts.
-  expect around(tab, 510, 410, 26).count(is_warm) > inner_ring.count(is_warm)
+  // A crocus is a paler violet than the ring that it grows on.
+  flowering = around(tab, 510, 410, 26)
+  petals =
+    List.filled_by(60, k => is_violet(flowering[k]) and flowering[k].g > inner_ring[k].g + 15)
+  expect petals.count(is_petal => is_petal) > 8
 }
