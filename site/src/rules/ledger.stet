@@ -18,6 +18,12 @@ pub type Ledger {
     @cells.sum(cell => copies(cell.things, thing)) + @spirals.sum(ball => wound_copies(ball, thing))
       == copies(@scattered, thing)
   }
+  // Neither sum can be made to balance by changing its total, even by a method that's added later.
+  claim every method except [snow_on] { @fallen == old @fallen }
+  claim every method except [scatter] { @scattered == old @scattered }
+  // Meltwater never freezes again, and only peeling and melting change what's in a ball.
+  claim every method { @meltwater >= old @meltwater }
+  claim every method except [peel, melt_layer] { only_gains_empty(@spirals, old @spirals) }
 
 spec fn copies(things: [Thing], thing: Thing) -> Int { things.count(other => other == thing) }
 
@@ -29,19 +35,34 @@ spec fn same_except<T: Equal>(now: [T], before: [T], changed: Int) -> Bool {
   now.size == before.size and every k in 0..now.size { k == changed or now[k] == before[k] }
 }
 
+spec fn same_snow(now: Cell, before: Cell) -> Bool { now == Cell { ..before, things: now.things } }
+
+spec fn only_gains_empty(now: [Spiral], before: [Spiral]) -> Bool {
+  now.size >= before.size and every k, ball in now {
+    if k < before.size { ball == before[k] } else { ball.layers.is_empty() }
+  }
+}
+
 spec fn only_lawn_changed(now: Ledger, before: Ledger) -> Bool {
   now.spirals == before.spirals
     and now.meltwater == before.meltwater
     and now.fallen == before.fallen
 }
 
-pub fn Ledger.new(cell_count: Size) -> Ledger { Ledger { cells: List.filled(cell_count, Cell {}) } }
+pub fn Ledger.new(cell_count: Size) -> Ledger {
+  claim result.cells.size == cell_count and result.spirals.is_empty()
+  claim result.fallen == 0 and result.scattered.is_empty()
+
+  Ledger { cells: List.filled(cell_count, Cell {}) }
+}
 
 // ## The lawn
 
 pub fn Ledger.snow_on(edit self, at: Size, snow: Grams) {
   require at < @cells.size
   claim @fallen == old @fallen + snow and @cells[at].snow == old @cells[at].snow + snow
+  claim @cells[at] == Cell { ..old @cells[at], snow: @cells[at].snow }
+  claim same_except(@cells, old @cells, at)
   claim @spirals == old @spirals and @meltwater == old @meltwater
 
   @cells[at].snow += snow
@@ -52,6 +73,8 @@ pub fn Ledger.snow_on(edit self, at: Size, snow: Grams) {
 pub fn Ledger.melt_cell(edit self, at: Size, most: Grams) {
   require at < @cells.size
   claim @cells[at].snow == max(old @cells[at].snow - most, 0)
+  claim @cells[at] == Cell { ..old @cells[at], snow: @cells[at].snow, dye: @cells[at].dye }
+  claim same_except(@cells, old @cells, at)
   claim @fallen == old @fallen and @spirals == old @spirals
 
   melted = min(most, @cells[at].snow)
@@ -62,7 +85,8 @@ pub fn Ledger.melt_cell(edit self, at: Size, most: Grams) {
 
 pub fn Ledger.set_dampness(edit self, at: Size, dampness: Percent) {
   require at < @cells.size
-  claim only_lawn_changed(self, old self)
+  claim @cells[at] == Cell { ..old @cells[at], dampness }
+  claim only_lawn_changed(self, old self) and same_except(@cells, old @cells, at)
 
   @cells[at].dampness = dampness
 }
@@ -70,7 +94,9 @@ pub fn Ledger.set_dampness(edit self, at: Size, dampness: Percent) {
 // Only snow takes a dye.
 pub fn Ledger.set_dye(edit self, at: Size, dye: Dye?) {
   require at < @cells.size
-  claim only_lawn_changed(self, old self)
+  spec before = old @cells[at]
+  claim @cells[at] == if before.snow > 0 { Cell { ..before, dye } } else { before }
+  claim only_lawn_changed(self, old self) and same_except(@cells, old @cells, at)
 
   if @cells[at].snow > 0 { @cells[at].dye = dye }
 }
@@ -78,7 +104,9 @@ pub fn Ledger.set_dye(edit self, at: Size, dye: Dye?) {
 pub fn Ledger.scatter(edit self, at: Size, thing: Thing) {
   require at < @cells.size
   claim @cells[at].things == old @cells[at].things + [thing]
-  claim only_lawn_changed(self, old self)
+  claim @scattered == old @scattered + [thing]
+  claim only_lawn_changed(self, old self) and same_except(@cells, old @cells, at)
+  claim same_snow(@cells[at], old @cells[at])
 
   @cells[at].things.push(thing)
   @scattered.push(thing)
@@ -87,6 +115,16 @@ pub fn Ledger.scatter(edit self, at: Size, thing: Thing) {
 pub fn Ledger.move_thing(edit self, from: Size, position: Size, to: Size) {
   require from < @cells.size and to < @cells.size
   require position < @cells[from].things.size
+  spec pile = old @cells[from].things
+
+  // The thing leaves its pile and lands on top of the other, and nothing else moves.
+  claim @cells.size == old @cells.size
+  claim every k, before in old @cells {
+    left = if k == from { pile[..position] + pile[position + 1..] } else { before.things }
+    same_snow(@cells[k], before)
+      and @cells[k].things == if k == to { left + [pile[position]] } else { left }
+  }
+
   claim only_lawn_changed(self, old self)
 
   thing = @cells[from].things.remove(position)
@@ -139,6 +177,7 @@ pub fn Ledger.melt_layer(edit self, ball: Size, onto: Size) -> Layer {
   // What was gathered last is released first, even among the things of one layer.
   claim old @spirals[ball].layers == @spirals[ball].layers + [result]
   claim @cells[onto].things == old @cells[onto].things + result.things.reversed()
+  claim same_snow(@cells[onto], old @cells[onto])
   claim same_except(@cells, old @cells, onto) and same_except(@spirals, old @spirals, ball)
   claim @fallen == old @fallen and @meltwater == old @meltwater + result.snow
 

@@ -43,3 +43,11 @@ test "dye stays in the snow until the last of it melts" {
   ledger.melt_cell(0, 69)
   expect ledger.cells[0].dye is none and ledger.meltwater == 70
 }
+
+test "a thing that's moved lands once, on top of its new pile" {
+  var ledger = small_lawn(80)
+  for (at, thing) in [(0, leaf), (0, pebble), (1, berry)] { ledger.scatter(at, thing) }
+  ledger.move_thing(0, 0, 1)
+  expect ledger.cells[0].things == [pebble] and ledger.cells[1].things == [berry, leaf]
+  expect ledger.scattered == [leaf, pebble, berry]
+}
