@@ -12,6 +12,9 @@ const shrink_rate: F32 = 0.5
 // Turning by this much for each layer spreads any run of layers evenly round a ring.
 const golden_angle: F32 = 2.399963
 
+// Whatever lands within this many cells of the hedge is hidden under it.
+const hedge_overhang: F32 = 3
+
 // What leaves a ball of this radius slides off its side, and comes to rest this far from its
 // center.
 pub fn ring_radius(radius: F32) -> F32 { 1 + radius * (1.6 + radius * 0.06) }
@@ -43,9 +46,12 @@ fn Thaw.shed_layer(edit self, edit ball: Ball, edit ledger: Ledger, yard: Yard) 
   // Things take their turns apart from the dye, so that even a few of them make a ring.
   has_things = ledger.spirals[ball.spiral].layers.last()?.things.is_empty() == false
   if has_things { ball.drops += 1 }
-  outward = direction(F32(if has_things { ball.drops } else { ball.spots.size }) * golden_angle)
-  at = ball.at + outward * ring_radius(ball.radius)
-  cell = yard.cell_at(yard.keep_inside(at, 3))
+  turn = direction(F32(if has_things { ball.drops } else { ball.spots.size }) * golden_angle)
+
+  // Where the hedge cuts a ring off, the layer goes to another part of the same ring.
+  offset = yard.turn_inside(ball.at, turn * ring_radius(ball.radius), hedge_overhang)
+  (at, outward) = (ball.at + offset, offset.normalize_or_zero())
+  cell = yard.cell_at(at)
   layer = ledger.melt_layer(ball.spiral, cell)
   for thing in layer.things {
     @slides.push(Slide { thing, cell, from: ball.at + outward * ball.radius })

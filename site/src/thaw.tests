@@ -41,6 +41,43 @@ test "each color leaves a whole ring, inside that of the color that was met afte
   }
 }
 
+// Nine pebbles in a row, each in a splash of paint, rolled up until the hedge stops the ball.
+fn rolled_to_the_hedge(edit ledger: Ledger) -> Ball {
+  for look in 1..=9 {
+    at = vec2(F32(look) * 20, 75)
+    ledger.scatter(lawn.cell_at(at), Thing { kind: :pebble, look: u16(look) })
+    pour(edit ledger, lawn, Paint.all[look % 5], at, 3)
+  }
+
+  var rolled = packed_at(edit ledger, 10)
+  for _ in 0..600 {
+    rolled.push(vec2(500, 0))
+    rolled.roll(edit ledger, lawn)
+  }
+
+  rolled
+}
+
+test "beside the hedge and in a corner, the latest finds still lie outermost, on their own color" {
+  var ledger = snowy(), thaw = Thaw(), rolled = rolled_to_the_hedge(edit ledger)
+  rolled.at = lawn.keep_inside(vec2(F32(each(200, 100, 0)), F32(each(75, 0, 150))), rolled.radius)
+  while rolled.radius > 0 { thaw.melt(edit rolled, edit ledger, lawn, 1) }
+
+  expect thaw.slides.map(slide => slide.thing.look) == [9, 8, 7, 6, 5, 4, 3, 2, 1]
+  distances = thaw.slides.map(slide => (lawn.center_of(slide.cell) - rolled.at).length())
+  for k in 1..9 { expect distances[k] < distances[k - 1] }
+  for slide in thaw.slides {
+    color = Paint.all[Int(slide.thing.look) % 5]
+    expect ledger.cells[slide.cell].things == [slide.thing]
+    expect thaw.stains.any(stain => stain.paint == color and lawn.cell_at(stain.at) == slide.cell)
+  }
+
+  for stain in thaw.stains {
+    expect (lawn.keep_inside(stain.at, 3) - stain.at).length() < 0.001
+    expect stain.along.cross((stain.at - rolled.at).normalize_or_zero()).abs().is_near(1, 0.001)
+  }
+}
+
 test "a ball doesn't melt in the cold" {
   var ledger = snowy(), thaw = Thaw(), rolled = packed_at(edit ledger, 10)
   for _ in 0..600 { thaw.melt(edit rolled, edit ledger, lawn, 0) }

@@ -37,6 +37,22 @@ pub fn Yard.keep_inside(self, at: Vec2, margin: F32) -> Vec2 {
   at.max(vec2(margin, margin)).min(@size() - margin)
 }
 
+// Turns an offset from `center` so that it ends at least `margin` from the hedge, or no nearer than
+// `center` is. It keeps its length, unless even the farthest corner is nearer than that.
+pub fn Yard.turn_inside(self, center: Vec2, offset: Vec2, margin: F32) -> Vec2 {
+  behind = (center - margin).max(Vec2.zero())
+  ahead = (@size() - margin - center).max(Vec2.zero())
+  room = behind.max(ahead)
+
+  // What doesn't fit along one axis is made up along the other.
+  least = vec2(room.y, room.x).map(other => sqrt(max(offset.length_squared() - other * other, 0)))
+  reach = offset.abs().max(least).min(room)
+  vec2(
+    if reach.x > ahead.x or (offset.x < 0 and reach.x <= behind.x) { -reach.x } else { reach.x },
+    if reach.y > ahead.y or (offset.y < 0 and reach.y <= behind.y) { -reach.y } else { reach.y },
+  )
+}
+
 pub fn Yard.cells_within(self, center: Vec2, radius: F32) -> List<Size> {
   (first, last) = (@cell_at(center - radius), @cell_at(center + radius))
   var found = List<Size>()
