@@ -31,6 +31,9 @@ pub fn Thaw.new() -> Thaw { Thaw {} }
 
 // Melts a ball for one step. `warmth` runs from 0 to 1.
 pub fn Thaw.melt(edit self, edit ball: Ball, edit ledger: Ledger, yard: Yard, warmth: F32) {
+  claim if warmth == 0 { identical(ledger, old ledger) }
+
+  if warmth == 0 { return }
   ball.softened += shrink_rate * warmth * step_seconds
   while ledger.spirals[ball.spiral].layers.last()?.snow is some(outermost) {
     smaller = radius_of(ledger.spirals[ball.spiral].snow - outermost)

@@ -83,3 +83,14 @@ test "a ball doesn't melt in the cold" {
   for _ in 0..600 { thaw.melt(edit rolled, edit ledger, lawn, 0) }
   expect ledger.meltwater == 0
 }
+
+// The new layers are thinner than the one that the thaw had begun to soften.
+test "once a thaw has been cut short, a ball keeps even the thinnest snow that it gathers" {
+  var ledger = snowy(), thaw = Thaw(), rolled = packed_at(edit ledger, 10)
+  thaw.melt(edit rolled, edit ledger, lawn, 1)
+  for at in 0..lawn.cell_count() { ledger.melt_cell(at, 69) }
+  roll_right(edit rolled, edit ledger, 30)
+  melted = ledger.meltwater
+  thaw.melt(edit rolled, edit ledger, lawn, 0)
+  expect ledger.meltwater == melted
+}
