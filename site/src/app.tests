@@ -87,6 +87,26 @@ test "tapping a ball opens its slice, where the core is tied to the start of its
   expect count_near(tab, 620, 190, 80, is_white) > 10
 }
 
+test "leaves show on one side of a slice, and pointing at them ties them to where they lay" {
+  set_time_limit(10m)
+  tab = open_yard()
+  tab.click("Scatter")
+  drag_through(tab, [(460, 425)])
+  tab.pointer_up()
+  tab.click("Roll")
+  drag_through(tab, [(700, 440), (340, 420)])
+  tab.pointer_up()
+  tab.click("Slice")
+  skip(tab, 1s)
+  expect count_near(tab, 592, 88, 10, is_warm) > 15 and count_near(tab, 648, 292, 10, is_warm) == 0
+
+  // In the yard, which has shrunk to make room, their ghosts lie on the track.
+  expect count_near(tab, 241, 338, 6, is_warm) > 12 and count_near(tab, 241, 338, 6, is_gold) == 0
+  point(tab, 592, 88)
+  wait(200ms)
+  expect is_gold(color(tab, 592, 88)) and count_near(tab, 241, 338, 6, is_gold) > 0
+}
+
 test "two children are already rolling in the first picture" {
   set_time_limit(10m)
   tab = open_yard()

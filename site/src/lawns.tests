@@ -1,8 +1,9 @@
 // Plain lawns for tests to roll on.
 import shading { vec2 }
 import ./ball { Ball, pack }
-import ./rules/cell { Percent }
+import ./rules/cell { Kind, Percent, Thing }
 import ./rules/ledger { Ledger }
+import ./rules/spiral { Layer }
 import ./yard { Yard }
 
 pub const lawn = Yard { columns: 200, rows: 150 }
@@ -27,4 +28,16 @@ pub fn roll_right(edit ball: Ball, edit ledger: Ledger, to_x: F32) {
     ball.push(vec2(500, 0))
     ball.roll(edit ledger, lawn)
   }
+}
+
+// A ball and its layers, once it has gathered a thing of each kind from x = 20, 40, 60 and so on.
+pub fn rolled_over(kinds: [Kind]) -> (Ball, List<Layer>) {
+  var ledger = snowy()
+  for k, kind in kinds {
+    ledger.scatter(lawn.cell_at(vec2(20 + F32(k) * 20, 75)), Thing { kind, look: u16(k) })
+  }
+
+  var rolled = packed_at(edit ledger, 10)
+  roll_right(edit rolled, edit ledger, 185)
+  (rolled, ledger.spirals[rolled.spiral].layers)
 }

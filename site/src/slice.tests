@@ -21,3 +21,10 @@ test "the band is dyed just where the ball crossed the paint" {
   expect dyes[0].a == 0 and dyes[2].a == 0
   expect dyes[1].a > 0.7 and dyes[1].b > dyes[1].r * 5
 }
+
+test "the band winds clockwise from the right, and is one width farther out at each turn" {
+  for (turns, toward) in [(1.0, vec2(1, 0)), (1.25, vec2(0, 1)), (2.5, vec2(-1, 0))] {
+    radius = F32(turns) * 1.45
+    expect (place_of(radius) - toward * radius).length() < 0.001
+  }
+}
