@@ -1,7 +1,8 @@
 // A snowball as a thing that rolls. What it's made of is kept in the ledger, as a spiral.
 import shading { Vec2, Vec3, direction, saturate, sqrt, vec2, vec3 }
 import ./rules/cell { Grams }
-import ./rules/ledger { Ledger }
+import ./rules/ledger { Ledger, same_except }
+import ./rules/spiral { Spiral }
 import ./weather { step_seconds }
 import ./yard { Yard }
 
@@ -59,8 +60,54 @@ pub data Ball {
   drops: Size = 0,
 }
 
+pub spec fn Ball.matches(self, spirals: [Spiral]) -> Bool {
+  @spiral < spirals.size and @spots.size == spirals[@spiral].layers.size
+}
+
+// Each ball has a spiral of its own, and each spiral that holds anything has a ball.
+pub spec fn are_paired(balls: [Ball], spirals: [Spiral]) -> Bool {
+  (every ball in balls { ball.matches(spirals) })
+    and balls.all_distinct(ball => ball.spiral)
+    and every number, wound in spirals {
+      wound.layers.is_empty() or any ball in balls { ball.spiral == number }
+    }
+}
+
+pub spec fn are_solid(balls: [Ball]) -> Bool {
+  every ball in balls { ball.spots.size > 0 }
+}
+
+// They may have moved, but they have the same insides.
+pub spec fn are_same_balls(now: [Ball], before: [Ball]) -> Bool {
+  now.size == before.size and every k, ball in now {
+    ball.spiral == before[k].spiral and ball.spots.size == before[k].spots.size
+  }
+}
+
+spec fn keeps_powder(now: Ledger, before: Ledger) -> Bool {
+  now.cells.size == before.cells.size and every k, met in before.cells {
+    if met.dampness < 50 { now.cells[k] == met }
+  }
+}
+
 // Packs a handful of snow into a new ball, if enough of it is damp.
 pub fn pack(edit ledger: Ledger, yard: Yard, at: Vec2) -> Ball? {
+  spec before = old ledger.spirals
+  claim keeps_powder(ledger, old ledger)
+  claim if result is none { identical(ledger, old ledger) }
+
+  // A new ball fills a spiral that was empty or is new, and leaves the others alone.
+  claim if result is some(packed) {
+    packed.matches(ledger.spirals)
+      and packed.spots.size > 0
+      and (packed.spiral >= before.size or before[packed.spiral].layers.is_empty())
+      and ledger.spirals.size >= before.size
+      and every k, wound in ledger.spirals {
+        k == packed.spiral
+          or if k < before.size { wound == before[k] } else { wound.layers.is_empty() }
+      }
+  }
+
   handful = yard.cells_within(at, handful_radius)
   if handful.count(cell => ledger.cells[cell].is_sticky()) < fewest_cells_to_pack { return none }
   var ball = Ball { spiral: ledger.empty_spiral(), at }
@@ -80,6 +127,13 @@ pub fn Ball.push(edit self, wanted: Vec2) {
 }
 
 pub fn Ball.roll(edit self, edit ledger: Ledger, yard: Yard) {
+  proved require @matches(ledger.spirals)
+  claim @matches(ledger.spirals) and @spiral == old @spiral
+  claim same_except(ledger.spirals, old ledger.spirals, @spiral)
+  claim keeps_powder(ledger, old ledger)
+  claim ledger.fallen == old ledger.fallen and ledger.meltwater == old ledger.meltwater
+  claim ledger.scattered == old ledger.scattered
+
   @velocity = if @velocity.length() < 0.05 {
     Vec2.zero()
   } else {
@@ -94,7 +148,22 @@ pub fn Ball.roll(edit self, edit ledger: Ledger, yard: Yard) {
 }
 
 fn Ball.gather(edit self, edit ledger: Ledger, yard: Yard, reach: F32) {
-  for cell in yard.cells_within(@at, reach) {
+  proved require @matches(ledger.spirals)
+  claim @matches(ledger.spirals) and @spiral == old @spiral
+  claim same_except(ledger.spirals, old ledger.spirals, @spiral)
+  claim keeps_powder(ledger, old ledger)
+  claim @spots.size > 0
+    or every cell in yard.cells_within(old @at, reach) { not (old ledger).cells[cell].is_sticky() }
+
+  covered = yard.cells_within(@at, reach)
+  for k, cell in covered {
+    invariant @matches(ledger.spirals) and @spiral == old @spiral
+    invariant same_except(ledger.spirals, old ledger.spirals, @spiral)
+    invariant keeps_powder(ledger, old ledger)
+    invariant @spots.size > 0 or identical(ledger, old ledger)
+    invariant @spots.size > 0
+      or every met in covered[..k] { not (old ledger).cells[met].is_sticky() }
+
     if not ledger.peel(@spiral, cell) { continue }
     @radius = radius_of(ledger.spirals[@spiral].snow)
     offset = (yard.center_of(cell) - @at) / reach * 0.9
@@ -105,6 +174,8 @@ fn Ball.gather(edit self, edit ledger: Ledger, yard: Yard, reach: F32) {
 
 // Balls that overlap move apart, and the lighter one gives way the most.
 pub fn jostle(edit balls: [Ball]) {
+  claim are_same_balls(balls, old balls)
+
   for k in 0..balls.size {
     for other in 0..k {
       apart = balls[k].at - balls[other].at

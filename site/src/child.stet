@@ -1,6 +1,6 @@
 // The neighbors' children, who roll balls of their own whether or not anyone joins in.
 import shading { Vec2, direction, sin, vec2 }
-import ./ball { Ball, pack }
+import ./ball { Ball, are_paired, are_same_balls, are_solid, pack }
 import ./dice { Dice }
 import ./rules/ledger { Ledger }
 import ./thaw { ring_radius }
@@ -36,6 +36,9 @@ pub fn Child.step(
   edit dice: Dice,
   may_roll: Bool,
 ) {
+  proved require are_paired(balls, ledger.spirals) and are_solid(balls)
+  claim are_paired(balls, ledger.spirals) and are_solid(balls)
+
   before = @at
   @seconds += step_seconds
   match @errand {
@@ -98,6 +101,9 @@ fn Child.start_ball(
   yard: Yard,
   edit dice: Dice,
 ) {
+  proved require are_paired(balls, ledger.spirals) and are_solid(balls)
+  claim are_paired(balls, ledger.spirals) and are_solid(balls)
+
   ball = pack(edit ledger, yard, @at + @heading * (arms_length + 2)) else return
   @goal = @choose_goal(ledger, yard, edit dice)
   @begin(:rolling(ball.spiral, dice.between(9, 12)))
@@ -105,6 +111,8 @@ fn Child.start_ball(
 }
 
 fn Child.roll(edit self, edit balls: [Ball], number: Size, wanted_radius: F32, yard: Yard) {
+  claim are_same_balls(balls, old balls)
+
   k = balls.find_where(ball => ball.spiral == number) else return @begin(:resting)
   @push(edit balls[k])
   is_finished = balls[k].radius >= wanted_radius and has_room(balls[k], balls, yard)

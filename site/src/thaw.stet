@@ -2,7 +2,7 @@
 import shading { Vec2, direction }
 import ./ball { Ball, radius_of }
 import ./rules/cell { Paint, Thing }
-import ./rules/ledger { Ledger }
+import ./rules/ledger { Ledger, same_except }
 import ./weather { step_seconds }
 import ./yard { Yard }
 
@@ -31,6 +31,15 @@ pub fn Thaw.new() -> Thaw { Thaw {} }
 
 // Melts a ball for one step. `warmth` runs from 0 to 1.
 pub fn Thaw.melt(edit self, edit ball: Ball, edit ledger: Ledger, yard: Yard, warmth: F32) {
+  proved require ball.matches(ledger.spirals)
+  claim ball.matches(ledger.spirals) and ball.spiral == old ball.spiral
+  claim same_except(ledger.spirals, old ledger.spirals, ball.spiral)
+  claim ledger.fallen == old ledger.fallen and ledger.meltwater >= old ledger.meltwater
+  claim ledger.scattered == old ledger.scattered
+
+  // What's left of a ball is its core, and in the cold that's all of it.
+  claim ledger.spirals[ball.spiral].layers
+    == (old ledger).spirals[ball.spiral].layers[..ball.spots.size]
   claim if warmth == 0 { identical(ledger, old ledger) }
 
   if warmth == 0 { return }

@@ -1,6 +1,6 @@
 // The whole yard, and everything that moves in it. Nothing here needs a GPU.
 import shading { Vec2, mix, saturate, vec2 }
-import ./ball { Ball, jostle, pack }
+import ./ball { Ball, are_paired, are_solid, jostle, pack }
 import ./child { Child }
 import ./dice { Dice }
 import ./litter
@@ -39,6 +39,15 @@ pub type World {
   spills: List<Spill>,
   dice: Dice,
 }
+  // What the ledger counts as rolled up is in the balls that can be seen, and none of them is
+  // hollow.
+  claim are_paired(@balls, @ledger.spirals)
+  claim are_solid(@balls)
+  // Only the player adds things to the yard, and nothing takes back meltwater or what fell.
+  claim every method except [sprinkle] { @ledger.scattered == old @ledger.scattered }
+  claim every method {
+    @ledger.meltwater >= old @ledger.meltwater and @ledger.fallen >= old @ledger.fallen
+  }
 
 pub fn World.new(yard: Yard, seed: Int) -> World {
   var ledger = Ledger(yard.cell_count()), dice = Dice(seed)
@@ -127,6 +136,8 @@ fn World.move_children(edit self) {
 fn World.move_balls(edit self) {
   jostle(edit @balls)
   for edit ball in @balls {
+    invariant are_paired(@balls, @ledger.spirals)
+
     ball.roll(edit @ledger, @yard)
     @prints.follow_ball(ball)
     @thaw.melt(edit ball, edit @ledger, @yard, @mood.warmth)

@@ -31,7 +31,7 @@ spec fn wound_copies(ball: Spiral, thing: Thing) -> Int {
   ball.layers.sum(layer => copies(layer.things, thing))
 }
 
-spec fn same_except<T: Equal>(now: [T], before: [T], changed: Int) -> Bool {
+pub spec fn same_except<T: Equal>(now: [T], before: [T], changed: Int) -> Bool {
   now.size == before.size and every k in 0..now.size { k == changed or now[k] == before[k] }
 }
 
