@@ -9,9 +9,19 @@ import ./draw/scene
 import ./draw/scenery { Scenery }
 import ./input
 import ./readout { Readout }
+import ./rules/ledger { Ledger }
 import ./session { Session }
 import ./signs { Heading, SliceCaption }
-import ./weather { step_seconds }
+import ./thaw { Thaw }
+import ./weather { Weather, step_seconds }
+import ./wind
+
+// Nothing on the page can get round the ledger's rules, as by dampening a cell so that it sticks.
+claim never uses Ledger.set_dampness except [Weather.new, Weather.step]
+claim never uses Ledger.snow_on except [Weather.new, Weather.step]
+claim never uses Ledger.melt_cell except [Weather.step]
+claim never uses Ledger.melt_layer except [Thaw.melt]
+claim never uses Ledger.move_thing except [wind.blow]
 
 var screen: HTMLCanvasElement? = none
 var has_gpu: Bool? = none
