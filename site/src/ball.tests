@@ -15,6 +15,26 @@ test "a rolling ball leaves a widening track, and keeps all of its snow" {
   expect ball.spots.size == ledger.spirals[0].layers.size
 }
 
+test "at each step, a ball peels just the damp cells that are under it, and notes where it was" {
+  var ledger = snowy(), ball = packed_at(edit ledger, 100)
+  for at in 0..lawn.cell_count() by 3 { ledger.set_dampness(at, 49) }
+  toward = each(vec2(500, 0), vec2(-300, 400))
+  for _ in 0..30 {
+    (before, reach, known) = (copy ledger.cells, ball.radius * 0.74, ball.spots.size)
+    ball.push(toward)
+    ball.roll(edit ledger, lawn)
+    under = List.filled_by(before.size, at => at).filter(at => {
+      center = vec2(F32(at % 200) + 0.5, F32(at / 200) + 0.5)
+      before[at].snow > 0 and at % 3 != 0 and (center - ball.at).length() <= reach
+    })
+
+    expect ledger.spirals[0].layers[known..].map(layer => layer.from) == under
+    expect ball.spots[known..].all(spot => spot.ball_at == ball.at)
+  }
+
+  expect ball.spots.size > 80
+}
+
 test "powder won't pack, and a ball crosses it without growing" {
   var ledger = snowy(), ball = packed_at(edit ledger, 10)
   for at in 0..lawn.cell_count() { ledger.set_dampness(at, 49) }

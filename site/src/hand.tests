@@ -1,4 +1,7 @@
 import ./lawns { lawn }
+import ./rules/cell { Kind }
+import ./weather { Season }
+import ./yard { Yard }
 
 fn drag(edit hand: Hand, edit world: World, from: Vec2, to: Vec2) {
   hand.at = from
@@ -32,4 +35,27 @@ test "scattering stops when the yard has 2,000 things" {
   hand.tool = :scatter
   for _ in 0..2100 { hand.press(edit world) }
   expect world.ledger.scattered.size == 2000
+}
+
+test "each handful is of one kind, and the next is of another" {
+  var world = World(lawn, 1), hand = Hand(at: vec2(100, 75))
+  hand.tool = :scatter
+  for kind in [Kind.maple_leaf, :pebble, :birch_leaf, :berry, :cone, :maple_leaf] {
+    known = world.ledger.scattered.size
+    hand.press(edit world)
+    for _ in 0..6 { hand.step(edit world) }
+    hand.release()
+    expect world.ledger.scattered[known..].map(thing => thing.kind) == [kind, kind, kind]
+  }
+}
+
+test "the thaw waits for a hand that's at work, and not for one that only hovers" {
+  var world = World(Yard { columns: 60, rows: 40 }, 1), hand = Hand(at: vec2(50, 10))
+  if each(true, false) { hand.press(edit world) }
+  for _ in 0..115 * 60 {
+    hand.step(edit world)
+    world.step()
+  }
+
+  expect world.weather.season == if hand.is_pressed { Season.winter } else { Season.thaw }
 }

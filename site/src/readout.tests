@@ -19,3 +19,25 @@ test "a press in the powder is explained for as long as it lasts" {
   visit.handle(:release)
   expect hint(visit) == "Drag on sunny snow to roll a ball. Tap a ball to slice it."
 }
+
+test "the caption is of the ball that was tapped" {
+  var visit = Session(vec2(800, 500), 1)
+  for _ in 0..2 {
+    visit.handle(:press(vec2(560, 430)))
+    visit.handle(:release)
+  }
+
+  // The first tap packed a handful, and the children's balls are far larger by now.
+  expect Readout.of(visit).caption?.size == "25 cm across, 2 kg"
+}
+
+test "the player is told just when there's nothing left to scatter" {
+  var visit = Session(vec2(800, 500), 1)
+  visit.handle(:choose(:scatter))
+  while visit.world.ledger.scattered.size < 2000 {
+    expect hint(visit) == "Drag to scatter things. Each handful is different."
+    visit.handle(:press(vec2(400, 250)))
+  }
+
+  expect hint(visit) == "Your pockets are empty."
+}

@@ -1,3 +1,5 @@
+import ./slice { place_of }
+
 fn run(edit session: Session, seconds: Int) {
   for _ in 0..seconds * 60 { session.step() }
 }
@@ -18,6 +20,33 @@ test "a tap on a ball slices it, and a drag doesn't" {
   session.handle(:point(vec2(560 + F32(moved), 430)))
   session.handle(:release)
   expect session.slicer.is_open == (moved == 2)
+}
+
+test "a tap slices the ball that's tapped, which stays open while others roll" {
+  var session = with_a_ball()
+  for number in [0, 2] {
+    tapped = session.layout().to_window(session.world.balls[number].at)
+    session.handle(:press(tapped))
+    session.handle(:release)
+    expect session.slicer.ball == number
+  }
+
+  run(edit session, 12)
+  expect session.world.balls.any(ball => ball.is_rolling())
+  expect session.slicer.is_open and session.slicer.ball == 2
+}
+
+test "the bead goes to the point of the spiral that's pointed at" {
+  var session = with_a_ball()
+  session.handle(:toggle_slice)
+  run(edit session, 1)
+  scale = session.layout().slice_scale(session.world.balls[2].radius)
+  for k in 1..=10 {
+    along = F32(k) * 0.6
+    session.handle(:point(session.layout().plate().center + place_of(along) * scale))
+    session.step()
+    expect session.slicer.bead.is_near(along, 0.001)
+  }
 }
 
 test "a press on the plate opens it, and packs no ball under it" {

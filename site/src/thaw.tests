@@ -78,6 +78,17 @@ test "beside the hedge and in a corner, the latest finds still lie outermost, on
   }
 }
 
+test "in the open, even nine things land on every side of the ball" {
+  var ledger = snowy(), thaw = Thaw(), rolled = rolled_to_the_hedge(edit ledger)
+  rolled.at = vec2(100, 75)
+  while rolled.radius > 0 { thaw.melt(edit rolled, edit ledger, lawn, 1) }
+
+  sides = thaw.slides.map(slide => (lawn.center_of(slide.cell) - rolled.at).normalize_or_zero())
+  for k in 0..12 {
+    expect sides.any(side => side.dot(direction(F32(k) * 0.52)) > 0.85)
+  }
+}
+
 test "a ball doesn't melt in the cold" {
   var ledger = snowy(), thaw = Thaw(), rolled = packed_at(edit ledger, 10)
   for _ in 0..600 { thaw.melt(edit rolled, edit ledger, lawn, 0) }

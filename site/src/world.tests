@@ -24,3 +24,31 @@ test "left alone, the yard has balls and rings year after year, and loses nothin
 
   expect world.ledger.spirals.size <= 6
 }
+
+test "a child lets go of a ball that's pushed" {
+  var world = World(lawn, 1)
+  world.let_children_in()
+  for _ in 0..60 { world.step() }
+  :rolling(number, _) = world.children[0].errand else panic("the child should be rolling by now")
+  world.push(number, vec2(5, 0))
+  expect world.children.map(one => one.errand is :resting) == [true, false]
+}
+
+test "a ball keeps its snow until a thaw, even through a snowfall" {
+  var world = World(lawn, 1)
+  expect world.pack(vec2(120, 60)) == 0
+  season = each(Season.snowfall, Season.winter, Season.thaw)
+  packed = world.ledger.spirals[0].snow
+  world.begin(season)
+  for _ in 0..12 * 60 { world.step() }
+  expect (world.ledger.spirals[0].snow < packed) == (season == :thaw)
+}
+
+test "the wind blows when snow ends the spring, but not when it's called for in winter" {
+  var world = World(lawn, 1)
+  season = each(Season.spring, Season.winter)
+  world.begin(season)
+  before = copy world.ledger.cells
+  world.begin(:snowfall)
+  expect (world.ledger.cells != before) == (season == :spring)
+}
