@@ -174,6 +174,38 @@ test "the page shows a tally that adds up, and a caption for an open slice" {
   expect lawn + rolled + melted == fallen and lawn > melted > rolled > 0
 }
 
+test "once snow has cut a thaw short, the melted and rolled figures stand still" {
+  set_time_limit(10m)
+  tab = open_yard()
+  tab.set_gpu_drawing(false)
+  expect tab.texts(css(".tally")) == ["2,678 lawn + 96 rolled + 0 melted = 2,774 kg fallen"]
+  for key in ["t", "s"] {
+    tab.press(key)
+    wait(3s)
+  }
+
+  before = tab.texts(css(".tally b"))
+  for _ in 0..20 {
+    wait(100ms)
+    expect tab.texts(css(".tally b"))[1..3] == before[1..3]
+  }
+
+  expect before[2] != "0" and tab.texts(css(".tally b"))[3] != before[3]
+}
+
+test "each tool has its key" {
+  set_time_limit(10m)
+  tab = open_yard()
+  tab.set_gpu_drawing(false)
+  for (key, label) in [
+    ("1", "Pour cherry"), ("5", "Pour violet"), ("l", "Scatter"), ("r", "Roll"),
+  ] {
+    tab.press(key)
+    wait(200ms)
+    expect tab.attribute(label, "aria-pressed") == "true"
+  }
+}
+
 test "the keys alone can roll a ball and slice it" {
   set_time_limit(10m)
   tab = open_yard()

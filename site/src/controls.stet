@@ -29,6 +29,8 @@ pub table arrow_of(key: Str) -> Vec2? {
   else         => none
 }
 
+expect arrow_of("ArrowLeft") == vec2(-1, 0) and arrow_of("ArrowDown") == vec2(0, 1)
+
 pub view Toolbar(shown: Readout, on.request: Request) {
   <footer class="toolbar panel">
     <div role="group" aria-label="Tools">
