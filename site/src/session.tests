@@ -1,4 +1,4 @@
-import ./slice { place_of }
+import ./slice { band_width, place_of }
 
 fn run(edit session: Session, seconds: Int) {
   for _ in 0..seconds * 60 { session.step() }
@@ -46,6 +46,21 @@ test "the bead goes to the point of the spiral that's pointed at" {
     session.handle(:point(session.layout().plate().center + place_of(along) * scale))
     session.step()
     expect session.slicer.bead.is_near(along, 0.001)
+  }
+}
+
+test "the spiral's round tip is the end of the journey, and beyond it is the turn before" {
+  var session = with_a_ball()
+  session.handle(:toggle_slice)
+  run(edit session, 1)
+  end = session.world.balls[2].radius
+  scale = session.layout().slice_scale(end)
+
+  // These are a third of a cell and several cells along the band.
+  for (past, found) in [(end + 0.01, end), (end + 0.2, end + 0.2 - band_width)] {
+    session.handle(:point(session.layout().plate().center + place_of(past) * scale))
+    session.step()
+    expect session.slicer.bead.is_near(found, 0.001)
   }
 }
 

@@ -1,7 +1,7 @@
 // Which ball is shown cut open, and which point of its journey is picked out.
 import math { tau }
 import shading { Vec2, saturate }
-import ./slice { band_width, radius_at }
+import ./slice { band_width, place_of, radius_at }
 import ./weather { step_seconds }
 import ./world { World }
 
@@ -39,7 +39,8 @@ pub fn Slicer.step(edit self, world: World, held: Size?, pointer: Vec2?) {
 // The bead follows the pointer, or else retraces the journey by itself.
 fn Slicer.move_bead(edit self, ball_radius: F32, pointer: Vec2?) {
   if pointer is some(at) {
-    along = radius_at(at)
+    is_on_tip = (at - place_of(ball_radius)).length() <= band_width / 2
+    along = if is_on_tip { min(radius_at(at), ball_radius) } else { radius_at(at) }
     @bead = (if along > ball_radius { along - band_width } else { along }).clamp(0, ball_radius)
   } else {
     @bead += bead_speed * step_seconds * band_width / (tau * max(@bead, 2))
