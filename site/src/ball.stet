@@ -152,14 +152,13 @@ fn Ball.gather(edit self, edit ledger: Ledger, yard: Yard, reach: F32) {
   claim @matches(ledger.spirals) and @spiral == old @spiral
   claim same_except(ledger.spirals, old ledger.spirals, @spiral)
   claim keeps_powder(ledger, old ledger)
+
+  // This is why a ball that's just been packed is never hollow.
   claim @spots.size > 0
     or every cell in yard.cells_within(old @at, reach) { not (old ledger).cells[cell].is_sticky() }
 
   covered = yard.cells_within(@at, reach)
   for k, cell in covered {
-    invariant @matches(ledger.spirals) and @spiral == old @spiral
-    invariant same_except(ledger.spirals, old ledger.spirals, @spiral)
-    invariant keeps_powder(ledger, old ledger)
     invariant @spots.size > 0 or identical(ledger, old ledger)
     invariant @spots.size > 0
       or every met in covered[..k] { not (old ledger).cells[met].is_sticky() }
