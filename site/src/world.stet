@@ -70,6 +70,10 @@ pub fn World.pour(edit self, color: Paint, at: Vec2) {
 }
 
 pub fn World.sprinkle(edit self, at: Vec2, handful: Size) {
+  spec before = old @ledger.scattered
+  claim @ledger.scattered.size == before.size + (if before.size < 2000 { 1 } else { 0 })
+  claim @ledger.scattered[..before.size] == before
+
   litter.sprinkle(edit @ledger, @yard, edit @dice, at, handful)
 }
 
