@@ -18,20 +18,26 @@ A snowy yard seen from above, drawn in the browser by WebGPU. Snowballs peel the
 
 ## Its rules
 
-Every gram of snow and every thing is kept in one `Ledger`, in site/src/rules. Other modules can't write its fields. These are **proved** of it:
+Every gram of snow and every thing is kept in one `Ledger`, in site/src/rules. Other modules can't write its fields. These are **proved** of it, and of the `World` that holds it:
 
-- Snow on the lawn, snow in the balls and meltwater always add up to what fell. So do the whole kilograms that are worked out for the page, each of which is less than a kilogram from the truth.
-- A cell sticks to a ball exactly when it has snow and is at least 50% damp. All that was on it then becomes the ball's outermost layer. Otherwise nothing changes.
-- Melting takes off a ball's outermost layer and drops that layer's things last first, so things come out in the reverse of the order they were gathered. Only peeling and melting change a ball's layers.
-- No leaf, pebble or other thing is ever lost or copied.
+- Snow on the lawn, snow in the balls and meltwater always add up to what fell. Meltwater and what fell never go down.
+- The whole kilograms that are worked out for the page add up too, and each is less than a kilogram from the truth. The melted and fallen figures never go down. While nothing melts, the melted figure stands still, and only gathering snow moves the rolled one. In a thaw, the rolled figure can waver by a kilogram to keep the sum exact.
+- A cell that a ball tries to peel sticks exactly when it has snow and is at least 50% damp. All that was on it then becomes the ball's outermost layer. Packing and rolling leave every drier cell as it was.
+- Melting takes off a ball's outermost layer and drops that layer's things last first, so things come out in the reverse of the order they were gathered. Only peeling and melting change a ball's layers, and no ball melts without warmth.
+- No leaf, pebble or other thing is ever lost or copied. Once the yard is laid out, only scattering adds any, one at a time until there are 2,000. Snowing, dampening, dyeing and melting the lawn move none of them.
+- Each ball in the yard has a spiral of its own in the ledger, and each spiral that holds anything has a ball. So nothing is counted as rolled up in a ball that isn't there.
 
-The proofs don't rule out a panic. These are **only tested**:
+The compiler also checks that, anywhere on the page, only the weather adds, dampens or melts the lawn's snow, only the thaw melts a ball, and only the wind moves a thing from cell to cell.
 
-- Which cells a ball rolls over, how balls shove each other, and that each ball in the yard matches its spiral in the ledger.
+The proofs stop at the bookkeeping. They say nothing of places, speeds or the picture, and they don't rule out a panic, except in working out the kilograms. That a change names a cell, a thing or a layer that exists is **checked at run time**. These are **only tested**:
+
+- Which cells a ball rolls over, how balls shove each other, and that they stay on the lawn.
 - That snow falls as powder, that the sun dampens it, and that in the shade only a few cells are damp enough. That's how powder "barely clings" without bending the rule.
-- That what's released lands in rings, with the latest finds outermost.
+- That it takes a thaw to warm the balls, and that a whole thaw melts them all.
+- That what's released lands in rings, with the latest finds outermost and each thing on its own layer's color. Where the hedge cuts a ring off, its share goes to the rest of that ring, and a ring that's too wide for the whole lawn goes to the farthest corner. Things rest on whole cells, so two that were met close together can swap places by a cell or so. A ball that's pushed as it melts leaves each ring around the place where it then was.
+- That a slice shows each thing where it was met, and that pointing at it leads to that place in the yard.
 - The children, the wind, the tools, the keys, and four years with nobody playing.
-- What the page shows. site/src/app.tests reads its words, and looks in its picture for the snow, track, balls, things, paint, children, slice, rings, flowers, flakes and lamps. It has only been run on Chromium's software GPU.
+- What the page shows. The tests in site/src/draw check where things are put. site/src/app.tests reads the page's words and figures, and looks in its picture for the snow, track, balls, things, paint, children, slice, rings, flowers, flakes and lamps. It has only been run on Chromium's software GPU.
 
 Dye isn't conserved: it drains away with the lawn's snow, and new snow washes out the rings' colors. Things lie on top of the snow however much falls.
 
