@@ -41,3 +41,16 @@ test "the thaw waits for someone who's playing" {
   weather.prolong_winter()
   expect not weather.is_over(ledger)
 }
+
+test "a thaw that's called for again and again melts the lawn as one thaw does" {
+  var once = Ledger(lawn.cell_count()), steady = Weather(lawn, edit once)
+  var often = Ledger(lawn.cell_count()), hurried = Weather(lawn, edit often)
+  run(edit steady, edit once, :thaw, 3)
+  for _ in 0..90 {
+    hurried.begin(:thaw)
+    for _ in 0..2 { hurried.step(edit often) }
+  }
+
+  expect often.cells.count(cell => cell.snow == 0) == 0
+  expect often == once
+}
