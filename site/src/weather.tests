@@ -54,3 +54,24 @@ test "a thaw that's called for again and again melts the lawn as one thaw does" 
   expect often.cells.count(cell => cell.snow == 0) == 0
   expect often == once
 }
+
+test "calling again for the season that it is, at any moments, changes nothing on the lawn" (
+  season: Season,
+  pauses: List<u8>,
+) {
+  var once = Ledger(lawn.cell_count()), steady = Weather(lawn, edit once)
+
+  // This leaves every season something to do.
+  run(edit steady, edit once, :thaw, 3)
+  steady.begin(season)
+  var often = copy once, hurried = copy steady
+  for pause in pauses {
+    hurried.begin(season)
+    for _ in 0..pause % 30 {
+      steady.step(edit once)
+      hurried.step(edit often)
+    }
+  }
+
+  expect often == once
+}
