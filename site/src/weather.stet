@@ -34,7 +34,8 @@ fn Exposure.new(yard: Yard, cell: Size) -> Exposure {
   }
 }
 
-// `age` is the number of seconds since the season began, and `steps` the number of steps.
+// `age` is the number of seconds since the season began. `steps` runs on through every season, so
+// that each cell gets its turn however often one begins.
 pub type Weather {
   pub readonly season: Season = :winter,
   pub readonly age: F32 = 0,
@@ -53,7 +54,7 @@ pub fn Weather.new(yard: Yard, edit ledger: Ledger) -> Weather {
   Weather { exposures }
 }
 
-pub fn Weather.begin(edit self, season: Season) { (@season, @age, @steps) = (season, 0, 0) }
+pub fn Weather.begin(edit self, season: Season) { (@season, @age) = (season, 0) }
 
 // Keeps the thaw at least half a minute away, for someone who's still playing.
 pub fn Weather.prolong_winter(edit self) {
@@ -92,8 +93,8 @@ fn Weather.tend(self, edit ledger: Ledger, cell: Size) {
 
 // This round's share of a rate that isn't whole. The fractions are made up in later rounds.
 fn Weather.whole_grams(self, per_round: F32) -> Grams {
-  round = F32(@steps / steps_per_round)
-  ((per_round * (round + 1)).floor() - (per_round * round).floor()).to_int_clamped(0, 100)
+  (rate, round) = (F64(per_round), F64(@steps / steps_per_round))
+  ((rate * (round + 1)).floor() - (rate * round).floor()).to_int_clamped(0, 100)
 }
 
 fn ease_dampness(edit ledger: Ledger, cell: Size, goal: Percent) {
