@@ -206,6 +206,18 @@ test "each tool has its key" {
   }
 }
 
+test "holding C opens the slice, and leaves it open" {
+  set_time_limit(10m)
+  tab = open_yard()
+  tab.set_gpu_drawing(false)
+  tab.key_down("c")
+  for _ in 0..3 {
+    tab.key_repeat("c")
+    wait(200ms)
+    expect tab.count(css(".caption")) == 1
+  }
+}
+
 test "the keys alone can roll a ball and slice it" {
   set_time_limit(10m)
   tab = open_yard()
