@@ -1,4 +1,5 @@
 import test_tabs { becomes_true, css, open_tab, wait }
+import ./controls { commands }
 import ./looking {
   around, color, count_near, drag_through, is_dark, is_dusky, is_gold, is_green, is_leafy, is_navy,
   is_red, is_shaded_snow, is_sky_blue, is_stony, is_violet, is_warm, is_watery, is_white, open_yard,
@@ -215,6 +216,25 @@ test "holding C opens the slice, and leaves it open" {
     tab.key_repeat("c")
     wait(200ms)
     expect tab.count(css(".caption")) == 1
+  }
+}
+
+test "no key that's still held undoes what was chosen after it" {
+  set_time_limit(10m)
+  tab = open_yard()
+  tab.set_gpu_drawing(false)
+  for command in commands {
+    tab.key_down(command.keys)
+    for label in ["Scatter", "Roll", "Snow", "Thaw", "Slice", "Slice"] {
+      tab.click(label)
+      wait(200ms)
+      hint = tab.texts(css("hgroup p"))
+      tab.key_repeat(command.keys)
+      wait(200ms)
+      expect tab.texts(css("hgroup p")) == hint
+    }
+
+    tab.key_up(command.keys)
   }
 }
 
