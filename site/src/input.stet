@@ -31,7 +31,7 @@ fn hold_arrows(take arrows: List<Vec2>) {
 }
 
 pub fn press_key(event: KeyEvent) {
-  if @listener.press(event, commands) is some(command) { request(command) }
+  if @listener.press(event, commands) is some(command) and not event.repeat { request(command) }
   if arrow_of(event.key) is some(arrow) and not @held_arrows.has(arrow) {
     hold_arrows(@held_arrows + [arrow])
   }
