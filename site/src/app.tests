@@ -223,18 +223,16 @@ test "no key that's still held undoes what was chosen after it" {
   set_time_limit(10m)
   tab = open_yard()
   tab.set_gpu_drawing(false)
-  for command in commands {
-    tab.key_down(command.keys)
-    for label in ["Scatter", "Roll", "Snow", "Thaw", "Slice", "Slice"] {
-      tab.click(label)
-      wait(200ms)
-      hint = tab.texts(css("hgroup p"))
+  for command in commands { tab.key_down(command.keys) }
+  for label in ["Scatter", "Roll", "Snow", "Thaw", "Slice", "Slice"] {
+    tab.click(label)
+    wait(200ms)
+    hint = tab.texts(css("hgroup p"))
+    for command in commands {
       tab.key_repeat(command.keys)
-      wait(200ms)
+      wait(110ms)
       expect tab.texts(css("hgroup p")) == hint
     }
-
-    tab.key_up(command.keys)
   }
 }
 
