@@ -75,3 +75,11 @@ test "calling again for the season that it is, at any moments, changes nothing o
 
   expect often == once
 }
+
+test "the first snow after a thaw is powder from its first flake" {
+  var ledger = Ledger(lawn.cell_count()), weather = Weather(lawn, edit ledger)
+  run(edit weather, edit ledger, :thaw, 36)
+  run(edit weather, edit ledger, :snowfall, 1)
+  expect ledger.cells.all(cell => cell.snow > 0)
+  expect percent_sticky(ledger, in_sun) == 0 and percent_sticky(ledger, in_shade) == 0
+}
