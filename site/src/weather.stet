@@ -67,12 +67,21 @@ pub fn Weather.is_over(self, ledger: Ledger) -> Bool {
 }
 
 pub fn Weather.step(edit self, edit ledger: Ledger) {
+  // Snow falls as powder, so it never makes a cell stick that didn't before.
+  claim if @season == :snowfall { has_no_more_sticky(ledger, old ledger) }
+
   for cell in @steps % steps_per_round..@exposures.size by steps_per_round {
     @tend(edit ledger, cell)
   }
 
   @age += step_seconds
   @steps += 1
+}
+
+spec fn has_no_more_sticky(now: Ledger, before: Ledger) -> Bool {
+  now.cells.size == before.cells.size and every k, cell in now.cells {
+    if cell.is_sticky() { before.cells[k].is_sticky() }
+  }
 }
 
 fn Weather.tend(self, edit ledger: Ledger, cell: Size) {
