@@ -10,6 +10,8 @@ pub const step_seconds: F32 = 1.0 / 60.0
 // Each step tends a share of the cells, so that a round of the whole lawn takes this many.
 const steps_per_round = 12
 
+const powder_dampness = 20
+
 pub table Season | seconds: F32 | next: Season {
   snowfall       | 13           | :winter
   winter         | 110          | :thaw
@@ -88,9 +90,11 @@ fn Weather.tend(self, edit ledger: Ledger, cell: Size) {
   exposure = @exposures[cell]
   match @season {
     :snowfall => {
+      // A bare cell has no older snow to dampen the new.
+      if ledger.cells[cell].snow == 0 { ledger.set_dampness(cell, powder_dampness) }
       room = max(exposure.drift - ledger.cells[cell].snow, 0)
       ledger.snow_on(cell, min(@whole_grams(F32(exposure.drift) / 60), room))
-      ease_dampness(edit ledger, cell, 20)
+      ease_dampness(edit ledger, cell, powder_dampness)
     }
     :winter => ease_dampness(edit ledger, cell, exposure.dampness)
     :thaw | :spring => {
