@@ -22,6 +22,17 @@ test "a tap on a ball slices it, and a drag doesn't" {
   expect session.slicer.is_open == (moved == 2)
 }
 
+test "a tap on the side of a ball doesn't roll it" {
+  var session = with_a_ball()
+  run(edit session, 3)
+  before = copy session.world.balls[2]
+  session.handle(:press(vec2(577, 430)))
+  for _ in 0..7 { session.step() }
+  session.handle(:release)
+  run(edit session, 2)
+  expect session.slicer.is_open and session.world.balls[2].at == before.at
+}
+
 test "a tap slices the ball that's tapped, which stays open while others roll" {
   var session = with_a_ball()
   for number in [0, 2] {
