@@ -33,6 +33,25 @@ test "a tap on the side of a ball doesn't roll it" {
   expect session.slicer.is_open and session.world.balls[2].at == before.at
 }
 
+test "any tap on a resting ball slices it as it was" (aim: (i8, i8), wobbles: List<(i8, i8)>) {
+  var session = with_a_ball()
+  run(edit session, 3)
+  before = copy session.world.balls[2]
+
+  // The aim may be a near miss, and the finger wobbles by up to four pixels each way.
+  off_center = vec2(F32(aim.0), F32(aim.1)) / 128 * (before.radius + 3.9) * 0.7
+  pressed = session.layout().to_window(before.at + off_center)
+  session.handle(:press(pressed))
+  for (x, y) in wobbles {
+    session.handle(:point(pressed + vec2(F32(x), F32(y)) / 32))
+    session.step()
+  }
+
+  session.handle(:release)
+  expect session.slicer.is_open and session.slicer.ball == 2
+  expect session.world.balls[2] == before
+}
+
 test "a tap slices the ball that's tapped, which stays open while others roll" {
   var session = with_a_ball()
   for number in [0, 2] {
