@@ -64,8 +64,8 @@ pub fn Session.handle(edit self, request: Request) {
 
 fn Session.point(edit self, at: Vec2) {
   @pointer = at
-  @hand.at = @layout().to_yard(at)
   if @tap is some(start) and (at - start).length() > tap_slack { @tap = none }
+  if @tap is none { @hand.at = @layout().to_yard(at) }
 }
 
 fn Session.press(edit self, at: Vec2) {
@@ -73,7 +73,11 @@ fn Session.press(edit self, at: Vec2) {
   if @pointer_on_slice() is not none {
     @slicer.open(@slicer.ball)
   } else {
-    if @hand.tool == :roll and @world.ball_under(@hand.at) is not none { @tap = at }
+    // Until a tap becomes a drag, the hand holds the ball where it is.
+    if @hand.tool == :roll and @world.ball(@world.ball_under(@hand.at)) is some(tapped) {
+      (@tap, @hand.at) = (at, tapped.at)
+    }
+
     @hand.press(edit @world)
   }
 }
