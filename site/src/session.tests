@@ -132,6 +132,16 @@ test "one arrow key after another pushes the same ball, until it's left" {
   expect session.hand.held is some(other) and other != 2
 }
 
+test "choosing a paint with an arrow key down lets go of the ball, and paints on" {
+  var session = Session(vec2(800, 500), 1)
+  session.handle(:steer(vec2(1, 0)))
+  run(edit session, 1)
+  session.handle(:choose(:pour(:sky)))
+  run(edit session, 2)
+  expect session.hand.at.x > session.world.balls[2].at.x + 50
+  expect session.hand.held is none
+}
+
 type Gesture =
   | press(u8, u8)
   | point(u8, u8)
