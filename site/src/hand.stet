@@ -8,7 +8,7 @@ pub type Tool = roll | scatter | pour(Paint)
 // `held` is the number of the ball that's being pushed, and `heading` is the way it was last
 // pushed.
 pub type Hand {
-  pub tool: Tool = :roll,
+  pub readonly tool: Tool = :roll,
   pub at: Vec2,
   pub readonly is_pressed: Bool = false,
   pub readonly held: Size? = none,
@@ -18,8 +18,12 @@ pub type Hand {
   steps_pressed: Size = 0,
   handfuls: Size = 0,
 }
+  // Only a hand that's rolling holds a ball.
+  claim @held is none or @tool == :roll
 
 pub fn Hand.new(at: Vec2 = Vec2.zero()) -> Hand { Hand { at } }
+
+pub fn Hand.choose(edit self, tool: Tool) { @tool = tool }
 
 // A quick tap may be over before the next step, so a press acts at once.
 pub fn Hand.press(edit self, edit world: World) {
@@ -71,6 +75,8 @@ fn Hand.pour(self, edit world: World, paint: Paint) {
 
 // An empty hand takes the ball that's under it, or else tries to pack a new one.
 fn Hand.roll(edit self, edit world: World) {
+  proved require @tool == :roll
+
   if world.ball(@held) is none { @held = world.ball_under(@at) }
   if @held is none { @held = world.pack(@at) }
   ball = world.ball(@held) else return

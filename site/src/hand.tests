@@ -32,14 +32,14 @@ test "a press in the powder, or off the lawn, packs nothing" {
 
 test "scattering stops when the yard has 2,000 things" {
   var world = World(lawn, 1), hand = Hand()
-  hand.tool = :scatter
+  hand.choose(:scatter)
   for _ in 0..2100 { hand.press(edit world) }
   expect world.ledger.scattered.size == 2000
 }
 
 test "each handful is of one kind, and the next is of another" {
   var world = World(lawn, 1), hand = Hand(at: vec2(100, 75))
-  hand.tool = :scatter
+  hand.choose(:scatter)
   for kind in [Kind.maple_leaf, :pebble, :birch_leaf, :berry, :cone, :maple_leaf] {
     known = world.ledger.scattered.size
     hand.press(edit world)

@@ -55,7 +55,7 @@ pub fn Session.handle(edit self, request: Request) {
     :release => @release()
     :steer(toward) => @steer(toward)
     :leave_ball => @hand.leave_ball(@world)
-    :choose(tool) => @hand.tool = tool
+    :choose(tool) => @hand.choose(tool)
     :toggle_slice => if @slicer.is_open { @slicer.close() } else { @slicer.open(@slicer.ball) }
     :close_slice => @slicer.close()
     :begin(season) => @world.begin(season)
