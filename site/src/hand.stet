@@ -23,7 +23,10 @@ pub type Hand {
 
 pub fn Hand.new(at: Vec2 = Vec2.zero()) -> Hand { Hand { at } }
 
-pub fn Hand.choose(edit self, tool: Tool) { @tool = tool }
+pub fn Hand.choose(edit self, tool: Tool) {
+  if tool != :roll { @let_go() }
+  @tool = tool
+}
 
 // A quick tap may be over before the next step, so a press acts at once.
 pub fn Hand.press(edit self, edit world: World) {
@@ -33,9 +36,11 @@ pub fn Hand.press(edit self, edit world: World) {
 
 pub fn Hand.release(edit self) {
   if @is_pressed and @tool == :scatter { @handfuls += 1 }
-  @last_held = @held else @last_held
-  (@is_pressed, @held) = (false, none)
+  @is_pressed = false
+  @let_go()
 }
+
+fn Hand.let_go(edit self) { @last_held = @held.take() else @last_held }
 
 // The arrow keys keep the hand just ahead of the ball that it had last, or else move it at about
 // the same speed.
