@@ -142,6 +142,22 @@ test "choosing a paint with an arrow key down lets go of the ball, and paints on
   expect session.hand.held is none
 }
 
+test "once the player's ball has melted, the arrows don't take a child's in its place" {
+  var session = Session(vec2(800, 500), 1)
+  session.handle(:press(session.layout().to_window(session.world.balls[0].at)))
+  session.handle(:release)
+  session.handle(:begin(:thaw))
+  while not session.world.balls.is_empty() { session.step() }
+  session.handle(:begin(:snowfall))
+  while session.world.balls.size < 2 { session.step() }
+
+  session.handle(:point(vec2(400, 430)))
+  session.handle(:steer(vec2(1, 0)))
+  session.step()
+  expect session.world.children.all(child => child.errand is :rolling(_, _))
+  expect session.hand.held == 2
+}
+
 type Gesture =
   | press(u8, u8)
   | point(u8, u8)
