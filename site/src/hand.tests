@@ -23,6 +23,33 @@ test "a drag packs a ball and brings it along, and the next drag takes the same 
   expect (world.balls[0].at - vec2(130, 110)).length() < 1
 }
 
+test "however it was left, a ball that has melted is never confused with a later one" {
+  var world = World(Yard { columns: 200, rows: 30 }, 1), hand = Hand(at: vec2(100, 15))
+  hand.press(edit world)
+  expect hand.held == 0
+  hand.choose(each(Tool.roll, Tool.scatter, Tool.pour(:sky)))
+  if each(true, false) { hand.release() }
+  world.begin(:thaw)
+  while not world.balls.is_empty() {
+    hand.step(edit world)
+    world.step()
+  }
+
+  // The hand waits in the hedge, so the number goes to a ball across the yard.
+  hand.at = vec2(100, -5)
+  world.begin(:snowfall)
+  for _ in 0..16 * 60 {
+    hand.step(edit world)
+    world.step()
+  }
+
+  expect world.pack(vec2(180, 15)) == 0
+  if each(true, false) { hand.leave_ball(world) }
+  hand.choose(:roll)
+  hand.steer(edit world, vec2(1, 0))
+  expect hand.held != 0 and hand.at.x < 110
+}
+
 test "a press in the powder, or off the lawn, packs nothing" {
   var world = World(lawn, 1), hand = Hand()
   hand.at = each(vec2(30, 24), vec2(-500, 900))
