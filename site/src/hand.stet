@@ -60,6 +60,8 @@ pub fn Hand.leave_ball(edit self, world: World) {
 }
 
 pub fn Hand.step(edit self, edit world: World) {
+  // The number of a ball that has melted will be given to another.
+  if world.ball(@last_held) is none { @last_held = none }
   if not @is_pressed { return }
   world.prolong_winter()
   match @tool {
