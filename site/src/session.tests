@@ -94,6 +94,17 @@ test "the spiral's round tip is the end of the journey, and beyond it is the tur
   }
 }
 
+test "the thaw waits for someone who's tracing a slice" {
+  var session = with_a_ball()
+  session.handle(:toggle_slice)
+  for k in 0..110 {
+    session.handle(:point(session.layout().open_plate().center + F32(k % 50)))
+    run(edit session, 1)
+  }
+
+  expect session.world.weather.season == :winter
+}
+
 test "a press on the plate opens it, and packs no ball under it" {
   var session = with_a_ball()
   count = session.world.balls.size
