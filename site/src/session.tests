@@ -105,6 +105,32 @@ test "the thaw waits for someone who's tracing a slice" {
   expect session.world.weather.season == :winter
 }
 
+test "every kind of play puts off the thaw, and a pointer that only passes by doesn't" {
+  var late = with_a_ball()
+  is_open = each(true, false)
+  if is_open { late.handle(:toggle_slice) }
+  while late.world.weather.age < 109.5 { late.step() }
+
+  (on_plate, on_lawn) = (late.layout().plate().center, vec2(200, 250))
+  for (request, is_play) in [
+    (Request.press(on_lawn), true),
+    (Request.press(on_plate), true),
+    (Request.point(on_lawn), false),
+    (Request.point(on_plate), is_open),
+    (Request.steer(vec2(1, 0)), true),
+    (Request.steer(Vec2.zero()), false),
+    (Request.leave_ball, true),
+    (Request.choose(:scatter), true),
+    (Request.toggle_slice, true),
+    (Request.close_slice, true),
+  ] {
+    var session = copy late
+    session.handle(request)
+    run(edit session, 1)
+    expect (request, session.world.weather.season == :winter) == (request, is_play)
+  }
+}
+
 test "a press on the plate opens it, and packs no ball under it" {
   var session = with_a_ball()
   count = session.world.balls.size
