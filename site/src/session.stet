@@ -60,6 +60,16 @@ pub fn Session.handle(edit self, request: Request) {
     :close_slice => @slicer.close()
     :begin(season) => @world.begin(season)
   }
+
+  if @is_play(request) { @world.prolong_winter() }
+}
+
+fn Session.is_play(self, request: Request) -> Bool {
+  match request {
+    :point(_) => @slicer.is_open and @pointer_on_slice() is not none
+    :steer(_) => @steering is not none
+    else => true
+  }
 }
 
 fn Session.point(edit self, at: Vec2) {
