@@ -1,10 +1,13 @@
-import test_tabs { becomes_true, css, open_tab, wait }
+import shading { vec2 }
+import test_tabs { BrowserTab, becomes_true, css, open_tab, wait }
 import ./controls { commands }
+import ./layout { Layout }
 import ./looking {
   around, color, count_near, drag_through, is_dark, is_dusky, is_gold, is_green, is_leafy, is_navy,
   is_red, is_shaded_snow, is_sky_blue, is_stony, is_violet, is_warm, is_watery, is_white, open_yard,
   point, skip, unseen,
 }
+import ./yard { Yard }
 
 with test_tabs
 
@@ -272,6 +275,25 @@ test "on a phone everything fits, and a second finger doesn't take the ball from
   })
 
   expect is_green(color(tab, 150, 640)) and is_white(color(tab, 300, 480))
+}
+
+fn panels_over_slice(tab: BrowserTab, width: Int, height: Int) -> Int {
+  tab.resize(width, height)
+  wait(200ms)
+  window = vec2(F32(width), F32(height))
+  plate = Layout { window, yard: Yard.shaped_for(1.6), openness: 1 }.plate()
+  tab.bounding_boxes(css(".panel")).count(panel => {
+    (corner, size) = (vec2(F32(panel.x), F32(panel.y)), vec2(F32(panel.width), F32(panel.height)))
+    plate.has(plate.center.max(corner).min(corner + size))
+  })
+}
+
+test "on a phone that's held sideways, no words cover an open slice" {
+  set_time_limit(10m)
+  tab = open_yard()
+  tab.set_gpu_drawing(false)
+  tab.press("c")
+  expect panels_over_slice(tab, 740, 340) == 0
 }
 
 test "the yard is as it was after the GPU has been lost and found" {
