@@ -296,6 +296,21 @@ test "on a phone that's held sideways, no words cover an open slice" {
   expect panels_over_slice(tab, 740, 340) == 0
 }
 
+test "in a window of any shape, no words or buttons cover an open slice" {
+  set_time_limit(10m)
+  tab = open_yard()
+  tab.set_gpu_drawing(false)
+  tab.press("c")
+  var covered = List<(Int, Int)>()
+  for width in [320, 568, 667, 721, 900, 1001, 1400] {
+    for height in [320, 400, 568, 800] {
+      if panels_over_slice(tab, width, height) > 0 { covered.push((width, height)) }
+    }
+  }
+
+  expect covered == []
+}
+
 test "the yard is as it was after the GPU has been lost and found" {
   set_time_limit(10m)
   tab = open_yard()
