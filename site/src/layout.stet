@@ -4,6 +4,7 @@ import ./yard { Yard }
 
 // The room that style.css gives to the words and the buttons.
 const signs_height = 70
+const sign_row_height = 40
 const toolbar_height = 60
 const caption_height = 90
 
@@ -64,7 +65,12 @@ fn Layout.corner_plate(self) -> Disc {
 pub fn Layout.open_plate(self) -> Disc {
   top_left = @window * (if @is_wide() { vec2(0.55, 0.06) } else { vec2(0, 0.48) })
   room = @window - vec2(0, toolbar_height + caption_height) - top_left
-  Disc { center: top_left + room / 2, radius: max(min(room.x, room.y) * 0.47, 30) }
+  (center, radius) = (top_left + room / 2, min(room.x, room.y) * 0.47)
+
+  // In a low window, its top makes way for the signs, which take two rows if it's narrow too.
+  sign_rows: F32 = if @window.x <= 720 { 2 } else { 1 }
+  covered = max(sign_rows * sign_row_height - (center.y - radius), 0)
+  Disc { center: center + vec2(0, covered / 2), radius: max(radius - covered / 2, 30) }
 }
 
 // How many pixels a cell takes on the plate. A small ball doesn't fill it.
