@@ -131,6 +131,7 @@ pub fn Ball.roll(edit self, edit ledger: Ledger, yard: Yard) {
   claim @matches(ledger.spirals) and @spiral == old @spiral
   claim same_except(ledger.spirals, old ledger.spirals, @spiral)
   claim keeps_powder(ledger, old ledger)
+  claim ledger.spirals[@spiral].has_core((old ledger).spirals[@spiral])
   claim ledger.fallen == old ledger.fallen and ledger.meltwater == old ledger.meltwater
   claim ledger.scattered == old ledger.scattered
 
@@ -152,6 +153,7 @@ fn Ball.gather(edit self, edit ledger: Ledger, yard: Yard, reach: F32) {
   claim @matches(ledger.spirals) and @spiral == old @spiral
   claim same_except(ledger.spirals, old ledger.spirals, @spiral)
   claim keeps_powder(ledger, old ledger)
+  claim ledger.spirals[@spiral].has_core((old ledger).spirals[@spiral])
 
   // This is why a ball that's just been packed is never hollow.
   claim @spots.size > 0

@@ -8,6 +8,7 @@ import ./paint { Spill }
 import ./prints { Prints }
 import ./rules/cell { Paint }
 import ./rules/ledger { Ledger }
+import ./rules/spiral { Spiral }
 import ./thaw { Thaw }
 import ./weather { Season, Weather, step_seconds }
 import ./wind
@@ -19,6 +20,8 @@ import ./yard { Yard }
 pub data Mood { dusk: F32 = 0, frost: F32 = 1, warmth: F32 = 0, bloom: F32 = 0 }
 
 fn Mood.step(edit self, season: Season) {
+  claim if old @warmth == 0 and season != :thaw { @warmth == 0 }
+
   @dusk = mix(@dusk, if season == :snowfall { 1 } else { 0 }, step_seconds / 2.2)
   @frost = saturate(@frost + step_seconds / (if season is :thaw | :spring { -16 } else { 6 }))
   @warmth =
@@ -48,6 +51,17 @@ pub type World {
   claim every method {
     @ledger.meltwater >= old @ledger.meltwater and @ledger.fallen >= old @ledger.fallen
   }
+  // Only a thaw ends the cold, and in the cold no ball loses any of its journey.
+  claim every method {
+    if old @mood.warmth == 0 and @weather.season != :thaw { @mood.warmth == 0 }
+  }
+  claim every method {
+    if @mood.warmth == 0 { only_grow(@ledger.spirals, old @ledger.spirals) }
+  }
+
+spec fn only_grow(now: [Spiral], before: [Spiral]) -> Bool {
+  now.size >= before.size and every k, was in before { now[k].has_core(was) }
+}
 
 pub fn World.new(yard: Yard, seed: Int) -> World {
   var ledger = Ledger(yard.cell_count()), dice = Dice(seed)
@@ -124,6 +138,7 @@ pub fn World.step(edit self) {
   @spills.retain(spill => spill.is_running())
   @thaw.step(@weather.season == :snowfall)
   @move_children()
+  prove only_grow(@ledger.spirals, old @ledger.spirals)
   @move_balls()
   @prints.step(@ledger, @yard, @weather.season == :snowfall)
 }
@@ -141,6 +156,7 @@ fn World.move_balls(edit self) {
   jostle(edit @balls)
   for edit ball in @balls {
     invariant are_paired(@balls, @ledger.spirals)
+    invariant if @mood.warmth == 0 { only_grow(@ledger.spirals, old @ledger.spirals) }
 
     ball.roll(edit @ledger, @yard)
     @prints.follow_ball(ball)

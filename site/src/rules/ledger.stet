@@ -24,6 +24,18 @@ pub type Ledger {
   // Meltwater never freezes again, and only peeling and melting change what's in a ball.
   claim every method { @meltwater >= old @meltwater }
   claim every method except [peel, melt_layer] { only_gains_empty(@spirals, old @spirals) }
+  // The page says who may call each method, so no other method may do the same job.
+  claim every method except [melt_cell, melt_layer] { @meltwater == old @meltwater }
+  claim every method { @cells.size == old @cells.size }
+  claim every method except [snow_on, melt_cell, peel] {
+    every k, before in old @cells { @cells[k].snow == before.snow }
+  }
+  claim every method except [set_dampness, peel] {
+    every k, before in old @cells { @cells[k].dampness == before.dampness }
+  }
+  claim every method except [scatter, move_thing, peel, melt_layer] {
+    every k, before in old @cells { @cells[k].things == before.things }
+  }
 
 spec fn copies(things: [Thing], thing: Thing) -> Int { things.count(other => other == thing) }
 
@@ -74,6 +86,7 @@ pub fn Ledger.melt_cell(edit self, at: Size, most: Grams) {
   require at < @cells.size
   claim @cells[at].snow == max(old @cells[at].snow - most, 0)
   claim @cells[at] == Cell { ..old @cells[at], snow: @cells[at].snow, dye: @cells[at].dye }
+  claim @cells[at].dye == if @cells[at].snow > 0 { old @cells[at].dye } else { none }
   claim same_except(@cells, old @cells, at)
   claim @fallen == old @fallen and @spirals == old @spirals
 

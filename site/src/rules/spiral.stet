@@ -9,6 +9,10 @@ pub type Spiral { pub readonly layers: List<Layer>, pub readonly snow: Grams }
 
 pub fn Spiral.new() -> Spiral { Spiral { layers: [], snow: 0 } }
 
+pub spec fn Spiral.has_core(self, core: Spiral) -> Bool {
+  @layers.size >= core.layers.size and every k, layer in core.layers { @layers[k] == layer }
+}
+
 pub fn Spiral.wind(edit self, take layer: Layer) {
   claim @layers == old @layers + [layer]
 
