@@ -261,6 +261,26 @@ test "the keys alone can roll a ball and slice it" {
   }
 }
 
+test "with Shift, the arrows move a mitten to where the next stroke begins" {
+  set_time_limit(10m)
+  tab = open_yard()
+  tab.press("5")
+  unseen(tab, () => {
+    for key in ["shift", "right"] { tab.key_down(key) }
+    wait(1s)
+    tab.key_up("right")
+  })
+
+  expect is_white(color(tab, 450, 403)) and is_red(color(tab, 505, 403))
+  unseen(tab, () => {
+    tab.key_up("shift")
+    tab.key_down("right")
+    wait(1s)
+  })
+
+  expect is_white(color(tab, 450, 403)) and is_violet(color(tab, 560, 403))
+}
+
 test "on a phone everything fits, and a second finger doesn't take the ball from the first" {
   set_time_limit(10m)
   tab = open_yard(width: 360, height: 740)
