@@ -3,6 +3,9 @@ import shading { Vec2, vec2 }
 import ./rules/cell { Paint }
 import ./world { World }
 
+// The arrow keys move an empty hand this many cells at each step.
+const key_stride: F32 = 0.6
+
 pub type Tool = roll | scatter | pour(Paint)
 
 // `held` is the number of the ball that's being pushed, and `heading` is the way it was last
@@ -46,9 +49,21 @@ fn Hand.let_go(edit self) { @last_held = @held.take() else @last_held }
 // the same speed.
 pub fn Hand.steer(edit self, edit world: World, toward: Vec2) {
   if not @is_pressed and @tool == :roll { @held = @last_held }
-  ahead = if world.ball(@held) is some(ball) { ball.at + toward * 7 } else { @at + toward * 0.6 }
+  ahead = if world.ball(@held) is some(ball) {
+    ball.at + toward * 7
+  } else {
+    @at + toward * key_stride
+  }
+
   @at = world.yard.keep_inside(ahead, 0)
   if not @is_pressed { @press(edit world) }
+}
+
+// Moves without touching anything, so that the arrow keys can begin again somewhere else.
+pub fn Hand.reach(edit self, world: World, toward: Vec2) {
+  @release()
+  @last_held = none
+  @at = world.yard.keep_inside(@at + toward * key_stride, 0)
 }
 
 // Steps aside from the last ball, so that the arrow keys start a new one.

@@ -13,6 +13,7 @@ pub type Request =
   | press(Vec2)
   | release
   | steer(Vec2)
+  | lift(Bool)
   | leave_ball
   | choose(Tool)
   | toggle_slice
@@ -25,11 +26,13 @@ const tap_slack = 6
 // The children are already at work in the first picture.
 const head_start_steps = 9 * 60
 
-// `tap` is where a ball was pressed, until the pointer strays from there.
+// While the hand `is_lifted`, the arrow keys move it without pressing. `tap` is where a ball was
+// pressed, until the pointer strays from there.
 pub type Session {
   pub readonly world: World,
   pub readonly hand: Hand,
   pub readonly slicer: Slicer = Slicer(),
+  pub readonly is_lifted: Bool = false,
   pub window: Vec2,
   pointer: Vec2 = Vec2.zero(),
   tap: Vec2? = none,
@@ -54,6 +57,7 @@ pub fn Session.handle(edit self, request: Request) {
     :press(at) => @press(at)
     :release => @release()
     :steer(toward) => @steer(toward)
+    :lift(is_lifted) => @is_lifted = is_lifted
     :leave_ball => @hand.leave_ball(@world)
     :choose(tool) => @hand.choose(tool)
     :toggle_slice => if @slicer.is_open { @slicer.close() } else { @slicer.open(@slicer.ball) }
@@ -67,7 +71,7 @@ pub fn Session.handle(edit self, request: Request) {
 fn Session.is_play(self, request: Request) -> Bool {
   match request {
     :point(_) => @slicer.is_open and @pointer_on_slice() is not none
-    :steer(_) => @steering is not none
+    :steer(_) | :lift(_) => @steering is not none
     else => true
   }
 }
@@ -111,8 +115,12 @@ fn Session.pointer_on_slice(self) -> Vec2? {
 }
 
 pub fn Session.step(edit self) {
-  if @steering is some(toward) { @hand.steer(edit @world, toward) }
+  if @steering is some(toward) {
+    if @is_lifted { @hand.reach(@world, toward) } else { @hand.steer(edit @world, toward) }
+  }
+
   @hand.step(edit @world)
   @world.step()
-  @slicer.step(@world, @hand.held, @pointer_on_slice())
+  reached = if @is_lifted { @world.ball_under(@hand.at) } else { none }
+  @slicer.step(@world, @hand.held else reached, @pointer_on_slice())
 }

@@ -119,6 +119,7 @@ test "every kind of play puts off the thaw, and a pointer that only passes by do
     (Request.point(on_plate), is_open),
     (Request.steer(vec2(1, 0)), true),
     (Request.steer(Vec2.zero()), false),
+    (Request.lift(false), false),
     (Request.leave_ball, true),
     (Request.choose(:scatter), true),
     (Request.toggle_slice, true),
@@ -169,6 +170,43 @@ test "one arrow key after another pushes the same ball, until it's left" {
   expect session.hand.held is some(other) and other != 2
 }
 
+fn reach_for(edit session: Session, goal: Vec2) {
+  session.handle(:lift(true))
+  while (goal - session.hand.at).length() > 1 {
+    session.handle(:steer(goal - session.hand.at))
+    session.step()
+  }
+
+  session.handle(:steer(Vec2.zero()))
+  session.handle(:lift(false))
+}
+
+test "with any tool, a lifted hand goes anywhere and touches nothing" (tool: Tool, x: u8, y: u8) {
+  set_time_limit(5m)
+  var session = Session(vec2(800, 500), 1), untouched = copy session
+  session.handle(:choose(tool))
+  reach_for(edit session, vec2(F32(x), F32(y)) / 255 * session.world.yard.size())
+  while untouched.world.time < session.world.time { untouched.step() }
+  expect session.world.ledger == untouched.world.ledger
+}
+
+test "the keys can go back to an earlier ball, slice it as it is, and roll it on" {
+  var session = with_a_ball()
+  reach_for(edit session, vec2(50, 135))
+  session.handle(:steer(vec2(-1, 0)))
+  run(edit session, 1)
+  expect session.hand.held == 3
+
+  earlier = copy session.world.balls[2]
+  reach_for(edit session, earlier.at)
+  session.handle(:toggle_slice)
+  run(edit session, 1)
+  expect session.slicer.is_open and session.slicer.ball == 2 and session.world.balls[2] == earlier
+  session.handle(:steer(vec2(1, 0)))
+  session.step()
+  expect session.hand.held == 2
+}
+
 test "choosing a paint with an arrow key down lets go of the ball, and paints on" {
   var session = Session(vec2(800, 500), 1)
   session.handle(:steer(vec2(1, 0)))
@@ -200,6 +238,7 @@ type Gesture =
   | point(u8, u8)
   | release
   | steer(i8, i8)
+  | lift(Bool)
   | leave
   | slice
   | choose(Tool)
@@ -212,6 +251,7 @@ fn Gesture.request(self) -> Request {
     :point(x, y) => :point(vec2(F32(x) * 4, F32(y) * 3) - 100)
     :release => :release
     :steer(x, y) => :steer(vec2(F32(x), F32(y)))
+    :lift(is_lifted) => :lift(is_lifted)
     :leave => :leave_ball
     :slice => :toggle_slice
     :choose(tool) => :choose(tool)

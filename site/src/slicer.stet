@@ -28,7 +28,7 @@ pub fn Slicer.open(edit self, ball: Size?) {
 
 pub fn Slicer.close(edit self) { @is_open = false }
 
-// `held` is the ball that the player is pushing, which always comes first. `pointer` is in cells
+// `held` is the ball at the player's hand, which always comes first. `pointer` is in cells
 // from the center of the slice.
 pub fn Slicer.step(edit self, world: World, held: Size?, pointer: Vec2?) {
   @choose_ball(world, held)

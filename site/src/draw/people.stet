@@ -11,20 +11,22 @@ import ./light { Light, dome_exposure }
 import ./shapes { Sample, disc, stroke }
 import ./things { Figure }
 
-// All that shows of the player is a pair of red mittens, behind the ball that they're pushing.
-pub fn mittens(hand: Hand, world: World) -> List<Figure> {
-  ball = world.ball(hand.held) else return []
+// All that shows of the player is a pair of red mittens, behind the ball that they're pushing, or
+// one mitten for a lifted hand.
+pub fn mittens(hand: Hand, world: World, is_lifted: Bool) -> List<Figure> {
+  ball = world.ball(hand.held) else {
+    return if is_lifted { [mitten(hand.at, hand.heading)] } else { [] }
+  }
+
   reach = ball.radius + 1.6
   [-1, 1].map(side => {
     facing = hand.heading.rotate(direction(F32(side) * (0.15 + 2.2 / reach)))
-    Figure {
-      kind: :mitten,
-      at: ball.at - facing * reach,
-      facing,
-      radius: 3.2,
-      color: srgb(0xe0262e),
-    }
+    mitten(ball.at - facing * reach, facing)
   })
+}
+
+fn mitten(at: Vec2, facing: Vec2) -> Figure {
+  Figure { kind: :mitten, at, facing, radius: 3.2, color: srgb(0xe0262e) }
 }
 
 const child_scale: F32 = 1.2

@@ -33,7 +33,7 @@ pub fn draw(canvas: HTMLCanvasElement, session: Session, scenery: Scenery) {
     things.draw(edit pass, things.on_lawn(world), light)
     balls.draw(edit pass, world, light)
     people.draw_children(edit pass, world.children, light)
-    things.draw(edit pass, people.mittens(session.hand, world), light)
+    things.draw(edit pass, people.mittens(session.hand, world, session.is_lifted), light)
     canopy.draw(edit pass, scenery, world.mood.frost, light)
     evening.draw(edit pass, world.yard, world.mood.dusk, light.time)
 
