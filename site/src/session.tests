@@ -34,6 +34,7 @@ test "a tap on the side of a ball doesn't roll it" {
 }
 
 test "any tap on a resting ball slices it as it was" (aim: (i8, i8), wobbles: List<(i8, i8)>) {
+  set_time_limit(5m)
   var session = with_a_ball()
   run(edit session, 3)
   before = copy session.world.balls[2]

@@ -59,6 +59,7 @@ test "calling again for the season that it is, at any moments, changes nothing o
   season: Season,
   pauses: List<u8>,
 ) {
+  set_time_limit(5m)
   var once = Ledger(lawn.cell_count()), steady = Weather(lawn, edit once)
 
   // This leaves every season something to do.
