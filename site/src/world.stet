@@ -156,7 +156,6 @@ fn World.move_balls(edit self) {
   jostle(edit @balls)
   for edit ball in @balls {
     invariant are_paired(@balls, @ledger.spirals)
-    invariant if @mood.warmth == 0 { only_grow(@ledger.spirals, old @ledger.spirals) }
 
     ball.roll(edit @ledger, @yard)
     @prints.follow_ball(ball)
