@@ -6,15 +6,27 @@ A snowy yard seen from above, drawn in the browser by WebGPU. Snowballs peel the
     stet test    # runs the tests, some of which take minutes on a GPU that's drawn in software
     stet prove   # proves the claims
 
+## Questions for the owner
+
+The spec leaves these open.
+
+- **May the rolled figure flicker in a thaw?** It goes up and down by a kilogram, over a hundred times in one thaw, so that the sum is exact and every figure is within a kilogram. It could stand still if the lawn's figure might be two kilograms out, and flicker in its place.
+- **Should a melting ball be fixed in place?** It can still be pushed, and leaves each ring around the place where it then was, so its rings can cross.
+- **Should the thread from a slice end on the very cell?** It ends in the middle of the track, where the ball was, and so moves smoothly. A thing may have lain up to half a track's width from there.
+- **Should rings be scaled to fit the lawn?** One that's too wide goes to the farthest corner. From the middle of the lawn, that takes a ball over three and a half meters across.
+- **Should things rest between cells?** They rest on whole ones, so two that were met close together can swap order in the rings by about a cell, which is 5 cm.
+- **Should the yard outlast a reload?** Nothing is saved.
+
 ## What you can do
 
 | To | Use the pointer | Or the keys |
 |-|-|-|
 | Roll a ball | Drag on sunny snow, or drag any ball. The blue shadows are powder, which barely clings. | R and the arrows. N starts another ball. |
-| Slice it | Tap a ball, or the plate in the corner. Point at the spiral to see where that snow lay. | C, and Escape |
+| Slice it | Tap a ball, or the plate in the corner. Point at the spiral to see where that snow lay. | C slices the ball that's on the plate, and Escape closes it. |
+| Choose a place or a ball | Move there. | Hold Shift with the arrows. The plate shows the ball that's under the mitten. |
 | Pour paint | Choose a drop, and drag. | 1 to 5 |
 | Scatter things | Choose Scatter, and drag. The yard holds 2,000 things. | L |
-| Change the weather | Press Snow or Thaw. Otherwise the thaw waits while you play. | S and T |
+| Change the weather | Press Snow or Thaw. Otherwise the thaw waits until half a minute after you last played, or moved the pointer over an open slice. | S and T |
 
 ## Its rules
 
@@ -22,20 +34,20 @@ Every gram of snow and every thing is kept in one `Ledger`, in site/src/rules. O
 
 - Snow on the lawn, snow in the balls and meltwater always add up to what fell. Meltwater and what fell never go down.
 - The whole kilograms that are worked out for the page add up too, and each is less than a kilogram from the truth. The melted and fallen figures never go down. While nothing melts, the melted figure stands still, and only gathering snow moves the rolled one. In a thaw, the rolled figure can waver by a kilogram to keep the sum exact.
-- A cell that a ball tries to peel sticks exactly when it has snow and is at least 50% damp. All that was on it then becomes the ball's outermost layer. Packing and rolling leave every drier cell as it was.
-- Melting takes off a ball's outermost layer and drops that layer's things last first, so things come out in the reverse of the order they were gathered. Only peeling and melting change a ball's layers, and no ball melts without warmth.
+- A cell that a ball tries to peel sticks exactly when it has snow and is at least 50% damp. All that was on it then becomes the ball's outermost layer. Packing and rolling leave every drier cell as it was, and a snowfall never makes a cell stick that didn't before.
+- Melting takes off a ball's outermost layer and drops that layer's things last first, so things come out in the reverse of the order they were gathered. Only peeling and melting change a ball's layers, no ball loses a layer in the cold, and only a thaw ends the cold.
 - No leaf, pebble or other thing is ever lost or copied. Once the yard is laid out, only scattering adds any, one at a time until there are 2,000. Snowing, dampening, dyeing and melting the lawn move none of them.
 - Each ball in the yard has a spiral of its own in the ledger, and each spiral that holds anything has a ball. So nothing is counted as rolled up in a ball that isn't there.
 
-The compiler also checks that, anywhere on the page, only the weather adds, dampens or melts the lawn's snow, only the thaw melts a ball, and only the wind moves a thing from cell to cell.
+The compiler also checks that, anywhere on the page, only the weather adds, dampens or melts the lawn's snow, only the thaw melts a ball, and only the wind moves a thing from cell to cell. It's proved that no other method of the ledger does those jobs, and that the player holds a ball only with the Roll tool.
 
 The proofs stop at the bookkeeping. They say nothing of places, speeds or the picture, and they don't rule out a panic, except in working out the kilograms. That a change names a cell, a thing or a layer that exists is **checked at run time**. These are **only tested**:
 
 - Which cells a ball rolls over, how balls shove each other, and that they stay on the lawn.
-- That snow falls as powder, that the sun dampens it, and that in the shade only a few cells are damp enough. That's how powder "barely clings" without bending the rule.
-- That it takes a thaw to warm the balls, and that a whole thaw melts them all.
-- That what's released lands in rings, with the latest finds outermost and each thing on its own layer's color. Where the hedge cuts a ring off, its share goes to the rest of that ring, and a ring that's too wide for the whole lawn goes to the farthest corner. Things rest on whole cells, so two that were met close together can swap places by a cell or so. A ball that's pushed as it melts leaves each ring around the place where it then was.
-- That a slice shows each thing where it was met, and that pointing at it leads to that place in the yard.
+- That a snowfall turns older snow to powder, that the sun dampens it, and that in the shade only a few cells are damp enough. That's how powder "barely clings" without bending the rule.
+- That a whole thaw melts every ball.
+- That what's released lands in rings, with the latest finds outermost and each thing on its own layer's color. Where the hedge cuts a ring off, its share goes to the rest of that ring.
+- That a slice shows each thing where it was met, that pointing at it leads to that part of the track, and that a tap doesn't move a resting ball.
 - The children, the wind, the tools, the keys, and four years with nobody playing.
 - What the page shows. The tests in site/src/draw check where things are put. site/src/app.tests reads the page's words and figures, and looks in its picture for the snow, track, balls, things, paint, children, slice, rings, flowers, flakes and lamps. It has only been run on Chromium's software GPU.
 

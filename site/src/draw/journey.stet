@@ -1,5 +1,5 @@
 // Ties an open slice to the yard: the path that the ball took, and a thread from a point of its
-// spiral to the place where that snow lay. All of it is drawn in the window's pixels.
+// spiral to where the ball was as it gathered that snow. All of it is drawn in the window's pixels.
 import gpu
 import graphics { RenderPass }
 import shading { Quad, Rgb, Vec2, smoothstep, sqrt, srgb, white }
