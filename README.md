@@ -6,27 +6,38 @@ A snowy yard seen from above, drawn in the browser by WebGPU. Snowballs peel the
     stet test    # runs the tests, some of which take minutes on a GPU that's drawn in software
     stet prove   # proves the claims
 
-## Questions for the owner
-
-The spec leaves these open.
-
-- **May the rolled figure flicker in a thaw?** It goes up and down by a kilogram, over a hundred times in one thaw, so that the sum is exact and every figure is within a kilogram. It could stand still if the lawn's figure might be two kilograms out, and flicker in its place.
-- **Should a melting ball be fixed in place?** It can still be pushed, and leaves each ring around the place where it then was, so its rings can cross.
-- **Should the thread from a slice end on the very cell?** It ends in the middle of the track, where the ball was, and so moves smoothly. A thing may have lain up to half a track's width from there.
-- **Should rings be scaled to fit the lawn?** One that's too wide goes to the farthest corner. From the middle of the lawn, that takes a ball over three and a half meters across.
-- **Should things rest between cells?** They rest on whole ones, so two that were met close together can swap order in the rings by about a cell, which is 5 cm.
-- **Should the yard outlast a reload?** Nothing is saved.
-
 ## What you can do
 
 | To | Use the pointer | Or the keys |
 |-|-|-|
 | Roll a ball | Drag on sunny snow, or drag any ball. The blue shadows are powder, which barely clings. | R and the arrows. N starts another ball. |
-| Slice it | Tap a ball, or the plate in the corner. Point at the spiral to see where that snow lay. | C slices the ball that's on the plate, and Escape closes it. |
+| Build a snowman | Choose Build, and drag a ball onto a heavier one. Drag things onto it to dress it. | B and the arrows. Letting go of the arrows puts it down. |
+| Slice a ball | Tap a ball, or the plate in the corner. Point at the spiral to see where that snow lay. | C slices the ball that's on the plate, and Escape closes it. |
 | Choose a place or a ball | Move there. | Hold Shift with the arrows. The plate shows the ball that's under the mitten. |
 | Pour paint | Choose a drop, and drag. | 1 to 5 |
-| Scatter things | Choose Scatter, and drag. The yard holds 2,000 things. | L |
+| Scatter things | Choose Scatter, and drag. The handfuls go round: maple leaves, pebbles, birch leaves, berries, fir cones, twigs and carrots. The yard holds 2,000 things. | L |
 | Change the weather | Press Snow or Thaw. Otherwise the thaw waits until half a minute after you last played, or moved the pointer over an open slice. | S and T |
+
+## Snowmen
+
+**Carrying.** A drag with Build carries one ball or one thing, and letting go or changing tool puts it down. A press takes a worn thing before a ball, and a ball before a thing on the lawn. A near miss counts only if the press hits nothing. A carried ball peels and shoves nothing, but counts as rolled and melts in a thaw. A ring and the hint show where it will land. The reason for a refusal stays in the hint until the next press or command.
+
+**Stacking.** Only a lone ball or a snowman's top one can be lifted. It's over another ball if the hand is, or if the two would overlap. It then goes on top if it's lighter, to the gram, than the top ball there and makes no more than three, and otherwise lands on the nearest clear lawn. Nothing rolls or shoves a snowman, and a child lets go of a ball that's lifted or built on. A tap with Roll or Build slices a ball and moves nothing.
+
+**Seeing it.** A snowman is drawn upright from its foot, over the hedge, the trees and the plate. Lone balls give way to all of that figure, so none is lost behind it. Where two snowmen overlap, the smaller ball is in front. If one would reach under the signs or the toolbar, the view draws back once the hand has let go.
+
+**Dressing.** A thing that's let go on a ball is worn where it was put, up to twelve, and one more falls beside it. A twig points outward, a carrot points sideways, and a pot has its mouth to the ball. Moving a worn thing puts it on anew. Worn things are their ball's latest finds, in its slice and caption too. A dressed ball slides without turning until it gathers snow, which winds them in for good.
+
+**Melting.** A snowman melts from the top down, and a ball loses nothing to the thaw while another rests on it. All of the rings lie around its foot. Each higher ball has a band outside that of the ball beneath, as wide as its rings would be if it melted alone.
+
+## Limits
+
+- In a thaw, the rolled figure flickers by a kilogram, so that the sum is exact and every figure is within a kilogram.
+- A melting ball can still be pushed or carried. It leaves each ring around the place where it then was, so its rings can cross.
+- The thread from a slice ends in the middle of the track, where the ball was. A thing may have lain up to half a track's width from there.
+- Rings aren't scaled to fit the lawn, and one that's too wide goes to the farthest corner. From the middle of the lawn, that takes a lone ball over three and a half meters across.
+- Things rest on whole cells, so two that were met close together can swap order in the rings by about a cell, which is 5 cm.
+- Nothing is saved, so a reload loses the yard.
 
 ## Its rules
 
