@@ -67,7 +67,7 @@ test "scattering stops when the yard has 2,000 things" {
 test "each handful is of one kind, and the next is of another" {
   var world = World(lawn, 1), hand = Hand(at: vec2(100, 75))
   hand.choose(:scatter)
-  for kind in [Kind.maple_leaf, :pebble, :birch_leaf, :berry, :cone, :maple_leaf] {
+  for kind in [Kind.maple_leaf, :pebble, :birch_leaf, :berry, :cone, :twig, :carrot, :maple_leaf] {
     known = world.ledger.scattered.size
     hand.press(edit world)
     for _ in 0..6 { hand.step(edit world) }

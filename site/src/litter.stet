@@ -9,7 +9,7 @@ import ./yard { Yard }
 // Things never leave the yard, so the player's supply has to end somewhere.
 pub const most_things = 2000
 
-const handfuls: [Kind; 5] = [:maple_leaf, :pebble, :birch_leaf, :berry, :cone]
+const handfuls: [Kind; 7] = [:maple_leaf, :pebble, :birch_leaf, :berry, :cone, :twig, :carrot]
 
 data Patch { kind: Kind, count: Size, center: Vec2, spread: F32 }
 
