@@ -135,6 +135,11 @@ pub fn Ball.roll(edit self, edit ledger: Ledger, yard: Yard) {
   claim ledger.fallen == old ledger.fallen and ledger.meltwater == old ledger.meltwater
   claim ledger.scattered == old ledger.scattered
 
+  if not ledger.is_lone(@spiral) {
+    @velocity = Vec2.zero()
+    return
+  }
+
   @velocity = if @velocity.length() < 0.05 {
     Vec2.zero()
   } else {
@@ -149,7 +154,7 @@ pub fn Ball.roll(edit self, edit ledger: Ledger, yard: Yard) {
 }
 
 fn Ball.gather(edit self, edit ledger: Ledger, yard: Yard, reach: F32) {
-  proved require @matches(ledger.spirals)
+  proved require @matches(ledger.spirals) and ledger.is_lone(@spiral)
   claim @matches(ledger.spirals) and @spiral == old @spiral
   claim same_except(ledger.spirals, old ledger.spirals, @spiral)
   claim keeps_powder(ledger, old ledger)

@@ -42,7 +42,10 @@ pub fn Thaw.melt(edit self, edit ball: Ball, edit ledger: Ledger, yard: Yard, wa
     == (old ledger).spirals[ball.spiral].layers[..ball.spots.size]
   claim if warmth == 0 { identical(ledger, old ledger) }
 
-  if warmth == 0 { return }
+  // A snowman melts from the top down.
+  claim if old ledger.is_built_on(ball.spiral) { identical(ledger, old ledger) }
+
+  if warmth == 0 or ledger.is_built_on(ball.spiral) { return }
   ball.softened += shrink_rate * warmth * step_seconds
   while ledger.spirals[ball.spiral].layers.last()?.snow is some(outermost) {
     smaller = radius_of(ledger.spirals[ball.spiral].snow - outermost)

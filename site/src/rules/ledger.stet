@@ -3,13 +3,21 @@
 import ./cell { Cell, Dye, Grams, Percent, Thing }
 import ./spiral { Layer, Spiral }
 
-// `scattered` lists every thing that was ever put in the yard.
+// What the player is carrying.
+pub type Load = nothing | ball(Size)
+
+pub type Refusal = not_on_top | too_heavy | too_tall
+
+// `scattered` lists every thing that was ever put in the yard. For each ball that's stacked,
+// `rests_on` has the ball right under it.
 pub type Ledger {
   pub readonly cells: List<Cell>,
   pub readonly spirals: List<Spiral> = [],
   pub readonly meltwater: Grams = 0,
   pub readonly fallen: Grams = 0,
   pub readonly scattered: List<Thing> = [],
+  pub readonly rests_on: Map<Size, Size> = Map(),
+  pub readonly load: Load = :nothing,
 }
   // Snow on the lawn, snow in the balls and meltwater add up to what fell.
   claim @cells.sum(cell => cell.snow) + @spirals.sum(ball => ball.snow) + @meltwater == @fallen
@@ -35,6 +43,26 @@ pub type Ledger {
   }
   claim every method except [scatter, move_thing, peel, melt_layer] {
     every k, before in old @cells { @cells[k].things == before.things }
+  }
+  // Every stacked ball rests on a heavier one, which it has to itself.
+  claim every upper, lower in @rests_on {
+    upper < @spirals.size
+      and lower < @spirals.size
+      and @spirals[upper].layers.size > 0
+      and @spirals[upper].snow < @spirals[lower].snow
+  }
+  claim every upper, lower in @rests_on {
+    every other, under_other in @rests_on { other == upper or under_other != lower }
+  }
+  // No snowman has more than three balls.
+  claim every _, middle in @rests_on {
+    if @rests_on.get(middle) is some(bottom) { not @rests_on.has(bottom) }
+  }
+  // A carried ball is no part of a snowman, and hasn't melted away.
+  claim if @load is :ball(ball) {
+    ball < @spirals.size
+      and @spirals[ball].layers.size > 0
+      and every upper, lower in @rests_on { upper != ball and lower != ball }
   }
 
 spec fn copies(things: [Thing], thing: Thing) -> Int { things.count(other => other == thing) }
@@ -160,6 +188,7 @@ pub fn Ledger.empty_spiral(edit self) -> Size {
 // Rolls a ball over a cell, and returns whether the cell stuck to it.
 pub fn Ledger.peel(edit self, ball: Size, at: Size) -> Bool {
   require ball < @spirals.size and at < @cells.size
+  proved require @is_lone(ball)
   spec met = old @cells[at]
 
   claim result == (met.snow > 0 and met.dampness >= 50)
@@ -186,6 +215,7 @@ pub fn Ledger.peel(edit self, ball: Size, at: Size) -> Bool {
 pub fn Ledger.melt_layer(edit self, ball: Size, onto: Size) -> Layer {
   require ball < @spirals.size and onto < @cells.size
   require @spirals[ball].layers.size > 0
+  proved require not @is_built_on(ball)
 
   // What was gathered last is released first, even among the things of one layer.
   claim old @spirals[ball].layers == @spirals[ball].layers + [result]
@@ -197,5 +227,73 @@ pub fn Ledger.melt_layer(edit self, ball: Size, onto: Size) -> Layer {
   layer = @spirals[ball].unwind()
   @meltwater += layer.snow
   @cells[onto].things.append(layer.things.reversed())
+  if @spirals[ball].layers.is_empty() {
+    @rests_on.swap_remove(ball)
+    if @load == :ball(ball) { @load = :nothing }
+  }
+
   layer
+}
+
+// ## Stacking
+
+pub fn Ledger.is_built_on(self, ball: Size) -> Bool { @rests_on.any((_, lower) => lower == ball) }
+
+pub fn Ledger.is_in_snowman(self, ball: Size) -> Bool { @rests_on.has(ball) or @is_built_on(ball) }
+
+// Whether a ball lies on the lawn by itself, free to roll.
+pub fn Ledger.is_lone(self, ball: Size) -> Bool {
+  @load != :ball(ball) and not @is_in_snowman(ball)
+}
+
+// The top ball of this one's snowman, which may be this one.
+pub fn Ledger.top_of(self, ball: Size) -> Size { @next_up(@next_up(ball)) }
+
+fn Ledger.next_up(self, ball: Size) -> Size {
+  for upper, lower in @rests_on {
+    if lower == ball { return upper }
+  }
+
+  ball
+}
+
+pub fn Ledger.lift(edit self, ball: Size) -> Refusal? {
+  require @load == :nothing and ball < @spirals.size and @spirals[ball].layers.size > 0
+
+  claim (result is none) == every _, lower in old @rests_on { lower != ball }
+  claim if result is none { @load == :ball(ball) } else { identical(self, old self) }
+  claim every other: Size {
+    other == ball or @rests_on.get(other) == (old @rests_on).get(other)
+  }
+
+  if @is_built_on(ball) { return :not_on_top }
+  @rests_on.swap_remove(ball)
+  @load = :ball(ball)
+  none
+}
+
+// Why one ball can't go on another, which is lone or a snowman's top.
+pub fn Ledger.why_not_stack(self, ball: Size, top: Size) -> Refusal? {
+  if @rests_on.get(top) is some(middle) and @rests_on.has(middle) { return :too_tall }
+  if @spirals[ball].snow < @spirals[top].snow { none } else { :too_heavy }
+}
+
+pub fn Ledger.stack(edit self, ball: Size, top: Size) {
+  require @load == :ball(ball) and top < @spirals.size and not @is_built_on(top)
+  require @why_not_stack(ball, top) is none
+
+  claim @load == :nothing and @rests_on.get(ball) == top
+  claim every other: Size {
+    other == ball or @rests_on.get(other) == (old @rests_on).get(other)
+  }
+
+  @rests_on[ball] = top
+  @load = :nothing
+}
+
+// Puts the load on the lawn.
+pub fn Ledger.set_down(edit self) {
+  claim identical(self, Ledger { ..old self, load: :nothing })
+
+  @load = :nothing
 }

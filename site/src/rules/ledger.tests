@@ -51,3 +51,61 @@ test "a thing that's moved lands once, on top of its new pile" {
   expect ledger.cells[0].things == [pebble] and ledger.cells[1].things == [berry, leaf]
   expect ledger.scattered == [leaf, pebble, berry]
 }
+
+// A ball of each weight, numbered in that order. Each has one layer, from the cell of its number.
+fn with_balls(weights: [Grams]) -> Ledger {
+  var ledger = Ledger(weights.size)
+  for at, weight in weights {
+    ledger.snow_on(at, weight)
+    ledger.set_dampness(at, 80)
+    ball = ledger.empty_spiral()
+    expect ledger.peel(ball, at)
+  }
+
+  ledger
+}
+
+fn build(edit ledger: Ledger, ball: Size, over: Size) -> Refusal? {
+  expect ledger.lift(ball) is none
+  top = ledger.top_of(over)
+  refusal = ledger.why_not_stack(ball, top)
+  if refusal is none { ledger.stack(ball, top) } else { ledger.set_down() }
+  refusal
+}
+
+test "a ball goes only on one that's heavier, to the gram" {
+  weight = each(19_999, 20_000, 20_001)
+  var ledger = with_balls([20_000, weight])
+  expect build(edit ledger, 1, 0) == if weight == 19_999 { none } else { Refusal.too_heavy }
+  expect ledger.is_lone(1) == (weight != 19_999)
+}
+
+test "a ball is weighed against the top of a snowman, and a fourth is refused" {
+  var ledger = with_balls([200_000, 80_000, 20_000, 5000, 1000])
+  expect build(edit ledger, 2, 0) is none
+  expect build(edit ledger, 1, 0) == :too_heavy
+  expect build(edit ledger, 3, 0) is none
+  expect build(edit ledger, 4, each(0, 2, 3)) == :too_tall
+  expect ledger.rests_on == Map.of_pairs([(2, 0), (3, 2)])
+}
+
+test "a snowman comes apart from the top, and its bottom ball is then lone" {
+  var ledger = with_balls([200_000, 80_000, 20_000])
+  for ball in [1, 2] { expect build(edit ledger, ball, 0) is none }
+  for top in [2, 1] {
+    for lower in 0..top { expect ledger.lift(lower) == :not_on_top }
+    expect not ledger.is_lone(0)
+    expect ledger.lift(top) is none
+    ledger.set_down()
+  }
+
+  expect ledger.is_lone(0)
+}
+
+test "a ball that melts away leaves its snowman, or the hand" {
+  var ledger = with_balls([200_000, 80_000])
+  expect ledger.lift(1) is none
+  if each(true, false) { ledger.stack(1, 0) }
+  expect ledger.melt_layer(1, 0).snow == 80_000
+  expect ledger.rests_on.is_empty() and ledger.load == :nothing
+}
