@@ -178,8 +178,8 @@ fn Ball.gather(edit self, edit ledger: Ledger, yard: Yard, reach: F32) {
   }
 }
 
-// Balls that overlap move apart, and the lighter one gives way the most.
-pub fn jostle(edit balls: [Ball]) {
+// Lone balls that overlap move apart, and the lighter one gives way the most.
+pub fn jostle(edit balls: [Ball], ledger: Ledger) {
   claim are_same_balls(balls, old balls)
 
   for k in 0..balls.size {
@@ -187,6 +187,7 @@ pub fn jostle(edit balls: [Ball]) {
       apart = balls[k].at - balls[other].at
       overlap = balls[k].radius + balls[other].radius - apart.length()
       if overlap <= 0 { continue }
+      if not ledger.is_lone(balls[k].spiral) or not ledger.is_lone(balls[other].spiral) { continue }
       shove = (apart.normalize() else vec2(1, 0)) * overlap
       share = 1 / (1 + (balls[k].radius / balls[other].radius).powi(3))
       balls[k].bump(shove * share)

@@ -64,6 +64,6 @@ test "the top of a ball turns the way that it rolls" {
 test "a large ball shoves a small one aside, even from its very center" {
   small = Ball { spiral: 1, at: vec2(F32(each(50, 58)), 50), radius: 2 }
   var balls = [Ball { spiral: 0, at: vec2(50, 50), radius: 10 }, small]
-  jostle(edit balls)
+  jostle(edit balls, snowy())
   expect balls[0].at.x.is_near(50, 0.1) and balls[1].at.x.is_near(62, 0.1)
 }

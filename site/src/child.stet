@@ -44,7 +44,7 @@ pub fn Child.step(
   match @errand {
     :resting => if @seconds > 4 { @set_off(ledger, yard, edit dice) }
     :walking => {
-      @walk(balls)
+      @walk(balls, ledger)
       if @has_arrived() or @seconds > 14 {
         @begin(:resting)
         if may_roll and balls.size < enough_balls {
@@ -61,7 +61,7 @@ pub fn Child.step(
   @stride += (@at - before).length()
 }
 
-// The player has taken hold of this ball.
+// The player has taken hold of this ball, or built on it.
 pub fn Child.give_up(edit self, ball: Size) {
   if @errand is :rolling(number, _) and number == ball { @begin(:resting) }
 }
@@ -85,10 +85,11 @@ fn Child.turn_toward(edit self, wanted: Vec2, radians_a_second: F32) {
   @heading = @heading.rotate(direction(turn)).normalize_or_zero()
 }
 
-fn Child.walk(edit self, balls: [Ball]) {
+fn Child.walk(edit self, balls: [Ball], ledger: Ledger) {
   @turn_toward(@goal - @at, 3)
   @at += @heading * (walking_speed * step_seconds)
   for ball in balls {
+    if ledger.load == :ball(ball.spiral) { continue }
     overlap = arms_length - ball.distance_to(@at)
     if overlap > 0 { @at += (@at - ball.at).normalize_or_zero() * (overlap * 0.2) }
   }

@@ -12,6 +12,14 @@ pub data Disc { center: Vec2, radius: F32 }
 
 pub fn Disc.has(self, at: Vec2) -> Bool { (at - @center).length() <= @radius }
 
+// How far two discs reach into each other, which is negative if they're apart.
+pub fn Disc.overlap(self, other: Disc) -> F32 {
+  @radius + other.radius - (other.center - @center).length()
+}
+
+// This is 0 anywhere on the disc.
+pub fn Disc.distance_to(self, at: Vec2) -> F32 { max((at - @center).length() - @radius, 0) }
+
 // As `openness` goes from 0 to 1, the yard makes room and the plate grows to fill it.
 pub data Layout { window: Vec2, yard: Yard, openness: F32 }
 

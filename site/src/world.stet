@@ -1,14 +1,17 @@
 // The whole yard, and everything that moves in it. Nothing here needs a GPU.
 import shading { Vec2, mix, saturate, vec2 }
 import ./ball { Ball, are_paired, are_solid, jostle, pack }
+import ./building { Landing }
 import ./child { Child }
 import ./dice { Dice }
+import ./layout { Disc }
 import ./litter
 import ./paint { Spill }
 import ./prints { Prints }
 import ./rules/cell { Paint }
-import ./rules/ledger { Ledger }
+import ./rules/ledger { Ledger, Refusal }
 import ./rules/spiral { Spiral }
+import ./snowman { disc_of, give_way }
 import ./thaw { Thaw }
 import ./weather { Season, Weather, step_seconds }
 import ./wind
@@ -98,10 +101,22 @@ pub fn World.ball(self, number: Size?) -> read Ball? {
   @balls.first_where(ball => ball.spiral == number)
 }
 
-// A small ball is hard to hit, so a near miss counts.
+// Where a ball is shown.
+pub fn World.disc(self, number: Size) -> Disc {
+  disc_of(@ball(number) else panic("that ball has melted"), @ledger)
+}
+
+// Each ball that isn't being carried, and where it's shown.
+pub fn World.discs(self) -> List<(Size, Disc)> {
+  @balls.filter_map(ball => {
+    if @ledger.load == :ball(ball.spiral) { none } else { (ball.spiral, disc_of(ball, @ledger)) }
+  })
+}
+
+// A small ball is hard to hit, so a near miss counts. Of two that overlap, the smaller is in front.
 pub fn World.ball_under(self, at: Vec2) -> Size? {
-  nearest = try @balls.min_by(ball => ball.distance_to(at))
-  if nearest.distance_to(at) < 4 { nearest.spiral } else { none }
+  (number, nearest) = try @discs().min_by(((_, disc)) => (disc.distance_to(at), disc.radius))
+  if nearest.distance_to(at) < 4 { number } else { none }
 }
 
 pub fn World.pack(edit self, at: Vec2) -> Size? {
@@ -114,6 +129,35 @@ pub fn World.push(edit self, number: Size, velocity: Vec2) {
   for edit ball in @balls {
     if ball.spiral == number { ball.push(velocity) }
   }
+}
+
+// ## Building
+
+pub fn World.lift(edit self, number: Size) -> Refusal? {
+  for edit child in @children { child.give_up(number) }
+  @ledger.lift(number)
+}
+
+pub fn World.carry(edit self, to: Vec2) {
+  for edit ball in @balls {
+    if @ledger.load == :ball(ball.spiral) {
+      (ball.at, ball.velocity) = (@yard.keep_inside(to, ball.radius), Vec2.zero())
+    }
+  }
+}
+
+// Lets go of any load, and returns why it didn't go on the ball that it was over.
+pub fn World.put_down(edit self, hand: Vec2) -> Refusal? {
+  landing = try Landing.of(self, hand)
+  if @ledger.load is :ball(number) { @put_ball(number, landing) }
+  landing.refusal
+}
+
+fn World.put_ball(edit self, number: Size, landing: Landing) {
+  @carry(@ball(landing.onto)?.at else landing.place.center)
+  top = landing.onto else return @ledger.set_down()
+  for edit child in @children { child.give_up(top) }
+  @ledger.stack(number, top)
 }
 
 // ## Time
@@ -153,7 +197,7 @@ fn World.move_children(edit self) {
 }
 
 fn World.move_balls(edit self) {
-  jostle(edit @balls)
+  jostle(edit @balls, @ledger)
   for edit ball in @balls {
     invariant are_paired(@balls, @ledger.spirals)
 
@@ -163,4 +207,5 @@ fn World.move_balls(edit self) {
   }
 
   @balls.retain(ball => not ball.spots.is_empty())
+  give_way(edit @balls, @ledger, @yard)
 }

@@ -1,3 +1,5 @@
+import shading { vec3 }
+import ./ball { Spot, radius_of }
 import ./lawns { lawn }
 
 fn run_through(edit world: World, season: Season) {
@@ -51,4 +53,40 @@ test "the wind blows when snow ends the spring, but not when it's called for in 
   before = copy world.ledger.cells
   world.begin(:snowfall)
   expect (world.ledger.cells != before) == (season == :spring)
+}
+
+// Adds a ball of about this weight, of snow from the cells that are nearest to `source`.
+pub fn add_ball(edit world: World, kilograms: Int, at: Vec2, source: Vec2? = none) -> Size {
+  from = source else at
+  var made = Ball { spiral: world.ledger.empty_spiral(), at }
+  nearest =
+    world.yard.cells_within(from, 90).sorted_by(cell => (world.yard.center_of(cell) - from).length())
+  for cell in nearest {
+    if world.ledger.spirals[made.spiral].snow >= kilograms * 1000 { break }
+    if not world.ledger.peel(made.spiral, cell) { continue }
+    made.radius = radius_of(world.ledger.spirals[made.spiral].snow)
+    made.spots.push(Spot { side: vec3(0, 0, -1), radius: made.radius, ball_at: from })
+  }
+
+  world.balls.push(made)
+  made.spiral
+}
+
+// Balls of about these weights, numbered in that order, at x = 40, 80, 120 and so on.
+pub fn with_balls(kilograms: [Int], ground: Yard = lawn) -> World {
+  var world = World(ground, 1)
+  for k, weight in kilograms { _ = add_ball(edit world, weight, vec2(40 + F32(k) * 40, 120)) }
+  world
+}
+
+pub fn move_ball(edit world: World, number: Size, to: Vec2) -> Refusal? {
+  expect world.lift(number) is none
+  world.put_down(to)
+}
+
+// Stacks three balls, from this number up.
+pub fn build_snowman(edit world: World, at: Vec2, bottom: Size = 0) {
+  expect move_ball(edit world, bottom, at) is none
+  foot = world.disc(bottom).center
+  for k in 1..=2 { expect move_ball(edit world, bottom + k, foot) is none }
 }

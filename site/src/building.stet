@@ -1,0 +1,43 @@
+// What letting go would do with the player's load. The world, the hint and the picture all ask
+// here, so what's shown is what happens.
+import shading { Vec2 }
+import ./layout { Disc }
+import ./rules/ledger { Refusal }
+import ./snowman { clear_place, disc_of, perched }
+import ./world { World }
+
+// What's refused lands this many cells clear of every ball.
+const elbow_room: F32 = 0.5
+
+// The load ends up at `place`. That's on the ball `onto`, or else on the lawn.
+pub data Landing { place: Disc, onto: Size? = none, refusal: Refusal? = none }
+
+// This is none if nothing is carried.
+pub fn Landing.of(world: World, hand: Vec2) -> Landing? {
+  match world.ledger.load {
+    :nothing => none
+    :ball(number) => ball_landing(world, number, hand)
+  }
+}
+
+fn ball_landing(world: World, number: Size, hand: Vec2) -> Landing {
+  radius = world.disc(number).radius
+  here = Disc { center: world.yard.keep_inside(hand, radius), radius }
+  over = (world.ball_under(hand) else ball_touching(world, here))
+    else return Landing { place: here }
+  top = world.ledger.top_of(over)
+  match world.ledger.why_not_stack(number, top) {
+    some(refusal) => Landing { place: beside(world, here), refusal }
+    none => Landing { place: perched(world.disc(top), radius), onto: top }
+  }
+}
+
+fn ball_touching(world: World, here: Disc) -> Size? {
+  (number, disc) = try world.discs().max_by(((_, other)) => other.overlap(here))
+  if disc.overlap(here) > 0 { number } else { none }
+}
+
+fn beside(world: World, here: Disc) -> Disc {
+  others = world.discs().map(((_, disc)) => Disc { ..disc, radius: disc.radius + elbow_room })
+  Disc { ..here, center: clear_place(here, others, world.yard) }
+}

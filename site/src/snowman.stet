@@ -1,0 +1,57 @@
+// The room that a snowman takes. All of its balls are at its foot, but it's shown upright, with each
+// one farther up the picture than the last. That figure is what's tapped, and what balls bump into.
+import math { tau }
+import shading { Vec2, direction, vec2 }
+import ./ball { Ball, are_same_balls, radius_of }
+import ./layout { Disc }
+import ./rules/ledger { Ledger }
+import ./yard { Yard }
+
+// Where a ball of this radius is shown when it rests on another.
+pub fn perched(lower: Disc, radius: F32) -> Disc {
+  Disc { center: lower.center - vec2(0, lower.radius * 0.9 + radius * 0.55), radius }
+}
+
+// The radii of the balls that a ball stands on, from the bottom up.
+pub fn radii_beneath(ball: Size, ledger: Ledger) -> List<F32> {
+  lower = ledger.rests_on.get(ball) else return []
+  radii_beneath(lower, ledger) + [radius_of(ledger.spirals[lower].snow)]
+}
+
+// Where any ball is shown.
+pub fn disc_of(ball: Ball, ledger: Ledger) -> Disc {
+  radii = radii_beneath(ball.spiral, ledger) + [ball.radius]
+  var disc = Disc { center: ball.at, radius: radii[0] }
+  for radius in radii[1..] { disc = perched(disc, radius) }
+  disc
+}
+
+// About the nearest place inside the hedge where a disc overlaps none of the others. If the lawn has
+// no such place, it's only kept inside the hedge.
+pub fn clear_place(wanted: Disc, others: [Disc], yard: Yard) -> Vec2 {
+  for ring in 0..85 {
+    for turn in 0..24 {
+      offset = direction(F32(turn) / 24 * tau) * (F32(ring * ring) * 0.05)
+      tried = Disc { ..wanted, center: yard.keep_inside(wanted.center + offset, wanted.radius) }
+      if others.all(other => other.overlap(tried) <= 0) { return tried.center }
+    }
+  }
+
+  yard.keep_inside(wanted.center, wanted.radius)
+}
+
+// A lone ball that has run into a snowman is put clear of it, and loses its speed toward it.
+pub fn give_way(edit balls: [Ball], ledger: Ledger, yard: Yard) {
+  claim are_same_balls(balls, old balls)
+
+  standing = balls.filter_map(ball => {
+    if ledger.is_in_snowman(ball.spiral) { disc_of(ball, ledger) } else { none }
+  })
+  for edit ball in balls {
+    disc = Disc { center: ball.at, radius: ball.radius }
+    if not ledger.is_lone(ball.spiral) or standing.all(other => other.overlap(disc) <= 0) { continue }
+    ball.at = clear_place(disc, standing, yard)
+    away = (ball.at - disc.center).normalize_or_zero()
+    ball.velocity -= away * min(ball.velocity.dot(away), 0)
+  }
+}
