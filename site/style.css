@@ -43,3 +43,8 @@ canvas { position: fixed; inset: 0; width: 100%; height: 100%; touch-action: non
   .toolbar button:has(.paint) { padding-inline: 5px; }
   .toolbar span { display: none; }
 }
+
+@media (max-width: 360px) {
+  .toolbar button { padding-inline: 6px; }
+  .toolbar button:has(.paint) { padding-inline: 4px; }
+}

@@ -83,7 +83,7 @@ view Page() {
   <main class="dark" on.keydown={input.press_key(event)} on.keyup={input.release_key(event)}>
     <canvas
       role="img"
-      aria-label="A snowy yard, seen from above. Drag or hold the arrow keys to roll a snowball, and press N to start another. With Shift, the arrows move your hand to another place or ball."
+      aria-label="A snowy yard, seen from above. Drag or hold the arrow keys to roll a snowball, and press N to start another. After B, the arrows carry a ball or a thing, to build a snowman. With Shift, the arrows move your hand to another place or ball."
       on.mount={@screen = element}
       on.pointerdown={input.press_pointer(event)}
       on.pointermove={input.move_pointer(event)}

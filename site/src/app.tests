@@ -202,7 +202,7 @@ test "each tool has its key" {
   tab = open_yard()
   tab.set_gpu_drawing(false)
   for (key, label) in [
-    ("1", "Pour cherry"), ("5", "Pour violet"), ("l", "Scatter"), ("r", "Roll"),
+    ("1", "Pour cherry"), ("5", "Pour violet"), ("l", "Scatter"), ("b", "Build"), ("r", "Roll"),
   ] {
     tab.press(key)
     wait(200ms)

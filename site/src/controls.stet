@@ -7,6 +7,7 @@ import ./rules/cell { Paint }
 import ./session { Request }
 
 const roll = Command { id: Request.choose(:roll), label: "Roll", keys: "r" }
+const build = Command { id: Request.choose(:build), label: "Build", keys: "b" }
 const scatter = Command { id: Request.choose(:scatter), label: "Scatter", keys: "l" }
 const slice = Command { id: Request.toggle_slice, label: "Slice", keys: "c" }
 const close = Command { id: Request.close_slice, label: "Close", keys: "escape" }
@@ -19,7 +20,7 @@ fn pour(paint: Paint) -> Command<Request> {
 }
 
 pub const commands: List<Command<Request>> =
-  [roll, scatter, slice, close, new_ball, snow, thaw] + Paint.all.map(pour)
+  [roll, build, scatter, slice, close, new_ball, snow, thaw] + Paint.all.map(pour)
 
 pub table arrow_of(key: Str) -> Vec2? {
   "ArrowLeft"  => vec2(-1, 0)
@@ -36,6 +37,9 @@ pub view Toolbar(shown: Readout, on.request: Request) {
     <div role="group" aria-label="Tools">
       <Button command={roll} aria-pressed={shown.tool == :roll} on.run={on.request(value)}>
         <Icon name={icons.hand}/>
+      </Button>
+      <Button command={build} aria-pressed={shown.tool == :build} on.run={on.request(value)}>
+        <Icon name={icons.carrot}/>
       </Button>
       <Button command={scatter} aria-pressed={shown.tool == :scatter} on.run={on.request(value)}>
         <Icon name={icons.leaf}/>

@@ -1,21 +1,25 @@
 // What the player does in the yard.
 import shading { Vec2, vec2 }
 import ./rules/cell { Paint }
+import ./rules/ledger { Refusal }
 import ./world { World }
 
 // The arrow keys move an empty hand this many cells at each step.
 const key_stride: F32 = 0.6
 
-pub type Tool = roll | scatter | pour(Paint)
+pub type Tool = roll | build | scatter | pour(Paint)
 
 // `held` is the number of the ball that's being pushed, and `heading` is the way it was last
-// pushed.
+// pushed. `aim` is what a press with Build will pick up once it moves, and `refusal` is why the
+// last drag with Build didn't do what was asked.
 pub type Hand {
   pub readonly tool: Tool = :roll,
   pub at: Vec2,
   pub readonly is_pressed: Bool = false,
   pub readonly held: Size? = none,
   pub readonly heading: Vec2 = vec2(0, -1),
+  pub readonly aim: Size? = none,
+  pub refusal: Refusal? = none,
   last_held: Size? = none,
   last_at: Vec2 = Vec2.zero(),
   steps_pressed: Size = 0,
@@ -26,21 +30,30 @@ pub type Hand {
 
 pub fn Hand.new(at: Vec2 = Vec2.zero()) -> Hand { Hand { at } }
 
-pub fn Hand.choose(edit self, tool: Tool) {
+// The ball that's being pushed, pressed or carried.
+pub fn Hand.ball(self, world: World) -> Size? {
+  if world.ledger.load is :ball(number) { number } else { @held else @aim }
+}
+
+pub fn Hand.choose(edit self, edit world: World, tool: Tool) {
   if tool != :roll { @let_go() }
+  if tool != :build { @put_down(edit world) }
   @tool = tool
 }
 
 // A quick tap may be over before the next step, so a press acts at once.
 pub fn Hand.press(edit self, edit world: World) {
   (@is_pressed, @last_at, @steps_pressed) = (true, @at, 0)
+  @refusal = none
+  if @tool == :build and world.ledger.load == :nothing { @aim = world.ball_under(@at) }
   @step(edit world)
 }
 
-pub fn Hand.release(edit self) {
+pub fn Hand.release(edit self, edit world: World) {
   if @is_pressed and @tool == :scatter { @handfuls += 1 }
   @is_pressed = false
   @let_go()
+  @put_down(edit world)
 }
 
 fn Hand.let_go(edit self) { @last_held = @held.take() else @last_held }
@@ -49,7 +62,10 @@ fn Hand.let_go(edit self) { @last_held = @held.take() else @last_held }
 // the same speed.
 pub fn Hand.steer(edit self, edit world: World, toward: Vec2) {
   if not @is_pressed and @tool == :roll { @held = @last_held }
-  ahead = if world.ball(@held) is some(ball) {
+
+  // Build takes what's under the hand before it moves.
+  if not @is_pressed and @tool == :build { @press(edit world) }
+  ahead = if world.ball(@held) is some(ball) and world.ledger.is_lone(ball.spiral) {
     ball.at + toward * 7
   } else {
     @at + toward * key_stride
@@ -60,15 +76,15 @@ pub fn Hand.steer(edit self, edit world: World, toward: Vec2) {
 }
 
 // Moves without touching anything, so that the arrow keys can begin again somewhere else.
-pub fn Hand.reach(edit self, world: World, toward: Vec2) {
-  @release()
+pub fn Hand.reach(edit self, edit world: World, toward: Vec2) {
+  @release(edit world)
   @last_held = none
   @at = world.yard.keep_inside(@at + toward * key_stride, 0)
 }
 
 // Steps aside from the last ball, so that the arrow keys start a new one.
-pub fn Hand.leave_ball(edit self, world: World) {
-  @release()
+pub fn Hand.leave_ball(edit self, edit world: World) {
+  @release(edit world)
   if world.ball(@last_held.take()) is some(ball) {
     @at = ball.at + (world.yard.size() / 2 - ball.at).normalize_or_zero() * (ball.radius + 12)
   }
@@ -77,10 +93,12 @@ pub fn Hand.leave_ball(edit self, world: World) {
 pub fn Hand.step(edit self, edit world: World) {
   // The number of a ball that has melted will be given to another.
   if world.ball(@last_held) is none { @last_held = none }
+  if @last_held is some(number) and world.ledger.is_in_snowman(number) { @last_held = none }
   if not @is_pressed { return }
   world.prolong_winter()
   match @tool {
     :roll => @roll(edit world)
+    :build => @carry(edit world)
     :scatter => if @steps_pressed % 3 == 0 { world.sprinkle(@at, @handfuls) }
     :pour(paint) => @pour(edit world, paint)
   }
@@ -105,4 +123,17 @@ fn Hand.roll(edit self, edit world: World) {
   (number, toward) = (ball.spiral, @at - ball.at)
   @heading = (@heading + toward * 0.04).normalize() else @heading
   world.push(number, toward * 6)
+}
+
+fn Hand.carry(edit self, edit world: World) {
+  if world.ball(@aim) is none { @aim = none }
+  if @at != @last_at and @aim.take() is some(number) { @refusal = world.lift(number) }
+  world.carry(@at)
+}
+
+// A quick drag may be over before the next step, so this first catches up with it.
+fn Hand.put_down(edit self, edit world: World) {
+  @carry(edit world)
+  @aim = none
+  @refusal = world.put_down(@at) else @refusal
 }

@@ -12,7 +12,7 @@ fn drag(edit hand: Hand, edit world: World, from: Vec2, to: Vec2) {
     world.step()
   }
 
-  hand.release()
+  hand.release(edit world)
 }
 
 test "a drag packs a ball and brings it along, and the next drag takes the same ball" {
@@ -27,8 +27,8 @@ test "however it was left, a ball that has melted is never confused with a later
   var world = World(Yard { columns: 200, rows: 30 }, 1), hand = Hand(at: vec2(100, 15))
   hand.press(edit world)
   expect hand.held == 0
-  hand.choose(each(Tool.roll, Tool.scatter, Tool.pour(:sky)))
-  if each(true, false) { hand.release() }
+  hand.choose(edit world, each(Tool.roll, Tool.scatter, Tool.pour(:sky)))
+  if each(true, false) { hand.release(edit world) }
   world.begin(:thaw)
   while not world.balls.is_empty() {
     hand.step(edit world)
@@ -44,8 +44,8 @@ test "however it was left, a ball that has melted is never confused with a later
   }
 
   expect world.pack(vec2(180, 15)) == 0
-  if each(true, false) { hand.leave_ball(world) }
-  hand.choose(:roll)
+  if each(true, false) { hand.leave_ball(edit world) }
+  hand.choose(edit world, :roll)
   hand.steer(edit world, vec2(1, 0))
   expect hand.held != 0 and hand.at.x < 110
 }
@@ -59,19 +59,19 @@ test "a press in the powder, or off the lawn, packs nothing" {
 
 test "scattering stops when the yard has 2,000 things" {
   var world = World(lawn, 1), hand = Hand()
-  hand.choose(:scatter)
+  hand.choose(edit world, :scatter)
   for _ in 0..2100 { hand.press(edit world) }
   expect world.ledger.scattered.size == 2000
 }
 
 test "each handful is of one kind, and the next is of another" {
   var world = World(lawn, 1), hand = Hand(at: vec2(100, 75))
-  hand.choose(:scatter)
+  hand.choose(edit world, :scatter)
   for kind in [Kind.maple_leaf, :pebble, :birch_leaf, :berry, :cone, :twig, :carrot, :maple_leaf] {
     known = world.ledger.scattered.size
     hand.press(edit world)
     for _ in 0..6 { hand.step(edit world) }
-    hand.release()
+    hand.release(edit world)
     expect world.ledger.scattered[known..].map(thing => thing.kind) == [kind, kind, kind]
   }
 }

@@ -1,8 +1,10 @@
 // Everything that the page says in words and numbers.
 import ./ball { radius_of }
+import ./building { Landing }
 import ./hand { Tool }
 import ./litter { most_things }
 import ./rules/cell { Kind }
+import ./rules/ledger { Refusal }
 import ./rules/spiral { Spiral }
 import ./rules/tally { Tally }
 import ./session { Session }
@@ -31,11 +33,14 @@ pub fn Readout.of(session: Session) -> Readout {
 }
 
 fn hint(session: Session) -> Str {
+  if Landing.of(session.world, session.hand.at) is some(landing) { return forecast(landing) }
+  if session.hand.refusal is some(refusal) { return reason_for(refusal) }
   if obstacle(session) is some(why) { return why }
   if session.slicer.is_open { return "Point at the spiral to see where that snow lay." }
   match (session.hand.tool, session.world.weather.season) {
     (:pour(_), _) => "Drag to pour paint on the snow, then roll through it."
     (:scatter, _) => "Drag to scatter things. Each handful is different."
+    (:build, _) => "Drag a ball onto a heavier one, or a thing onto a ball."
     (:roll, :winter) => "Drag on sunny snow to roll a ball. Tap a ball to slice it."
     (:roll, :thaw) => "The thaw has come. What was gathered last drops first."
     (:roll, :spring) => "Each ring is part of a journey. It will snow again soon."
@@ -43,12 +48,32 @@ fn hint(session: Session) -> Str {
   }
 }
 
+fn forecast(landing: Landing) -> Str {
+  if landing.refusal is some(refusal) { return reason_for(refusal) }
+  if landing.onto is none {
+    "Let go to put it on the lawn."
+  } else {
+    "Let go to put it on the ball."
+  }
+}
+
+table reason_for(refusal: Refusal) -> Str {
+  :not_on_top => "Another ball rests on that. Take the top one first."
+  :too_heavy  => "Too heavy to go on top, so it lands beside."
+  :too_tall   => "Three balls is the most, so this one lands beside."
+}
+
 // Why the player's press is doing nothing.
 fn obstacle(session: Session) -> Str? {
   (hand, world) = (session.hand, session.world)
+  if hand.held is some(number) and world.ledger.is_in_snowman(number) {
+    return "A snowman won't roll. Take it apart with Build."
+  }
+
   if not hand.is_pressed or hand.held is not none { return none }
   is_bare = world.ledger.cells[world.yard.cell_at(hand.at)].snow == 0
   match hand.tool {
+    :build if hand.aim is none => "Your hand is empty. Start on a ball or a thing."
     :scatter if world.ledger.scattered.size >= most_things => "Your pockets are empty."
     :roll | :pour(_) if is_bare => "There's no snow here."
     :roll => "There isn't enough damp snow here. Try in the sun."

@@ -52,14 +52,15 @@ pub fn Session.layout(self) -> Layout {
 }
 
 pub fn Session.handle(edit self, request: Request) {
+  if request is not (:point(_) | :release | :steer(_) | :lift(_)) { @hand.refusal = none }
   match request {
     :point(at) => @point(at)
     :press(at) => @press(at)
     :release => @release()
     :steer(toward) => @steer(toward)
     :lift(is_lifted) => @is_lifted = is_lifted
-    :leave_ball => @hand.leave_ball(@world)
-    :choose(tool) => @hand.choose(tool)
+    :leave_ball => @hand.leave_ball(edit @world)
+    :choose(tool) => @hand.choose(edit @world, tool)
     :toggle_slice => if @slicer.is_open { @slicer.close() } else { @slicer.open(@slicer.ball) }
     :close_slice => @slicer.close()
     :begin(season) => @world.begin(season)
@@ -89,21 +90,23 @@ fn Session.press(edit self, at: Vec2) {
   } else {
     // Until a tap becomes a drag, the hand holds the ball where it is.
     if @hand.tool == :roll and @world.ball(@world.ball_under(@hand.at)) is some(tapped) {
-      (@tap, @hand.at) = (at, tapped.at)
+      @tap = at
+      if @world.ledger.is_lone(tapped.spiral) { @hand.at = tapped.at }
     }
 
     @hand.press(edit @world)
+    if @hand.aim is not none { @tap = at }
   }
 }
 
 fn Session.release(edit self) {
-  if @tap.take() is not none { @slicer.open(@hand.held) }
-  @hand.release()
+  if @tap.take() is not none { @slicer.open(@hand.ball(@world)) }
+  @hand.release(edit @world)
 }
 
 fn Session.steer(edit self, toward: Vec2) {
   was_steering = replace(edit @steering, toward.normalize()) is not none
-  if was_steering and @steering is none { @hand.release() }
+  if was_steering and @steering is none { @hand.release(edit @world) }
 }
 
 // Where the pointer is, in cells from the center of the slice, if it's on the plate.
@@ -116,11 +119,11 @@ fn Session.pointer_on_slice(self) -> Vec2? {
 
 pub fn Session.step(edit self) {
   if @steering is some(toward) {
-    if @is_lifted { @hand.reach(@world, toward) } else { @hand.steer(edit @world, toward) }
+    if @is_lifted { @hand.reach(edit @world, toward) } else { @hand.steer(edit @world, toward) }
   }
 
   @hand.step(edit @world)
   @world.step()
   reached = if @is_lifted { @world.ball_under(@hand.at) } else { none }
-  @slicer.step(@world, @hand.held else reached, @pointer_on_slice())
+  @slicer.step(@world, @hand.ball(@world) else reached, @pointer_on_slice())
 }

@@ -1,4 +1,6 @@
+import ./readout { Readout }
 import ./slice { band_width, place_of }
+import ./world { build_snowman, with_balls }
 
 fn run(edit session: Session, seconds: Int) {
   for _ in 0..seconds * 60 { session.step() }
@@ -173,6 +175,7 @@ test "one arrow key after another pushes the same ball, until it's left" {
 
 fn reach_for(edit session: Session, goal: Vec2) {
   session.handle(:lift(true))
+  session.step()
   while (goal - session.hand.at).length() > 1 {
     session.handle(:steer(goal - session.hand.at))
     session.step()
@@ -274,5 +277,173 @@ test "whatever the player does, each ball stays on the lawn and matches its spir
       expect ball.spots.size == spirals[ball.spiral].layers.size
       expect session.world.yard.keep_inside(ball.at, ball.radius - 1) == ball.at
     }
+  }
+}
+
+// ## Building
+
+// A visit with no children, a ball of each weight, and Build in hand.
+fn builder(kilograms: [Int], window: Vec2 = vec2(1200, 750)) -> Session {
+  world = with_balls(kilograms, ground: Yard.shaped_for(window.x / window.y))
+  var session = Session { world, hand: Hand(), window }
+  session.handle(:choose(:build))
+  session.step()
+  session
+}
+
+fn press_at(edit session: Session, at: Vec2) {
+  session.handle(:press(session.layout().to_window(at)))
+}
+
+// Drags from one place in the yard to another, and leaves the pointer down.
+fn carry(edit session: Session, from: Vec2, to: Vec2) {
+  press_at(edit session, from)
+  for k in 1..=30 {
+    session.handle(:point(session.layout().to_window(from.mix(to, F32(k) / 30))))
+    session.step()
+  }
+}
+
+fn drag(edit session: Session, from: Vec2, to: Vec2) {
+  carry(edit session, from, to)
+  session.handle(:release)
+  run(edit session, 1)
+}
+
+fn center(session: Session, ball: Size) -> Vec2 { session.world.disc(ball).center }
+
+fn hint(session: Session) -> Text { Readout.of(session).hint }
+
+test "three balls stack without a track, and a fourth is refused" {
+  var session = builder([200, 80, 20, 5])
+  (before, foot) = (copy session, center(session, 0))
+  expect hint(session) == "Drag a ball onto a heavier one, or a thing onto a ball."
+  for ball in [1, 2] {
+    carry(edit session, center(session, ball), foot)
+    expect hint(session) == "Let go to put it on the ball."
+    expect Readout.of(session).tally == Readout.of(before).tally
+    session.handle(:release)
+  }
+
+  drag(edit session, center(session, 3), center(session, 2))
+  expect hint(session) == "Three balls is the most, so this one lands beside."
+  (now, was) = (session.world.ledger, before.world.ledger)
+  expect now.rests_on == Map.of_pairs([(1, 0), (2, 1)]) and now.is_lone(3)
+  expect now.spirals == was.spirals and session.world.prints.all.is_empty()
+  expect now.cells.map(cell => cell.snow) == was.cells.map(cell => cell.snow)
+}
+
+test "a ball that's too heavy is said to be, before and after it lands, until the next command" {
+  var session = builder([200, 80, 20])
+  drag(edit session, center(session, 2), center(session, 0))
+  carry(edit session, center(session, 1), center(session, 0))
+  expect hint(session) == "Too heavy to go on top, so it lands beside."
+  session.handle(each(Request.release, Request.choose(:scatter)))
+  session.handle(:release)
+  expect hint(session) == "Too heavy to go on top, so it lands beside."
+  expect session.world.ledger.is_lone(1)
+  session.handle(:toggle_slice)
+  expect hint(session) == "Point at the spiral to see where that snow lay."
+}
+
+test "a snowman doesn't roll until it has been taken apart from the top" {
+  var session = builder([200, 80, 20])
+  build_snowman(edit session.world, vec2(150, 70))
+  before = copy session.world.balls
+  session.handle(:choose(:roll))
+  for ball in 0..3 {
+    carry(edit session, center(session, ball), vec2(200, 60))
+    expect hint(session) == "A snowman won't roll. Take it apart with Build."
+    session.handle(:release)
+  }
+
+  session.handle(:choose(:build))
+  drag(edit session, center(session, 1), vec2(200, 60))
+  expect hint(session) == "Another ball rests on that. Take the top one first."
+  expect session.world.balls == before
+
+  drag(edit session, center(session, 2), vec2(100, 30))
+  drag(edit session, center(session, 1), vec2(100, 60))
+  session.handle(:choose(:roll))
+  drag(edit session, center(session, 0), vec2(200, 70))
+  expect center(session, 0).x > 160 and session.world.balls[0].radius > before[0].radius
+}
+
+test "a tap with Roll or Build slices any ball of a snowman, and moves nothing" {
+  var session = builder([200, 80, 20])
+  build_snowman(edit session.world, vec2(150, 70))
+  (before, ball) = (copy session.world, each(0..3))
+  session.handle(:choose(each(Tool.roll, Tool.build)))
+  drag(edit session, center(session, ball) + 2, center(session, ball) + 2.8)
+  expect session.slicer.is_open and session.slicer.ball == ball
+  expect session.world.balls == before.balls
+  expect session.world.ledger.rests_on == before.ledger.rests_on
+}
+
+test "a drag that's over within one frame still carries its ball" {
+  var session = builder([200, 80])
+  press_at(edit session, center(session, 1))
+  session.handle(:point(session.layout().to_window(center(session, 0))))
+  session.handle(:release)
+  expect session.world.ledger.is_built_on(0)
+}
+
+test "changing tool puts a ball down, and choosing Build again doesn't" {
+  var session = builder([80])
+  carry(edit session, center(session, 0), vec2(150, 70))
+  expect hint(session) == "Let go to put it on the lawn."
+  tool = each(Tool.build, Tool.roll, Tool.pour(:sky))
+  session.handle(:choose(tool))
+  expect session.world.ledger.is_lone(0) == (tool != :build)
+}
+
+test "a ball melts away in the hand, whether it's carried or only pressed" {
+  var session = builder([5])
+  carry(edit session, center(session, 0), center(session, 0) + F32(each(0, 20)))
+  session.handle(:begin(:thaw))
+  run(edit session, 25)
+  session.handle(:point(vec2(600, 300)))
+  session.step()
+  expect session.world.balls.is_empty()
+  expect hint(session) == "Your hand is empty. Start on a ball or a thing."
+}
+
+fn carry_by_keys(edit session: Session, from: Vec2, to: Vec2) {
+  reach_for(edit session, from)
+  while (to - session.hand.at).length() > 1 {
+    session.handle(:steer(to - session.hand.at))
+    session.step()
+  }
+
+  session.handle(:steer(Vec2.zero()))
+}
+
+test "once the last ball that was rolled is in a snowman, the arrows start another" {
+  var session = builder([200, 80])
+  session.handle(:choose(:roll))
+  drag(edit session, center(session, 1), vec2(90, 120))
+  session.handle(:choose(:build))
+  drag(edit session, center(session, 1), center(session, 0))
+  for request in [Request.choose(:roll), :point(vec2(800, 300)), :steer(vec2(1, 0))] {
+    session.handle(request)
+  }
+
+  session.step()
+  expect session.hand.held == 2
+}
+
+test "the keys alone build a snowman, and slice each of its balls" {
+  var session = builder([200, 80, 20], window: each(vec2(1200, 750), vec2(320, 568)))
+  for ball in [1, 2] {
+    carry_by_keys(edit session, center(session, ball), center(session, 0))
+  }
+
+  expect session.world.ledger.rests_on == Map.of_pairs([(1, 0), (2, 1)])
+  for ball in 0..3 {
+    reach_for(edit session, center(session, ball))
+    session.handle(:toggle_slice)
+    run(edit session, 1)
+    expect session.slicer.is_open and session.slicer.ball == ball
+    session.handle(:close_slice)
   }
 }
