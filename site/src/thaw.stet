@@ -3,6 +3,7 @@ import shading { Vec2, direction }
 import ./ball { Ball, radius_of }
 import ./rules/cell { Paint, Thing }
 import ./rules/ledger { Ledger, same_except }
+import ./snowman { disc_of, radii_beneath }
 import ./weather { step_seconds }
 import ./yard { Yard }
 
@@ -19,8 +20,19 @@ const hedge_overhang: F32 = 3
 // center.
 pub fn ring_radius(radius: F32) -> F32 { 1 + radius * (1.6 + radius * 0.06) }
 
-// Dye that has soaked into the grass. `along` is the way that its ring runs there.
-pub data Stain { at: Vec2, along: Vec2, paint: Paint, strength: F32 }
+// The bare grass between the bands of a snowman's rings, in cells.
+const band_gap: F32 = 2
+
+// A stacked ball's rings lie this much farther out, beyond those of every ball beneath it.
+fn band_start(ball: Size, ledger: Ledger) -> F32 {
+  var start: F32 = 0
+  for radius in radii_beneath(ball, ledger) { start += ring_radius(radius) + band_gap }
+  start
+}
+
+// Dye that has soaked into the grass. `along` is the way that its ring runs there. In an outer band
+// the same dye has a longer ring to fill, so it runs `stretch` times as far.
+pub data Stain { at: Vec2, along: Vec2, stretch: F32, paint: Paint, strength: F32 }
 
 // The ledger has this thing on its cell already, but it's shown on its way until `progress` is 1.
 pub data Slide { thing: Thing, cell: Size, from: Vec2, seconds: F32 = 1, progress: F32 = 0 }
@@ -64,18 +76,18 @@ fn Thaw.shed_layer(edit self, edit ball: Ball, edit ledger: Ledger, yard: Yard) 
   turn = direction(F32(if has_things { ball.drops } else { ball.spots.size }) * golden_angle)
 
   // Where the hedge cuts a ring off, the layer goes to another part of the same ring.
-  offset = yard.turn_inside(ball.at, turn * ring_radius(ball.radius), hedge_overhang)
+  reach = band_start(ball.spiral, ledger) + ring_radius(ball.radius)
+  offset = yard.turn_inside(ball.at, turn * reach, hedge_overhang)
   (at, outward) = (ball.at + offset, offset.normalize_or_zero())
-  cell = yard.cell_at(at)
+  (cell, from) = (yard.cell_at(at), disc_of(ball, ledger).center + outward * ball.radius)
   layer = ledger.melt_layer(ball.spiral, cell)
-  for thing in layer.things {
-    @slides.push(Slide { thing, cell, from: ball.at + outward * ball.radius })
-  }
+  for thing in layer.things { @slides.push(Slide { thing, cell, from }) }
 
   if layer.dye is some(dye) {
     @stains.push(Stain {
       at,
       along: outward.perpendicular(),
+      stretch: min(reach / ring_radius(ball.radius), 4),
       paint: dye.paint,
       strength: F32(dye.strength) / 100,
     })

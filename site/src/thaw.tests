@@ -1,6 +1,7 @@
 import shading { vec2 }
 import ./lawns { lawn, packed_at, roll_right, snowy }
 import ./paint { pour }
+import ./world { World, build_snowman, move_ball }
 
 test "what was gathered last is dropped first, and lies in the widest ring" {
   var ledger = snowy(), thaw = Thaw()
@@ -104,4 +105,84 @@ test "once a thaw has been cut short, a ball keeps even the thinnest snow that i
   melted = ledger.meltwater
   thaw.melt(edit rolled, edit ledger, lawn, 0)
   expect ledger.meltwater == melted
+}
+
+// Rolls a ball to the right until it has this weight. It meets a paint in the second fifth of that,
+// and any other in the last.
+fn roll_through(edit world: World, from: Vec2, kilograms: Int, paints: [Paint]) {
+  number = world.pack(from) else panic("the snow there won't pack")
+  while world.ledger.spirals[number].snow < kilograms * 1000 {
+    (ball, fifth) = (world.disc(number), world.ledger.spirals[number].snow / (kilograms * 200))
+    if fifth % 3 == 1 and paints.get(fifth / 3) is some(color) {
+      world.pour(color, ball.center + vec2(ball.radius * 0.5, 0))
+    }
+
+    world.push(number, if ball.center.x < 220 { vec2(30, 0) } else { vec2(0, -30) })
+    world.step()
+  }
+
+  expect world.lift(number) is none and world.put_down(from) is none
+}
+
+const foot = vec2(126, 75)
+
+fn painted_snowman() -> World {
+  var world = World(Yard.shaped_for(1.6), 1)
+  roll_through(edit world, vec2(30, 136), 200, [:cherry])
+  roll_through(edit world, vec2(100, 16), 80, [:lemon, :violet])
+  roll_through(edit world, vec2(60, 112), 20, [:sky])
+  build_snowman(edit world, foot)
+  world
+}
+
+test "a snowman's lower balls lose nothing while its head melts" {
+  var world = painted_snowman()
+  before = copy world.ledger.spirals
+  world.begin(:thaw)
+  while world.ledger.spirals[2].snow > before[2].snow / 2 { world.step() }
+  world.begin(:snowfall)
+  while world.weather.season != :winter { world.step() }
+  expect world.ledger.spirals[..2] == before[..2] and world.ledger.rests_on.size == 2
+}
+
+test "a snowman leaves a separate ring of each color round its foot, and then spring comes" {
+  var world = painted_snowman()
+  world.begin(:thaw)
+  for _ in 0..70 * 60 { world.step() }
+  expect world.weather.season == :spring and world.balls.is_empty()
+
+  var inside: F32 = 0
+  for color in [Paint.cherry, :lemon, :violet, :sky] {
+    ring = world.thaw.stains.filter(stain => stain.paint == color).map(stain => stain.at - foot)
+    expect ring.all(offset => offset.length() > inside + 1)
+    inside = ring.map(offset => offset.length()).max() else panic("the ring is missing")
+    for k in 0..12 {
+      expect ring.any(offset => offset.normalize_or_zero().dot(direction(F32(k) * 0.52)) > 0.96)
+    }
+  }
+}
+
+fn stains_left(take world: World) -> List<Stain> {
+  world.begin(:thaw)
+  while not world.balls.is_empty() { world.step() }
+  world.thaw.stains
+}
+
+test "wherever a snowman stands, its bottom ball's rings lie as a lone one's, inside the others" {
+  var world = painted_snowman()
+  for top in [2, 1] {
+    expect move_ball(edit world, top, vec2(F32(top) * 40, 75)) is none
+  }
+
+  place = each(foot, vec2(126, 0), vec2(252, 150))
+  var apart = copy world
+  expect move_ball(edit apart, 0, place) is none
+  build_snowman(edit world, place)
+  center = world.balls[0].at
+  (stains, alone) = (stains_left(world), stains_left(apart).filter(stain => stain.paint == :cherry))
+  expect stains.filter(stain => stain.paint == :cherry) == alone
+  for k, stain in stains {
+    expect (world.yard.keep_inside(stain.at, 3) - stain.at).length() < 0.001
+    expect k == 0 or (stain.at - center).length() < (stains[k - 1].at - center).length()
+  }
 }

@@ -23,7 +23,7 @@ pub fn paint_stains(edit frame: Frame, world: World, detail: Detail) -> Texture 
         :alpha,
         stain => Quad {
           center: stain.at,
-          across: stain.along * 2.4,
+          across: stain.along * (2.4 * stain.stretch),
           down: stain.along.perpendicular() * 0.7,
         },
         (pixel, stain) => {
@@ -37,7 +37,12 @@ pub fn paint_stains(edit frame: Frame, world: World, detail: Detail) -> Texture 
 
 pub fn draw_puddles(edit pass: RenderPass, world: World, light: Light) {
   warmth = world.mood.warmth
-  puddles = world.balls.map(ball => Quad.square(ball.at, ring_radius(ball.radius) * warmth))
+
+  // A snowman has one puddle, at its foot.
+  puddles = world.balls.filter_map(ball => {
+    if world.ledger.rests_on.has(ball.spiral) { return none }
+    Quad.square(ball.at, ring_radius(ball.radius) * warmth)
+  })
   pass.draw_quads(
     gpu.Buffer.of(puddles),
     :alpha,
