@@ -119,6 +119,13 @@ pub fn Ball.is_rolling(self) -> Bool { @velocity.length() > 1 }
 
 pub fn Ball.distance_to(self, at: Vec2) -> F32 { (at - @at).length() - @radius }
 
+// The spot that's seen at this offset from the ball's center.
+pub fn Ball.spot_at(self, offset: Vec2) -> Spot {
+  across = offset / @radius
+  upper_side = Vec3.of(across, sqrt(saturate(1 - across.length_squared())))
+  Spot { side: @spin.to_ball(upper_side), radius: @radius, ball_at: @at }
+}
+
 // Pushes for one step, toward a velocity in cells a second. A larger ball is slower to answer, and
 // can't be made to go as fast.
 pub fn Ball.push(edit self, wanted: Vec2) {
@@ -149,7 +156,9 @@ pub fn Ball.roll(edit self, edit ledger: Ledger, yard: Yard) {
   travel = yard.keep_inside(@at + @velocity * step_seconds, @radius) - @at
   heading = travel.normalize() else return
   @at += travel
-  @spin.roll(heading, travel.length() / @radius)
+
+  // A dressed ball slides, so that nothing it wears goes out of reach until it's wound in.
+  if ledger.spirals[@spiral].worn == 0 { @spin.roll(heading, travel.length() / @radius) }
   @gather(edit ledger, yard, @radius * grip)
 }
 

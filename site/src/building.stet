@@ -3,11 +3,16 @@
 import shading { Vec2 }
 import ./layout { Disc }
 import ./rules/ledger { Refusal }
-import ./snowman { clear_place, disc_of, perched }
+import ./rules/spiral { most_worn }
+import ./snowman { clear_place, perched }
+import ./thaw { hedge_overhang }
 import ./world { World }
 
 // What's refused lands this many cells clear of every ball.
 const elbow_room: F32 = 0.5
+
+// A thing that's let go within this many cells of a ball touches it, and is worn on its rim.
+const thing_reach: F32 = 2
 
 // The load ends up at `place`. That's on the ball `onto`, or else on the lawn.
 pub data Landing { place: Disc, onto: Size? = none, refusal: Refusal? = none }
@@ -16,6 +21,7 @@ pub data Landing { place: Disc, onto: Size? = none, refusal: Refusal? = none }
 pub fn Landing.of(world: World, hand: Vec2) -> Landing? {
   match world.ledger.load {
     :nothing => none
+    :thing(_, _) => thing_landing(world, hand)
     :ball(number) => ball_landing(world, number, hand)
   }
 }
@@ -30,6 +36,16 @@ fn ball_landing(world: World, number: Size, hand: Vec2) -> Landing {
     some(refusal) => Landing { place: beside(world, here), refusal }
     none => Landing { place: perched(world.disc(top), radius), onto: top }
   }
+}
+
+fn thing_landing(world: World, hand: Vec2) -> Landing {
+  here = Disc { center: world.yard.keep_inside(hand, hedge_overhang), radius: hedge_overhang }
+  onto = world.ball_under(hand, slack: thing_reach) else return Landing { place: here }
+  if world.ledger.spirals[onto].worn == most_worn {
+    return Landing { place: beside(world, here), refusal: :fully_dressed }
+  }
+
+  Landing { place: Disc { center: world.disc(onto).nearest_to(hand), radius: thing_reach }, onto }
 }
 
 fn ball_touching(world: World, here: Disc) -> Size? {

@@ -2,6 +2,7 @@
 import shading { Vec2, vec2 }
 import ./rules/cell { Paint }
 import ./rules/ledger { Refusal }
+import ./target { Target }
 import ./world { World }
 
 // The arrow keys move an empty hand this many cells at each step.
@@ -18,7 +19,7 @@ pub type Hand {
   pub readonly is_pressed: Bool = false,
   pub readonly held: Size? = none,
   pub readonly heading: Vec2 = vec2(0, -1),
-  pub readonly aim: Size? = none,
+  pub readonly aim: Target? = none,
   pub refusal: Refusal? = none,
   last_held: Size? = none,
   last_at: Vec2 = Vec2.zero(),
@@ -32,7 +33,7 @@ pub fn Hand.new(at: Vec2 = Vec2.zero()) -> Hand { Hand { at } }
 
 // The ball that's being pushed, pressed or carried.
 pub fn Hand.ball(self, world: World) -> Size? {
-  if world.ledger.load is :ball(number) { number } else { @held else @aim }
+  if world.ledger.load is :ball(number) { number } else { @held else @aim?.ball_number() }
 }
 
 pub fn Hand.choose(edit self, edit world: World, tool: Tool) {
@@ -45,7 +46,7 @@ pub fn Hand.choose(edit self, edit world: World, tool: Tool) {
 pub fn Hand.press(edit self, edit world: World) {
   (@is_pressed, @last_at, @steps_pressed) = (true, @at, 0)
   @refusal = none
-  if @tool == :build and world.ledger.load == :nothing { @aim = world.ball_under(@at) }
+  if @tool == :build and world.ledger.load == :nothing { @aim = Target.under(world, @at) }
   @step(edit world)
 }
 
@@ -126,8 +127,15 @@ fn Hand.roll(edit self, edit world: World) {
 }
 
 fn Hand.carry(edit self, edit world: World) {
-  if world.ball(@aim) is none { @aim = none }
-  if @at != @last_at and @aim.take() is some(number) { @refusal = world.lift(number) }
+  if @aim?.is_there(world) == false { @aim = none }
+  if @at != @last_at and @aim.take() is some(taken) {
+    match taken {
+      :worn(number, layer) => world.take_off(number, layer)
+      :ball(number) => @refusal = world.lift(number)
+      :lying(cell, position) => world.pick_up(cell, position)
+    }
+  }
+
   world.carry(@at)
 }
 

@@ -20,6 +20,10 @@ pub fn Disc.overlap(self, other: Disc) -> F32 {
 // This is 0 anywhere on the disc.
 pub fn Disc.distance_to(self, at: Vec2) -> F32 { max((at - @center).length() - @radius, 0) }
 
+pub fn Disc.nearest_to(self, at: Vec2) -> Vec2 {
+  at + (@center - at).normalize_or_zero() * @distance_to(at)
+}
+
 // As `openness` goes from 0 to 1, the yard makes room and the plate grows to fill it.
 pub data Layout { window: Vec2, yard: Yard, openness: F32 }
 

@@ -1,6 +1,8 @@
 import ./readout { Readout }
+import ./rules/cell { Thing }
 import ./slice { band_width, place_of }
-import ./world { build_snowman, with_balls }
+import ./target { Target }
+import ./world { add_ball, add_thing, build_snowman, dress, with_balls }
 
 fn run(edit session: Session, seconds: Int) {
   for _ in 0..seconds * 60 { session.step() }
@@ -446,4 +448,106 @@ test "the keys alone build a snowman, and slice each of its balls" {
     expect session.slicer.is_open and session.slicer.ball == ball
     session.handle(:close_slice)
   }
+}
+
+// ## Dressing
+
+const leaf = Thing { kind: :maple_leaf, look: 1 }
+const berry = Thing { kind: :berry, look: 1 }
+const pebble_a = Thing { kind: :pebble, look: 1 }
+const pebble_b = Thing { kind: :pebble, look: 2 }
+const carrot = Thing { kind: :carrot, look: 1 }
+const cone = Thing { kind: :cone, look: 1 }
+
+const head = vec2(215, 125)
+const spare = vec2(150.5, 140.5)
+
+fn with_a_dressed_head() -> Session {
+  var session = builder([])
+  add_thing(edit session.world, leaf, head)
+  add_thing(edit session.world, berry, head + vec2(5, 0))
+  expect add_ball(edit session.world, 20, head) == 0
+  for (thing, offset) in [(pebble_a, vec2(-2, -2)), (pebble_b, vec2(2, -2)), (carrot, vec2(0, 1))] {
+    add_thing(edit session.world, thing, spare)
+    drag(edit session, spare, head + offset)
+  }
+
+  drag(edit session, head + vec2(-2, -2), head + vec2(-1, -4))
+  session
+}
+
+// Nothing but the ball's things is moving, and no two of them may fall at once.
+fn dropped_by_thaw(take session: Session) -> List<Thing> {
+  var dropped = List<Thing>()
+  session.handle(:begin(:thaw))
+  while not session.world.balls.is_empty() {
+    session.step()
+    falling = session.world.thaw.slides.filter(slide => slide.progress == 0)
+    expect falling.size <= 1
+    for slide in falling { dropped.push(slide.thing) }
+  }
+
+  dropped
+}
+
+test "worn things are a ball's latest finds, in its caption and in a thaw" {
+  var session = with_a_dressed_head()
+  drag(edit session, head + vec2(2, -2), head + vec2(2.5, -2))
+  expect Readout.of(session).caption?.contents == "1 maple leaf, 2 pebbles, 1 berry, 1 carrot"
+  expect dropped_by_thaw(session) == [pebble_a, carrot, pebble_b, berry, leaf]
+}
+
+test "more snow winds in what a ball wore, and it can then wear twelve new things" {
+  var session = with_a_dressed_head()
+  (start, end) = (vec2(65, 140), vec2(90, 140))
+  add_thing(edit session.world, cone, vec2(80, 140))
+  drag(edit session, head + vec2(-2, 4), start)
+  expect Target.under(session.world, start + vec2(0, 1)) is some(:worn(0, _))
+  session.handle(:choose(:roll))
+  drag(edit session, start, end)
+  run(edit session, 3)
+  expect dropped_by_thaw(session) == [cone, pebble_a, carrot, pebble_b, berry, leaf]
+
+  ground = session.world.yard
+  for cell in ground.cells_within(center(session, 0), 5) {
+    expect Target.under(session.world, ground.center_of(cell)) == :ball(0)
+  }
+
+  session.handle(:choose(:build))
+  for look in 10..=22 {
+    add_thing(edit session.world, Thing { kind: :berry, look: u16(look) }, spare)
+    drag(edit session, spare, center(session, 0))
+  }
+
+  expect session.world.ledger.spirals[0].worn == 12
+  expect hint(session) == "A ball wears twelve things at most, so this one falls."
+  thirteenth = Thing { kind: :berry, look: 22 }
+  fell = session.world.ledger.cells.find_where(cell => cell.things.has(thirteenth))
+    else panic("it's lost")
+  expect 1 < session.world.disc(0).distance_to(ground.center_of(fell)) < 6
+}
+
+test "with 2,000 things in the yard, Build still carries a carrot to a head, by pointer or keys" {
+  var session = builder([200, 80, 20])
+  build_snowman(edit session.world, vec2(150, 70))
+  add_thing(edit session.world, carrot, spare)
+  for _ in 0..2000 { session.world.sprinkle(vec2(150, 100), 0) }
+  if each(true, false) {
+    drag(edit session, spare, center(session, 2))
+  } else {
+    carry_by_keys(edit session, spare, center(session, 2))
+  }
+
+  expect session.world.ledger.spirals[2].layers.last()?.things == [carrot]
+  expect session.world.ledger.scattered.size == 2000
+}
+
+test "a worn thing can be dragged off any ball, and lies inside the hedge" {
+  var session = builder([200, 80, 20])
+  build_snowman(edit session.world, vec2(150, 70))
+  ball = each(0..3)
+  expect dress(edit session.world, ball, carrot, Vec2.zero()) is none
+  drag(edit session, center(session, ball), vec2(-8, 90.5))
+  expect session.world.ledger.spirals[ball].worn == 0
+  expect session.world.ledger.cells[session.world.yard.cell_at(vec2(3, 90))].things == [carrot]
 }

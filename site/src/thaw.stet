@@ -10,11 +10,15 @@ import ./yard { Yard }
 // In a full thaw, a ball's radius shrinks by this many cells a second.
 const shrink_rate: F32 = 0.5
 
+// A thing that was put on has no snow to melt. It counts as this many cells deep, so that such
+// things fall one by one.
+const loose_depth: F32 = 0.1
+
 // Turning by this much for each layer spreads any run of layers evenly round a ring.
 const golden_angle: F32 = 2.399963
 
 // Whatever lands within this many cells of the hedge is hidden under it.
-const hedge_overhang: F32 = 3
+pub const hedge_overhang: F32 = 3
 
 // What leaves a ball of this radius slides off its side, and comes to rest this far from its
 // center.
@@ -61,10 +65,11 @@ pub fn Thaw.melt(edit self, edit ball: Ball, edit ledger: Ledger, yard: Yard, wa
   ball.softened += shrink_rate * warmth * step_seconds
   while ledger.spirals[ball.spiral].layers.last()?.snow is some(outermost) {
     smaller = radius_of(ledger.spirals[ball.spiral].snow - outermost)
-    if ball.radius - smaller >= ball.softened { return }
+    depth = if outermost == 0 { loose_depth } else { ball.radius - smaller }
+    if depth >= ball.softened { return }
     @shed_layer(edit ball, edit ledger, yard)
     ball.spots.pop()
-    ball.softened -= ball.radius - smaller
+    ball.softened -= depth
     ball.radius = smaller
   }
 }

@@ -1,7 +1,7 @@
 import shading { vec2 }
 import ./lawns { lawn, packed_at, roll_right, snowy }
 import ./paint { pour }
-import ./world { World, build_snowman, move_ball }
+import ./world { World, build_snowman, dress, move_ball }
 
 test "what was gathered last is dropped first, and lies in the widest ring" {
   var ledger = snowy(), thaw = Thaw()
@@ -132,6 +132,7 @@ fn painted_snowman() -> World {
   roll_through(edit world, vec2(100, 16), 80, [:lemon, :violet])
   roll_through(edit world, vec2(60, 112), 20, [:sky])
   build_snowman(edit world, foot)
+  expect dress(edit world, 1, Thing { kind: :twig, look: 0 }, vec2(7, 0)) is none
   world
 }
 
@@ -143,6 +144,7 @@ test "a snowman's lower balls lose nothing while its head melts" {
   world.begin(:snowfall)
   while world.weather.season != :winter { world.step() }
   expect world.ledger.spirals[..2] == before[..2] and world.ledger.rests_on.size == 2
+  expect world.ledger.spirals[1].worn == 1
 }
 
 test "a snowman leaves a separate ring of each color round its foot, and then spring comes" {

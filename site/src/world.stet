@@ -17,6 +17,9 @@ import ./weather { Season, Weather, step_seconds }
 import ./wind
 import ./yard { Yard }
 
+// A small ball is hard to hit, so a miss by this many cells counts.
+pub const near_miss: F32 = 4
+
 // These run from 0 to 1, and follow the season gradually. `dusk` is the dark of a snowfall, `frost`
 // is the snow on the hedge and the trees, `warmth` melts the balls, and `bloom` is how far the
 // flowers have opened.
@@ -54,11 +57,11 @@ pub type World {
   claim every method {
     @ledger.meltwater >= old @ledger.meltwater and @ledger.fallen >= old @ledger.fallen
   }
-  // Only a thaw ends the cold, and in the cold no ball loses any of its journey.
+  // Only a thaw ends the cold, and in the cold no ball loses anything but what's taken off it.
   claim every method {
     if old @mood.warmth == 0 and @weather.season != :thaw { @mood.warmth == 0 }
   }
-  claim every method {
+  claim every method except [take_off] {
     if @mood.warmth == 0 { only_grow(@ledger.spirals, old @ledger.spirals) }
   }
 
@@ -103,7 +106,7 @@ pub fn World.ball(self, number: Size?) -> read Ball? {
 
 // Where a ball is shown.
 pub fn World.disc(self, number: Size) -> Disc {
-  disc_of(@ball(number) else panic("that ball has melted"), @ledger)
+  disc_of(@balls[@index_of(number)], @ledger)
 }
 
 // Each ball that isn't being carried, and where it's shown.
@@ -113,10 +116,10 @@ pub fn World.discs(self) -> List<(Size, Disc)> {
   })
 }
 
-// A small ball is hard to hit, so a near miss counts. Of two that overlap, the smaller is in front.
-pub fn World.ball_under(self, at: Vec2) -> Size? {
+// Of two balls that overlap, the smaller is in front.
+pub fn World.ball_under(self, at: Vec2, slack: F32 = near_miss) -> Size? {
   (number, nearest) = try @discs().min_by(((_, disc)) => (disc.distance_to(at), disc.radius))
-  if nearest.distance_to(at) < 4 { number } else { none }
+  if nearest.distance_to(at) <= slack { number } else { none }
 }
 
 pub fn World.pack(edit self, at: Vec2) -> Size? {
@@ -138,6 +141,23 @@ pub fn World.lift(edit self, number: Size) -> Refusal? {
   @ledger.lift(number)
 }
 
+pub fn World.pick_up(edit self, cell: Size, position: Size) { @ledger.pick_up(cell, position) }
+
+pub fn World.take_off(edit self, number: Size, layer: Size) {
+  // Nothing that's wound in can be picked out.
+  claim every k, was in old @ledger.spirals {
+    @ledger.spirals[k].layers[..was.wound()] == was.layers[..was.wound()]
+  }
+
+  k = @index_of(number)
+  @ledger.take_off(number, layer)
+  @balls[k].spots.remove(layer)
+}
+
+fn World.index_of(self, number: Size) -> Size {
+  @balls.find_where(ball => ball.spiral == number) else panic("that ball has melted")
+}
+
 pub fn World.carry(edit self, to: Vec2) {
   for edit ball in @balls {
     if @ledger.load == :ball(ball.spiral) {
@@ -149,7 +169,7 @@ pub fn World.carry(edit self, to: Vec2) {
 // Lets go of any load, and returns why it didn't go on the ball that it was over.
 pub fn World.put_down(edit self, hand: Vec2) -> Refusal? {
   landing = try Landing.of(self, hand)
-  if @ledger.load is :ball(number) { @put_ball(number, landing) }
+  if @ledger.load is :ball(number) { @put_ball(number, landing) } else { @put_thing(landing) }
   landing.refusal
 }
 
@@ -158,6 +178,14 @@ fn World.put_ball(edit self, number: Size, landing: Landing) {
   top = landing.onto else return @ledger.set_down()
   for edit child in @children { child.give_up(top) }
   @ledger.stack(number, top)
+}
+
+fn World.put_thing(edit self, landing: Landing) {
+  number = landing.onto else return @ledger.lay(@yard.cell_at(landing.place.center))
+  k = @index_of(number)
+  spot = @balls[k].spot_at(landing.place.center - @disc(number).center)
+  @ledger.put_on(number)
+  @balls[k].spots.push(spot)
 }
 
 // ## Time

@@ -1,6 +1,7 @@
 import shading { vec3 }
 import ./ball { Spot, radius_of }
 import ./lawns { lawn }
+import ./rules/cell { Thing }
 
 fn run_through(edit world: World, season: Season) {
   expect world.weather.season == season
@@ -89,4 +90,15 @@ pub fn build_snowman(edit world: World, at: Vec2, bottom: Size = 0) {
   expect move_ball(edit world, bottom, at) is none
   foot = world.disc(bottom).center
   for k in 1..=2 { expect move_ball(edit world, bottom + k, foot) is none }
+}
+
+pub fn add_thing(edit world: World, thing: Thing, at: Vec2) {
+  world.ledger.scatter(world.yard.cell_at(at), thing)
+}
+
+// Puts a new thing on a ball, at an offset from its center.
+pub fn dress(edit world: World, number: Size, thing: Thing, offset: Vec2) -> Refusal? {
+  add_thing(edit world, thing, Vec2.zero())
+  world.pick_up(0, 0)
+  world.put_down(world.disc(number).center + offset)
 }

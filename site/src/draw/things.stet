@@ -41,13 +41,22 @@ pub fn Figure.new(thing: Thing, at: Vec2, scale: F32 = 1) -> Figure {
   }
 }
 
-// Each is a little off its cell's center, which hides the grid.
+// It's a little off its cell's center, which hides the grid.
+pub fn Figure.lying(thing: Thing, cell_center: Vec2) -> Figure {
+  Figure(thing, cell_center + direction(F32(thing.look)) * 0.3)
+}
+
+// This is negative inside its outline.
+pub fn Figure.distance_to(self, place: Vec2) -> F32 {
+  shapes.sample(@kind, ((place - @at) / @radius).rotate(@facing * vec2(1, -1)), @color).distance * @radius
+}
+
 pub fn on_lawn(world: World) -> List<Figure> {
   slides = Map.of(world.thaw.slides, slide => ((slide.cell, slide.thing), slide))
   var figures = List<Figure>()
   for number, cell in world.ledger.cells {
     for thing in cell.things {
-      resting = Figure(thing, world.yard.center_of(number) + direction(F32(thing.look)) * 0.3)
+      resting = Figure.lying(thing, world.yard.center_of(number))
       slide = slides.get((number, thing))
       figures.push(if slide is some(moving) { resting.partway(moving) } else { resting })
     }

@@ -1,12 +1,12 @@
 // Where all of the snow is, and everything that lies in it. Other modules can only change a Ledger
 // through these methods, so its rules hold whatever the weather, the children or the player do.
 import ./cell { Cell, Dye, Grams, Percent, Thing }
-import ./spiral { Layer, Spiral }
+import ./spiral { Layer, Spiral, most_worn }
 
-// What the player is carrying.
-pub type Load = nothing | ball(Size)
+// What the player is carrying. `from` is the cell where a thing last lay.
+pub type Load = nothing | ball(Size) | thing(thing: Thing, from: Size)
 
-pub type Refusal = not_on_top | too_heavy | too_tall
+pub type Refusal = not_on_top | too_heavy | too_tall | fully_dressed
 
 // `scattered` lists every thing that was ever put in the yard. For each ball that's stacked,
 // `rests_on` has the ball right under it.
@@ -21,17 +21,21 @@ pub type Ledger {
 }
   // Snow on the lawn, snow in the balls and meltwater add up to what fell.
   claim @cells.sum(cell => cell.snow) + @spirals.sum(ball => ball.snow) + @meltwater == @fallen
-  // No leaf or pebble is ever lost, copied or turned into something else.
+  // No leaf or pebble is ever lost, copied or turned into something else, even in the hand.
   claim every thing: Thing {
-    @cells.sum(cell => copies(cell.things, thing)) + @spirals.sum(ball => wound_copies(ball, thing))
+    @cells.sum(cell => copies(cell.things, thing))
+        + @spirals.sum(ball => wound_copies(ball, thing))
+        + carried_copies(@load, thing)
       == copies(@scattered, thing)
   }
   // Neither sum can be made to balance by changing its total, even by a method that's added later.
   claim every method except [snow_on] { @fallen == old @fallen }
   claim every method except [scatter] { @scattered == old @scattered }
-  // Meltwater never freezes again, and only peeling and melting change what's in a ball.
+  // Meltwater never freezes again, and only peeling, dressing and melting change what's in a ball.
   claim every method { @meltwater >= old @meltwater }
-  claim every method except [peel, melt_layer] { only_gains_empty(@spirals, old @spirals) }
+  claim every method except [peel, melt_layer, put_on, take_off] {
+    only_gains_empty(@spirals, old @spirals)
+  }
   // The page says who may call each method, so no other method may do the same job.
   claim every method except [melt_cell, melt_layer] { @meltwater == old @meltwater }
   claim every method { @cells.size == old @cells.size }
@@ -41,7 +45,7 @@ pub type Ledger {
   claim every method except [set_dampness, peel] {
     every k, before in old @cells { @cells[k].dampness == before.dampness }
   }
-  claim every method except [scatter, move_thing, peel, melt_layer] {
+  claim every method except [scatter, move_thing, peel, melt_layer, pick_up, lay] {
     every k, before in old @cells { @cells[k].things == before.things }
   }
   // Every stacked ball rests on a heavier one, which it has to itself.
@@ -69,6 +73,10 @@ spec fn copies(things: [Thing], thing: Thing) -> Int { things.count(other => oth
 
 spec fn wound_copies(ball: Spiral, thing: Thing) -> Int {
   ball.layers.sum(layer => copies(layer.things, thing))
+}
+
+spec fn carried_copies(load: Load, thing: Thing) -> Int {
+  if load is :thing(carried, _) and carried == thing { 1 } else { 0 }
 }
 
 pub spec fn same_except<T: Equal>(now: [T], before: [T], changed: Int) -> Bool {
@@ -202,6 +210,7 @@ pub fn Ledger.peel(edit self, ball: Size, at: Size) -> Bool {
   }
 
   claim if result { @cells[at].snow == 0 and @cells[at].things.is_empty() }
+  claim if result { @spirals[ball].worn == 0 }
   claim same_except(@cells, old @cells, at) and same_except(@spirals, old @spirals, ball)
   claim @fallen == old @fallen and @meltwater == old @meltwater
 
@@ -291,9 +300,64 @@ pub fn Ledger.stack(edit self, ball: Size, top: Size) {
   @load = :nothing
 }
 
-// Puts the load on the lawn.
+// Puts a carried ball on the lawn.
 pub fn Ledger.set_down(edit self) {
+  require @load is :ball(_)
   claim identical(self, Ledger { ..old self, load: :nothing })
 
   @load = :nothing
+}
+
+// ## Dressing
+
+pub fn Ledger.pick_up(edit self, at: Size, position: Size) {
+  require @load == :nothing and at < @cells.size and position < @cells[at].things.size
+  spec pile = old @cells[at].things
+
+  claim @load == :thing(pile[position], at)
+  claim @cells[at].things == pile[..position] + pile[position + 1..]
+  claim same_except(@cells, old @cells, at)
+
+  @load = :thing(@cells[at].things.remove(position), at)
+}
+
+// Puts a carried thing on the lawn.
+pub fn Ledger.lay(edit self, at: Size) {
+  require at < @cells.size
+  claim if old @load is :thing(thing, _) { @cells[at].things == old @cells[at].things + [thing] }
+  claim @load == :nothing and same_except(@cells, old @cells, at)
+
+  :thing(carried, _) = @load else panic("no thing is being carried")
+  @cells[at].things.push(carried)
+  @load = :nothing
+}
+
+// The carried thing becomes a ball's latest find.
+pub fn Ledger.put_on(edit self, ball: Size) {
+  require ball < @spirals.size and @spirals[ball].layers.size > 0
+  require @spirals[ball].worn < most_worn
+
+  claim if old @load is :thing(thing, from) {
+    @spirals[ball].layers
+      == old @spirals[ball].layers + [Layer { from, snow: 0, dye: none, things: [thing] }]
+  }
+
+  claim @load == :nothing and same_except(@spirals, old @spirals, ball)
+
+  :thing(carried, source) = @load else panic("no thing is being carried")
+  @spirals[ball].put_on(carried, source)
+  @load = :nothing
+}
+
+pub fn Ledger.take_off(edit self, ball: Size, layer: Size) {
+  require @load == :nothing and ball < @spirals.size
+  require @spirals[ball].wound() <= layer < @spirals[ball].layers.size
+  spec before = old @spirals[ball].layers
+
+  claim @load == :thing(before[layer].things[0], before[layer].from)
+  claim @spirals[ball].layers == before[..layer] + before[layer + 1..]
+  claim same_except(@spirals, old @spirals, ball)
+
+  taken = @spirals[ball].take_off(layer)
+  @load = :thing(taken.things[0], taken.from)
 }

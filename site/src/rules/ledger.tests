@@ -109,3 +109,24 @@ test "a ball that melts away leaves its snowman, or the hand" {
   expect ledger.melt_layer(1, 0).snow == 80_000
   expect ledger.rests_on.is_empty() and ledger.load == :nothing
 }
+
+test "what's worn melts out before what's wound in, and a thing that's moved comes first of all" {
+  var ledger = small_lawn(80)
+  for (at, thing) in [(0, leaf), (1, pebble), (1, berry)] { ledger.scatter(at, thing) }
+  ball = ledger.empty_spiral()
+  expect ledger.peel(ball, 0)
+  for _ in 0..2 {
+    ledger.pick_up(1, 0)
+    ledger.put_on(ball)
+  }
+
+  ledger.take_off(ball, 1)
+  ledger.put_on(ball)
+  expect ledger.spirals[ball].worn == 2 and ledger.spirals[ball].snow == 70
+  if each(true, false) {
+    expect ledger.peel(ball, 2) and ledger.spirals[ball].worn == 0
+  }
+
+  while ledger.spirals[ball].layers.size > 0 { _ = ledger.melt_layer(ball, 3) }
+  expect ledger.cells[3].things == [pebble, berry, leaf]
+}
