@@ -58,9 +58,9 @@ fn forecast(landing: Landing) -> Str {
 }
 
 table reason_for(refusal: Refusal) -> Str {
-  :not_on_top => "Another ball rests on that. Take the top one first."
-  :too_heavy  => "Too heavy to go on top, so it lands beside."
-  :too_tall   => "Three balls is the most, so this one lands beside."
+  :not_on_top    => "Another ball rests on that. Take the top one first."
+  :too_heavy     => "Too heavy to go on top, so it lands beside."
+  :too_tall      => "Three balls is the most, so this one lands beside."
   :fully_dressed => "A ball wears twelve things at most, so this one falls."
 }
 

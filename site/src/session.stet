@@ -3,6 +3,7 @@ import shading { Vec2, smoothstep, vec2 }
 import ./hand { Hand, Tool }
 import ./layout { Layout }
 import ./slicer { Slicer }
+import ./target { Target }
 import ./weather { Season }
 import ./world { World }
 import ./yard { Yard }
@@ -109,12 +110,18 @@ fn Session.steer(edit self, toward: Vec2) {
   if was_steering and @steering is none { @hand.release(edit @world) }
 }
 
-// Where the pointer is, in cells from the center of the slice, if it's on the plate.
+// Where the pointer is, in cells from the center of the slice, if it's on the plate and no snowman
+// is in front of that.
 fn Session.pointer_on_slice(self) -> Vec2? {
   ball = try @world.ball(@slicer.ball)
   plate = @layout().plate()
-  if not plate.has(@pointer) { return none }
+  if not plate.has(@pointer) or @is_pointing_at_snowman() { return none }
   (@pointer - plate.center) / @layout().slice_scale(ball.radius)
+}
+
+fn Session.is_pointing_at_snowman(self) -> Bool {
+  number = Target.under(@world, @layout().to_yard(@pointer))?.ball_number() else return false
+  @world.ledger.is_in_snowman(number)
 }
 
 pub fn Session.step(edit self) {

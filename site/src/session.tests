@@ -1,7 +1,6 @@
 import ./readout { Readout }
 import ./rules/cell { Thing }
 import ./slice { band_width, place_of }
-import ./target { Target }
 import ./world { add_ball, add_thing, build_snowman, dress, with_balls }
 
 fn run(edit session: Session, seconds: Int) {

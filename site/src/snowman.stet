@@ -1,5 +1,6 @@
-// The room that a snowman takes. All of its balls are at its foot, but it's shown upright, with each
-// one farther up the picture than the last. That figure is what's tapped, and what balls bump into.
+// The room that a snowman takes. All of its balls are at its foot, but it's shown upright, with
+// each one farther up the picture than the last. That figure is what's tapped, and what balls bump
+// into.
 import math { tau }
 import shading { Vec2, direction, vec2 }
 import ./ball { Ball, are_same_balls, radius_of }
@@ -26,8 +27,8 @@ pub fn disc_of(ball: Ball, ledger: Ledger) -> Disc {
   disc
 }
 
-// About the nearest place inside the hedge where a disc overlaps none of the others. If the lawn has
-// no such place, it's only kept inside the hedge.
+// About the nearest place inside the hedge where a disc overlaps none of the others. If the lawn
+// has no such place, it's only kept inside the hedge.
 pub fn clear_place(wanted: Disc, others: [Disc], yard: Yard) -> Vec2 {
   for ring in 0..85 {
     for turn in 0..24 {
@@ -47,9 +48,13 @@ pub fn give_way(edit balls: [Ball], ledger: Ledger, yard: Yard) {
   standing = balls.filter_map(ball => {
     if ledger.is_in_snowman(ball.spiral) { disc_of(ball, ledger) } else { none }
   })
+
   for edit ball in balls {
     disc = Disc { center: ball.at, radius: ball.radius }
-    if not ledger.is_lone(ball.spiral) or standing.all(other => other.overlap(disc) <= 0) { continue }
+    if not ledger.is_lone(ball.spiral) or standing.all(other => other.overlap(disc) <= 0) {
+      continue
+    }
+
     ball.at = clear_place(disc, standing, yard)
     away = (ball.at - disc.center).normalize_or_zero()
     ball.velocity -= away * min(ball.velocity.dot(away), 0)

@@ -105,9 +105,7 @@ pub fn World.ball(self, number: Size?) -> read Ball? {
 }
 
 // Where a ball is shown.
-pub fn World.disc(self, number: Size) -> Disc {
-  disc_of(@balls[@index_of(number)], @ledger)
-}
+pub fn World.disc(self, number: Size) -> Disc { disc_of(@balls[@index_of(number)], @ledger) }
 
 // Each ball that isn't being carried, and where it's shown.
 pub fn World.discs(self) -> List<(Size, Disc)> {

@@ -60,8 +60,8 @@ test "the wind blows when snow ends the spring, but not when it's called for in 
 pub fn add_ball(edit world: World, kilograms: Int, at: Vec2, source: Vec2? = none) -> Size {
   from = source else at
   var made = Ball { spiral: world.ledger.empty_spiral(), at }
-  nearest =
-    world.yard.cells_within(from, 90).sorted_by(cell => (world.yard.center_of(cell) - from).length())
+  nearest = world.yard.cells_within(from, 90)
+    .sorted_by(cell => (world.yard.center_of(cell) - from).length())
   for cell in nearest {
     if world.ledger.spirals[made.spiral].snow >= kilograms * 1000 { break }
     if not world.ledger.peel(made.spiral, cell) { continue }
@@ -76,7 +76,10 @@ pub fn add_ball(edit world: World, kilograms: Int, at: Vec2, source: Vec2? = non
 // Balls of about these weights, numbered in that order, at x = 40, 80, 120 and so on.
 pub fn with_balls(kilograms: [Int], ground: Yard = lawn) -> World {
   var world = World(ground, 1)
-  for k, weight in kilograms { _ = add_ball(edit world, weight, vec2(40 + F32(k) * 40, 120)) }
+  for k, weight in kilograms {
+    _ = add_ball(edit world, weight, vec2(40 + F32(k) * 40, 120))
+  }
+
   world
 }
 

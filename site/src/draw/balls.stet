@@ -5,11 +5,15 @@ import shading {
   Quad, Rgba, Vec2, Vec3, noise, random, rgb, saturate, smoothstep, sqrt, vec2, white,
 }
 import ../ball { Ball, Spin }
+import ../layout { Disc }
 import ../paint { color_of }
+import ../rules/ledger { Ledger }
 import ../rules/spiral { Layer }
+import ../snowman { disc_of }
 import ../world { World }
 import ../yard { shade, shadow_direction }
 import ./light { Light, dome_exposure, snow_white }
+import ./outfits
 import ./things { Figure }
 
 // A layer is hidden once it's this many cells below the surface.
@@ -20,25 +24,93 @@ data Globe { at: Vec2, radius: F32, spin: Spin, sunshine: F32 }
 // A patch of color on a globe. `normal` points from the globe's center to the patch.
 data Smear { normal: Vec3, radius: F32, color: Rgba }
 
-pub fn draw(edit pass: RenderPass, world: World, light: Light) {
-  globes = world.balls.map(ball => Globe {
-    at: ball.at,
-    radius: ball.radius,
-    spin: ball.spin,
-    sunshine: 1 - shade(ball.at) * 0.45,
+// A ball, where it's shown, and how many cells it is off the ground.
+data Shown { number: Size, disc: Disc, height: F32 }
+
+fn Shown.of(ball: Ball, ledger: Ledger) -> Shown {
+  disc = shown_at(ball, ledger)
+  Shown { number: ball.spiral, disc, height: ball.at.y - disc.center.y }
+}
+
+// A carried ball is a little higher in the picture, and nearer to the viewer.
+pub fn shown_at(ball: Ball, ledger: Ledger) -> Disc {
+  if ledger.load != :ball(ball.spiral) { return disc_of(ball, ledger) }
+  Disc { center: ball.at - vec2(0, 2 + ball.radius * 0.4), radius: ball.radius * 1.1 }
+}
+
+// The higher a ball is, the farther its shadow falls from the place that it's over.
+fn Shown.shadow(self) -> Quad {
+  shadow_quad(@disc.center + vec2(0, @height) + shadow_direction * (@height * 1.5), @disc.radius)
+}
+
+// Draws the lone balls, and the shadows of all.
+pub fn draw_on_lawn(edit pass: RenderPass, world: World, light: Light) {
+  all = world.balls.map(ball => Shown.of(ball, world.ledger))
+  quads = Map.of(all, shown => (shown.number, shown.shadow()))
+  shadows = quads.map((number, own) => Shadow {
+    own,
+    beneath: world.ledger.rests_on.get(number).map(lower => quads[lower]),
   })
 
-  pass.draw_quads(
-    gpu.Buffer.of(globes),
-    :multiply,
-    globe => shadow_quad(globe.at, globe.radius),
-    (pixel, _) => shadow_color(pixel.uv),
-  )
-  for k, ball in world.balls {
-    (smears, stuck) = surface(ball, world.ledger.spirals[ball.spiral].layers)
-    globes[k].draw(edit pass, smears, light)
+  draw_shadows(edit pass, shadows)
+  draw_each(edit pass, all.filter(shown => world.ledger.is_lone(shown.number)), world, light)
+}
+
+// Draws the snowmen, with the smallest balls in front, and then any ball that's carried.
+pub fn draw_raised(edit pass: RenderPass, world: World, light: Light) {
+  all = world.balls.map(ball => Shown.of(ball, world.ledger))
+  standing = all.filter(shown => world.ledger.is_in_snowman(shown.number))
+  draw_each(edit pass, standing.sorted_by(shown => -shown.disc.radius), world, light)
+  draw_each(edit pass, all.filter(shown => world.ledger.load == :ball(shown.number)), world, light)
+}
+
+// What they wear comes last, so that no ball hides any of it.
+fn draw_each(edit pass: RenderPass, chosen: [Shown], world: World, light: Light) {
+  var worn = List<Figure>()
+  for shown in chosen {
+    ball = world.ball(shown.number) else panic("that ball has melted")
+    (inside, disc) = (world.ledger.spirals[ball.spiral], shown.disc)
+
+    // A raised ball shades what's behind it, which sets a head off from its body.
+    if shown.height > 0 {
+      draw_shadows(edit pass, [
+        Shadow { own: Quad.square(disc.center + vec2(0.2, 0.5), disc.radius * 1.35) },
+      ])
+    }
+
+    (smears, stuck) = surface(ball, inside.layers[..inside.wound()], disc)
+    sunshine = 1 - shade(ball.at) * 0.45
+    Globe { at: disc.center, radius: disc.radius, spin: ball.spin, sunshine }.draw(
+      edit pass,
+      smears,
+      light,
+    )
     things.draw(edit pass, stuck, light)
+    worn.append(outfits.figures(ball, inside, disc.center))
   }
+
+  things.draw(edit pass, worn, light)
+}
+
+// Where the shadow of the ball beneath already falls, this one makes it no darker.
+data Shadow { own: Quad, beneath: Quad? = none }
+
+fn draw_shadows(edit pass: RenderPass, shadows: [Shadow]) {
+  pass.draw_quads(
+    gpu.Buffer.of(shadows),
+    :multiply,
+    shadow => shadow.own,
+    (pixel, shadow) => {
+      beneath = shadow.beneath else return shadow_color(pixel.uv)
+      offset = pixel.position_2d() - beneath.center
+      within = vec2(
+        offset.dot(beneath.across) / beneath.across.length_squared(),
+        offset.dot(beneath.down) / beneath.down.length_squared(),
+      )
+      already = shadow_color(within / 2 + 0.5).rgb()
+      shadow_color(pixel.uv).rgb().over(already).min(white).opaque()
+    },
+  )
 }
 
 pub fn shadow_quad(at: Vec2, radius: F32) -> Quad {
@@ -50,7 +122,7 @@ pub fn shadow_color(uv: Vec2) -> Rgba {
   white.mix(rgb(0.42, 0.52, 0.72), smoothstep(0.5, 0.32, (uv - 0.5).length())).opaque()
 }
 
-fn surface(ball: Ball, layers: [Layer]) -> (List<Smear>, List<Figure>) {
+fn surface(ball: Ball, layers: [Layer], disc: Disc) -> (List<Smear>, List<Figure>) {
   var smears = List<Smear>(), stuck = List<Figure>()
   buried = ball.spots.partition_point(spot => spot.radius < ball.radius - burial_depth)
   for k in buried..layers.size {
@@ -59,7 +131,7 @@ fn surface(ball: Ball, layers: [Layer]) -> (List<Smear>, List<Figure>) {
     showing = smoothstep(burial_depth, burial_depth * 0.6, ball.radius - ball.spots[k].radius)
     if smear_of(layers[k], normal, showing) is some(smear) { smears.push(smear) }
     for thing in layers[k].things {
-      figure = Figure(thing, ball.at + normal.xy() * ball.radius, scale: 0.5 + normal.z * 0.35)
+      figure = Figure(thing, disc.center + normal.xy() * disc.radius, scale: 0.5 + normal.z * 0.35)
       stuck.push(Figure { ..figure, opacity: showing * smoothstep(0, 0.2, normal.z) })
     }
   }

@@ -43,6 +43,7 @@ pub fn draw_puddles(edit pass: RenderPass, world: World, light: Light) {
     if world.ledger.rests_on.has(ball.spiral) { return none }
     Quad.square(ball.at, ring_radius(ball.radius) * warmth)
   })
+
   pass.draw_quads(
     gpu.Buffer.of(puddles),
     :alpha,

@@ -19,9 +19,9 @@ pub fn worn(thing: Thing, center: Vec2, offset: Vec2) -> Figure {
   (at, outward) = (center + offset, offset.normalize() else vec2(0, -1))
   sideways = vec2(if offset.x < -1 { -0.96 } else { 0.96 }, 0.28)
   match thing.kind {
-    :twig => stuck_in(Figure(thing, at, scale: 1.25), outward, 0.8)
+    :twig => stuck_in(Figure { ..Figure(thing, at, scale: 1.4), frost: 0.4 }, outward, 0.8)
     :carrot => stuck_in(Figure(thing, at), sideways, 0.4)
-    :pot => Figure { ..Figure(thing, at), facing: -outward }
+    :pot => stuck_in(Figure(thing, at), -outward, -0.4)
     else => Figure(thing, at, scale: 0.8)
   }
 }

@@ -6,14 +6,30 @@ import ../child { Child }
 import ../hand { Hand }
 import ../world { World }
 import ../yard { shadow_direction }
-import ./balls { shadow_color, shadow_quad }
+import ./balls { shadow_color, shadow_quad, shown_at }
 import ./light { Light, dome_exposure }
 import ./shapes { Sample, disc, stroke }
 import ./things { Figure }
 
-// All that shows of the player is a pair of red mittens, behind the ball that they're pushing, or
-// one mitten for a lifted hand.
+// All that shows of the player is a pair of red mittens, behind the ball that they're pushing or on
+// each side of one that they carry. A hand that's lifted, or is building without a ball, is one
+// mitten.
 pub fn mittens(hand: Hand, world: World, is_lifted: Bool) -> List<Figure> {
+  if world.ledger.load is :ball(number) and world.ball(number) is some(carried) {
+    held = shown_at(carried, world.ledger)
+    return [-1, 1].map(side => {
+      mitten(
+        held.center + vec2(F32(side) * (held.radius + 0.5), held.radius * 0.4),
+        vec2(F32(side) * -0.28, -0.96),
+      )
+    })
+  }
+
+  // With Build, the hand is the mitten's tip, so that it doesn't hide what it's about to take.
+  if hand.tool == :build and (is_lifted or hand.is_pressed) {
+    return [mitten(hand.at + vec2(0, 3), vec2(0, -1))]
+  }
+
   ball = world.ball(hand.held) else {
     return if is_lifted { [mitten(hand.at, hand.heading)] } else { [] }
   }
@@ -21,7 +37,7 @@ pub fn mittens(hand: Hand, world: World, is_lifted: Bool) -> List<Figure> {
   reach = ball.radius + 1.6
   [-1, 1].map(side => {
     facing = hand.heading.rotate(direction(F32(side) * (0.15 + 2.2 / reach)))
-    mitten(ball.at - facing * reach, facing)
+    mitten(world.disc(ball.spiral).center - facing * reach, facing)
   })
 }
 

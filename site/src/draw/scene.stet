@@ -13,6 +13,7 @@ import ./journey
 import ./light { Light, backdrop }
 import ./meltwater
 import ./people
+import ./preview
 import ./scenery { Scenery }
 import ./things
 
@@ -20,6 +21,7 @@ pub fn draw(canvas: HTMLCanvasElement, session: Session, scenery: Scenery) {
   (world, layout) = (session.world, session.layout())
   var frame = Frame.new(canvas)
   camera = layout.yard_camera()
+  in_pixels = Camera2d { top_left: Vec2.zero(), size: layout.window }
 
   // The shaders' clock starts again each hour, since an F32 can't time a long visit finely.
   light = Light(world.mood.dusk, F32(world.time.floor_mod(3600)), camera.size.y / F32(frame.height))
@@ -31,31 +33,41 @@ pub fn draw(canvas: HTMLCanvasElement, session: Session, scenery: Scenery) {
     meltwater.draw_puddles(edit pass, world, light)
     flowers.draw(edit pass, world, light)
     things.draw(edit pass, things.on_lawn(world), light)
-    balls.draw(edit pass, world, light)
+    balls.draw_on_lawn(edit pass, world, light)
     people.draw_children(edit pass, world.children, light)
-    things.draw(edit pass, people.mittens(session.hand, world, session.is_lifted), light)
+    mittens = people.mittens(session.hand, world, session.is_lifted)
+    if session.hand.held is not none { things.draw(edit pass, mittens, light) }
     canopy.draw(edit pass, scenery, world.mood.frost, light)
     evening.draw(edit pass, world.yard, world.mood.dusk, light.time)
 
-    pass.camera = Camera2d { top_left: Vec2.zero(), size: layout.window }
+    pass.camera = in_pixels
     draw_slice(edit pass, session, daylight)
+
+    // Neither the hedge, the trees nor the plate may hide a snowman.
+    pass.camera = camera
+    balls.draw_raised(edit pass, world, light)
+    if session.hand.held is none { things.draw(edit pass, mittens, light) }
+    preview.draw(edit pass, world, session.hand.at, light)
+
+    pass.camera = in_pixels
+    draw_cut(edit pass, session, daylight)
   })
 }
 
 fn draw_slice(edit pass: RenderPass, session: Session, light: Light) {
   ball = session.world.ball(session.slicer.ball) else return
   (layout, layers) = (session.layout(), session.world.ledger.spirals[ball.spiral].layers)
-  if layout.openness > 0 {
-    journey.draw_path(edit pass, ball, layers, layout, light)
-
-    // The ball in the yard is cut open too.
-    scale = layout.pixels_per_cell() * layout.openness
-    faces.draw(edit pass, ball, layers, layout.to_window(ball.at), scale, light)
-  }
-
+  if layout.openness > 0 { journey.draw_path(edit pass, ball, layers, layout, light) }
   faces.draw_plate(edit pass, layout.plate(), light)
   faces.draw(edit pass, ball, layers, layout.plate().center, layout.slice_scale(ball.radius), light)
-  if layout.openness > 0 {
-    journey.draw_thread(edit pass, ball, session.slicer.bead, layout, light)
-  }
+}
+
+// While a slice is open, the ball in the yard is cut open too.
+fn draw_cut(edit pass: RenderPass, session: Session, light: Light) {
+  ball = session.world.ball(session.slicer.ball) else return
+  (layout, layers) = (session.layout(), session.world.ledger.spirals[ball.spiral].layers)
+  if layout.openness == 0 { return }
+  center = layout.to_window(balls.shown_at(ball, session.world.ledger).center)
+  faces.draw(edit pass, ball, layers, center, layout.pixels_per_cell() * layout.openness, light)
+  journey.draw_thread(edit pass, ball, session.slicer.bead, layout, light)
 }

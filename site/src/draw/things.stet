@@ -8,7 +8,7 @@ import ../rules/cell { Kind, Thing }
 import ../thaw { Slide }
 import ../world { World }
 import ../yard { shadow_direction }
-import ./light { Light, dome_exposure }
+import ./light { Light, dome_exposure, snow_white }
 import ./shapes
 
 // A typical radius in cells, and the two colors that things of a kind range between.
@@ -24,8 +24,16 @@ table style(kind: Kind) -> (F32, u32, u32) {
   :pot        => (4.0, 0xffffff, 0xffffff)
 }
 
-// `facing` has a length of 1.
-pub data Figure { kind: Kind, at: Vec2, facing: Vec2, radius: F32, color: Rgb, opacity: F32 = 1 }
+// `facing` has a length of 1. `frost` is the width of a white edge, which shows against the hedge.
+pub data Figure {
+  kind: Kind,
+  at: Vec2,
+  facing: Vec2,
+  radius: F32,
+  color: Rgb,
+  opacity: F32 = 1,
+  frost: F32 = 0,
+}
 
 // `scale` is the size of a cell in the camera's units.
 pub fn Figure.new(thing: Thing, at: Vec2, scale: F32 = 1) -> Figure {
@@ -48,7 +56,8 @@ pub fn Figure.lying(thing: Thing, cell_center: Vec2) -> Figure {
 
 // This is negative inside its outline.
 pub fn Figure.distance_to(self, place: Vec2) -> F32 {
-  shapes.sample(@kind, ((place - @at) / @radius).rotate(@facing * vec2(1, -1)), @color).distance * @radius
+  shapes.sample(@kind, ((place - @at) / @radius).rotate(@facing * vec2(1, -1)), @color).distance
+    * @radius
 }
 
 pub fn on_lawn(world: World) -> List<Figure> {
@@ -86,5 +95,7 @@ fn Figure.color_at(self, place: Vec2, light: Light) -> Rgba {
   shadow = rgb(0.01, 0.03, 0.1).opaque() * (smoothstep(0.16, -0.06, sunward.distance) * 0.45)
   lit = light.on(shape.color, 0.3 + dome_exposure(offset * 0.85))
     * (0.7 + dome_exposure(offset) * 0.4)
-  shadow.mix(lit.opaque(), light.coverage(shape.distance * @radius)) * @opacity
+  edge = if @frost > 0 { light.coverage(shape.distance * @radius - @frost) } else { 0 }
+  behind = shadow.mix(light.on(snow_white, 1).opaque(), edge)
+  behind.mix(lit.opaque(), light.coverage(shape.distance * @radius)) * @opacity
 }
