@@ -12,6 +12,11 @@ pub const band_width: F32 = 1.45
 // Where a point of the band is, in cells from the center of the face.
 pub fn place_of(radius: F32) -> Vec2 { direction(radius / band_width * tau) * radius }
 
+// Where the band is, or would be, this many cells after one of its points.
+pub fn place_past(radius: F32, cells: F32) -> Vec2 {
+  place_of(radius + cells * band_width / (tau * radius))
+}
+
 // The point of the band that runs nearest to a place on the face.
 pub fn radius_at(place: Vec2) -> F32 {
   part_turn = fract(place.y.atan2(place.x) / tau)
@@ -22,7 +27,9 @@ pub fn radius_at(place: Vec2) -> F32 {
 pub fn layer_at(ball: Ball, radius: F32) -> Size {
   require ball.spots.size > 0
 
-  min(ball.spots.partition_point(spot => spot.radius < radius), ball.spots.size - 1)
+  // Worn things add nothing to the radius, so past the end this is the last layer of snow.
+  reached = min(radius, ball.radius)
+  min(ball.spots.partition_point(spot => spot.radius < reached), ball.spots.size - 1)
 }
 
 // The mean color across the track at this point, premultiplied by its strength.
@@ -36,5 +43,5 @@ pub fn dye_at(ball: Ball, layers: [Layer], radius: F32) -> Rgba {
     }
   }
 
-  sum / F32(across.size)
+  sum / F32(across.count(layer => layer.snow > 0))
 }

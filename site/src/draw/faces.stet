@@ -5,13 +5,16 @@ import shading { Quad, Rgba, Vec2, abs, mix, noise, random, rgb, smoothstep, sqr
 import ../ball { Ball }
 import ../layout { Disc }
 import ../rules/spiral { Layer }
-import ../slice { band_width, dye_at, place_of, radius_at }
+import ../slice { band_width, dye_at, place_of, place_past, radius_at }
 import ../yard { shadow_direction }
 import ./ground { plain_data }
 import ./light { Light, backdrop, snow_white }
 import ./things { Figure }
 
 const band_samples = 1024
+
+// In cells along the band.
+const worn_spacing: F32 = 1.1
 
 // `scale` is the size of a cell in the camera's units, and `radius` is the ball's, in cells.
 data Face { center: Vec2, scale: F32, radius: F32 }
@@ -59,12 +62,15 @@ fn dyes_along(ball: Ball, layers: [Layer]) -> Texture {
 }
 
 fn wound_in(ball: Ball, layers: [Layer], center: Vec2, scale: F32) -> List<Figure> {
-  var figures = List<Figure>()
+  var figures = List<Figure>(), last_snow = 0
   for k, layer in layers {
+    if layer.snow > 0 { last_snow = k }
     for thing in layer.things {
-      place = place_of(ball.spots[k].radius)
+      // Things that were put on lie in a row, from the end of the snow that they were put on.
+      place = place_past(ball.spots[k].radius, F32(max(k - last_snow - 1, 0)) * worn_spacing)
       across = place.normalize_or_zero() * ((random(thing.look) - 0.5) * band_width * 0.6)
-      figures.push(Figure(thing, center + (place + across) * scale, scale: scale * 0.23))
+      figure = Figure(thing, center + (place + across) * scale, scale: scale * 0.23)
+      figures.push(Figure { ..figure, frost: if layer.snow == 0 { scale * 0.06 } else { 0 } })
     }
   }
 

@@ -24,7 +24,7 @@ table style(kind: Kind) -> (F32, u32, u32) {
   :pot        => (4.0, 0xffffff, 0xffffff)
 }
 
-// `facing` has a length of 1. `frost` is the width of a white edge, which shows against the hedge.
+// `facing` has a length of 1. `frost` is the width of a white edge, which shows against the dark.
 pub data Figure {
   kind: Kind,
   at: Vec2,
