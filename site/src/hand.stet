@@ -2,6 +2,7 @@
 import shading { Vec2, vec2 }
 import ./rules/cell { Paint }
 import ./rules/ledger { Refusal }
+import ./snowman { skyline_of }
 import ./target { Target }
 import ./world { World }
 
@@ -72,7 +73,7 @@ pub fn Hand.steer(edit self, edit world: World, toward: Vec2) {
     @at + toward * key_stride
   }
 
-  @at = world.yard.keep_inside(ahead, 0)
+  @at = within_reach(world, ahead)
   if not @is_pressed { @press(edit world) }
 }
 
@@ -80,7 +81,13 @@ pub fn Hand.steer(edit self, edit world: World, toward: Vec2) {
 pub fn Hand.reach(edit self, edit world: World, toward: Vec2) {
   @release(edit world)
   @last_held = none
-  @at = world.yard.keep_inside(@at + toward * key_stride, 0)
+  @at = within_reach(world, @at + toward * key_stride)
+}
+
+// The keys keep the hand on the lawn, except to follow a snowman up over the hedge.
+fn within_reach(world: World, at: Vec2) -> Vec2 {
+  highest = min(skyline_of(world.balls, world.ledger)?.top else 0, 0)
+  at.max(vec2(0, highest)).min(world.yard.size())
 }
 
 // Steps aside from the last ball, so that the arrow keys start a new one.

@@ -5,6 +5,7 @@ import ./yard { Yard }
 // The room that style.css gives to the words and the buttons.
 const signs_height = 70
 const sign_row_height = 40
+const wrapped_signs_height = 122
 const toolbar_height = 60
 const caption_height = 90
 
@@ -24,10 +25,26 @@ pub fn Disc.nearest_to(self, at: Vec2) -> Vec2 {
   at + (@center - at).normalize_or_zero() * @distance_to(at)
 }
 
+// The rows of the yard that snowmen take up, in cells. `top` may be far beyond the hedge. As
+// `weight` goes from 0 to 1, the view draws back until they're all between the signs and the
+// toolbar.
+pub data Skyline { top: F32 = 0, bottom: F32 = 0, weight: F32 = 0 }
+
+pub Skyline is vector
+
 // As `openness` goes from 0 to 1, the yard makes room and the plate grows to fill it.
-pub data Layout { window: Vec2, yard: Yard, openness: F32 }
+pub data Layout { window: Vec2, yard: Yard, openness: F32, skyline: Skyline = Skyline {} }
 
 fn Layout.is_wide(self) -> Bool { @window.x > @window.y }
+
+fn Layout.sign_rows(self) -> F32 {
+  if @window.x <= 720 { 2 } else { 1 }
+}
+
+// On a phone, both signs may wrap.
+pub fn Layout.signs_bottom(self) -> F32 {
+  if @window.x <= 420 { wrapped_signs_height } else { @sign_rows() * sign_row_height }
+}
 
 // The part of the yard that the window shows, in cells.
 pub fn Layout.yard_camera(self) -> Camera2d {
@@ -41,9 +58,26 @@ pub fn Layout.yard_camera(self) -> Camera2d {
   center = top * @openness + room / 2
   hedge_shown = mix(11, 19, @openness)
   cells_per_pixel = ((@yard.size() + 2 * hedge_shown) / room).max_abs_component()
+
+  // The snowmen have to fit between `high` and `low`, with the far hedge still in the room.
+  (sky, room_top, room_bottom) = (@skyline, center.y - room.y / 2, center.y + room.y / 2)
+  high = min(@signs_bottom(), center.y)
+  low = max(min(@window.y - toolbar_height, room_bottom), center.y + room.y / 4)
+  needed = max(
+    (sky.bottom - sky.top) / (low - high),
+    max(
+      (@yard.size().y + hedge_shown - sky.top) / (room_bottom - high),
+      (sky.bottom + hedge_shown) / (low - room_top),
+    ),
+  )
+  scale = max(needed, cells_per_pixel)
+  var fitted = @yard.size() / 2 - center * scale
+  fitted.y = min(max(fitted.y, sky.bottom - low * scale), sky.top - high * scale)
+
+  usual = @yard.size() / 2 - center * cells_per_pixel
   Camera2d {
-    top_left: @yard.size() / 2 - center * cells_per_pixel,
-    size: @window * cells_per_pixel,
+    top_left: usual + (fitted - usual) * sky.weight,
+    size: @window * (cells_per_pixel + (scale - cells_per_pixel) * sky.weight),
   }
 }
 
@@ -80,8 +114,7 @@ pub fn Layout.open_plate(self) -> Disc {
   (center, radius) = (top_left + room / 2, min(room.x, room.y) * 0.47)
 
   // In a low window, its top makes way for the signs, which take two rows if it's narrow too.
-  sign_rows: F32 = if @window.x <= 720 { 2 } else { 1 }
-  covered = max(sign_rows * sign_row_height - (center.y - radius), 0)
+  covered = max(@sign_rows() * sign_row_height - (center.y - radius), 0)
   Disc { center: center + vec2(0, covered / 2), radius: max(radius - covered / 2, 30) }
 }
 

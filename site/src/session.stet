@@ -1,8 +1,9 @@
 // One person's visit: the world, their hand in it, and how it's laid out in their window.
 import shading { Vec2, smoothstep, vec2 }
 import ./hand { Hand, Tool }
-import ./layout { Layout }
+import ./layout { Layout, Skyline }
 import ./slicer { Slicer }
+import ./snowman { skyline_of }
 import ./target { Target }
 import ./weather { Season }
 import ./world { World }
@@ -35,6 +36,7 @@ pub type Session {
   pub readonly slicer: Slicer = Slicer(),
   pub readonly is_lifted: Bool = false,
   pub window: Vec2,
+  skyline: Skyline = Skyline {},
   pointer: Vec2 = Vec2.zero(),
   tap: Vec2? = none,
   steering: Vec2? = none,
@@ -49,7 +51,12 @@ pub fn Session.new(window: Vec2, seed: Int) -> Session {
 }
 
 pub fn Session.layout(self) -> Layout {
-  Layout { window: @window, yard: @world.yard, openness: smoothstep(0, 1, @slicer.openness) }
+  Layout {
+    window: @window,
+    yard: @world.yard,
+    openness: smoothstep(0, 1, @slicer.openness),
+    skyline: @skyline,
+  }
 }
 
 pub fn Session.handle(edit self, request: Request) {
@@ -133,4 +140,15 @@ pub fn Session.step(edit self) {
   @world.step()
   reached = if @is_lifted { @world.ball_under(@hand.at) } else { none }
   @slicer.step(@world, @hand.ball(@world) else reached, @pointer_on_slice())
+
+  // The yard mustn't slide under a hand that's at work.
+  if not @hand.is_pressed { @follow_snowmen() }
+}
+
+fn Session.follow_snowmen(edit self) {
+  wanted = skyline_of(@world.balls, @world.ledger) else Skyline { ..@skyline, weight: 0 }
+
+  // Easing from rows that no snowman stands in would nudge the view for nothing.
+  if @skyline.weight < 0.001 { @skyline = Skyline { ..wanted, weight: 0 } }
+  @skyline += (wanted - @skyline) * 0.1
 }

@@ -550,3 +550,64 @@ test "a worn thing can be dragged off any ball, and lies inside the hedge" {
   expect session.world.ledger.spirals[ball].worn == 0
   expect session.world.ledger.cells[session.world.yard.cell_at(vec2(3, 90))].things == [carrot]
 }
+
+// ## Keeping snowmen in view
+
+test "wherever a snowman stands, each ball is clear of the signs and buttons, and can be tapped" {
+  set_time_limit(5m)
+  window = each(vec2(1200, 750), vec2(320, 568), vec2(740, 340))
+  var session = builder(each([200, 80, 20], [3, 2, 1]), window: window)
+  share = vec2(F32(each(0.0, 0.65, 0.9)), F32(each(0.0, 0.3, 0.85, 1.0)))
+  build_snowman(edit session.world, session.world.yard.size() * share)
+  for (ball, stays_open) in [(0, false), (1, false), (2, true), (1, true), (0, true)] {
+    run(edit session, 1)
+    (shown, disc) = (session.layout(), session.world.disc(ball))
+    expect shown.to_window(disc.center - disc.radius - 6).y > shown.signs_bottom()
+    expect shown.to_window(disc.center + disc.radius).y < window.y - 50
+    press_at(edit session, disc.center)
+    session.handle(:release)
+    expect session.slicer.is_open and session.slicer.ball == ball
+    if not stays_open { session.handle(:close_slice) }
+  }
+}
+
+test "the view draws back only for a snowman that needs it, and never during a drag" {
+  var session = builder([200, 80, 20])
+  (usual, y) = (session.layout().yard_camera(), each(0, 75))
+  build_snowman(edit session.world, vec2(150, F32(y)))
+  for _ in 0..60 {
+    session.step()
+    expect (session.layout().yard_camera() == usual) == (y == 75)
+    expect session.layout().to_window(session.world.yard.size() + 10).y < 750
+  }
+
+  for ball in [2, 1] {
+    before = session.layout().yard_camera()
+    carry(edit session, center(session, ball), vec2(F32(ball) * 40, 100))
+    expect session.layout().yard_camera() == before
+    session.handle(:release)
+    run(edit session, 2)
+  }
+
+  expect session.layout().yard_camera() == usual
+}
+
+test "the keys reach a head that's over the top hedge" {
+  var session = builder([200, 80, 20])
+  build_snowman(edit session.world, vec2(150, 0))
+  add_thing(edit session.world, carrot, spare)
+  carry_by_keys(edit session, spare, center(session, 2))
+  expect center(session, 2).y < -10 and session.world.ledger.spirals[2].worn == 1
+}
+
+test "a small snowman can be tapped behind a large one" {
+  var session = builder([200, 80, 20, 4, 3, 2])
+  build_snowman(edit session.world, vec2(150, 55), bottom: 3)
+  build_snowman(edit session.world, vec2(150, 70))
+  for ball in 0..6 {
+    disc = session.world.disc(ball)
+    press_at(edit session, disc.center + vec2(disc.radius * 0.8, 0))
+    session.handle(:release)
+    expect session.slicer.ball == ball
+  }
+}

@@ -4,9 +4,12 @@
 import math { tau }
 import shading { Vec2, direction, vec2 }
 import ./ball { Ball, are_same_balls, radius_of }
-import ./layout { Disc }
+import ./layout { Disc, Skyline }
 import ./rules/ledger { Ledger }
 import ./yard { Yard }
+
+// No hat or twig reaches more than this many cells above a head.
+const headroom: F32 = 11
 
 // Where a ball of this radius is shown when it rests on another.
 pub fn perched(lower: Disc, radius: F32) -> Disc {
@@ -27,6 +30,22 @@ pub fn disc_of(ball: Ball, ledger: Ledger) -> Disc {
   disc
 }
 
+fn standing_discs(balls: [Ball], ledger: Ledger) -> List<Disc> {
+  balls.filter_map(ball => {
+    if ledger.is_in_snowman(ball.spiral) { disc_of(ball, ledger) } else { none }
+  })
+}
+
+// This is none if there are no snowmen.
+pub fn skyline_of(balls: [Ball], ledger: Ledger) -> Skyline? {
+  standing = standing_discs(balls, ledger)
+  Skyline {
+    top: try standing.map(disc => disc.center.y - disc.radius - headroom).min(),
+    bottom: try standing.map(disc => disc.center.y + disc.radius).max(),
+    weight: 1,
+  }
+}
+
 // About the nearest place inside the hedge where a disc overlaps none of the others. If the lawn
 // has no such place, it's only kept inside the hedge.
 pub fn clear_place(wanted: Disc, others: [Disc], yard: Yard) -> Vec2 {
@@ -45,10 +64,7 @@ pub fn clear_place(wanted: Disc, others: [Disc], yard: Yard) -> Vec2 {
 pub fn give_way(edit balls: [Ball], ledger: Ledger, yard: Yard) {
   claim are_same_balls(balls, old balls)
 
-  standing = balls.filter_map(ball => {
-    if ledger.is_in_snowman(ball.spiral) { disc_of(ball, ledger) } else { none }
-  })
-
+  standing = standing_discs(balls, ledger)
   for edit ball in balls {
     disc = Disc { center: ball.at, radius: ball.radius }
     if not ledger.is_lone(ball.spiral) or standing.all(other => other.overlap(disc) <= 0) {
