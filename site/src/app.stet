@@ -7,6 +7,7 @@ import widgets/tooltips
 import ./controls { Toolbar }
 import ./draw/scene
 import ./draw/scenery { Scenery }
+import ./hand { Hand }
 import ./input
 import ./readout { Readout }
 import ./rules/ledger { Ledger }
@@ -22,6 +23,8 @@ claim never uses Ledger.snow_on except [Weather.new, Weather.step]
 claim never uses Ledger.melt_cell except [Weather.step]
 claim never uses Ledger.melt_layer except [Thaw.melt]
 claim never uses Ledger.move_thing except [wind.blow]
+claim never uses Ledger.pick_up except [Hand.step, Hand.release, Hand.choose]
+claim never uses Ledger.take_off except [Hand.step, Hand.release, Hand.choose]
 
 var screen: HTMLCanvasElement? = none
 var has_gpu: Bool? = none

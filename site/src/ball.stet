@@ -142,6 +142,11 @@ pub fn Ball.roll(edit self, edit ledger: Ledger, yard: Yard) {
   claim ledger.fallen == old ledger.fallen and ledger.meltwater == old ledger.meltwater
   claim ledger.scattered == old ledger.scattered
 
+  // A ball that's carried, or is in a snowman, doesn't roll and peels nothing.
+  claim if not old ledger.is_lone(@spiral) {
+    identical(ledger, old ledger) and identical(@at, old @at)
+  }
+
   if not ledger.is_lone(@spiral) {
     @velocity = Vec2.zero()
     return

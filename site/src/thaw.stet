@@ -75,6 +75,9 @@ pub fn Thaw.melt(edit self, edit ball: Ball, edit ledger: Ledger, yard: Yard, wa
 }
 
 fn Thaw.shed_layer(edit self, edit ball: Ball, edit ledger: Ledger, yard: Yard) {
+  proved require not ledger.is_built_on(ball.spiral)
+  claim not ledger.is_built_on(ball.spiral) and ball.spiral == old ball.spiral
+
   // Things take their turns apart from the dye, so that even a few of them make a ring.
   has_things = ledger.spirals[ball.spiral].layers.last()?.things.is_empty() == false
   if has_things { ball.drops += 1 }

@@ -62,6 +62,10 @@ pub type Ledger {
   claim every _, middle in @rests_on {
     if @rests_on.get(middle) is some(bottom) { not @rests_on.has(bottom) }
   }
+  // While another rests on it, a ball neither melts nor drops anything, and can only be dressed.
+  claim every method except [put_on, take_off] {
+    every _, lower in old @rests_on { @spirals[lower] == (old @spirals)[lower] }
+  }
   // A carried ball is no part of a snowman, and hasn't melted away.
   claim if @load is :ball(ball) {
     ball < @spirals.size
@@ -232,6 +236,7 @@ pub fn Ledger.melt_layer(edit self, ball: Size, onto: Size) -> Layer {
   claim same_snow(@cells[onto], old @cells[onto])
   claim same_except(@cells, old @cells, onto) and same_except(@spirals, old @spirals, ball)
   claim @fallen == old @fallen and @meltwater == old @meltwater + result.snow
+  claim every upper, lower in @rests_on { (old @rests_on).get(upper) == lower }
 
   layer = @spirals[ball].unwind()
   @meltwater += layer.snow
@@ -283,6 +288,10 @@ pub fn Ledger.lift(edit self, ball: Size) -> Refusal? {
 
 // Why one ball can't go on another, which is lone or a snowman's top.
 pub fn Ledger.why_not_stack(self, ball: Size, top: Size) -> Refusal? {
+  spec is_third = any middle, _ in @rests_on { @rests_on.get(top) == middle }
+  claim (result == :too_tall) == is_third
+  claim (result is none) == (not is_third and @spirals[ball].snow + 1 <= @spirals[top].snow)
+
   if @rests_on.get(top) is some(middle) and @rests_on.has(middle) { return :too_tall }
   if @spirals[ball].snow < @spirals[top].snow { none } else { :too_heavy }
 }
