@@ -380,3 +380,28 @@ test "paint and leaves show on a ball, then in its slice, and at last in a ring 
     List.filled_by(60, k => is_violet(flowering[k]) and flowering[k].g > inner_ring[k].g + 15)
   expect petals.count(is_petal => is_petal) > 8
 }
+
+test "every button is in view, and the signs end where the layout expects" {
+  set_time_limit(10m)
+  tab = open_yard()
+  tab.set_gpu_drawing(false)
+  tab.press("b")
+  for (width, height) in [(1200, 750), (320, 568), (361, 640), (421, 700), (721, 400)] {
+    tab.resize(width, height)
+    wait(200ms)
+    buttons = tab.bounding_boxes(css(".toolbar button"))
+    expect buttons.size == 11
+    for box in buttons {
+      expect 0 <= box.x <= F64(width) - box.width and 0 <= box.y <= F64(height) - box.height
+    }
+
+    expected = Layout {
+      window: vec2(F32(width), F32(height)),
+      yard: Yard.shaped_for(1.6),
+      openness: 0,
+    }
+
+    signs = tab.bounding_box(css(".signs"))
+    expect F32(signs.y + signs.height) <= expected.signs_bottom()
+  }
+}

@@ -611,3 +611,63 @@ test "a small snowman can be tapped behind a large one" {
     expect session.slicer.ball == ball
   }
 }
+
+// Places are given from a ball, so that most moves do something.
+type Move =
+  | press_near(ball: u8, x: i8, y: i8)
+  | point_near(ball: u8, x: i8, y: i8)
+  | take_spare
+  | release
+  | swap_tools
+  | other(Gesture)
+
+fn Move.request(self, session: Session) -> Request {
+  match self {
+    :press_near(ball, x, y) => :press(near_ball(session, ball, x, y))
+    :point_near(ball, x, y) => :point(near_ball(session, ball, x, y))
+    :take_spare => :press(session.layout().to_window(spare))
+    :release => :release
+    :swap_tools => :choose(if session.hand.tool == :build { :roll } else { :build })
+    :other(gesture) => gesture.request()
+  }
+}
+
+fn near_ball(session: Session, ball: u8, x: i8, y: i8) -> Vec2 {
+  discs = session.world.discs()
+  from = if discs.is_empty() { spare } else { discs[Int(ball) % discs.size].1.center }
+  session.layout().to_window(from + vec2(F32(x), F32(y)) / 6)
+}
+
+test "however the player builds, in the cold or a thaw, every snowman stands still and clear" (
+  is_thawing: Bool,
+  moves: List<(Move, u8)>,
+) {
+  set_time_limit(5m)
+  var session = builder([30, 10, 1, 4])
+  build_snowman(edit session.world, vec2(240, 10))
+  for look in 0..20 {
+    add_thing(edit session.world, Thing { kind: :twig, look: u16(look) }, spare)
+    _ = dress(edit session.world, 2 - look / 14, berry, vec2(1, 0))
+  }
+
+  if is_thawing {
+    session.handle(:begin(:thaw))
+    run(edit session, 15)
+  }
+
+  for (move, steps) in moves {
+    session.handle(move.request(session))
+    before = copy session.world.balls
+    for _ in 0..=steps / 4 { session.step() }
+    (world, hand) = (session.world, session.hand)
+    expect world.ledger.load == :nothing or (hand.tool == :build and hand.is_pressed)
+    expect not hint(session).is_empty()
+    for (number, disc) in world.discs() {
+      if not world.ledger.is_in_snowman(number) { continue }
+      foot = world.ball(number)?.at
+      expect foot == before.first_where(ball => ball.spiral == number)?.at
+      expect foot == world.ball(world.ledger.top_of(number))?.at
+      expect world.discs().all(((other, its)) => not world.ledger.is_lone(other) or disc.overlap(its) <= 0)
+    }
+  }
+}
