@@ -1,10 +1,10 @@
 // What letting go would do with the player's load. The world, the hint and the picture all ask
 // here, so what's shown is what happens.
-import shading { Vec2 }
+import shading { Vec2, vec2 }
 import ./layout { Disc }
 import ./rules/ledger { Refusal }
 import ./rules/spiral { most_worn }
-import ./snowman { clear_place, perched }
+import ./snowman { clear_place, perched, radii_beneath }
 import ./thaw { hedge_overhang }
 import ./world { World }
 
@@ -33,7 +33,7 @@ fn ball_landing(world: World, number: Size, hand: Vec2) -> Landing {
     else return Landing { place: here }
   top = world.ledger.top_of(over)
   match world.ledger.why_not_stack(number, top) {
-    some(refusal) => Landing { place: beside(world, here), refusal }
+    some(refusal) => Landing { place: beside(world, over, here), refusal }
     none => Landing { place: perched(world.disc(top), radius), onto: top }
   }
 }
@@ -42,7 +42,7 @@ fn thing_landing(world: World, hand: Vec2) -> Landing {
   here = Disc { center: world.yard.keep_inside(hand, hedge_overhang), radius: hedge_overhang }
   onto = world.ball_under(hand, slack: thing_reach) else return Landing { place: here }
   if world.ledger.spirals[onto].worn == most_worn {
-    return Landing { place: beside(world, here), refusal: :fully_dressed }
+    return Landing { place: beside(world, onto, here), refusal: :fully_dressed }
   }
 
   Landing { place: Disc { center: world.disc(onto).nearest_to(hand), radius: thing_reach }, onto }
@@ -53,7 +53,13 @@ fn ball_touching(world: World, here: Disc) -> Size? {
   if disc.overlap(here) > 0 { number } else { none }
 }
 
-fn beside(world: World, here: Disc) -> Disc {
+// This is to one side of a ball's foot, since above its head it would look as if it had gone on
+// top.
+fn beside(world: World, number: Size, here: Disc) -> Disc {
+  ball = world.ball(number) else panic("that ball has melted")
+  apart = (radii_beneath(number, world.ledger).first() else ball.radius) + elbow_room + here.radius
+  aside = vec2(if here.center.x < ball.at.x { -apart } else { apart }, 0)
+  wanted = Disc { ..here, center: ball.at + world.yard.turn_inside(ball.at, aside, here.radius) }
   others = world.discs().map(((_, disc)) => Disc { ..disc, radius: disc.radius + elbow_room })
-  Disc { ..here, center: clear_place(here, others, world.yard) }
+  Disc { ..here, center: clear_place(wanted, others, world.yard) }
 }

@@ -45,13 +45,14 @@ test "a ball is over another if they would overlap, so landing never shoves one"
 test "wherever a snowman stands, a fourth ball lands beside it, just as was shown" {
   var world = with_balls([200, 80, 20, each(5, 300)])
   build_snowman(edit world, vec2(F32(each(0, 100, 200)), F32(each(0, 60, 150))))
-  hand = world.disc(each(0, 2)).center
+  hand = world.disc(each(0, 2)).center - vec2(0, 3)
   expect world.lift(3) is none
   shown = Landing.of(world, hand)
   expect world.put_down(hand) == :too_tall
   run(edit world, 1)
   expect shown == Landing { place: world.disc(3), refusal: :too_tall }
   expect 0 < gap_round(world, 3) < 4
+  expect (world.balls[3].at.y - world.balls[0].at.y).abs() < 2
   expect lawn.keep_inside(world.balls[3].at, world.balls[3].radius) == world.balls[3].at
 }
 

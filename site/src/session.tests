@@ -667,7 +667,8 @@ test "however the player builds, in the cold or a thaw, every snowman stands sti
       foot = world.ball(number)?.at
       expect foot == before.first_where(ball => ball.spiral == number)?.at
       expect foot == world.ball(world.ledger.top_of(number))?.at
-      expect world.discs().all(((other, its)) => not world.ledger.is_lone(other) or disc.overlap(its) <= 0)
+      expect world.discs()
+        .all(((other, its)) => not world.ledger.is_lone(other) or disc.overlap(its) <= 0)
     }
   }
 }
