@@ -1,12 +1,13 @@
-import shading { vec2 }
+import shading { Vec2, vec2 }
 import test_tabs { BrowserTab, becomes_true, css, open_tab, wait }
 import ./controls { commands }
-import ./layout { Layout }
+import ./layout { Disc, Layout }
 import ./looking {
-  around, color, count_near, drag_through, is_dark, is_dusky, is_gold, is_green, is_leafy, is_navy,
-  is_red, is_shaded_snow, is_sky_blue, is_stony, is_violet, is_warm, is_watery, is_white, open_yard,
-  point, skip, unseen,
+  around, color, count_near, drag_through, is_brown, is_dark, is_dusky, is_gold, is_green, is_leafy,
+  is_navy, is_red, is_shaded_snow, is_sky_blue, is_snowy, is_stony, is_violet, is_warm, is_watery,
+  is_white, open_yard, point, skip, unseen,
 }
+import ./player { Player }
 import ./yard { Yard }
 
 with test_tabs
@@ -404,4 +405,113 @@ test "every button is in view, and the signs end where the layout expects" {
     signs = tab.bounding_box(css(".signs"))
     expect F32(signs.y + signs.height) <= expected.signs_bottom()
   }
+}
+
+const eyes = [vec2(-2, -1.2), vec2(2, -1.2)]
+const nose = vec2(0, 1.5)
+
+fn expect_snowman(player: Player, discs: [Disc], picture: Str) {
+  player.tab.set_gpu_drawing(true)
+  wait(200ms)
+  player.tab.screenshot(picture)
+  (body, head) = (discs[1], discs[2])
+  for disc in discs {
+    expect player.sees(disc.center + vec2(-0.7, 0.3) * disc.radius, is_snowy)
+  }
+
+  for eye in eyes { expect player.sees(head.center + eye, is_stony) }
+  expect player.sees(head.center + nose + vec2(1, 0.3), is_warm)
+  expect player.sees(head.center - vec2(0, head.radius + 2.4), is_warm)
+  for side in [-1, 1] {
+    expect player.sees(body.center + vec2(F32(side) * (body.radius + 2.5), 0), is_brown)
+  }
+
+  player.tab.set_gpu_drawing(false)
+}
+
+fn build_and_look(width: Int, height: Int) {
+  var player = Player(width, height)
+  player.retire_children()
+  (store, foot) = (player.lay_in_store(), player.layout.yard.size() * vec2(0.5, 0.55))
+  player.tab.press("b")
+  sizes = store.balls.map(at => player.read_slice(at)[0])
+  player.drag([store.balls[0], foot])
+
+  // The keys stack the balls, put on the carrot and slice each ball.
+  for at in store.balls[1..] {
+    player.reach_for(at)
+    player.steer_to(foot)
+  }
+
+  radii = sizes.map(size => F32(size.cut(' ').0.to_int() else panic("it has no width")) / 10)
+  for k, wanted in [11.0, 8.1, 5.1] { expect radii[k].is_near(F32(wanted), 0.6) }
+  discs = player.find_snowman(foot, radii)
+  (body, head) = (discs[1], discs[2])
+  player.reach_for(store.carrots)
+  player.steer_to(head.center)
+  carrot = player.hand
+  captions = discs.map(disc => player.read_slice(disc.center))
+  expect captions.map(caption => caption[0]) == sizes and captions[2][1].contains("1 carrot")
+
+  player.drag([carrot, foot, head.center + nose])
+  for eye in eyes { player.drag([store.pebbles, head.center + eye]) }
+  for side in [-1, 1] {
+    player.drag([store.twigs, body.center + vec2(F32(side) * 7, 0)])
+  }
+
+  player.drag([store.pot, head.center - vec2(0, head.radius)])
+  expect_snowman(player, discs, "snowman-{width}")
+
+  // It's taken apart, and built again against the top hedge.
+  hedge = vec2(foot.x + 40, 0)
+  (head_rest, body_rest, grip) = (foot + vec2(-30, 0), foot + vec2(30, 0), vec2(-2.5, 3.5))
+  for (from, to) in [
+    (head.center + grip, head_rest),
+    (body.center, body_rest),
+    (foot, hedge),
+    (body_rest, hedge),
+  ] {
+    player.drag([from, to])
+  }
+
+  _ = player.find_snowman(hedge, radii[..2])
+  player.drag([head_rest + grip, hedge])
+  at_hedge = player.find_snowman(hedge, radii)
+  expect_snowman(player, at_hedge, "snowman-{width}-at-hedge")
+}
+
+test "a snowman shows its eyes, nose, arms and hat, in the open and against the top hedge" {
+  set_time_limit(15m)
+  build_and_look(1200, 750)
+}
+
+test "on a small phone too, a snowman shows its eyes, nose, arms and hat" {
+  set_time_limit(15m)
+  build_and_look(320, 568)
+}
+
+test "a ring shows where a carried ball will land, and letting go over the toolbar puts it down" {
+  set_time_limit(10m)
+  var player = Player(800, 500)
+  (tab, large, small) = (player.tab, vec2(160, 130), vec2(60, 130))
+  player.drag([vec2(100, 130), large], pause: 3s)
+  player.drag([small])
+  tab.click("Build")
+  for (from, to, hint, ring) in [
+    (large, small, "Too heavy to go on top, so it lands beside.", small + vec2(15.2, 0)),
+    (small, small + vec2(9, 0), "Let go to put it on the ball.", small + vec2(9, -9.3)),
+  ] {
+    if from == small { tab.pointer_up() }
+    player.drag([from, to + vec2(1, 0)], lets_go: false)
+    unseen(tab, () => wait(100ms))
+    tab.screenshot("carried")
+    expect tab.is_visible(hint)
+    expect player.sees(ring, seen => if from == large { is_red(seen) } else { is_green(seen) })
+    tab.set_gpu_drawing(false)
+  }
+
+  point(tab, 400, 475)
+  tab.pointer_up()
+  wait(200ms)
+  expect tab.is_visible("Drag a ball onto a heavier one, or a thing onto a ball.")
 }

@@ -89,3 +89,7 @@ pub fn is_dark(seen: TestColor) -> Bool { max(seen.r, max(seen.g, seen.b)) < 100
 pub fn is_navy(seen: TestColor) -> Bool { seen.r < 60 and seen.b > seen.g + 60 }
 
 pub fn is_dusky(seen: TestColor) -> Bool { 100 < seen.r < 160 and seen.b > seen.r + 40 }
+
+pub fn is_snowy(seen: TestColor) -> Bool { 170 < seen.r <= seen.b + 5 }
+
+pub fn is_brown(seen: TestColor) -> Bool { seen.b + 8 < seen.r < 200 and seen.g < seen.r }

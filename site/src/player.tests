@@ -1,0 +1,143 @@
+// Someone who builds a snowman on the real page, for the tests that look at one. Places are in
+// cells.
+import shading { Vec2, vec2 }
+import test_tabs { BrowserTab, TestColor, css, wait }
+import ./layout { Disc, Layout, Skyline }
+import ./looking { open_yard }
+import ./paint { first_place }
+import ./snowman { perched }
+import ./yard { Yard }
+
+// How far an arrow key moves the hand in one frame of a test's tab.
+const frame_stride: F32 = 3.6
+
+// `layout` and `hand` are what the player takes the page's to be.
+pub data Player { tab: BrowserTab, layout: Layout, hand: Vec2 = Vec2.zero() }
+
+pub fn Player.new(width: Int, height: Int) -> Player {
+  (tab, window) = (open_yard(width: width, height: height), vec2(F32(width), F32(height)))
+  tab.set_gpu_drawing(false)
+  Player { tab, layout: Layout { window, yard: Yard.shaped_for(window.x / window.y), openness: 0 } }
+}
+
+// A place that's this far along the lawn, and this far in from its long, sunny side.
+pub fn Player.place(self, along: F32, inward: F32) -> Vec2 {
+  if @layout.window.x > @layout.window.y {
+    vec2(along, 150 - inward)
+  } else {
+    vec2(150 - inward, along)
+  }
+}
+
+// Drags through some places, with this pause at each but the first.
+pub fn Player.drag(edit self, places: [Vec2], pause: Duration = 100ms, lets_go: Bool = true) {
+  for k, at in places {
+    pixel = @layout.to_window(at)
+    @tab.point_at(css("canvas"), F64(pixel.x), F64(pixel.y))
+    if k == 0 { @tab.pointer_down() } else { wait(pause) }
+    @hand = at
+  }
+
+  if lets_go { @tab.pointer_up() }
+  wait(100ms)
+}
+
+// Goes across and then up or down, with an arrow key down all the way.
+pub fn Player.steer_to(edit self, goal: Vec2) {
+  frames = ((goal - @hand) / frame_stride).map(part => part.round())
+  (across, down) =
+    (if frames.x < 0 { "left" } else { "right" }, if frames.y < 0 { "up" } else { "down" })
+  @tab.key_down(across)
+  wait(100ms * frames.x.abs().to_int_clamped())
+  @tab.key_down(down)
+  @tab.key_up(across)
+  wait(100ms * frames.y.abs().to_int_clamped())
+  @tab.key_up(down)
+  @hand += frames * frame_stride
+}
+
+pub fn Player.reach_for(edit self, goal: Vec2) {
+  @tab.key_down("shift")
+  @steer_to(goal)
+  wait(100ms)
+  @tab.key_up("shift")
+}
+
+// The children let go when it snows, and start no more balls once there are six.
+pub fn Player.retire_children(edit self) {
+  for k in 0..4 { @drag([@place(244, 110 + F32(k) * 9)]) }
+  @tab.press("s")
+  wait(16s)
+}
+
+// Where the parts wait, along the hedge.
+pub data Store { balls: List<Vec2>, pot: Vec2, pebbles: Vec2, twigs: Vec2, carrots: Vec2 }
+
+pub fn Player.lay_in_store(edit self) -> Store {
+  store = Store {
+    balls: [80, 105, 125].map(along => @place(F32(along), 138)),
+    pot: @place(140, 144),
+    pebbles: @place(160, 144),
+    twigs: @place(222, 144),
+    carrots: @place(200, 144),
+  }
+
+  @tab.press("b")
+  @drag([first_place(:lemon) * @layout.yard.size(), store.pot])
+  for k, path in [
+    [@place(12, 13), @place(165, 13), @place(165, 100)],
+    [@place(12, 34), @place(70, 34), @place(140, 34)],
+    [@place(244, 60), @place(244, 80), @place(244, 100)],
+  ] {
+    @tab.press("r")
+    @drag(path, pause: 3s)
+    @tab.press("b")
+    @drag([path[2], store.balls[k]])
+  }
+
+  @tab.press("l")
+  unwanted = @place(50, 144)
+  for heap in [unwanted, store.pebbles, unwanted, unwanted, unwanted, store.twigs, store.carrots] {
+    @drag([heap, heap], pause: 500ms)
+  }
+
+  store
+}
+
+// Slices a ball by the keys, and returns its caption's two lines.
+pub fn Player.read_slice(edit self, at: Vec2) -> List<Text> {
+  @reach_for(at)
+  @tab.press("c")
+  wait(1100ms)
+  caption = @tab.texts(css(".caption h2, .caption p"))
+  @tab.press("escape")
+  wait(700ms)
+  caption
+}
+
+// Where the balls of a snowman should be shown, once the view has made room for it.
+pub fn Player.find_snowman(edit self, foot: Vec2, radii: [F32]) -> List<Disc> {
+  var discs: List<Disc> = [
+    Disc { center: @layout.yard.keep_inside(foot, radii[0]), radius: radii[0] },
+  ]
+  for k in 1..radii.size { discs.push(perched(discs[k - 1], radii[k])) }
+  top = discs[radii.size - 1]
+  @layout.skyline = Skyline {
+    top: top.center.y - top.radius - 11,
+    bottom: discs[0].center.y + radii[0],
+    weight: 1,
+  }
+
+  wait(1500ms)
+  discs
+}
+
+// Whether a color shows within a cell of this place.
+pub fn Player.sees(self, at: Vec2, passes: fn(TestColor) -> Bool) -> Bool {
+  for k in 0..25 {
+    pixel = @layout.to_window(at + vec2(F32(k % 5 - 2), F32(k / 5 - 2)) * 0.4)
+    if passes(@tab.color_at(css("canvas"), F64(pixel.x), F64(pixel.y))) { return true }
+  }
+
+  false
+}
