@@ -48,6 +48,10 @@ pub type Ledger {
   claim every method except [scatter, move_thing, peel, melt_layer, pick_up, lay] {
     every k, before in old @cells { @cells[k].things == before.things }
   }
+  // What has been wound in is never worn again, and so can't be taken off.
+  claim every method except [put_on] {
+    every k, before in old @spirals { @spirals[k].worn <= before.worn }
+  }
   // Every stacked ball rests on a heavier one, which it has to itself.
   claim every upper, lower in @rests_on {
     upper < @spirals.size
@@ -351,6 +355,7 @@ pub fn Ledger.put_on(edit self, ball: Size) {
       == old @spirals[ball].layers + [Layer { from, snow: 0, dye: none, things: [thing] }]
   }
 
+  claim @spirals[ball].worn == old @spirals[ball].worn + 1
   claim @load == :nothing and same_except(@spirals, old @spirals, ball)
 
   :thing(carried, source) = @load else panic("no thing is being carried")
