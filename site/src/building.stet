@@ -40,7 +40,12 @@ fn ball_landing(world: World, number: Size, hand: Vec2) -> Landing {
 
 fn thing_landing(world: World, hand: Vec2) -> Landing {
   here = Disc { center: world.yard.keep_inside(hand, hedge_overhang), radius: hedge_overhang }
-  onto = world.ball_under(hand, slack: thing_reach) else return Landing { place: here }
+  onto = world.ball_under(hand, slack: thing_reach) else {
+    // What's brought in from beyond the hedge mustn't be lost under a ball.
+    hiding = world.ball_under(here.center, slack: 0) else return Landing { place: here }
+    return Landing { place: beside(world, hiding, here) }
+  }
+
   if world.ledger.spirals[onto].worn == most_worn {
     return Landing { place: beside(world, onto, here), refusal: :fully_dressed }
   }

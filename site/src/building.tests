@@ -1,6 +1,7 @@
 import shading { direction, vec2 }
 import ./lawns { lawn }
-import ./world { build_snowman, move_ball, with_balls }
+import ./rules/cell { Thing }
+import ./world { build_snowman, dress, move_ball, with_balls }
 
 fn run(edit world: World, seconds: Int) {
   for _ in 0..seconds * 60 { world.step() }
@@ -103,4 +104,13 @@ test "a carried ball doesn't shove a child" {
   world.step()
   untouched.step()
   expect world.children == untouched.children
+}
+
+test "a hat that misses a head over the top hedge isn't lost under the snowman" {
+  var world = with_balls([200, 80, 20])
+  build_snowman(edit world, vec2(100, 0))
+  hat = Thing { kind: :pot, look: 60_000 }
+  expect dress(edit world, 2, hat, vec2(0, -9)) is none
+  fell = world.ledger.cells.find_where(cell => cell.things.has(hat)) else panic("it was worn")
+  expect 1 < world.disc(0).distance_to(lawn.center_of(fell)) < 6
 }
