@@ -1,6 +1,6 @@
 # Rolling Up the Lawn
 
-A snowy yard seen from above, drawn in the browser by WebGPU. Snowballs peel the snow off the lawn cell by cell and keep it as a spiral, with every leaf, pebble and splash of paint wound in where it was met. In the thaw they shrink from the outside, and drop it all in rings on the grass. Crocuses come up along the rings, the wind sweeps the leaves back into drifts, and it snows again at dusk. Two children roll balls of their own, and if you only watch, a year takes about three minutes.
+A snowy yard seen from above, drawn in the browser by WebGPU. Snowballs peel the snow off the lawn cell by cell and keep it as a spiral, with every leaf, pebble and splash of paint wound in where it was met. In the thaw they shrink from the outside, and drop it all in rings on the grass. Until then you can stack them into snowmen, and dress those in whatever is lying about. Crocuses come up along the rings, the wind sweeps the leaves back into drifts, and it snows again at dusk. Two children roll balls of their own, and if you only watch, a year takes about three minutes.
 
     stet run     # serves it at http://127.0.0.1:8080
     stet test    # runs the tests, some of which take minutes on a GPU that's drawn in software
@@ -22,7 +22,7 @@ A snowy yard seen from above, drawn in the browser by WebGPU. Snowballs peel the
 
 **Carrying.** A drag with Build carries one ball or one thing, and letting go or changing tool puts it down. A press takes a worn thing before a ball, and a ball before a thing on the lawn. A near miss counts only if the press hits nothing. A carried ball peels and shoves nothing, but counts as rolled and melts in a thaw. A ring and the hint show where it will land. The reason for a refusal stays in the hint until the next press or command.
 
-**Stacking.** Only a lone ball or a snowman's top one can be lifted. It's over another ball if the hand is, or if the two would overlap. It then goes on top if it's lighter, to the gram, than the top ball there and makes no more than three, and otherwise lands on the nearest clear lawn. Nothing rolls or shoves a snowman, and a child lets go of a ball that's lifted or built on. A tap with Roll or Build slices a ball and moves nothing.
+**Stacking.** Only a lone ball or a snowman's top one can be lifted. It's over another ball if the hand is, or if the two would overlap. It then goes on top if it's lighter, to the gram, than the top ball there and makes no more than three, and otherwise lands on clear lawn to one side of their foot. Nothing rolls or shoves a snowman, and a child lets go of a ball that's lifted or built on. A tap with Roll or Build slices a ball and moves nothing.
 
 **Seeing it.** A snowman is drawn upright from its foot, over the hedge, the trees and the plate. Lone balls give way to all of that figure, so none is lost behind it. Where two snowmen overlap, the smaller ball is in front. If one would reach under the signs or the toolbar, the view draws back once the hand has let go.
 
@@ -37,35 +37,41 @@ A snowy yard seen from above, drawn in the browser by WebGPU. Snowballs peel the
 - The thread from a slice ends in the middle of the track, where the ball was. A thing may have lain up to half a track's width from there.
 - Rings aren't scaled to fit the lawn, and one that's too wide goes to the farthest corner. From the middle of the lawn, that takes a lone ball over three and a half meters across.
 - Things rest on whole cells, so two that were met close together can swap order in the rings by about a cell, which is 5 cm.
+- A snowman may hide things that lie on the lawn behind it, or part of another snowman.
 - Nothing is saved, so a reload loses the yard.
 
 ## Its rules
 
 Every gram of snow and every thing is kept in one `Ledger`, in site/src/rules. Other modules can't write its fields. These are **proved** of it, and of the `World` that holds it:
 
-- Snow on the lawn, snow in the balls and meltwater always add up to what fell. Meltwater and what fell never go down.
+- Snow on the lawn, snow in the balls and meltwater always add up to what fell, counting balls that are carried or stacked. Meltwater and what fell never go down.
 - The whole kilograms that are worked out for the page add up too, and each is less than a kilogram from the truth. The melted and fallen figures never go down. While nothing melts, the melted figure stands still, and only gathering snow moves the rolled one. In a thaw, the rolled figure can waver by a kilogram to keep the sum exact.
 - A cell that a ball tries to peel sticks exactly when it has snow and is at least 50% damp. All that was on it then becomes the ball's outermost layer. Packing and rolling leave every drier cell as it was, and a snowfall never makes a cell stick that didn't before.
-- Melting takes off a ball's outermost layer and drops that layer's things last first, so things come out in the reverse of the order they were gathered. Only peeling and melting change a ball's layers, no ball loses a layer in the cold, and only a thaw ends the cold.
-- No leaf, pebble or other thing is ever lost or copied. Once the yard is laid out, only scattering adds any, one at a time until there are 2,000. Snowing, dampening, dyeing and melting the lawn move none of them.
+- Melting takes off a ball's outermost layer and drops that layer's things last first, so things come out in the reverse of the order they were gathered. A thing that's put on, or moved, becomes an outermost layer of its own, so the same holds for it. Only peeling, dressing and melting change a ball's layers. In the cold a ball loses only what's taken off it by hand, and only a thaw ends the cold.
+- A ball wears twelve things at most. Peeling a cell winds them all in, and nothing that's wound in can be taken off.
+- Every stacked ball rests on exactly one heavier ball, which no other rests on, and no snowman has more than three. The ledger refuses to stack a ball only if it's too heavy or would be the fourth, and to lift one only if another rests on it.
+- A ball that's carried or in a snowman peels nothing. While another rests on a ball, it neither melts nor drops anything.
+- No leaf, pebble or other thing is ever lost or copied, even while it's carried or worn. Once the yard is laid out, only scattering adds any, one at a time until there are 2,000. Snowing, dampening, dyeing and melting the lawn move none of them.
 - Each ball in the yard has a spiral of its own in the ledger, and each spiral that holds anything has a ball. So nothing is counted as rolled up in a ball that isn't there.
 
-The compiler also checks that, anywhere on the page, only the weather adds, dampens or melts the lawn's snow, only the thaw melts a ball, and only the wind moves a thing from cell to cell. It's proved that no other method of the ledger does those jobs, and that the player holds a ball only with the Roll tool.
+The compiler also checks that, anywhere on the page, only the weather adds, dampens or melts the lawn's snow, only the thaw melts a ball, only the wind blows a thing from cell to cell, and only the player's hand picks one up or takes one off. It's proved that no other method of the ledger does those jobs, and that the player takes hold of a ball to push it only with the Roll tool.
 
-The proofs stop at the bookkeeping. They say nothing of places, speeds or the picture, and they don't rule out a panic, except in working out the kilograms. That a change names a cell, a thing or a layer that exists is **checked at run time**. These are **only tested**:
+The proofs stop at the bookkeeping. They say nothing of places, speeds or the picture, and they don't rule out a panic, except in working out the kilograms. That a change names a cell, a thing or a layer that exists is **checked at run time**, and so is that the hand asks the ledger only for what it allows, such as a lighter ball on top. These are **only tested**:
 
 - Which cells a ball rolls over, how balls shove each other, and that they stay on the lawn.
 - That a snowfall turns older snow to powder, that the sun dampens it, and that in the shade only a few cells are damp enough. That's how powder "barely clings" without bending the rule.
-- That a whole thaw melts every ball.
+- What a press with Build takes, which ball a load is over, where it lands or is worn, and the hints about that.
+- That a snowman stays where it is, that other balls give way, and that each of its balls is in view and can be tapped.
+- That a whole thaw melts every ball, and that each ball of a snowman leaves its own band of rings.
 - That what's released lands in rings, with the latest finds outermost and each thing on its own layer's color. Where the hedge cuts a ring off, its share goes to the rest of that ring.
 - That a slice shows each thing where it was met, that pointing at it leads to that part of the track, and that a tap doesn't move a resting ball.
 - The children, the wind, the tools, the keys, and four years with nobody playing.
-- What the page shows. The tests in site/src/draw check where things are put. site/src/app.tests reads the page's words and figures, and looks in its picture for the snow, track, balls, things, paint, children, slice, rings, flowers, flakes and lamps. It has only been run on Chromium's software GPU.
+- What the page shows. The tests in site/src/draw check where things are put. site/src/app.tests reads the page's words and figures, and looks in its picture for the snow, track, balls, things, paint, children, snowmen, landing ring, slice, rings, flowers, flakes and lamps. It has only been run on Chromium's software GPU.
 
 Dye isn't conserved: it drains away with the lawn's snow, and new snow washes out the rings' colors. Things lie on top of the snow however much falls.
 
 ## The code
 
-It's all in site/src. After rules/, read world.stet, which moves everything and needs no GPU, and then session.stet, which adds the player. draw/scene.stet draws a frame from the ground up. There are no images, since shaders make every shape.
+It's all in site/src. After rules/, read world.stet, which moves everything and needs no GPU, and then session.stet, which adds the player. snowman.stet has a snowman's figure, target.stet says what Build picks up, and building.stet where it lands. draw/scene.stet draws a frame from the ground up. There are no images, since shaders make every shape.
 
 The page uses Stet's look, icons, tooltips and shortcuts. It leaves out toasts, since a hint lasts as long as its cause and not for a set time. It leaves out dialog and extra/panes, since an open slice shares one canvas with the yard, which stays in play. It leaves out extra/zoomable and extra/gestures, since the whole yard is always in view and a drag pushes a ball.
