@@ -35,7 +35,7 @@ A snowy yard seen from above, drawn in the browser by WebGPU. Snowballs peel the
 - In a thaw, the rolled figure flickers by a kilogram, so that the sum is exact and every figure is within a kilogram.
 - A melting ball can still be pushed or carried. It leaves each ring around the place where it then was, so its rings can cross.
 - The thread from a slice ends in the middle of the track, where the ball was. A thing may have lain up to half a track's width from there.
-- Rings aren't scaled to fit the lawn, and one that's too wide goes to the farthest corner. From the middle of the lawn, that takes a lone ball over three and a half meters across.
+- Rings aren't scaled to fit the lawn, and one that's too wide goes to the farthest corner. From the middle of the lawn, that takes a lone ball over three and a half meters across. The bands of a very large snowman get there sooner.
 - Things rest on whole cells, so two that were met close together can swap order in the rings by about a cell, which is 5 cm.
 - A snowman may hide things that lie on the lawn behind it, or part of another snowman.
 - Nothing is saved, so a reload loses the yard.
