@@ -12,7 +12,7 @@ import ./world { World }
 const elbow_room: F32 = 0.5
 
 // A thing that's let go within this many cells of a ball touches it, and is worn on its rim.
-const thing_reach: F32 = 2
+pub const thing_reach: F32 = 2
 
 // The load ends up at `place`. That's on the ball `onto`, or else on the lawn.
 pub data Landing { place: Disc, onto: Size? = none, refusal: Refusal? = none }

@@ -1,5 +1,6 @@
 // What a press with Build takes. It goes by the shapes that are drawn.
 import shading { Vec2 }
+import ./building { thing_reach }
 import ./draw/outfits
 import ./draw/things { Figure }
 import ./snowman { disc_of }
@@ -42,9 +43,12 @@ pub fn Target.is_there(self, world: World) -> Bool {
 fn worn_under(world: World, at: Vec2) -> Target? {
   var found: Target? = none, nearest = fingertip
   for ball in world.balls {
-    inside = world.ledger.spirals[ball.spiral]
-    for k, figure in outfits.figures(ball, inside, disc_of(ball, world.ledger).center) {
-      distance = max(figure.distance_to(at), 0)
+    (inside, disc) = (world.ledger.spirals[ball.spiral], disc_of(ball, world.ledger))
+
+    // A thing that was let go just off the rim moved onto it, and can be taken from the same place.
+    on_ball = if disc.distance_to(at) <= thing_reach { disc.nearest_to(at) } else { at }
+    for k, figure in outfits.figures(ball, inside, disc.center) {
+      distance = max(min(figure.distance_to(at), figure.distance_to(on_ball)), 0)
       if distance <= nearest {
         (found, nearest) = (:worn(ball.spiral, inside.wound() + k), distance)
       }
@@ -54,16 +58,19 @@ fn worn_under(world: World, at: Vec2) -> Target? {
   found
 }
 
-// In a heap, this is the top thing on the nearest cell, which is the one that was just put down
-// there.
 fn lying_under(world: World, at: Vec2, slack: F32) -> Target? {
-  yard = world.yard
+  (yard, cells) = (world.yard, world.ledger.cells)
+
+  // Even in a heap, the thing that was just put down here comes first.
+  pressed = yard.cell_at(at)
+  if yard.keep_inside(at, 0) == at and cells[pressed].things.size > 0 {
+    return :lying(pressed, cells[pressed].things.size - 1)
+  }
+
   near = yard.cells_within(at, longest_reach + slack)
   for cell in near.sorted_by(cell => (yard.center_of(cell) - at).length()) {
-    pile = world.ledger.cells[cell].things
-    hit = pile.find_last_where(
-      thing => Figure.lying(thing, yard.center_of(cell)).distance_to(at) <= slack
-    )
+    figures = cells[cell].things.map(thing => Figure.lying(thing, yard.center_of(cell)))
+    hit = figures.find_last_where(figure => figure.distance_to(at) <= slack)
     if hit is some(position) { return :lying(cell, position) }
   }
 

@@ -1,6 +1,6 @@
 import shading { vec2 }
 import ./lawns { lawn }
-import ./rules/cell { Kind, Thing }
+import ./rules/cell { Thing }
 import ./world { add_thing, dress, with_balls }
 
 const berry = Thing { kind: :berry, look: 0 }
@@ -15,12 +15,7 @@ test "a press takes a worn thing before a ball, and a ball before a thing on the
   expect Target.under(world, on_ball) is some(:worn(0, _))
 }
 
-test "whatever is put down is under the hand, so that the next arrow key carries it on" (
-  thing: Thing,
-  x: i8,
-  y: i8,
-) {
-  set_time_limit(5m)
+fn expect_to_take_back(thing: Thing, x: i8, y: i8) {
   var world = with_balls([20])
   offset = vec2(F32(x), F32(y)) / 14
   expect dress(edit world, 0, thing, offset) is none
@@ -29,6 +24,23 @@ test "whatever is put down is under the hand, so that the next arrow key carries
     some(:lying(cell, position)) => expect world.ledger.cells[cell].things[position] == thing
     else => panic("it isn't there")
   }
+}
+
+test "whatever is put down is under the hand, so that the next arrow key carries it on" (
+  thing: Thing,
+  x: i8,
+  y: i8,
+) {
+  set_time_limit(5m)
+  expect_to_take_back(thing, x, y)
+}
+
+test "a thin thing that was let go just off a ball's rim can be taken back" {
+  expect_to_take_back(Thing { kind: :cone, look: 0 }, 67, -58)
+}
+
+test "a thing that was let go on the corner of four cells is taken back, and not its neighbor" {
+  expect_to_take_back(Thing { kind: :pebble, look: 0 }, 112, -112)
 }
 
 test "a twig points outward from where it was put, and can be taken by its tip" {
