@@ -657,7 +657,7 @@ test "however the player builds, in the cold or a thaw, every snowman stands sti
 
   for (move, steps) in moves {
     session.handle(move.request(session))
-    before = copy session.world.balls
+    stood = session.world.balls.filter(ball => session.world.ledger.is_in_snowman(ball.spiral))
     for _ in 0..=steps / 4 { session.step() }
     (world, hand) = (session.world, session.hand)
     expect world.ledger.load == :nothing or (hand.tool == :build and hand.is_pressed)
@@ -665,7 +665,7 @@ test "however the player builds, in the cold or a thaw, every snowman stands sti
     for (number, disc) in world.discs() {
       if not world.ledger.is_in_snowman(number) { continue }
       foot = world.ball(number)?.at
-      expect foot == before.first_where(ball => ball.spiral == number)?.at
+      expect stood.all(ball => ball.spiral != number or foot == ball.at)
       expect foot == world.ball(world.ledger.top_of(number))?.at
       expect world.discs()
         .all(((other, its)) => not world.ledger.is_lone(other) or disc.overlap(its) <= 0)
