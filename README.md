@@ -12,6 +12,7 @@ A snowy yard seen from above, drawn in the browser by WebGPU. Snowballs peel the
 |-|-|-|
 | Roll a ball | Drag on sunny snow, or drag any ball. The blue shadows are powder, which barely clings. | R and the arrows. N starts another ball. |
 | Build a snowman | Choose Build, and drag a ball onto a heavier one. Drag things onto it to dress it. | B and the arrows. Letting go of the arrows puts it down. |
+| Take back the last carry | Press Undo. | Z |
 | Slice a ball | Tap a ball, or the plate in the corner. Point at the spiral to see where that snow lay. | C slices the ball that's on the plate, and Escape closes it. |
 | Choose a place or a ball | Move there. | Hold Shift with the arrows. The plate shows the ball that's under the mitten. |
 | Pour paint | Choose a drop, and drag. | 1 to 5 |
@@ -29,6 +30,16 @@ A snowy yard seen from above, drawn in the browser by WebGPU. Snowballs peel the
 **Dressing.** A thing that's let go on a ball is worn where it was put, up to twelve, and one more falls beside it. A twig points outward, a carrot points sideways, and a pot has its mouth to the ball. Moving a worn thing puts it on anew. Worn things are their ball's latest finds, in its slice and caption too. A dressed ball slides without turning until it gathers snow, which winds them in for good.
 
 **Melting.** A snowman melts from the top down, and a ball loses nothing to the thaw while another rests on it. All of the rings lie around its foot. Each higher ball has a band outside that of the ball beneath, as wide as its rings would be if it melted alone.
+
+## Undo
+
+Undo takes back the last carry, with any tool and in any season. A carry is a drag with Build that picked something up, even if that was then refused. There's one step and no redo. Nothing else is taken back, so tracks, paint and gathered snow stay. Undo counts as play, and whenever it does nothing the hint says why.
+
+**Where things go.** A ball returns to its place on the lawn, or onto the ball that it rested on, wherever that now is. One that has grown too large for its place by the hedge lands just inside it. Balls that then overlap give way as usual. A thing returns to its place in its pile, or is put on anew at the same spot of the ball that wore it. That spot turns with the ball, and if it has rolled underneath, the thing shows right above it. A thing comes back even from where a thaw dropped it or the wind blew it.
+
+**During a drag.** What's in the hand goes back, and the rest of that drag carries nothing. A press with Build that hasn't moved yet takes what's under it after the Undo. If the pointer is rolling the ball that goes back, it lets go, while the arrows roll it on from there.
+
+**When it does nothing.** There's nothing to undo once the ball that was carried, or that the load came off, has melted away. Undo breaks no rule of snowmen either: a thing that has been wound in stays there, and a ball doesn't go back on one that's no longer heavier. Such a carry can still be undone later, as when the thing has melted out. Whatever is in the hand stays there.
 
 ## Limits
 
