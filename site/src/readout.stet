@@ -62,6 +62,8 @@ table reason_for(refusal: Refusal) -> Str {
   :too_heavy     => "Too heavy to go on top, so it lands beside."
   :too_tall      => "Three balls is the most, so this one lands beside."
   :fully_dressed => "A ball wears twelve things at most, so this one falls."
+  :nothing_to_undo => "There's nothing to undo."
+  :outgrown => "That ball is now too heavy to go back on top."
 }
 
 // Why the player's press is doing nothing.

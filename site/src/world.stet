@@ -6,6 +6,7 @@ import ./child { Child }
 import ./dice { Dice }
 import ./layout { Disc }
 import ./litter
+import ./origin { Origin, room_at }
 import ./paint { Spill }
 import ./prints { Prints }
 import ./rules/cell { Paint }
@@ -35,6 +36,7 @@ fn Mood.step(edit self, season: Season) {
   @bloom = saturate(@bloom + step_seconds / (if season == :spring { 9 } else { -3 }))
 }
 
+// `origin` is that of the last carry, for as long as there's one to undo.
 pub type World {
   pub readonly yard: Yard,
   pub readonly ledger: Ledger,
@@ -45,6 +47,7 @@ pub type World {
   pub readonly thaw: Thaw = Thaw(),
   pub readonly mood: Mood = Mood {},
   pub readonly time: F64 = 0,
+  pub readonly origin: Origin? = none,
   spills: List<Spill>,
   dice: Dice,
 }
@@ -136,7 +139,10 @@ pub fn World.push(edit self, number: Size, velocity: Vec2) {
 
 pub fn World.lift(edit self, number: Size) -> Refusal? {
   for edit child in @children { child.give_up(number) }
-  @ledger.lift(number)
+  origin = Origin.of_ball(@balls[@index_of(number)], @ledger.rests_on.get(number))
+  refusal = @ledger.lift(number)
+  if refusal is none { @origin = origin }
+  refusal
 }
 
 pub fn World.pick_up(edit self, cell: Size, position: Size) { @ledger.pick_up(cell, position) }
@@ -186,6 +192,42 @@ fn World.put_thing(edit self, landing: Landing) {
   @balls[k].spots.push(spot)
 }
 
+// ## Undoing
+
+// Sends back the load of the last carry, which may still be in the hand, or else says why not.
+pub fn World.undo(edit self) -> Refusal? {
+  origin = @origin else return :nothing_to_undo
+  if @why_not_return(origin) is some(refusal) { return refusal }
+  match origin {
+    :lawn(number, place) => {
+      @lift_again(number)
+      edit ball = @balls[@index_of(number)]
+      (ball.at, ball.velocity) = (room_at(place, ball.radius, @yard), Vec2.zero())
+      @ledger.set_down()
+    }
+    :snowman(number, lower) => {
+      @lift_again(number)
+      @put_ball(number, Landing { place: @disc(lower), onto: lower })
+    }
+  }
+
+  @origin = none
+  none
+}
+
+// Only another carry could have made a snowman taller, but rolling and melting change weights.
+fn World.why_not_return(self, origin: Origin) -> Refusal? {
+  match origin {
+    :lawn(_, _) => none
+    :snowman(number, lower) => @ledger.why_not_stack(number, lower).map(_ => Refusal.outgrown)
+  }
+}
+
+fn World.lift_again(edit self, number: Size) {
+  if @ledger.load == :ball(number) { return }
+  if @lift(number) is not none { panic("only a later carry could have built on that ball") }
+}
+
 // ## Time
 
 pub fn World.prolong_winter(edit self) { @weather.prolong_winter() }
@@ -210,6 +252,9 @@ pub fn World.step(edit self) {
   @move_children()
   prove only_grow(@ledger.spirals, old @ledger.spirals)
   @move_balls()
+
+  // The number of a ball that has melted will be given to another.
+  if @origin?.has_melted(@ledger.spirals) == true { @origin = none }
   @prints.step(@ledger, @yard, @weather.season == :snowfall)
 }
 

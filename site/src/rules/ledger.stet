@@ -6,7 +6,7 @@ import ./spiral { Layer, Spiral, most_worn }
 // What the player is carrying. `from` is the cell where a thing last lay.
 pub type Load = nothing | ball(Size) | thing(thing: Thing, from: Size)
 
-pub type Refusal = not_on_top | too_heavy | too_tall | fully_dressed
+pub type Refusal = not_on_top | too_heavy | too_tall | fully_dressed | nothing_to_undo | outgrown
 
 // `scattered` lists every thing that was ever put in the yard. For each ball that's stacked,
 // `rests_on` has the ball right under it.

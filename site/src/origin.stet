@@ -1,0 +1,33 @@
+// Where the load of a carry was picked up, which is where Undo sends it.
+import shading { Vec2 }
+import ./ball { Ball }
+import ./layout { Disc }
+import ./rules/spiral { Spiral }
+import ./yard { Yard }
+
+// A ball lay on the `lawn`, or was the top of a `snowman`.
+pub type Origin = lawn(ball: Size, place: Disc) | snowman(ball: Size, lower: Size)
+
+pub fn Origin.of_ball(ball: Ball, lower: Size?) -> Origin {
+  if lower is some(number) { return :snowman(ball.spiral, number) }
+  :lawn(ball.spiral, Disc { center: ball.at, radius: ball.radius })
+}
+
+pub fn Origin.carried_ball(self) -> Size? {
+  match self {
+    :lawn(ball, _) | :snowman(ball, _) => ball
+  }
+}
+
+// Whether the ball that was carried, or that the load came off, has melted away.
+pub fn Origin.has_melted(self, spirals: [Spiral]) -> Bool {
+  match self {
+    :lawn(ball, _) => spirals[ball].layers.is_empty()
+    :snowman(ball, lower) => spirals[ball].layers.is_empty() or spirals[lower].layers.is_empty()
+  }
+}
+
+// A ball that has grown may no longer fit by the hedge, and would peel snow as it rolled clear.
+pub fn room_at(place: Disc, radius: F32, yard: Yard) -> Vec2 {
+  if radius > place.radius { yard.keep_inside(place.center, radius) } else { place.center }
+}
