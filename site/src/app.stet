@@ -23,8 +23,8 @@ claim never uses Ledger.snow_on except [Weather.new, Weather.step]
 claim never uses Ledger.melt_cell except [Weather.step]
 claim never uses Ledger.melt_layer except [Thaw.melt]
 claim never uses Ledger.move_thing except [wind.blow]
-claim never uses Ledger.pick_up except [Hand.step, Hand.release, Hand.choose]
-claim never uses Ledger.take_off except [Hand.step, Hand.release, Hand.choose]
+claim never uses Ledger.pick_up except [Hand.step, Hand.release, Hand.choose, Hand.undo]
+claim never uses Ledger.take_off except [Hand.step, Hand.release, Hand.choose, Hand.undo]
 
 var screen: HTMLCanvasElement? = none
 var has_gpu: Bool? = none
@@ -86,7 +86,7 @@ view Page() {
   <main class="dark" on.keydown={input.press_key(event)} on.keyup={input.release_key(event)}>
     <canvas
       role="img"
-      aria-label="A snowy yard, seen from above. Drag or hold the arrow keys to roll a snowball, and press N to start another. After B, the arrows carry a ball or a thing, to build a snowman. With Shift, the arrows move your hand to another place or ball."
+      aria-label="A snowy yard, seen from above. Drag or hold the arrow keys to roll a snowball, and press N to start another. After B, the arrows carry a ball or a thing, to build a snowman, and Z takes that back. With Shift, the arrows move your hand to another place or ball."
       on.mount={@screen = element}
       on.pointerdown={input.press_pointer(event)}
       on.pointermove={input.move_pointer(event)}

@@ -9,6 +9,7 @@ import ./session { Request }
 const roll = Command { id: Request.choose(:roll), label: "Roll", keys: "r" }
 const build = Command { id: Request.choose(:build), label: "Build", keys: "b" }
 const scatter = Command { id: Request.choose(:scatter), label: "Scatter", keys: "l" }
+const undo = Command { id: Request.undo, label: "Undo", keys: "z" }
 const slice = Command { id: Request.toggle_slice, label: "Slice", keys: "c" }
 const close = Command { id: Request.close_slice, label: "Close", keys: "escape" }
 const new_ball = Command { id: Request.leave_ball, label: "New ball", keys: "n" }
@@ -20,7 +21,7 @@ fn pour(paint: Paint) -> Command<Request> {
 }
 
 pub const commands: List<Command<Request>> =
-  [roll, build, scatter, slice, close, new_ball, snow, thaw] + Paint.all.map(pour)
+  [roll, build, scatter, undo, slice, close, new_ball, snow, thaw] + Paint.all.map(pour)
 
 pub table arrow_of(key: Str) -> Vec2? {
   "ArrowLeft"  => vec2(-1, 0)

@@ -13,7 +13,7 @@ pub type Tool = roll | build | scatter | pour(Paint)
 
 // `held` is the number of the ball that's being pushed, and `heading` is the way it was last
 // pushed. `aim` is what a press with Build will pick up once it moves, and `refusal` is why the
-// last drag with Build didn't do what was asked.
+// last drag with Build, or Undo, didn't do what was asked.
 pub type Hand {
   pub readonly tool: Tool = :roll,
   pub at: Vec2,
@@ -136,6 +136,7 @@ fn Hand.roll(edit self, edit world: World) {
 fn Hand.carry(edit self, edit world: World) {
   if @aim?.is_there(world) == false { @aim = none }
   if @at != @last_at and @aim.take() is some(taken) {
+    @refusal = none
     match taken {
       :worn(number, layer) => world.take_off(number, layer)
       :ball(number) => @refusal = world.lift(number)
@@ -144,6 +145,20 @@ fn Hand.carry(edit self, edit world: World) {
   }
 
   world.carry(@at)
+}
+
+// A quick drag may have begun since the last step, so this first catches up with it.
+pub fn Hand.undo(edit self, edit world: World) {
+  @carry(edit world)
+  returning = world.origin?.carried_ball()
+  @refusal = world.undo()
+  if @refusal is not none { return }
+
+  // What was about to be picked up may have left.
+  if @aim is not none { @aim = Target.under(world, @at) }
+
+  // Holding on would roll the ball straight back to the pointer.
+  if @held is some(number) and number == returning { @release(edit world) }
 }
 
 // A quick drag may be over before the next step, so this first catches up with it.

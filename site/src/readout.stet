@@ -33,8 +33,8 @@ pub fn Readout.of(session: Session) -> Readout {
 }
 
 fn hint(session: Session) -> Str {
-  if Landing.of(session.world, session.hand.at) is some(landing) { return forecast(landing) }
   if session.hand.refusal is some(refusal) { return reason_for(refusal) }
+  if Landing.of(session.world, session.hand.at) is some(landing) { return forecast(landing) }
   if obstacle(session) is some(why) { return why }
   if session.slicer.is_open { return "Point at the spiral to see where that snow lay." }
   match (session.hand.tool, session.world.weather.season) {
@@ -58,12 +58,12 @@ fn forecast(landing: Landing) -> Str {
 }
 
 table reason_for(refusal: Refusal) -> Str {
-  :not_on_top    => "Another ball rests on that. Take the top one first."
-  :too_heavy     => "Too heavy to go on top, so it lands beside."
-  :too_tall      => "Three balls is the most, so this one lands beside."
-  :fully_dressed => "A ball wears twelve things at most, so this one falls."
+  :not_on_top      => "Another ball rests on that. Take the top one first."
+  :too_heavy       => "Too heavy to go on top, so it lands beside."
+  :too_tall        => "Three balls is the most, so this one lands beside."
+  :fully_dressed   => "A ball wears twelve things at most, so this one falls."
   :nothing_to_undo => "There's nothing to undo."
-  :outgrown => "That ball is now too heavy to go back on top."
+  :outgrown        => "That ball is now too heavy to go back on top."
 }
 
 // Why the player's press is doing nothing.

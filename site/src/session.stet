@@ -18,6 +18,7 @@ pub type Request =
   | lift(Bool)
   | leave_ball
   | choose(Tool)
+  | undo
   | toggle_slice
   | close_slice
   | begin(Season)
@@ -69,6 +70,7 @@ pub fn Session.handle(edit self, request: Request) {
     :lift(is_lifted) => @is_lifted = is_lifted
     :leave_ball => @hand.leave_ball(edit @world)
     :choose(tool) => @hand.choose(edit @world, tool)
+    :undo => @hand.undo(edit @world)
     :toggle_slice => if @slicer.is_open { @slicer.close() } else { @slicer.open(@slicer.ball) }
     :close_slice => @slicer.close()
     :begin(season) => @world.begin(season)

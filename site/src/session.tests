@@ -1,7 +1,7 @@
 import ./readout { Readout }
 import ./rules/cell { Thing }
 import ./slice { band_width, place_of }
-import ./world { add_ball, add_thing, build_snowman, dress, with_balls }
+import ./world { add_ball, add_thing, build_snowman, dress, melt_down, with_balls }
 
 fn run(edit session: Session, seconds: Int) {
   for _ in 0..seconds * 60 { session.step() }
@@ -126,6 +126,7 @@ test "every kind of play puts off the thaw, and a pointer that only passes by do
     (Request.lift(false), false),
     (Request.leave_ball, true),
     (Request.choose(:scatter), true),
+    (Request.undo, true),
     (Request.toggle_slice, true),
     (Request.close_slice, true),
   ] {
@@ -247,6 +248,7 @@ type Gesture =
   | leave
   | slice
   | choose(Tool)
+  | undo
   | begin(Season)
 
 // The places reach well past each edge of the window.
@@ -260,6 +262,7 @@ fn Gesture.request(self) -> Request {
     :leave => :leave_ball
     :slice => :toggle_slice
     :choose(tool) => :choose(tool)
+    :undo => :undo
     :begin(season) => :begin(season)
   }
 }
@@ -549,6 +552,158 @@ test "a worn thing can be dragged off any ball, and lies inside the hedge" {
   drag(edit session, center(session, ball), vec2(-8, 90.5))
   expect session.world.ledger.spirals[ball].worn == 0
   expect session.world.ledger.cells[session.world.yard.cell_at(vec2(3, 90))].things == [carrot]
+}
+
+// ## Undoing
+
+const nothing_to_undo = "There's nothing to undo."
+const middle = vec2(150, 70)
+
+// Whether every ball and thing is where it was, and the lawn has the same snow.
+fn is_as_before(now: Session, before: Session) -> Bool {
+  (ledger, was) = (now.world.ledger, before.world.ledger)
+  now.world.balls == before.world.balls
+    and (ledger.spirals, ledger.rests_on, ledger.load) == (was.spirals, was.rests_on, was.load)
+    and ledger.cells.map(cell => cell.snow) == was.cells.map(cell => cell.snow)
+    and ledger.cells.map(cell => cell.things) == was.cells.map(cell => cell.things)
+}
+
+test "a dressed head that was carried over damp snow goes back on, and leaves no track" {
+  var session = builder([200, 80, 20])
+  build_snowman(edit session.world, middle)
+  for (thing, offset) in [(pebble_a, vec2(-2, -2)), (pebble_b, vec2(2, -2)), (carrot, vec2(0, 1))] {
+    expect dress(edit session.world, 2, thing, offset) is none
+  }
+
+  before = copy session
+  drag(edit session, center(session, 2) + vec2(-3, 3), vec2(210, 100))
+  expect session.world.ledger.is_lone(2)
+  session.handle(:undo)
+  run(edit session, 1)
+  expect is_as_before(session, before) and session.world.prints.all.is_empty()
+  expect Readout.of(session).tally == Readout.of(before).tally
+}
+
+test "a ball comes back off another, and both roll again" {
+  var session = builder([200, 80])
+  before = copy session
+  drag(edit session, center(session, 1), center(session, 0))
+  expect session.world.ledger.is_built_on(0)
+  session.handle(:undo)
+  expect is_as_before(session, before)
+  session.handle(:choose(:roll))
+  for ball in [0, 1] {
+    drag(edit session, center(session, ball), center(session, ball) - vec2(0, 30))
+    expect center(session, ball).y < 100
+  }
+}
+
+test "a ball that was refused goes back, and the snowman stays where it is" {
+  var session = builder([200, 80, 20, 5])
+  build_snowman(edit session.world, middle)
+  before = copy session
+  drag(edit session, center(session, 3), center(session, 2))
+  expect hint(session) == "Three balls is the most, so this one lands beside."
+  session.handle(:undo)
+  run(edit session, 1)
+  expect is_as_before(session, before)
+  expect hint(session) == "Drag a ball onto a heavier one, or a thing onto a ball."
+}
+
+test "a head goes back on a ball that has been rolled away, which keeps its track and its snow" {
+  var session = builder([200, 20])
+  drag(edit session, center(session, 0), middle)
+  drag(edit session, center(session, 1), middle)
+  drag(edit session, center(session, 1), middle - vec2(40, 0))
+  session.handle(:choose(:roll))
+  drag(edit session, middle, middle + vec2(20, 0))
+  run(edit session, 3)
+  rolled = copy session.world
+  expect rolled.balls[0].at.x > middle.x + 15 and rolled.ledger.spirals[0].snow > 220_000
+  session.handle(:undo)
+  expect session.world.ledger.rests_on.get(1) == 0 and session.hand.tool == :roll
+  expect session.world.balls.all(ball => ball.at == rolled.balls[0].at)
+  expect session.world.ledger.spirals == rolled.ledger.spirals
+  expect session.world.ledger.cells == rolled.ledger.cells
+}
+
+test "there's nothing to undo in a new yard, or for a new ball with a melted one's number" {
+  var session = builder([5])
+  before = copy session
+  session.handle(:undo)
+  expect is_as_before(session, before) and hint(session) == nothing_to_undo
+  drag(edit session, center(session, 0), middle)
+  session.handle(:begin(:thaw))
+  while session.world.weather.season != :winter { session.step() }
+  run(edit session, 5)
+  session.handle(:choose(:roll))
+  drag(edit session, vec2(200, 100), vec2(200, 100))
+  packed = copy session
+  session.handle(:undo)
+  expect session.world.balls.map(ball => ball.spiral) == [0]
+  expect is_as_before(session, packed) and hint(session) == nothing_to_undo
+}
+
+test "picking up a thing ends the chance to undo a ball's carry" {
+  var session = builder([80])
+  add_thing(edit session.world, carrot, spare)
+  drag(edit session, center(session, 0), middle)
+  moved = copy session.world.balls
+  carry(edit session, spare, vec2(200, 100))
+  session.handle(:undo)
+  expect session.world.balls == moved
+}
+
+test "a drag that has begun within this frame is the carry that's undone" {
+  var session = builder([200, 80])
+  drag(edit session, center(session, 0), middle)
+  before = copy session
+  press_at(edit session, center(session, 1))
+  for request in [Request.point(vec2(900, 300)), :undo, :release] { session.handle(request) }
+  expect is_as_before(session, before)
+}
+
+test "a press that hasn't moved yet doesn't fetch a ball that Undo took from under it" {
+  var session = builder([80])
+  before = copy session
+  drag(edit session, center(session, 0), middle)
+  press_at(edit session, middle)
+  for request in [Request.undo, :point(vec2(900, 300)), :release] { session.handle(request) }
+  expect is_as_before(session, before)
+}
+
+test "a press that outlasts a refused Undo still carries, and says where its load will land" {
+  var session = builder([80])
+  press_at(edit session, center(session, 0))
+  for request in [Request.undo, :point(vec2(900, 300))] { session.handle(request) }
+  session.step()
+  expect hint(session) == "Let go to put it on the lawn."
+}
+
+test "the pointer lets go of a ball that Undo takes from it, and of no other" {
+  var session = builder([20, 5])
+  drag(edit session, center(session, 0), middle)
+  session.handle(:choose(:roll))
+  rolled = each(0, 1)
+  carry(edit session, center(session, rolled), center(session, rolled) + vec2(30, 0))
+  spirals = copy session.world.ledger.spirals
+  session.handle(:undo)
+  run(edit session, 1)
+  expect center(session, 0) == vec2(40, 120) and session.world.ledger.spirals[0] == spirals[0]
+  expect session.world.balls.size == 2 and (session.hand.held == 1) == (rolled == 1)
+}
+
+test "the hint says why a ball stays in the hand, once the one it came off has melted too far" {
+  var session = builder([10, 9])
+  drag(edit session, center(session, 1), center(session, 0))
+  carry(edit session, center(session, 1), middle)
+  is_gone = each(true, false)
+  melt_down(edit session.world, 0, if is_gone { 0 } else { 8 })
+  session.step()
+  session.handle(:undo)
+  expect session.world.ledger.load == :ball(1)
+  expect hint(session)
+    == if is_gone { nothing_to_undo } else { "That ball is now too heavy to go back on top." }
 }
 
 // ## Keeping snowmen in view

@@ -145,7 +145,10 @@ pub fn World.lift(edit self, number: Size) -> Refusal? {
   refusal
 }
 
-pub fn World.pick_up(edit self, cell: Size, position: Size) { @ledger.pick_up(cell, position) }
+pub fn World.pick_up(edit self, cell: Size, position: Size) {
+  @origin = none
+  @ledger.pick_up(cell, position)
+}
 
 pub fn World.take_off(edit self, number: Size, layer: Size) {
   // Nothing that's wound in can be picked out.
@@ -154,6 +157,7 @@ pub fn World.take_off(edit self, number: Size, layer: Size) {
   }
 
   k = @index_of(number)
+  @origin = none
   @ledger.take_off(number, layer)
   @balls[k].spots.remove(layer)
 }

@@ -88,6 +88,16 @@ pub fn move_ball(edit world: World, number: Size, to: Vec2) -> Refusal? {
   world.put_down(to)
 }
 
+// Melts one ball alone, until it has no more than this many kilograms.
+pub fn melt_down(edit world: World, number: Size, kilograms: Int) {
+  k = world.index_of(number)
+  while world.ledger.spirals[number].snow > kilograms * 1000 {
+    world.thaw.melt(edit world.balls[k], edit world.ledger, world.yard, 1)
+  }
+
+  world.balls.retain(ball => not ball.spots.is_empty())
+}
+
 // Stacks three balls, from this number up.
 pub fn build_snowman(edit world: World, at: Vec2, bottom: Size = 0) {
   expect move_ball(edit world, bottom, at) is none
