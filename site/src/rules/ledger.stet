@@ -8,8 +8,14 @@ pub type Load = nothing | ball(Size) | thing(thing: Thing, from: Size)
 
 pub type Refusal = not_on_top | too_heavy | too_tall | fully_dressed | nothing_to_undo | outgrown
 
+// Where a thing is: in a cell's pile, or among the things of one of a ball's layers.
+pub type Place =
+  | lying(cell: Size, position: Size)
+  | in_ball(ball: Size, layer: Size, position: Size)
+
 // `scattered` lists every thing that was ever put in the yard. For each ball that's stacked,
-// `rests_on` has the ball right under it.
+// `rests_on` has the ball right under it. `last_put` follows the thing that the hand last put down
+// wherever it goes, since it couldn't be found again by its look, which others may share.
 pub type Ledger {
   pub readonly cells: List<Cell>,
   pub readonly spirals: List<Spiral> = [],
@@ -18,6 +24,7 @@ pub type Ledger {
   pub readonly scattered: List<Thing> = [],
   pub readonly rests_on: Map<Size, Size> = Map(),
   pub readonly load: Load = :nothing,
+  pub readonly last_put: Place? = none,
 }
   // Snow on the lawn, snow in the balls and meltwater add up to what fell.
   claim @cells.sum(cell => cell.snow) + @spirals.sum(ball => ball.snow) + @meltwater == @fallen
@@ -185,6 +192,10 @@ pub fn Ledger.move_thing(edit self, from: Size, position: Size, to: Size) {
   claim only_lawn_changed(self, old self)
 
   thing = @cells[from].things.remove(position)
+  if @last_put is some(:lying(cell, k)) and cell == from and k >= position {
+    @last_put = if k == position { :lying(to, @cells[to].things.size) } else { :lying(cell, k - 1) }
+  }
+
   @cells[to].things.push(thing)
 }
 
@@ -223,6 +234,10 @@ pub fn Ledger.peel(edit self, ball: Size, at: Size) -> Bool {
   claim @fallen == old @fallen and @meltwater == old @meltwater
 
   if not @cells[at].is_sticky() { return false }
+  if @last_put is some(:lying(cell, k)) and cell == at {
+    @last_put = :in_ball(ball, @spirals[ball].layers.size, k)
+  }
+
   peeled = replace(edit @cells[at], Cell {})
   @spirals[ball].wind(Layer { from: at, snow: peeled.snow, dye: peeled.dye, things: peeled.things })
   true
@@ -244,6 +259,11 @@ pub fn Ledger.melt_layer(edit self, ball: Size, onto: Size) -> Layer {
 
   layer = @spirals[ball].unwind()
   @meltwater += layer.snow
+  if @last_put is some(:in_ball(holder, depth, k))
+      and (holder, depth) == (ball, @spirals[ball].layers.size) {
+    @last_put = :lying(onto, @cells[onto].things.size + layer.things.size - 1 - k)
+  }
+
   @cells[onto].things.append(layer.things.reversed())
   if @spirals[ball].layers.is_empty() {
     @rests_on.swap_remove(ball)
@@ -332,6 +352,7 @@ pub fn Ledger.pick_up(edit self, at: Size, position: Size) {
   claim same_except(@cells, old @cells, at)
 
   @load = :thing(@cells[at].things.remove(position), at)
+  @last_put = none
 }
 
 // Puts a carried thing on the lawn.
@@ -341,6 +362,7 @@ pub fn Ledger.lay(edit self, at: Size) {
   claim @load == :nothing and same_except(@cells, old @cells, at)
 
   :thing(carried, _) = @load else panic("no thing is being carried")
+  @last_put = :lying(at, @cells[at].things.size)
   @cells[at].things.push(carried)
   @load = :nothing
 }
@@ -359,6 +381,7 @@ pub fn Ledger.put_on(edit self, ball: Size) {
   claim @load == :nothing and same_except(@spirals, old @spirals, ball)
 
   :thing(carried, source) = @load else panic("no thing is being carried")
+  @last_put = :in_ball(ball, @spirals[ball].layers.size, 0)
   @spirals[ball].put_on(carried, source)
   @load = :nothing
 }
@@ -374,4 +397,5 @@ pub fn Ledger.take_off(edit self, ball: Size, layer: Size) {
 
   taken = @spirals[ball].take_off(layer)
   @load = :thing(taken.things[0], taken.from)
+  @last_put = none
 }

@@ -130,3 +130,26 @@ test "what's worn melts out before what's wound in, and a thing that's moved com
   while ledger.spirals[ball].layers.size > 0 { _ = ledger.melt_layer(ball, 3) }
   expect ledger.cells[3].things == [pebble, berry, leaf]
 }
+
+test "the thing that was last put down is followed past its twins, by wind, ball and thaw" {
+  var ledger = small_lawn(80)
+  for at in [0, 1, 1, 2, 3] { ledger.scatter(at, berry) }
+  ledger.pick_up(0, 0)
+  ledger.lay(1)
+  ledger.scatter(1, berry)
+  expect ledger.last_put == Place.lying(1, 2)
+  for (position, to, expected) in [
+    (3, 0, Place.lying(1, 2)), (0, 0, :lying(1, 1)), (1, 2, :lying(2, 1)),
+  ] {
+    ledger.move_thing(1, position, to)
+    expect ledger.last_put == expected
+  }
+
+  for _ in 0..2 { ledger.scatter(2, berry) }
+  ball = ledger.empty_spiral()
+  for at in [0, 2, 1] { expect ledger.peel(ball, at) }
+  _ = ledger.melt_layer(ball, 0)
+  expect ledger.last_put == Place.in_ball(ball, 1, 1)
+  _ = ledger.melt_layer(ball, 3)
+  expect ledger.last_put == Place.lying(3, 3)
+}
