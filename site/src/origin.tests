@@ -1,6 +1,9 @@
 import shading { vec2 }
+import ./lawns { lawn }
+import ./rules/cell { Thing }
 import ./rules/ledger { Refusal }
-import ./world { World, add_ball, move_ball, with_balls }
+import ./weather { Season }
+import ./world { World, add_ball, add_thing, dress, melt_down, move_ball, with_balls }
 
 fn run(edit world: World, seconds: Int) {
   for _ in 0..seconds * 60 { world.step() }
@@ -84,4 +87,91 @@ test "there's nothing to undo once a carried ball, or the one that it came off, 
   while world.balls.size == 2 { world.step() }
   expect add_ball(edit world, 1, vec2(20, 20)) == 1 - lasting
   expect world.undo() == :nothing_to_undo
+}
+
+const pebble = Thing { kind: :pebble, look: 1 }
+const leaf = Thing { kind: :maple_leaf, look: 60_000 }
+const home = vec2(150.5, 140.5)
+
+fn things_at(world: World, at: Vec2) -> List<Thing> { world.ledger.cells[lawn.cell_at(at)].things }
+
+fn move_thing(edit world: World, from: Vec2, position: Size, to: Vec2) {
+  world.pick_up(lawn.cell_at(from), position)
+  expect world.put_down(to) is none
+}
+
+test "a thing goes back to its own place in its pile" {
+  var world = with_balls([20])
+  for look in 0..3 {
+    add_thing(edit world, Thing { kind: :pebble, look: u16(look) }, home)
+  }
+
+  before = copy world
+  move_thing(edit world, home, each(0..3), each(home, vec2(100, 60), world.disc(0).center))
+  expect world.undo() is none
+  expect world.ledger.cells == before.ledger.cells and world.balls == before.balls
+}
+
+test "a thing goes back to its place though a ball has taken the rest of its pile" {
+  var world = with_balls([])
+  for thing in [leaf, pebble] { add_thing(edit world, thing, home) }
+  move_thing(edit world, home, 1, vec2(100, 60))
+  expect world.pack(home) == 0 and world.undo() is none
+  expect things_at(world, home) == [pebble]
+}
+
+test "a thirteenth thing goes back, and so does one of twelve, which was met where it was before" {
+  var world = with_balls([200, 80])
+  for _ in 0..12 { expect dress(edit world, 0, pebble, vec2(3, 4)) is none }
+  before = copy world
+  expect dress(edit world, 0, leaf, Vec2.zero()) == :fully_dressed
+  expect world.undo() is none and things_at(world, Vec2.zero()) == [leaf]
+
+  world.take_off(0, world.ledger.spirals[0].wound())
+  expect world.put_down(each(home, world.disc(0).center, world.disc(1).center)) is none
+  expect world.undo() is none
+  expect world.ledger.spirals == before.ledger.spirals and world.balls == before.balls
+}
+
+test "a thing goes back on the same side of a ball that has rolled, outside its new snow" {
+  var world = with_balls([20])
+  expect dress(edit world, 0, leaf, vec2(2, -3)) is none
+  (layer, worn_at) = (world.ledger.spirals[0].wound(), world.balls[0].spots.last()?.side)
+  world.take_off(0, layer)
+  expect world.put_down(home) is none
+  grow(edit world, 0, 60)
+  expect world.undo() is none and world.ledger.spirals[0].worn == 1
+  spot = world.balls[0].spots.last() else panic("it has no spots")
+  expect spot.side == worn_at and spot.radius == world.balls[0].radius
+}
+
+test "a thing comes back from where a thaw dropped it and the wind blew it, and its twin stays" {
+  var world = with_balls([5])
+  for at in [home, vec2(5, 5)] { add_thing(edit world, leaf, at) }
+  move_thing(edit world, home, 0, world.disc(0).center)
+  if each(true, false) {
+    grow(edit world, 0, 10)
+    expect world.undo() == :wound_in
+  }
+
+  world.begin(:thaw)
+  while not world.balls.is_empty() { world.step() }
+  is_blown = each(true, false)
+  if is_blown {
+    for season in [Season.spring, :snowfall] { world.begin(season) }
+  }
+
+  expect world.undo() is none and things_at(world, home) == [leaf]
+  expect things_at(world, vec2(5, 5)).has(leaf) == not is_blown
+  expect world.ledger.cells.sum(cell => cell.things.count(thing => thing == leaf)) == 2
+}
+
+test "there's nothing to undo once the ball that a thing came off has melted away" {
+  var world = with_balls([5])
+  expect dress(edit world, 0, leaf, Vec2.zero()) is none
+  world.take_off(0, world.ledger.spirals[0].wound())
+  if each(true, false) { expect world.put_down(home) is none }
+  melt_down(edit world, 0, 0)
+  world.step()
+  expect world.pack(vec2(150, 60)) == 0 and world.undo() == :nothing_to_undo
 }

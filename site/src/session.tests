@@ -1,3 +1,5 @@
+import ./draw/outfits
+import ./draw/things { Figure }
 import ./readout { Readout }
 import ./rules/cell { Thing }
 import ./slice { band_width, place_of }
@@ -479,10 +481,10 @@ fn with_a_dressed_head() -> Session {
 }
 
 // Nothing but the ball's things is moving, and no two of them may fall at once.
-fn dropped_by_thaw(take session: Session) -> List<Thing> {
+fn dropped_by_thaw(take session: Session, ball: Size = 0) -> List<Thing> {
   var dropped = List<Thing>()
   session.handle(:begin(:thaw))
-  while not session.world.balls.is_empty() {
+  while session.world.ball(ball) is not none {
     session.step()
     falling = session.world.thaw.slides.filter(slide => slide.progress == 0)
     expect falling.size <= 1
@@ -648,10 +650,114 @@ test "picking up a thing ends the chance to undo a ball's carry" {
   var session = builder([80])
   add_thing(edit session.world, carrot, spare)
   drag(edit session, center(session, 0), middle)
-  moved = copy session.world.balls
+  moved = copy session
   carry(edit session, spare, vec2(200, 100))
   session.handle(:undo)
-  expect session.world.balls == moved
+  expect is_as_before(session, moved)
+}
+
+// Each thing that a ball wears, and where it's drawn.
+fn outfit(session: Session, number: Size) -> List<(Thing, Figure)> {
+  (world, inside) = (session.world, session.world.ledger.spirals[number])
+  ball = world.ball(number) else panic("that ball has melted")
+  figures = outfits.figures(ball, inside, center(session, number))
+  List.filled_by(inside.worn, k => (inside.layers[inside.wound() + k].things[0], figures[k]))
+}
+
+test "an eye that was pulled off goes back exactly where it was, as the latest find" {
+  var session = builder([200, 80])
+  expect add_ball(edit session.world, 20, head) == 2
+  expect session.world.ledger.spirals[2].layers.all(layer => layer.things.is_empty())
+  build_snowman(edit session.world, middle)
+  for (thing, offset) in [(pebble_a, vec2(-2, -2)), (pebble_b, vec2(2, -2)), (carrot, vec2(0, 1))] {
+    add_thing(edit session.world, thing, spare)
+    drag(edit session, spare, center(session, 2) + offset)
+  }
+
+  worn = outfit(session, 2)
+  drag(edit session, center(session, 2) + vec2(-2, -2), vec2(200, 100))
+  expect outfit(session, 2) == worn[1..]
+  session.handle(:undo)
+  expect outfit(session, 2) == [worn[1], worn[2], worn[0]]
+
+  undone = copy session
+  session.handle(:undo)
+  expect is_as_before(session, undone) and hint(session) == nothing_to_undo
+  drag(edit session, center(session, 2), center(session, 2))
+  expect Readout.of(session).caption?.contents == "2 pebbles, 1 carrot"
+  expect dropped_by_thaw(session, ball: 2) == [pebble_a, carrot, pebble_b]
+}
+
+test "a carry can be undone after slicing, an empty drag, pouring and scattering, which all stay" {
+  var session = builder([200, 80, 20])
+  build_snowman(edit session.world, middle)
+  add_thing(edit session.world, carrot, spare)
+  drag(edit session, spare, center(session, 2))
+  drag(edit session, center(session, 2), center(session, 2))
+  expect session.slicer.is_open and outfit(session, 2).size == 1
+  session.handle(:close_slice)
+  run(edit session, 1)
+
+  empty = vec2(215, 125)
+  expect Target.under(session.world, empty) is none
+  for tool in [Tool.build, :pour(:cherry), :scatter] {
+    session.handle(:choose(tool))
+    drag(edit session, empty, empty + vec2(10, 0))
+  }
+
+  var expected = copy session.world.ledger.cells
+  ground = session.world.yard
+  expect expected[ground.cell_at(empty)].dye?.paint == :cherry
+  expected[ground.cell_at(spare)].things.push(carrot)
+  session.handle(:undo)
+  expect session.world.ledger.cells == expected and outfit(session, 2).is_empty()
+  expect session.hand.tool == :scatter
+}
+
+test "Undo sends back what's in the hand, and the rest of that drag carries nothing" {
+  var session = builder([200, 80, 20])
+  build_snowman(edit session.world, middle)
+  add_thing(edit session.world, pebble_a, spare)
+  drag(edit session, spare, center(session, 2) + vec2(2, -2))
+  (before, grip, by_keys) = (copy session, center(session, 2) + vec2(-3, 0), each(true, false))
+  if by_keys {
+    reach_for(edit session, grip)
+    session.handle(:steer(vec2(1, 0)))
+    run(edit session, 1)
+  } else {
+    carry(edit session, grip, grip + vec2(36, 0))
+  }
+
+  expect session.world.ledger.load == :ball(2)
+  session.handle(:undo)
+  expect is_as_before(session, before) and outfit(session, 2).size == 1
+
+  // The hand comes back across the head.
+  for k in reverse -10..36 {
+    at = session.layout().to_window(grip + vec2(F32(k), 0))
+    session.handle(if by_keys { :steer(vec2(-1, 0)) } else { :point(at) })
+    for _ in 0..2 { session.step() }
+  }
+
+  for request in [if by_keys { Request.steer(Vec2.zero()) } else { :release }, :undo] {
+    session.handle(request)
+    run(edit session, 1)
+    expect is_as_before(session, before)
+  }
+
+  expect hint(session) == nothing_to_undo
+}
+
+test "a thing that has been wound in stays there, and the hint says why" {
+  var session = builder([20])
+  add_thing(edit session.world, carrot, spare)
+  drag(edit session, spare, each(center(session, 0), vec2(60, 120)))
+  session.handle(:choose(:roll))
+  drag(edit session, center(session, 0) + vec2(-3, 0), vec2(80, 120))
+  rolled = copy session
+  session.handle(:undo)
+  expect is_as_before(session, rolled)
+  expect hint(session) == "That's wound into a ball now, so it can't go back."
 }
 
 test "a drag that has begun within this frame is the carry that's undone" {

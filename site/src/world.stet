@@ -1,6 +1,6 @@
 // The whole yard, and everything that moves in it. Nothing here needs a GPU.
 import shading { Vec2, mix, saturate, vec2 }
-import ./ball { Ball, are_paired, are_solid, jostle, pack }
+import ./ball { Ball, Spot, are_paired, are_solid, jostle, pack }
 import ./building { Landing }
 import ./child { Child }
 import ./dice { Dice }
@@ -64,8 +64,14 @@ pub type World {
   claim every method {
     if old @mood.warmth == 0 and @weather.season != :thaw { @mood.warmth == 0 }
   }
-  claim every method except [take_off] {
+  claim every method except [take_off, pick_up_again, undo] {
     if @mood.warmth == 0 { only_grow(@ledger.spirals, old @ledger.spirals) }
+  }
+  // Nothing that's wound in can be picked out, by the hand or by Undo.
+  claim every method except [step, move_balls] {
+    every k, was in old @ledger.spirals {
+      @ledger.spirals[k].layers[..was.wound()] == was.layers[..was.wound()]
+    }
   }
 
 spec fn only_grow(now: [Spiral], before: [Spiral]) -> Bool {
@@ -146,18 +152,13 @@ pub fn World.lift(edit self, number: Size) -> Refusal? {
 }
 
 pub fn World.pick_up(edit self, cell: Size, position: Size) {
-  @origin = none
+  @origin = :pile(cell, position)
   @ledger.pick_up(cell, position)
 }
 
 pub fn World.take_off(edit self, number: Size, layer: Size) {
-  // Nothing that's wound in can be picked out.
-  claim every k, was in old @ledger.spirals {
-    @ledger.spirals[k].layers[..was.wound()] == was.layers[..was.wound()]
-  }
-
   k = @index_of(number)
-  @origin = none
+  @origin = :outfit(number, @balls[k].spots[layer].side, @ledger.spirals[number].layers[layer].from)
   @ledger.take_off(number, layer)
   @balls[k].spots.remove(layer)
 }
@@ -213,6 +214,16 @@ pub fn World.undo(edit self) -> Refusal? {
       @lift_again(number)
       @put_ball(number, Landing { place: @disc(lower), onto: lower })
     }
+    :pile(cell, position) => {
+      @pick_up_again()
+      @ledger.lay(cell, position: position)
+    }
+    :outfit(number, side, met_at) => {
+      @pick_up_again()
+      edit ball = @balls[@index_of(number)]
+      @ledger.put_on(number, met_at: met_at)
+      ball.spots.push(Spot { side, radius: ball.radius, ball_at: ball.at })
+    }
   }
 
   @origin = none
@@ -224,12 +235,25 @@ fn World.why_not_return(self, origin: Origin) -> Refusal? {
   match origin {
     :lawn(_, _) => none
     :snowman(number, lower) => @ledger.why_not_stack(number, lower).map(_ => Refusal.outgrown)
+    :pile(_, _) | :outfit(_, _, _) => {
+      some(:in_ball(number, layer, _)) = @ledger.last_put else return none
+      if layer < @ledger.spirals[number].wound() { :wound_in } else { none }
+    }
   }
 }
 
 fn World.lift_again(edit self, number: Size) {
   if @ledger.load == :ball(number) { return }
   if @lift(number) is not none { panic("only a later carry could have built on that ball") }
+}
+
+// A thing that's still in the hand hasn't been put anywhere.
+fn World.pick_up_again(edit self) {
+  place = @ledger.last_put else return
+  match place {
+    :lying(cell, position) => @pick_up(cell, position)
+    :in_ball(number, layer, _) => @take_off(number, layer)
+  }
 }
 
 // ## Time

@@ -6,7 +6,14 @@ import ./spiral { Layer, Spiral, most_worn }
 // What the player is carrying. `from` is the cell where a thing last lay.
 pub type Load = nothing | ball(Size) | thing(thing: Thing, from: Size)
 
-pub type Refusal = not_on_top | too_heavy | too_tall | fully_dressed | nothing_to_undo | outgrown
+pub type Refusal =
+  | not_on_top
+  | too_heavy
+  | too_tall
+  | fully_dressed
+  | nothing_to_undo
+  | outgrown
+  | wound_in
 
 // Where a thing is: in a cell's pile, or among the things of one of a ball's layers.
 pub type Place =
@@ -355,26 +362,40 @@ pub fn Ledger.pick_up(edit self, at: Size, position: Size) {
   @last_put = none
 }
 
-// Puts a carried thing on the lawn.
-pub fn Ledger.lay(edit self, at: Size) {
+// Puts a carried thing on the lawn, on top of its pile unless it's given a lower position there.
+pub fn Ledger.lay(edit self, at: Size, position: Size? = none) {
   require at < @cells.size
-  claim if old @load is :thing(thing, _) { @cells[at].things == old @cells[at].things + [thing] }
+  spec pile = old @cells[at].things
+
+  claim if old @load is :thing(thing, _) {
+    @cells[at].things
+      == if position is some(k) and k < pile.size {
+        pile[..k] + [thing] + pile[k..]
+      } else {
+        pile + [thing]
+      }
+  }
+
   claim @load == :nothing and same_except(@cells, old @cells, at)
 
   :thing(carried, _) = @load else panic("no thing is being carried")
-  @last_put = :lying(at, @cells[at].things.size)
-  @cells[at].things.push(carried)
+  height = @cells[at].things.size
+  slot = min(position else height, height)
+  @cells[at].things.insert(slot, carried)
+  @last_put = :lying(at, slot)
   @load = :nothing
 }
 
-// The carried thing becomes a ball's latest find.
-pub fn Ledger.put_on(edit self, ball: Size) {
+// The carried thing becomes a ball's latest find. It counts as met where it last lay, or else at
+// `met_at`.
+pub fn Ledger.put_on(edit self, ball: Size, met_at: Size? = none) {
   require ball < @spirals.size and @spirals[ball].layers.size > 0
   require @spirals[ball].worn < most_worn
 
   claim if old @load is :thing(thing, from) {
     @spirals[ball].layers
-      == old @spirals[ball].layers + [Layer { from, snow: 0, dye: none, things: [thing] }]
+      == old @spirals[ball].layers
+        + [Layer { from: met_at else from, snow: 0, dye: none, things: [thing] }]
   }
 
   claim @spirals[ball].worn == old @spirals[ball].worn + 1
@@ -382,7 +403,7 @@ pub fn Ledger.put_on(edit self, ball: Size) {
 
   :thing(carried, source) = @load else panic("no thing is being carried")
   @last_put = :in_ball(ball, @spirals[ball].layers.size, 0)
-  @spirals[ball].put_on(carried, source)
+  @spirals[ball].put_on(carried, met_at else source)
   @load = :nothing
 }
 
