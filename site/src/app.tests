@@ -4,8 +4,8 @@ import ./controls { commands }
 import ./layout { Disc, Layout }
 import ./looking {
   around, color, count_near, drag_through, is_brown, is_dark, is_dusky, is_gold, is_green, is_leafy,
-  is_navy, is_red, is_shaded_snow, is_sky_blue, is_snowy, is_stony, is_violet, is_warm, is_watery,
-  is_white, open_yard, point, skip, unseen,
+  is_lemon, is_navy, is_red, is_shaded_snow, is_sky_blue, is_snowy, is_stony, is_violet, is_warm,
+  is_watery, is_white, open_yard, point, skip, unseen,
 }
 import ./player { Player }
 import ./yard { Yard }
@@ -298,11 +298,11 @@ test "on a phone everything fits, and a second finger doesn't take the ball from
   expect is_green(color(tab, 150, 640)) and is_white(color(tab, 300, 480))
 }
 
-fn panels_over_slice(tab: BrowserTab, width: Int, height: Int) -> Int {
+fn panels_over_slice(tab: BrowserTab, width: Int, height: Int, openness: F32 = 1) -> Int {
   tab.resize(width, height)
   wait(200ms)
   window = vec2(F32(width), F32(height))
-  plate = Layout { window, yard: Yard.shaped_for(1.6), openness: 1 }.plate()
+  plate = Layout { window, yard: Yard.shaped_for(1.6), openness }.plate()
   tab.bounding_boxes(css(".panel")).count(panel => {
     (corner, size) = (vec2(F32(panel.x), F32(panel.y)), vec2(F32(panel.width), F32(panel.height)))
     plate.has(plate.center.max(corner).min(corner + size))
@@ -391,7 +391,7 @@ test "every button is in view, and the signs end where the layout expects" {
     tab.resize(width, height)
     wait(200ms)
     buttons = tab.bounding_boxes(css(".toolbar button"))
-    expect buttons.size == 11
+    expect buttons.size == 12
     for box in buttons {
       expect 0 <= box.x <= F64(width) - box.width and 0 <= box.y <= F64(height) - box.height
     }
@@ -404,6 +404,15 @@ test "every button is in view, and the signs end where the layout expects" {
 
     signs = tab.bounding_box(css(".signs"))
     expect F32(signs.y + signs.height) <= expected.signs_bottom()
+  }
+}
+
+test "the toolbar doesn't cover the plate in the corner" {
+  set_time_limit(10m)
+  tab = open_yard()
+  tab.set_gpu_drawing(false)
+  for (width, height) in [(320, 568), (1100, 1000), (1200, 1000), (1200, 750)] {
+    expect panels_over_slice(tab, width, height, openness: 0) == 0
   }
 }
 
@@ -427,6 +436,34 @@ fn expect_snowman(player: Player, discs: [Disc], picture: Str) {
   }
 
   player.tab.set_gpu_drawing(false)
+}
+
+// Drags the hat off and takes that back, by the button and then by Z with an arrow key still down.
+fn slip_and_undo(edit player: Player, discs: [Disc], picture: Str) {
+  (tab, head) = (player.tab, discs[2])
+  (hat, landed) = (head.center - vec2(0, head.radius + 2.4), discs[0].center + vec2(-22, 14))
+  player.drag([hat, landed])
+  unseen(tab, () => wait(100ms))
+  tab.screenshot("{picture}-slipped")
+  expect player.sees(landed, is_lemon) and not player.sees(hat, is_lemon)
+  tab.click("Undo")
+  expect_snowman(player, discs, picture)
+  unseen(tab, () => wait(100ms))
+  expect not player.sees(landed, is_lemon)
+
+  tab.set_gpu_drawing(false)
+  player.drag([hat])
+  tab.press("escape")
+  wait(1500ms)
+  tab.key_down("left")
+  wait(500ms)
+  expect tab.is_visible("Let go to put it on the lawn.")
+  tab.press("z")
+  wait(500ms)
+  tab.key_up("left")
+  tab.press("z")
+  expect_snowman(player, discs, picture)
+  expect tab.is_visible("There's nothing to undo.")
 }
 
 fn build_and_look(width: Int, height: Int) {
@@ -461,6 +498,7 @@ fn build_and_look(width: Int, height: Int) {
 
   player.drag([store.pot, head.center - vec2(0, head.radius)])
   expect_snowman(player, discs, "snowman-{width}")
+  slip_and_undo(edit player, discs, "undo-{width}")
 
   // It's taken apart, and built again against the top hedge.
   hedge = vec2(foot.x + 40, 0)

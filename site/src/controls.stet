@@ -53,6 +53,7 @@ pub view Toolbar(shown: Readout, on.request: Request) {
       }
     </div>
     <div>
+      <Button command={undo} on.run={on.request(value)}><Icon name={icons.undo_2}/></Button>
       <Button
         command={slice}
         aria-pressed={shown.caption is not none}

@@ -104,7 +104,7 @@ pub fn Layout.plate(self) -> Disc {
 
 fn Layout.corner_plate(self) -> Disc {
   radius = min(@window.x, @window.y) * 0.1 + 24
-  lift: F32 = if @window.x < 1100 { toolbar_height } else { 0 }
+  lift: F32 = if @window.x < 1200 { toolbar_height } else { 0 }
   Disc { center: @window - radius - vec2(14, 14 + lift), radius }
 }
 

@@ -72,6 +72,8 @@ pub fn is_leafy(seen: TestColor) -> Bool { seen.r + 15 < seen.g < 150 and seen.g
 
 pub fn is_warm(seen: TestColor) -> Bool { seen.r > seen.b + 70 }
 
+pub fn is_lemon(seen: TestColor) -> Bool { min(seen.r, seen.g) > seen.b + 80 }
+
 pub fn is_stony(seen: TestColor) -> Bool { 60 < seen.g < 180 and (seen.r - seen.b).abs() < 35 }
 
 pub fn is_sky_blue(seen: TestColor) -> Bool { seen.b > seen.r + 80 and seen.g > seen.r + 40 }
