@@ -64,7 +64,7 @@ table reason_for(refusal: Refusal) -> Str {
   :fully_dressed   => "A ball wears twelve things at most, so this one falls."
   :nothing_to_undo => "There's nothing to undo."
   :outgrown        => "That ball is now too heavy to go back on top."
-  :wound_in => "That's wound into a ball now, so it can't go back."
+  :wound_in        => "That's wound into a ball now, so it can't go back."
 }
 
 // Why the player's press is doing nothing.

@@ -9,9 +9,10 @@ import ./litter
 import ./origin { Origin, room_at }
 import ./paint { Spill }
 import ./prints { Prints }
-import ./rules/cell { Paint }
+import ./rules/cell { Paint, Thing }
 import ./rules/ledger { Ledger, Refusal }
-import ./rules/spiral { Spiral }
+import ./rules/spiral { Layer, Spiral }
+import ./rules/tally { Tally }
 import ./snowman { disc_of, give_way }
 import ./thaw { Thaw }
 import ./weather { Season, Weather, step_seconds }
@@ -73,9 +74,37 @@ pub type World {
       @ledger.spirals[k].layers[..was.wound()] == was.layers[..was.wound()]
     }
   }
+  // A carry is remembered until the next one, an Undo, or the melting of its ball.
+  claim every method except [lift, pick_up, take_off, lift_again, pick_up_again, undo] {
+    identical(@origin, old @origin)
+      or (@origin is none and old @origin is some(origin) and origin.has_melted(@ledger.spirals))
+  }
 
 spec fn only_grow(now: [Spiral], before: [Spiral]) -> Bool {
   now.size >= before.size and every k, was in before { now[k].has_core(was) }
+}
+
+spec fn only_moved(now: [Ball], before: [Ball]) -> Bool {
+  now.size == before.size and every k, was in before {
+    identical(now[k], Ball { ..was, at: now[k].at, velocity: now[k].velocity })
+  }
+}
+
+spec fn face_the_same_way(now: [Ball], before: [Ball]) -> Bool {
+  now.size == before.size and every k, was in before {
+    now[k].spiral == was.spiral and identical(now[k].spin, was.spin)
+  }
+}
+
+// The thing of the last carry, in the hand or wherever it has got to, unless it's been wound in.
+pub spec fn World.loose_thing(self) -> Thing? {
+  if @ledger.load is :thing(thing, _) { return thing }
+  if @ledger.last_put is some(:in_ball(number, layer, _))
+      and layer < @ledger.spirals[number].wound() {
+    return none
+  }
+
+  @ledger.last_put_thing()
 }
 
 pub fn World.new(yard: Yard, seed: Int) -> World {
@@ -144,6 +173,20 @@ pub fn World.push(edit self, number: Size, velocity: Vec2) {
 // ## Building
 
 pub fn World.lift(edit self, number: Size) -> Refusal? {
+  // A lift that's refused isn't a carry.
+  claim every was in old @balls {
+    if was.spiral == number {
+      identical(
+        @origin,
+        if result is none {
+          some(Origin.of_ball(was, (old @ledger.rests_on).get(number)))
+        } else {
+          old @origin
+        },
+      )
+    }
+  }
+
   for edit child in @children { child.give_up(number) }
   origin = Origin.of_ball(@balls[@index_of(number)], @ledger.rests_on.get(number))
   refusal = @ledger.lift(number)
@@ -157,6 +200,23 @@ pub fn World.pick_up(edit self, cell: Size, position: Size) {
 }
 
 pub fn World.take_off(edit self, number: Size, layer: Size) {
+  claim every was in old @balls {
+    if was.spiral == number {
+      identical(
+        @origin,
+        some(
+          Origin.outfit(
+            number,
+            was.spots[layer].side,
+            (old @ledger.spirals)[number].layers[layer].from,
+          )
+        ),
+      )
+    }
+  }
+
+  claim face_the_same_way(@balls, old @balls)
+
   k = @index_of(number)
   @origin = :outfit(number, @balls[k].spots[layer].side, @ledger.spirals[number].layers[layer].from)
   @ledger.take_off(number, layer)
@@ -168,6 +228,8 @@ fn World.index_of(self, number: Size) -> Size {
 }
 
 pub fn World.carry(edit self, to: Vec2) {
+  claim only_moved(@balls, old @balls)
+
   for edit ball in @balls {
     if @ledger.load == :ball(ball.spiral) {
       (ball.at, ball.velocity) = (@yard.keep_inside(to, ball.radius), Vec2.zero())
@@ -177,6 +239,17 @@ pub fn World.carry(edit self, to: Vec2) {
 
 // Lets go of any load, and returns why it didn't go on the ball that it was over.
 pub fn World.put_down(edit self, hand: Vec2) -> Refusal? {
+  claim @ledger.load == :nothing and identical(@origin, old @origin)
+  claim face_the_same_way(@balls, old @balls)
+  claim if old @ledger.load is :thing(thing, _) { @loose_thing() == thing }
+  claim if old @ledger.load is :ball(number) {
+    only_moved(@balls, old @balls)
+      and @ledger.spirals == old @ledger.spirals
+      and every other: Size {
+        other == number or @ledger.rests_on.get(other) == (old @ledger.rests_on).get(other)
+      }
+  }
+
   landing = try Landing.of(self, hand)
   if @ledger.load is :ball(number) { @put_ball(number, landing) } else { @put_thing(landing) }
   landing.refusal
@@ -201,6 +274,50 @@ fn World.put_thing(edit self, landing: Landing) {
 
 // Sends back the load of the last carry, which may still be in the hand, or else says why not.
 pub fn World.undo(edit self) -> Refusal? {
+  // It peels nothing, and changes no figure of the tally.
+  claim @ledger.cells.size == old @ledger.cells.size
+  claim every k, was in old @ledger.cells { @ledger.cells[k].snow == was.snow }
+  claim @ledger.spirals.size == old @ledger.spirals.size
+  claim every k, was in old @ledger.spirals { @ledger.spirals[k].snow == was.snow }
+  claim Tally.of(@ledger) == Tally.of(old @ledger)
+
+  // A ball goes back unless it has outgrown the one that it rested on.
+  claim if old @origin is some(:lawn(number, place)) {
+    result is none and @ledger.is_lone(number) and every ball in @balls {
+      if ball.spiral == number and not (ball.radius > place.radius) {
+        identical(ball.at, place.center)
+      }
+    }
+  }
+
+  claim if old @origin is some(:snowman(number, lower)) {
+    (result is none) == (old @ledger.why_not_stack(number, lower) is none)
+      and if result is none {
+        @ledger.rests_on.get(number) == lower and @ledger.load == :nothing
+      }
+  }
+
+  claim @balls.size == old @balls.size and every k, was in old @balls {
+    @balls[k].spiral == was.spiral
+      and identical((@balls[k].radius, @balls[k].spin), (was.radius, was.spin))
+  }
+
+  // A thing goes back unless it has been wound in.
+  claim if old @origin is some(:outfit(number, side, met_at))
+      and old @loose_thing() is some(thing) {
+    result is none
+      and @ledger.spirals[number].worn > 0
+      and @ledger.spirals[number].layers.last()
+        == Layer { from: met_at, snow: 0, dye: none, things: [thing] }
+      and every ball in @balls {
+        if ball.spiral == number { identical(ball.spots[ball.spots.size - 1].side, side) }
+      }
+  }
+
+  // There's one step and no redo, and a refusal changes nothing.
+  claim (result == :nothing_to_undo) == (old @origin is none)
+  claim if result is none { @origin is none } else { identical(self, old self) }
+
   origin = @origin else return :nothing_to_undo
   if @why_not_return(origin) is some(refusal) { return refusal }
   match origin {

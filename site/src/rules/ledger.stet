@@ -90,6 +90,34 @@ pub type Ledger {
       and @spirals[ball].layers.size > 0
       and every upper, lower in @rests_on { upper != ball and lower != ball }
   }
+  // Wind, rolling and melting never make `last_put` lose its thing, or lead to another.
+  claim if @last_put is some(place) {
+    @load is not :thing(_, _) and thing_at(place, @cells, @spirals) is not none
+  }
+  claim every method except [pick_up, take_off, lay, put_on] {
+    @last_put_thing() == old @last_put_thing()
+  }
+
+pub spec fn thing_at(place: Place, cells: [Cell], spirals: [Spiral]) -> Thing? {
+  match place {
+    :lying(cell, k) => if cell < cells.size and k < cells[cell].things.size {
+      cells[cell].things[k]
+    } else {
+      none
+    }
+    :in_ball(ball, layer, k) => if ball < spirals.size
+        and layer < spirals[ball].layers.size
+        and k < spirals[ball].layers[layer].things.size {
+      spirals[ball].layers[layer].things[k]
+    } else {
+      none
+    }
+  }
+}
+
+pub spec fn Ledger.last_put_thing(self) -> Thing? {
+  if @last_put is some(place) { thing_at(place, @cells, @spirals) } else { none }
+}
 
 spec fn copies(things: [Thing], thing: Thing) -> Int { things.count(other => other == thing) }
 
@@ -377,6 +405,7 @@ pub fn Ledger.lay(edit self, at: Size, position: Size? = none) {
   }
 
   claim @load == :nothing and same_except(@cells, old @cells, at)
+  claim if old @load is :thing(thing, _) { @last_put_thing() == thing }
 
   :thing(carried, _) = @load else panic("no thing is being carried")
   height = @cells[at].things.size
@@ -400,6 +429,7 @@ pub fn Ledger.put_on(edit self, ball: Size, met_at: Size? = none) {
 
   claim @spirals[ball].worn == old @spirals[ball].worn + 1
   claim @load == :nothing and same_except(@spirals, old @spirals, ball)
+  claim if old @load is :thing(thing, _) { @last_put_thing() == thing }
 
   :thing(carried, source) = @load else panic("no thing is being carried")
   @last_put = :in_ball(ball, @spirals[ball].layers.size, 0)
