@@ -880,6 +880,7 @@ type Move =
   | take_spare
   | release
   | swap_tools
+  | undo
   | other(Gesture)
 
 fn Move.request(self, session: Session) -> Request {
@@ -889,6 +890,7 @@ fn Move.request(self, session: Session) -> Request {
     :take_spare => :press(session.layout().to_window(spare))
     :release => :release
     :swap_tools => :choose(if session.hand.tool == :build { :roll } else { :build })
+    :undo => :undo
     :other(gesture) => gesture.request()
   }
 }
@@ -899,11 +901,8 @@ fn near_ball(session: Session, ball: u8, x: i8, y: i8) -> Vec2 {
   session.layout().to_window(from + vec2(F32(x), F32(y)) / 6)
 }
 
-test "however the player builds, in the cold or a thaw, every snowman stands still and clear" (
-  is_thawing: Bool,
-  moves: List<(Move, u8)>,
-) {
-  set_time_limit(5m)
+// A dressed snowman at the hedge, a lone ball, and a heap of twigs.
+fn with_a_busy_yard() -> Session {
   var session = builder([30, 10, 1, 4])
   build_snowman(edit session.world, vec2(240, 10))
   for look in 0..20 {
@@ -911,13 +910,24 @@ test "however the player builds, in the cold or a thaw, every snowman stands sti
     _ = dress(edit session.world, 2 - look / 14, berry, vec2(1, 0))
   }
 
+  session
+}
+
+test "however the player builds, in the cold or a thaw, every snowman stands still and clear" (
+  is_thawing: Bool,
+  moves: List<(Move, u8)>,
+) {
+  set_time_limit(5m)
+  var session = with_a_busy_yard()
   if is_thawing {
     session.handle(:begin(:thaw))
     run(edit session, 15)
   }
 
   for (move, steps) in moves {
+    tally = Readout.of(session).tally
     session.handle(move.request(session))
+    if move is :undo { expect Readout.of(session).tally == tally }
     stood = session.world.balls.filter(ball => session.world.ledger.is_in_snowman(ball.spiral))
     for _ in 0..=steps / 4 { session.step() }
     (world, hand) = (session.world, session.hand)
@@ -931,5 +941,50 @@ test "however the player builds, in the cold or a thaw, every snowman stands sti
       expect world.discs()
         .all(((other, its)) => not world.ledger.is_lone(other) or disc.overlap(its) <= 0)
     }
+  }
+}
+
+// A drag from near one ball, or from the heap, to near another.
+data Drag { from: (u8, i8, i8)?, to: (u8, i8, i8), lets_go: Bool }
+
+// What each ball wears and where, in an order that doesn't depend on when it was put on.
+fn all_worn(session: Session) -> List<(Size, u16, Int, F32, F32)> {
+  session.world.balls
+    .flat_map(
+      ball => outfit(session, ball.spiral).map(
+        ((thing, figure)) => (ball.spiral, thing.look, Int(thing.kind), figure.at.x, figure.at.y)
+      )
+    )
+    .sorted()
+}
+
+test "whatever was built before, a winter's carry that's undone at once leaves all as it was" (
+  drags: List<Drag>,
+) {
+  set_time_limit(5m)
+  var session = with_a_busy_yard()
+  for Drag { from, to, lets_go } in drags {
+    before = copy session
+    session.handle(
+      if from is some((ball, x, y)) {
+        :press(near_ball(session, ball, x / 4, y / 4))
+      } else {
+        Move.take_spare.request(session)
+      }
+    )
+    session.handle(:point(near_ball(session, to.0, to.1, to.2)))
+    session.hand.step(edit session.world)
+    is_carry = session.world.ledger.load != :nothing
+    if lets_go { session.handle(:release) }
+    if is_carry {
+      var undone = copy session
+      undone.handle(:undo)
+      (now, was) = (undone.world, before.world)
+      expect now.discs() == was.discs() and now.ledger.rests_on == was.ledger.rests_on
+      expect now.ledger.cells == was.ledger.cells and all_worn(undone) == all_worn(before)
+    }
+
+    session.handle(:release)
+    session.step()
   }
 }
