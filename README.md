@@ -56,27 +56,31 @@ Undo takes back the last carry, with any tool and in any season. A carry is a dr
 Every gram of snow and every thing is kept in one `Ledger`, in site/src/rules. Other modules can't write its fields. These are **proved** of it, and of the `World` that holds it:
 
 - Snow on the lawn, snow in the balls and meltwater always add up to what fell, counting balls that are carried or stacked. Meltwater and what fell never go down.
-- The whole kilograms that are worked out for the page add up too, and each is less than a kilogram from the truth. The melted and fallen figures never go down. While nothing melts, the melted figure stands still, and only gathering snow moves the rolled one. In a thaw, the rolled figure can waver by a kilogram to keep the sum exact.
+- The tally's whole kilograms add up too, and each is less than a kilogram from the truth. The melted and fallen figures never go down. While nothing melts, the melted figure stands still, and only gathering snow moves the rolled one. In a thaw, the rolled figure can waver by a kilogram to keep the sum exact.
 - A cell that a ball tries to peel sticks exactly when it has snow and is at least 50% damp. All that was on it then becomes the ball's outermost layer. Packing and rolling leave every drier cell as it was, and a snowfall never makes a cell stick that didn't before.
-- Melting takes off a ball's outermost layer and drops that layer's things last first, so things come out in the reverse of the order they were gathered. A thing that's put on, or moved, becomes an outermost layer of its own, so the same holds for it. Only peeling, dressing and melting change a ball's layers. In the cold a ball loses only what's taken off it by hand or by Undo, and only a thaw ends the cold.
+- Melting takes off a ball's outermost layer and drops that layer's things last first, so things come out in the reverse of the order they were gathered. A thing that's put on a ball, or moved on it, counts as its latest find.
+- Only peeling, dressing and melting change a ball's layers. While it's cold, a ball loses only what's taken off it by hand or by Undo. Only a thaw ends the cold.
 - A ball wears twelve things at most. Peeling a cell winds them all in, and nothing that's wound in can be taken off.
 - Every stacked ball rests on exactly one heavier ball, which no other rests on, and no snowman has more than three. The ledger refuses to stack a ball only if it's too heavy or would be the fourth, and to lift one only if another rests on it.
-- A ball that's carried or in a snowman peels nothing. While another rests on a ball, it neither melts nor drops anything.
-- A carry that's undone before any time passes leaves its load where it was: a ball at the same point of the lawn or resting on the same ball, and a thing at the same place in its pile or at the same spot on its ball. A carry is remembered until the next one, an Undo, or the melting of its ball.
-- Undo changes the snow of no cell and no ball, and no figure of the tally. It takes out nothing that's wound in, and a refused Undo changes nothing in the world. After one that works, there's nothing to undo.
+- A ball that's carried or in a snowman peels nothing. A ball with another on top of it neither melts nor drops anything.
+- If no time has passed since a carry began, Undo puts what was carried just where it was, on the lawn or on its ball.
+- Undo itself moves no snow, changes no figure of the tally, and takes out nothing that's wound in. A refused Undo moves nothing. After one that works, there's nothing to undo.
 - No leaf, pebble or other thing is ever lost or copied, even while it's carried or worn. Once the yard is laid out, only scattering adds any, one at a time until there are 2,000. Snowing, dampening, dyeing and melting the lawn move none of them.
 - Each ball in the yard has a spiral of its own in the ledger, and each spiral that holds anything has a ball. So nothing is counted as rolled up in a ball that isn't there.
 
-The compiler also checks that, anywhere on the page, only the weather adds, dampens or melts the lawn's snow, only the thaw melts a ball, only the wind blows a thing from cell to cell, and only the player's hand, which also does the undoing, picks one up or takes one off. It's proved that no other method of the ledger does those jobs, and that the player takes hold of a ball to push it only with the Roll tool.
+The compiler also checks that, anywhere on the page, only the weather adds, dampens or melts the lawn's snow, only the thaw melts a ball, only the wind blows a thing from cell to cell, and only the player picks a thing up or takes it off a ball, by hand or by Undo. It's proved that the ledger has no other way to do those jobs, and that only the Roll tool takes hold of a ball to push it.
 
-The proofs stop at the bookkeeping. Apart from where Undo puts a load back, they say nothing of places, speeds or the picture, and they don't rule out a panic, except in working out the kilograms. That a change names a cell, a thing or a layer that exists is **checked at run time**, and so is that the hand asks the ledger only for what it allows, such as a lighter ball on top. These are **only tested**:
+**The proofs of Undo cover one instant.** In real play, time passes before and after it, so even a quick Undo may not leave things as they were. A rolling ball can wind a thing in first. A ball that goes back can be knocked away by another, and then peels snow and winds in what it wore. REVIEWS.md has both cases.
+
+The proofs stop at the bookkeeping. Apart from where Undo puts a load back, they say nothing of places, speeds or the picture, and they don't rule out a panic, except in working out the kilograms. Two things are **checked at run time**: that each cell, thing or layer that's changed exists, and that the hand asks only for what the rules allow, such as a lighter ball on top. These are **only tested**:
 
 - Which cells a ball rolls over, how balls shove each other, and that they stay on the lawn.
 - That a snowfall turns older snow to powder, that the sun dampens it, and that in the shade only a few cells are damp enough. That's how powder "barely clings" without bending the rule.
 - What a press with Build takes, which ball a load is over, where it lands or is worn, and the hints about that.
-- Undo after other play: that a thing is told from its twins when it's fetched from a ring or a drift, that a head is drawn where its snowman now stands, what the rest of a drag does, and the key, the button and the hints.
+- That Z and the button ask for an Undo and do no more, what the rest of a drag does, and the hints.
+- That a carry can be undone until the next one, but not once its ball has melted away. That Undo fetches the right thing from among others that look the same, and that a head goes back to where its snowman now stands.
 - That a snowman stays where it is, that other balls give way, and that each of its balls is in view and can be tapped.
-- That a whole thaw melts every ball, and that each ball of a snowman leaves its own band of rings.
+- That a whole thaw melts every ball, that the cold comes back afterward, and that each ball of a snowman leaves its own band of rings.
 - That what's released lands in rings, with the latest finds outermost and each thing on its own layer's color. Where the hedge cuts a ring off, its share goes to the rest of that ring.
 - That a slice shows each thing where it was met, that pointing at it leads to that part of the track, and that a tap doesn't move a resting ball.
 - The children, the wind, the tools, the keys, and four years with nobody playing.
