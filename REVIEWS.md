@@ -32,3 +32,49 @@ Places are in cells from the lawn's top left corner, in a window of 1200 by 750.
 - **Should Undo leave a whole snowman somewhere else?** Build one of 60 and 15 kg at (153, 48), and then one of 200, 80 and 20 kg in front of it, at (150, 72). Lift the small one's head, and press Z before letting go. The head is back on its ball, but that snowman now stands 49 cm to the right, since its body gave way as soon as it was lone.
 - **Should rolling ever end the chance to undo?** The ticket says that a carry can still be undone after rolling, and README.md makes two exceptions. Lift a 20 kg head off a ball of 25 kg, roll it a meter over damp snow, and Undo refuses it as too heavy. A thing that has been rolled up is refused until it melts out. The hint says why in both.
 - **Should the yard be saved?** A reload loses it without a warning, snowmen and all. README.md already lists this as a limit.
+
+## 2027-01-08, of 094c247, a second look at the rest of the yard
+
+The code is the same as in the review above, whose bugs are still open. Places are in cells as before, unless they're in pixels.
+
+**Tried.** Thaws of snowmen that overlap, tapping twice, keys that overlap or have Shift or Ctrl down, what the plate and the toolbar cover, a long caption in seven windows, and turning a phone. Without the picture: six yards left alone for 20 years each, a ball rolled through ten snowfalls to 4.4 m across, 446 balls at once, and balls pushed between a snowman and the hedge. Nothing panicked, and every thaw ended. I found no breach of the three rules of SPEC.md. Each bug below was seen on the real page, on Chromium's software GPU.
+
+### Bugs
+
+**1. A snowman that stands behind another jumps aside in a thaw, and its rings run together.**
+
+- Input: roll a ball of 29 kg through cherry and one of 13 kg through sky, and stack them at (135, 68). Build a snowman of about 200, 80 and 20 kg in front of it, at (134, 88). Press T, and only watch.
+- Right: a cherry disc inside a sky ring, with grass between them, as there is without the second snowman. README.md says "All of the rings lie around its foot. Each higher ball has a band outside that of the ball beneath." Its limits let rings cross when a melting ball is pushed or carried, but nobody touched this one.
+- Seen: the sky ring lies around the foot, but the cherry lies half a meter off, and runs into the sky.
+- It can reverse the order on the grass. Stack 60 and 15 kg at (126, 67), then 400, 200 and 80 kg at (126, 90), and put six carrots on each ball of the first. Once its head has melted, its body moves 81 cm. The head's carrots lie 28 cells from the foot, and one of the body's lies outside them, at 31. This case was run without the picture.
+
+**2. Turning back with the arrows drops the load, and can pull the head off a snowman.**
+
+- Input: with Build, carry a ball by holding Left for three seconds. Press Right, and let go of Left a twentieth of a second later. Go on for half a second, let go, and press Z.
+- Right: that's one carry, so the ball goes back to where it began. README.md says "Letting go of the arrows puts it down", and an arrow was down all the time. Overlapping the keys is how a carry turns any other corner.
+- Seen: the ball is put down while both keys are held, and then picked up again. Z sends it to the turning point, 5.4 m from where it began, and there's nothing more to undo.
+- Turn back in the same way with a ball of 10 kg over the head of a snowman of three. The ball lands beside it, and the hand leaves with the snowman's head instead. This case was run without the picture.
+
+**3. A double click on a ball packs a new ball, and slices that one.**
+
+- Input: in a new yard, roll a ball from pixel (620, 660) to (920, 660). Click it twice without moving, with 80 ms for each click and 150 ms between them.
+- Right: the slice shows that ball, as it does after one click, and the yard is as it was. README.md says "A tap with Roll or Build slices a ball and moves nothing", and the second click comes before anyone could see that the yard has begun to slide.
+- Seen: the caption says "25 cm across, 2 kg" in place of "62 cm across, 36 kg", and that snow has been packed into a ball that can't be undone. A gap of 200 ms does the same, and one of 100 ms doesn't.
+
+**4. A ball that's left in the bottom right corner vanishes under the plate, and can't be dragged.**
+
+- Input: in a new yard, roll a ball from pixel (620, 640) to (1090, 640), and let go. Wait twelve seconds, and drag from there.
+- Right: the ball shows, and rolls. README.md says "drag any ball" and "the whole yard is always in view". Its limits let only a snowman hide things.
+- Seen: the track runs under the plate, which is over two meters of lawn across, and none of the ball shows. The drag leaves it there, and opens the slice of a child's ball. The lost one comes into view only while a slice is open.
+
+**5. Minor: on a small phone that's held sideways, the toolbar covers the end of a caption.**
+
+- Input: slice a ball of 309 kg that holds eight kinds of thing, in a window of 568 by 320.
+- Right: all of the list can be read, as it can at 320 by 568 and 667 by 375.
+- Seen: the last line, "carrots, 1 paint pot", is mostly under the buttons, and the page doesn't scroll.
+
+### For the owner to decide
+
+- **Should the children keep clear of a dressed ball?** Leave a lone ball of 40 kg at (126, 110), wearing a carrot. In 7 new yards of 20, it was shoved within a minute and the carrot was wound in for good, while the player did nothing.
+- **Should C work while Shift is down?** README.md has you hold Shift to choose a ball, and press C to slice it. Shift+C does nothing, and neither does Shift+Z.
+- **Should the lawn keep clear of the signs and the toolbar?** On a phone that's turned from 375 by 667 to 667 by 375, they cover a strip at each end of it.
