@@ -3,7 +3,7 @@ import ./draw/things { Figure }
 import ./readout { Readout }
 import ./rules/cell { Thing }
 import ./slice { band_width, place_of }
-import ./world { add_ball, add_thing, build_snowman, dress, melt_down, with_balls }
+import ./world { add_ball, add_thing, build_snowman, dress, melt_down, move_ball, with_balls }
 
 fn run(edit session: Session, seconds: Int) {
   for _ in 0..seconds * 60 { session.step() }
@@ -986,5 +986,53 @@ test "whatever was built before, a winter's carry that's undone at once leaves a
 
     session.handle(:release)
     session.step()
+  }
+}
+
+// ## Keeping every ball in view
+
+test "a ball that's rolled into the plate's corner can be rolled out again" {
+  var session = Session(vec2(1200, 750), 1)
+  session.handle(:press(vec2(620, 640)))
+  session.handle(:point(session.layout().to_window(vec2(238, 136))))
+  run(edit session, 6)
+  session.handle(:release)
+  run(edit session, 12)
+  expect (center(session, 2) - vec2(238, 136)).length() < 1
+
+  var tapped = copy session
+  tapped.handle(:press(tapped.layout().plate().center))
+  expect tapped.slicer.is_open
+
+  drag(edit session, center(session, 2), vec2(200, 120))
+  expect not session.slicer.is_open and center(session, 2).x < 230
+}
+
+// The toolbar is 60 pixels high on a touch screen. app.tests measures it, and the signs.
+fn is_uncovered(session: Session, at: Vec2) -> Bool {
+  (shown, pixel) = (session.layout(), session.layout().to_window(at))
+  shown.signs_bottom() <= pixel.y <= session.window.y - 60 and not shown.plate().has(pixel)
+}
+
+test "on a phone, a small ball can be seen and taken at each hedge, and by the plate" {
+  set_time_limit(5m)
+  (opened, turned) = each(
+    (vec2(320, 568), vec2(320, 568)),
+    (vec2(568, 320), vec2(568, 320)),
+    (vec2(375, 667), vec2(667, 375)),
+  )
+  var yard = builder([2], window: opened)
+  yard.window = turned
+  size = yard.world.yard.size()
+  for (x, y) in [(50, 0), (100, 50), (50, 100), (0, 50), (82, 83), (91, 61)] {
+    expect move_ball(edit yard.world, 0, size * vec2(F32(x), F32(y)) / 100) is none
+    place = center(yard, 0)
+    expect is_uncovered(yard, place)
+    for tool in [Tool.roll, :build] {
+      var session = copy yard
+      session.handle(:choose(tool))
+      drag(edit session, place, size / 2)
+      expect not session.slicer.is_open and (center(session, 0) - place).length() > 10
+    }
   }
 }
