@@ -416,6 +416,37 @@ test "the toolbar doesn't cover the plate in the corner" {
   }
 }
 
+test "no sign or button is over the lawn, by mouse or touch, even once the tally has grown long" {
+  set_time_limit(10m)
+  tab = open_yard()
+  tab.set_gpu_drawing(false)
+  if each(false, true) { tab.add_touch_screen() }
+  for (key, time) in [("t", 40s), ("s", 14s)] {
+    tab.press(key)
+    wait(time)
+  }
+
+  var covered = List<(Int, Int)>()
+  for width in [320, 375, 421, 568, 667, 721, 799, 800, 1001, 1200] {
+    for height in [320, 375, 568, 750] {
+      if max(width, height) < 568 { continue }
+      tab.resize(width, height)
+      wait(200ms)
+      panels = tab.bounding_boxes(css(".panel"))
+      expect panels.size == 3
+      for yard in [Yard.shaped_for(0.56), Yard.shaped_for(1.78)] {
+        laid_out = Layout { window: vec2(F32(width), F32(height)), yard, openness: 0 }
+        (top, bottom) = (laid_out.to_window(Vec2.zero()).y, laid_out.to_window(yard.size()).y)
+        if panels.any(box => F32(box.y + box.height) > top and F32(box.y) < bottom - 0.01) {
+          covered.push((width, height))
+        }
+      }
+    }
+  }
+
+  expect covered == []
+}
+
 const eyes = [vec2(-2, -1.2), vec2(2, -1.2)]
 const nose = vec2(0, 1.5)
 

@@ -1,3 +1,4 @@
+import ./draw/balls { shown_at }
 import ./draw/outfits
 import ./draw/things { Figure }
 import ./readout { Readout }
@@ -1034,5 +1035,62 @@ test "on a phone, a small ball can be seen and taken at each hedge, and by the p
       drag(edit session, place, size / 2)
       expect not session.slicer.is_open and (center(session, 0) - place).length() > 10
     }
+  }
+}
+
+type Short = Int where 320 <= it <= 1400
+type Long = Int where 568 <= it <= 2600
+
+// A place is a share of the lawn, and reaches a little past the hedge.
+type Rearranging = carry(ball: u8, x: u8, y: u8) | stack(ball: u8, onto: u8) | undo | turn_phone
+
+fn expect_in_view(session: Session) {
+  for ball in session.world.balls {
+    expect is_uncovered(session, shown_at(ball, session.world.ledger).center)
+  }
+}
+
+test "in any window, wherever the balls are, each can be seen and taken, and so can the plate" (
+  short: Short,
+  long: Long,
+  is_upright: Bool,
+  changes: List<Rearranging>,
+) {
+  set_time_limit(5m)
+  window = if is_upright { vec2(F32(short), F32(long)) } else { vec2(F32(long), F32(short)) }
+  var session = builder([200, 20, 1], window: window)
+  for change in changes {
+    match change {
+      :carry(ball, x, y) => {
+        to = session.world.yard.size() * (vec2(F32(x), F32(y)) / 230 - 0.05)
+        carry(edit session, center(session, Int(ball) % 3), to)
+      }
+      :stack(ball, onto) => {
+        carry(edit session, center(session, Int(ball) % 3), center(session, Int(onto) % 3))
+      }
+      :undo => session.handle(:undo)
+      :turn_phone => session.window = vec2(session.window.y, session.window.x)
+    }
+
+    for request in [Request.close_slice, :release, :close_slice] {
+      session.handle(request)
+      expect_in_view(session)
+    }
+
+    for _ in 0..10 { session.step() }
+    expect_in_view(session)
+    for (number, disc) in session.world.discs() {
+      var pressed = copy session
+      press_at(edit pressed, disc.center)
+      expect not pressed.slicer.is_open and pressed.hand.ball(pressed.world) == number
+    }
+
+    // It's at least a fingertip across, and all in the window.
+    plate = session.layout().plate()
+    expect plate.radius >= 20
+      and (plate.center + plate.radius).min(session.window) == plate.center + plate.radius
+    var tapped = copy session
+    tapped.handle(:press(plate.center))
+    expect tapped.slicer.is_open
   }
 }
