@@ -19,13 +19,15 @@ A snowy yard seen from above, drawn in the browser by WebGPU. Snowballs peel the
 | Scatter things | Choose Scatter, and drag. The handfuls go round: maple leaves, pebbles, birch leaves, berries, fir cones, twigs and carrots. The yard holds 2,000 things. | L |
 | Change the weather | Press Snow or Thaw. Otherwise the thaw waits until half a minute after you last played, or moved the pointer over an open slice. | S and T |
 
+With the slice closed, the whole lawn lies between the signs and the toolbar, in any window from 320 by 568 or 568 by 320 up. The plate in the corner shrinks away from any ball that comes near, at most to a button beside the lawn, and grows back when the ball has gone.
+
 ## Snowmen
 
 **Carrying.** A drag with Build carries one ball or one thing, and letting go or changing tool puts it down. A press takes a worn thing before a ball, and a ball before a thing on the lawn. A near miss counts only if the press hits nothing. A carried ball peels and shoves nothing, but counts as rolled and melts in a thaw. A ring and the hint show where it will land. The reason for a refusal stays in the hint until the next press or command.
 
 **Stacking.** Only a lone ball or a snowman's top one can be lifted. It's over another ball if the hand is, or if the two would overlap. It then goes on top if it's lighter, to the gram, than the top ball there and makes no more than three, and otherwise lands on clear lawn to one side of their foot. Nothing rolls or shoves a snowman, and a child lets go of a ball that's lifted or built on. A tap with Roll or Build slices a ball and moves nothing.
 
-**Seeing it.** A snowman is drawn upright from its foot, over the hedge, the trees and the plate. Lone balls give way to all of that figure, so none is lost behind it. Where two snowmen overlap, the smaller ball is in front. If one would reach under the signs or the toolbar, the view draws back once the hand has let go.
+**Seeing it.** A snowman is drawn upright from its foot, over the hedge, the trees and the plate. Lone balls give way to all of that figure, so none is lost behind it. Where two snowmen overlap, the smaller ball is in front. If one would reach under the signs or the toolbar, the view draws back: at once as far as its head's middle, and the rest of the way once the hand has let go.
 
 **Dressing.** A thing that's let go on a ball is worn where it was put, up to twelve, and one more falls beside it. A twig points outward, a carrot points sideways, and a pot has its mouth to the ball. Moving a worn thing puts it on anew. Worn things are their ball's latest finds, in its slice and caption too. A dressed ball slides without turning until it gathers snow, which winds them in for good.
 
@@ -48,6 +50,7 @@ Undo takes back the last carry, with any tool and in any season. A carry is a dr
 - The thread from a slice ends in the middle of the track, where the ball was. A thing may have lain up to half a track's width from there.
 - Rings aren't scaled to fit the lawn, and one that's too wide goes to the farthest corner. From the middle of the lawn, that takes a lone ball over three and a half meters across. The bands of a very large snowman get there sooner.
 - Things rest on whole cells, so two that were met close together can swap order in the rings by about a cell, which is 5 cm.
+- The trees may hide a ball, and the plate may hide things that lie on the lawn.
 - A snowman may hide things that lie on the lawn behind it, or part of another snowman.
 - Nothing is saved, so a reload loses the yard.
 
@@ -83,6 +86,7 @@ The proofs stop at the bookkeeping. Apart from where Undo puts a load back, they
 - That a whole thaw melts every ball, that the cold comes back afterward, and that each ball of a snowman leaves its own band of rings.
 - That what's released lands in rings, with the latest finds outermost and each thing on its own layer's color. Where the hedge cuts a ring off, its share goes to the rest of that ring.
 - That a slice shows each thing where it was met, that pointing at it leads to that part of the track, and that a tap doesn't move a resting ball.
+- That the plate, the signs and the toolbar cover no ball's middle while the slice is closed, and that a press there takes the ball.
 - The children, the wind, the tools, the keys, and four years with nobody playing.
 - What the page shows. The tests in site/src/draw check where things are put. site/src/app.tests reads the page's words and figures, and looks in its picture for the snow, track, balls, things, paint, children, snowmen, landing ring, slice, rings, flowers, flakes and lamps. It has only been run on Chromium's software GPU.
 

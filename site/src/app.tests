@@ -21,55 +21,55 @@ test "a browser without WebGPU is told so" {
 test "the lawn is white in the sun, blue in the fir's shadow, and has a hedge" {
   set_time_limit(10m)
   tab = open_yard()
-  expect is_white(color(tab, 400, 100))
-  expect is_shaded_snow(color(tab, 170, 135))
-  expect count_near(tab, 777, 250, 6, is_leafy) > 8
+  expect is_white(color(tab, 400, 107))
+  expect is_shaded_snow(color(tab, 192, 139))
+  expect count_near(tab, 741, 243, 5, is_leafy) > 8
 }
 
 test "leaves, pebbles and spilled paint lie in their own patches" {
   set_time_limit(10m)
   tab = open_yard()
-  expect count_near(tab, 363, 363, 16, is_warm) > 3
-  expect count_near(tab, 422, 215, 12, is_stony) > 1
+  expect count_near(tab, 367, 345, 14, is_warm) > 3
+  expect count_near(tab, 420, 211, 11, is_stony) > 1
   skip(tab, 1s)
-  expect count_near(tab, 466, 320, 50, is_sky_blue) > 1
+  expect count_near(tab, 460, 306, 45, is_sky_blue) > 1
 }
 
 test "a drag rolls a ball, which has mittens behind it, a shadow and a green track" {
   set_time_limit(10m)
   tab = open_yard()
-  expect is_white(color(tab, 490, 430))
-  drag_through(tab, [(340, 430), (590, 430), (590, 330)])
-  expect is_green(color(tab, 490, 430))
-  expect is_shaded_snow(color(tab, 615, 348))
-  expect count_near(tab, 590, 358, 12, is_red) > 2
+  expect is_white(color(tab, 481, 406))
+  drag_through(tab, [(346, 406), (572, 406), (572, 315)])
+  expect is_green(color(tab, 481, 406))
+  expect is_shaded_snow(color(tab, 595, 331))
+  expect count_near(tab, 572, 340, 11, is_red) > 2
 
   // Back on its own track, the ball stands out against the grass.
   tab.pointer_up()
-  drag_through(tab, [(590, 330), (590, 430), (490, 430)])
-  expect count_near(tab, 485, 426, 6, is_white) > 15
+  drag_through(tab, [(572, 315), (572, 406), (481, 406)])
+  expect count_near(tab, 477, 402, 5, is_white) > 15
 }
 
 test "the thaw bares the lawn, and melts a ball into a puddle and a ring of its color" {
   set_time_limit(10m)
   tab = open_yard()
-  drag_through(tab, [(470, 430), (700, 400), (650, 240), (560, 200)])
+  drag_through(tab, [(463, 406), (672, 378), (626, 234), (545, 197)])
   tab.pointer_up()
   tab.click("Thaw")
   skip(tab, 21s)
-  expect is_green(color(tab, 400, 440))
-  expect count_near(tab, 560, 175, 2, is_watery) > 12
+  expect is_green(color(tab, 400, 415))
+  expect count_near(tab, 545, 175, 2, is_watery) > 12
   skip(tab, 20s)
-  expect is_green(color(tab, 560, 200))
+  expect is_green(color(tab, 545, 197))
   for side in [-1, 1] {
-    expect List.filled_by(30, k => color(tab, 560 + side * (45 + k), 200)).any(is_violet)
+    expect List.filled_by(27, k => color(tab, 545 + side * (41 + k), 197)).any(is_violet)
   }
 }
 
 test "the plate in the corner shows the spiral of the ball that's being rolled" {
   set_time_limit(10m)
   tab = open_yard()
-  drag_through(tab, [(470, 430), (700, 400), (650, 240), (560, 200)])
+  drag_through(tab, [(463, 406), (672, 378), (626, 234), (545, 197)])
   across = List.filled_by(60, k => color(tab, 712 - k, 352))
   expect across.count(is_green) > 3 and across.count(is_white) > 10
   expect count_near(tab, 712, 352, 48, is_violet) > 0
@@ -78,7 +78,7 @@ test "the plate in the corner shows the spiral of the ball that's being rolled" 
 test "tapping a ball opens its slice, where the core is tied to the start of its path" {
   set_time_limit(10m)
   tab = open_yard()
-  drag_through(tab, [(470, 430), (700, 400), (650, 240), (560, 200)])
+  drag_through(tab, [(463, 406), (672, 378), (626, 234), (545, 197)])
   tab.pointer_up()
   tab.pointer_down()
   tab.pointer_up()
@@ -96,10 +96,10 @@ test "leaves show on one side of a slice, and pointing at them ties them to wher
   set_time_limit(10m)
   tab = open_yard()
   tab.click("Scatter")
-  drag_through(tab, [(460, 425)])
+  drag_through(tab, [(454, 401)])
   tab.pointer_up()
   tab.click("Roll")
-  drag_through(tab, [(700, 440), (340, 420)])
+  drag_through(tab, [(672, 415), (346, 397)])
   tab.pointer_up()
   tab.click("Slice")
   skip(tab, 1s)
@@ -115,16 +115,16 @@ test "leaves show on one side of a slice, and pointing at them ties them to wher
 test "two children are already rolling in the first picture" {
   set_time_limit(10m)
   tab = open_yard()
-  expect count_near(tab, 303, 237, 12, is_navy) > 2
-  expect count_near(tab, 594, 266, 12, is_warm) > 2
+  expect count_near(tab, 312, 231, 11, is_navy) > 2
+  expect count_near(tab, 576, 257, 11, is_warm) > 2
 }
 
 test "a ball only presses a groove in the powder under the fir" {
   set_time_limit(10m)
   tab = open_yard()
-  untouched = color(tab, 170, 100)
-  drag_through(tab, [(330, 100), (90, 100)])
-  groove = color(tab, 170, 100)
+  untouched = color(tab, 192, 107)
+  drag_through(tab, [(337, 107), (119, 107)])
+  groove = color(tab, 192, 107)
   expect groove.r < untouched.r - 15 and groove.b > groove.g
 }
 
@@ -133,30 +133,30 @@ test "daisies follow the thaw, and then snow falls by lamplight and covers the l
   tab = open_yard()
   tab.click("Thaw")
   skip(tab, 28s)
-  expect count_near(tab, 222, 272, 8, is_white) == 0
+  expect count_near(tab, 239, 263, 7, is_white) == 0
   skip(tab, 18s)
-  expect count_near(tab, 222, 272, 8, is_white) > 0
+  expect count_near(tab, 239, 263, 7, is_white) > 0
 
   tab.click("Snow")
   skip(tab, 11s)
 
   // Flakes cover about one point in a hundred.
-  lawn = List.filled_by(500, k => color(tab, 250 + k % 50 * 6, 385 + k / 50 * 5))
+  lawn = List.filled_by(500, k => color(tab, 264 + k % 50 * 11 / 2, 365 + k / 50 * 9 / 2))
   expect lawn.count(is_dusky) > 400 and lawn.any(is_white)
-  expect count_near(tab, 345, 30, 4, seen => seen.r > 240) > 5
+  expect count_near(tab, 350, 43, 4, seen => seen.r > 240) > 5
 }
 
 test "the tools pour a stroke of paint, and scatter leaves" {
   set_time_limit(10m)
   tab = open_yard()
   tab.click("Pour violet")
-  drag_through(tab, [(250, 425), (450, 425)])
+  drag_through(tab, [(264, 401), (445, 401)])
   tab.pointer_up()
   expect tab.attribute("Pour violet", "aria-pressed") == "true"
-  expect is_violet(color(tab, 350, 425)) and count_near(tab, 590, 420, 10, is_warm) == 0
+  expect is_violet(color(tab, 355, 401)) and count_near(tab, 572, 397, 9, is_warm) == 0
   tab.click("Scatter")
-  drag_through(tab, [(590, 420)])
-  expect count_near(tab, 590, 420, 10, is_warm) > 12
+  drag_through(tab, [(572, 397)])
+  expect count_near(tab, 572, 397, 9, is_warm) > 12
 }
 
 test "the page shows a tally that adds up, and a caption for an open slice" {
@@ -252,7 +252,7 @@ test "the keys alone can roll a ball and slice it" {
     }
   })
 
-  expect is_green(color(tab, 500, 403))
+  expect is_green(color(tab, 491, 381))
 
   tab.set_gpu_drawing(false)
   for (key, captions) in [("c", 1), ("escape", 0)] {
@@ -272,14 +272,14 @@ test "with Shift, the arrows move a mitten to where the next stroke begins" {
     tab.key_up("right")
   })
 
-  expect is_white(color(tab, 450, 403)) and is_red(color(tab, 505, 403))
+  expect is_white(color(tab, 445, 381)) and is_red(color(tab, 495, 381))
   unseen(tab, () => {
     tab.key_up("shift")
     tab.key_down("right")
     wait(1s)
   })
 
-  expect is_white(color(tab, 450, 403)) and is_violet(color(tab, 560, 403))
+  expect is_white(color(tab, 445, 381)) and is_violet(color(tab, 545, 381))
 }
 
 test "on a phone everything fits, and a second finger doesn't take the ball from the first" {
@@ -287,15 +287,15 @@ test "on a phone everything fits, and a second finger doesn't take the ball from
   tab = open_yard(width: 360, height: 740)
   for panel in tab.bounding_boxes(css(".panel")) { expect 0 <= panel.x <= 360 - panel.width }
   unseen(tab, () => {
-    tab.finger_down(css("canvas"), 200, 650)
+    tab.finger_down(css("canvas"), 198, 637)
     wait(200ms)
-    tab.finger_down(css("canvas"), 300, 480, finger: 2)
+    tab.finger_down(css("canvas"), 285, 488, finger: 2)
     tab.finger_up(finger: 2)
-    tab.finger_move(css("canvas"), 100, 630)
+    tab.finger_move(css("canvas"), 110, 620)
     wait(2s)
   })
 
-  expect is_green(color(tab, 150, 640)) and is_white(color(tab, 300, 480))
+  expect is_green(color(tab, 154, 628)) and is_white(color(tab, 285, 488))
 }
 
 fn panels_over_slice(tab: BrowserTab, width: Int, height: Int, openness: F32 = 1) -> Int {
@@ -335,7 +335,7 @@ test "in a window of any shape, no words or buttons cover an open slice" {
 test "the yard is as it was after the GPU has been lost and found" {
   set_time_limit(10m)
   tab = open_yard()
-  drag_through(tab, [(340, 430), (590, 430)])
+  drag_through(tab, [(346, 406), (572, 406)])
   tab.pointer_up()
 
   // Drawing stays on, since the page has to paint its scenery again.
@@ -343,40 +343,40 @@ test "the yard is as it was after the GPU has been lost and found" {
   expect becomes_true(1s, () => not tab.is_visible("Thaw"))
   expect becomes_true(10s, () => tab.is_visible("Thaw"))
   wait(200ms)
-  expect is_green(color(tab, 490, 430)) and is_white(color(tab, 250, 430))
+  expect is_green(color(tab, 481, 406)) and is_white(color(tab, 264, 406))
 }
 
 test "paint and leaves show on a ball, then in its slice, and at last in a ring that flowers" {
   set_time_limit(10m)
   tab = open_yard()
   tab.click("Pour violet")
-  drag_through(tab, [(200, 425), (400, 425)])
+  drag_through(tab, [(219, 401), (400, 401)])
   tab.pointer_up()
   tab.click("Scatter")
-  drag_through(tab, [(460, 425)])
+  drag_through(tab, [(454, 401)])
   tab.pointer_up()
 
   tab.click("Roll")
-  drag_through(tab, [(200, 425), (380, 425)])
-  expect count_near(tab, 380, 425, 8, is_violet) > 12
+  drag_through(tab, [(219, 401), (382, 401)])
+  expect count_near(tab, 382, 401, 7, is_violet) > 12
   unseen(tab, () => {
-    point(tab, 510, 410)
+    point(tab, 500, 387)
     wait(2s)
   })
 
-  expect count_near(tab, 510, 410, 12, is_red) > 3
+  expect count_near(tab, 500, 387, 11, is_red) > 3
   expect around(tab, 712, 352, 60).any(is_red)
 
   tab.pointer_up()
   tab.click("Thaw")
   skip(tab, 32s)
-  expect around(tab, 510, 410, 48).count(is_warm) > 20
-  inner_ring = around(tab, 510, 410, 26)
+  expect around(tab, 500, 387, 43).count(is_warm) > 20
+  inner_ring = around(tab, 500, 387, 24)
   expect inner_ring.count(is_violet) > 40
   skip(tab, 14s)
 
   // A crocus is a paler violet than the ring that it grows on.
-  flowering = around(tab, 510, 410, 26)
+  flowering = around(tab, 500, 387, 24)
   petals =
     List.filled_by(60, k => is_violet(flowering[k]) and flowering[k].g > inner_ring[k].g + 15)
   expect petals.count(is_petal => is_petal) > 8
@@ -418,9 +418,8 @@ test "the toolbar doesn't cover the plate in the corner" {
 
 test "no sign or button is over the lawn, by mouse or touch, even once the tally has grown long" {
   set_time_limit(10m)
-  tab = open_yard()
+  tab = open_yard(has_touch: each(false, true))
   tab.set_gpu_drawing(false)
-  if each(false, true) { tab.add_touch_screen() }
   for (key, time) in [("t", 40s), ("s", 14s)] {
     tab.press(key)
     wait(time)
@@ -445,6 +444,26 @@ test "no sign or button is over the lawn, by mouse or touch, even once the tally
   }
 
   expect covered == []
+}
+
+test "a ball shows in the plate's corner, and the plate shrinks to make room" {
+  set_time_limit(10m)
+  var player = Player(1200, 750)
+  (tab, corner) = (player.tab, vec2(238, 136))
+  player.drag([vec2(130, 136), corner], pause: 4s)
+  skip(tab, 12s)
+  tab.screenshot("corner")
+
+  // The track runs up to the ball, where the plate would have been.
+  expect player.sees(corner - vec2(10, 0), is_green)
+  expect count_near(tab, 1079, 630, 8, is_snowy) > 20
+  tab.set_gpu_drawing(false)
+  player.drag([corner, corner + vec2(6, 0)], pause: 1s)
+  expect tab.count(css(".caption")) == 0
+  point(tab, 1178, 716)
+  tab.pointer_down()
+  wait(200ms)
+  expect tab.count(css(".caption")) == 1
 }
 
 const eyes = [vec2(-2, -1.2), vec2(2, -1.2)]

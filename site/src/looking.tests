@@ -1,8 +1,9 @@
 // Helpers for the tests that open the page and look at its picture.
 import test_tabs { BrowserTab, TestColor, css, open_blank_tab, wait }
 
-pub fn open_yard(width: Int = 800, height: Int = 500) -> BrowserTab {
+pub fn open_yard(width: Int = 800, height: Int = 500, has_touch: Bool = false) -> BrowserTab {
   tab = open_blank_tab()
+  if has_touch { tab.add_touch_screen() }
   tab.add_gpu()
   tab.resize(width, height)
   tab.set_frame_rate(10)

@@ -3,7 +3,7 @@ import shading { Vec2, smoothstep, vec2 }
 import ./hand { Hand, Tool }
 import ./layout { Layout, Skyline }
 import ./slicer { Slicer }
-import ./snowman { skyline_of }
+import ./snowman { disc_of, skyline_of }
 import ./target { Target }
 import ./weather { Season }
 import ./world { World }
@@ -57,7 +57,7 @@ pub fn Session.layout(self) -> Layout {
     yard: @world.yard,
     openness: smoothstep(0, 1, @slicer.openness),
     skyline: @skyline,
-  }
+  }.clear_of(@world.balls.map(ball => disc_of(ball, @world.ledger)))
 }
 
 pub fn Session.handle(edit self, request: Request) {
