@@ -813,6 +813,54 @@ test "the hint says why a ball stays in the hand, once the one it came off has m
     == if is_gone { nothing_to_undo } else { "That ball is now too heavy to go back on top." }
 }
 
+// A builder whose balls have been carried to these places.
+fn builder_with(balls: [(Int, Vec2)]) -> Session {
+  var session = builder([])
+  for k, (kilograms, at) in balls {
+    _ = add_ball(edit session.world, kilograms, at, source: vec2(20 + F32(k) * 15, 125))
+  }
+
+  session
+}
+
+fn gap_between(session: Session, one: Size, other: Size) -> F32 {
+  -session.world.disc(one).overlap(session.world.disc(other))
+}
+
+test "a dressed head that's stacked and undone at once isn't knocked away by its neighbor" {
+  var session = builder_with([(200, vec2(200, 100)), (80, vec2(207, 81)), (20, vec2(218, 72))])
+  for (thing, offset) in [(pebble_a, vec2(-2, -2)), (pebble_b, vec2(2, -2)), (carrot, vec2(0, 1))] {
+    expect dress(edit session.world, 2, thing, offset) is none
+  }
+
+  before = copy session
+  carry(edit session, center(session, 2) + vec2(-3, 3), center(session, 0))
+  session.handle(:release)
+  session.step()
+  expect session.world.ledger.is_built_on(0)
+  session.handle(:undo)
+  run(edit session, 4)
+  expect center(session, 2) == vec2(218, 72) and outfit(session, 2) == outfit(before, 2)
+  for (one, other) in [(0, 1), (0, 2), (1, 2)] { expect gap_between(session, one, other) >= 0 }
+  expect Readout.of(session).tally == Readout.of(before).tally
+}
+
+test "a ball that was rolled into another's place moves just clear, even from under the pointer" {
+  var session = builder_with([(80, vec2(130, 100)), (200, vec2(115, 75))])
+  drag(edit session, center(session, 0), vec2(200, 60))
+  session.handle(:choose(:roll))
+  carry(edit session, center(session, 1), vec2(129.5, 100))
+  run(edit session, 6)
+  if each(true, false) { session.handle(:release) }
+  run(edit session, 2)
+  expect (center(session, 1) - vec2(129.5, 100)).length() < 0.1
+  spirals = copy session.world.ledger.spirals
+  session.handle(:undo)
+  run(edit session, 4)
+  expect center(session, 0) == vec2(130, 100) and 0 <= gap_between(session, 0, 1) < 2
+  expect session.world.ledger.spirals == spirals
+}
+
 // ## Keeping snowmen in view
 
 test "wherever a snowman stands, each ball is clear of the signs and buttons, and can be tapped" {
