@@ -1,6 +1,7 @@
 import ./draw/balls { shown_at }
 import ./draw/outfits
 import ./draw/things { Figure }
+import ./layout { Disc }
 import ./readout { Readout }
 import ./rules/cell { Thing }
 import ./slice { band_width, place_of }
@@ -859,6 +860,72 @@ test "a ball that was rolled into another's place moves just clear, even from un
   run(edit session, 4)
   expect center(session, 0) == vec2(130, 100) and 0 <= gap_between(session, 0, 1) < 2
   expect session.world.ledger.spirals == spirals
+}
+
+// A ball, and a place within 32 cells of the crowd's middle.
+data Nudge { ball: u8, x: i8, y: i8 }
+type Nudges = List<Nudge> where it.size <= 3
+
+fn Nudge.number(self) -> Size { Int(@ball) % 5 }
+
+fn Nudge.place(self, crowd: Vec2) -> Vec2 { crowd + vec2(F32(@x), F32(@y)) / 4 }
+
+// Five dressed balls that almost touch, on damp snow.
+fn with_a_crowd(crowd: Vec2) -> Session {
+  var session = builder_with(
+    [(200, 0, 0), (80, -7, -19), (20, -18, -28), (40, -19, 0), (5, 8, -13)].map(
+      ((kilograms, x, y)) => (kilograms, crowd + vec2(F32(x), F32(y)))
+    )
+  )
+  for ball in 0..5 {
+    expect dress(edit session.world, ball, carrot, Vec2.zero()) is none
+  }
+
+  session
+}
+
+test "however the balls were carried and rolled, Undo flings none, and none gathers anything" (
+  is_in_corner: Bool,
+  earlier: Nudges,
+  last: Nudge,
+  rolls: Nudges,
+) {
+  set_time_limit(5m)
+  crowd = if is_in_corner { vec2(240, 138) } else { vec2(180, 90) }
+  var session = with_a_crowd(crowd)
+  for nudge in earlier + [last] {
+    run(edit session, 3)
+    if session.world.ledger.is_built_on(nudge.number()) { continue }
+    _ = move_ball(edit session.world, nudge.number(), nudge.place(crowd))
+  }
+
+  for nudge in rolls {
+    for _ in 0..60 {
+      session.world.push(nudge.number(), (nudge.place(crowd) - center(session, nudge.number())) * 6)
+      session.step()
+    }
+  }
+
+  run(edit session, 4)
+  before = copy session.world
+  session.handle(:undo)
+  if session.hand.refusal is not none { return }
+  undone = copy session.world
+  run(edit session, 1)
+  (world, ledger) = (session.world, session.world.ledger)
+  expect ledger.spirals == before.ledger.spirals and world.discs() == undone.discs()
+  for (number, disc) in world.discs() {
+    expect (world.yard.keep_inside(disc.center, disc.radius) - disc.center).length() < 0.01
+      or not ledger.is_lone(number)
+  }
+
+  // Only a snowman may keep a ball from its place.
+  if before.origin is some(:lawn(number, place)) {
+    radius = world.disc(number).radius
+    home = Disc { center: world.yard.keep_inside(place.center, radius), radius }
+    expect (center(session, number) - home.center).length() < 0.01
+      or world.discs().any(((other, its)) => ledger.is_in_snowman(other) and its.overlap(home) > 0)
+  }
 }
 
 // ## Keeping snowmen in view
