@@ -37,9 +37,9 @@ With the slice closed, the whole lawn lies between the signs and the toolbar, in
 
 Undo takes back the last carry, with any tool and in any season. A carry is a drag with Build that picked something up, even if that was then refused. There's one step and no redo. Nothing else is taken back, so tracks, paint and gathered snow stay. Undo counts as play, and whenever it does nothing the hint says why.
 
-**Where things go.** A ball returns to its place on the lawn, or onto the ball that it rested on, wherever that now is. One that has grown too large for its place by the hedge lands just inside it. Balls that then overlap give way as usual. A thing returns to its place in its pile, or is put on anew at the same spot of the ball that wore it. That spot turns with the ball, and if it has rolled underneath, the thing shows right above it. A thing comes back even from where a thaw dropped it or the wind blew it.
+**Where things go.** A ball returns to its place on the lawn, or onto the ball that it rested on, wherever that now is. It keeps its weight and what it wears. One that has grown too large for its place lands just inside the hedge, or on the nearest clear lawn if a snowman is now in its way. A lone ball in its way moves just clear and stops, as does any in that one's way, and none of them gathers anything. One that's about to roll into it stops too. A child lets go of such a ball. A thing returns to its place in its pile, or is put on anew at the same spot of the ball that wore it. That spot turns with the ball, and if it has rolled underneath, the thing shows right above it. A thing comes back even from where a thaw dropped it or the wind blew it.
 
-**During a drag.** What's in the hand goes back, and the rest of that drag carries nothing. A press with Build that hasn't moved yet takes what's under it after the Undo. If the pointer is rolling the ball that goes back, it lets go, while the arrows roll it on from there.
+**During a drag.** What's in the hand goes back, and the rest of that drag carries nothing. A press with Build that hasn't moved yet takes what's under it after the Undo. With Roll, the pointer lets go of a ball that Undo moves or sets free, while the arrows roll it on from there.
 
 **When it does nothing.** There's nothing to undo once the ball that was carried, or that the load came off, has melted away. Nor does Undo break a rule of snowmen: a thing that has been wound in stays there, even if a rolling ball took it the moment it was let go, and a ball doesn't go back on one that's no longer heavier. Such a carry can still be undone later, as when the thing has melted out. Whatever is in the hand stays there, and the hint keeps the reason until the next press or command.
 
@@ -50,6 +50,7 @@ Undo takes back the last carry, with any tool and in any season. A carry is a dr
 - The thread from a slice ends in the middle of the track, where the ball was. A thing may have lain up to half a track's width from there.
 - Rings aren't scaled to fit the lawn, and one that's too wide goes to the farthest corner. From the middle of the lawn, that takes a lone ball over three and a half meters across. The bands of a very large snowman get there sooner.
 - Things rest on whole cells, so two that were met close together can swap order in the rings by about a cell, which is 5 cm.
+- Undo needs some room. If the lawn has none for a ball that's in the way, as when two are each about four meters across, they shove each other and can gather snow.
 - The trees may hide a ball, and the plate may hide things that lie on the lawn.
 - A snowman may hide things that lie on the lawn behind it, or part of another snowman.
 - Nothing is saved, so a reload loses the yard.
@@ -65,7 +66,7 @@ Every gram of snow and every thing is kept in one `Ledger`, in site/src/rules. O
 - Only peeling, dressing and melting change a ball's layers. While it's cold, a ball loses only what's taken off it by hand or by Undo. Only a thaw ends the cold.
 - A ball wears twelve things at most. Peeling a cell winds them all in, and nothing that's wound in can be taken off.
 - Every stacked ball rests on exactly one heavier ball, which no other rests on, and no snowman has more than three. The ledger refuses to stack a ball only if it's too heavy or would be the fourth, and to lift one only if another rests on it.
-- A ball that's carried or in a snowman peels nothing. A ball with another on top of it neither melts nor drops anything.
+- A ball that's carried, in a snowman or at rest peels nothing. A ball with another on top of it neither melts nor drops anything.
 - If no time has passed since a carry began, Undo puts what was carried just where it was, on the lawn or on its ball.
 - Undo itself moves no snow, changes no figure of the tally, and takes out nothing that's wound in. A refused Undo moves nothing. After one that works, there's nothing to undo.
 - No leaf, pebble or other thing is ever lost or copied, even while it's carried or worn. Once the yard is laid out, only scattering adds any, one at a time until there are 2,000. Snowing, dampening, dyeing and melting the lawn move none of them.
@@ -73,13 +74,14 @@ Every gram of snow and every thing is kept in one `Ledger`, in site/src/rules. O
 
 The compiler also checks that, anywhere on the page, only the weather adds, dampens or melts the lawn's snow, only the thaw melts a ball, only the wind blows a thing from cell to cell, and only the player picks a thing up or takes it off a ball, by hand or by Undo. It's proved that the ledger has no other way to do those jobs, and that only the Roll tool takes hold of a ball to push it.
 
-**The proofs of Undo cover one instant.** In real play, time passes before and after it, so even a quick Undo may not leave things as they were. A rolling ball can wind a thing in first. A ball that goes back can be knocked away by another, and then peels snow and winds in what it wore. REVIEWS.md has both cases.
+**The proofs of Undo cover one instant.** In real play, time passes before and after it, so even a quick Undo may not leave things as they were. A rolling ball can wind a thing in first. A ball that's still being pushed, or that glances off something, can knock the one that went back.
 
 The proofs stop at the bookkeeping. Apart from where Undo puts a load back, they say nothing of places, speeds or the picture, and they don't rule out a panic, except in working out the kilograms. Two things are **checked at run time**: that each cell, thing or layer that's changed exists, and that the hand asks only for what the rules allow, such as a lighter ball on top. These are **only tested**:
 
 - Which cells a ball rolls over, how balls shove each other, and that they stay on the lawn.
 - That a snowfall turns older snow to powder, that the sun dampens it, and that in the shade only a few cells are damp enough. That's how powder "barely clings" without bending the rule.
 - What a press with Build takes, which ball a load is over, where it lands or is worn, and the hints about that.
+- That Undo leaves the balls that it moves at rest and clear of each other, so that none gathers snow afterward.
 - That Z and the button ask for an Undo and do no more, what the rest of a drag does, and the hints.
 - That a carry can be undone until the next one, but not once its ball has melted away. That Undo fetches the right thing from among others that look the same, and that a head goes back to where its snowman now stands.
 - That a snowman stays where it is, that other balls give way, and that each of its balls is in view and can be tapped.

@@ -1,5 +1,6 @@
 // A snowball as a thing that rolls. What it's made of is kept in the ledger, as a spiral.
 import shading { Vec2, Vec3, direction, saturate, sqrt, vec2, vec3 }
+import ./layout { Disc }
 import ./rules/cell { Grams }
 import ./rules/ledger { Ledger, same_except }
 import ./rules/spiral { Spiral }
@@ -14,6 +15,9 @@ const grip: F32 = 0.74
 
 // The rate at which a ball loses its speed, per second.
 const rolling_drag: F32 = 3
+
+// Even a small ball's radius grows by only about this much for each cell that it rolls.
+const most_growth: F32 = 0.1
 
 const handful_radius: F32 = 3
 const fewest_cells_to_pack = 14
@@ -84,6 +88,12 @@ pub spec fn are_same_balls(now: [Ball], before: [Ball]) -> Bool {
   }
 }
 
+pub spec fn only_moved(now: [Ball], before: [Ball]) -> Bool {
+  now.size == before.size and every k, was in before {
+    identical(now[k], Ball { ..was, at: now[k].at, velocity: now[k].velocity })
+  }
+}
+
 spec fn keeps_powder(now: Ledger, before: Ledger) -> Bool {
   now.cells.size == before.cells.size and every k, met in before.cells {
     if met.dampness < 50 { now.cells[k] == met }
@@ -119,6 +129,13 @@ pub fn Ball.is_rolling(self) -> Bool { @velocity.length() > 1 }
 
 pub fn Ball.distance_to(self, at: Vec2) -> F32 { (at - @at).length() - @radius }
 
+// Whether the ball overlaps a disc, or will before it stops if nobody pushes it.
+pub fn Ball.coasts_into(self, disc: Disc) -> Bool {
+  heading = @velocity.normalize_or_zero()
+  travel = (disc.center - @at).dot(heading).clamp(0, @velocity.length() / rolling_drag)
+  disc.overlap(Disc { center: @at + heading * travel, radius: @radius + travel * most_growth }) > 0
+}
+
 // The spot that's seen at this offset from the ball's center.
 pub fn Ball.spot_at(self, offset: Vec2) -> Spot {
   across = offset / @radius
@@ -147,17 +164,20 @@ pub fn Ball.roll(edit self, edit ledger: Ledger, yard: Yard) {
     identical(ledger, old ledger) and identical(@at, old @at)
   }
 
+  // Nor does a ball at rest, which is how Undo leaves each one that it moves.
+  claim if identical(old @velocity, Vec2.zero()) { identical(ledger, old ledger) }
+
   if not ledger.is_lone(@spiral) {
     @velocity = Vec2.zero()
     return
   }
 
-  @velocity = if @velocity.length() < 0.05 {
-    Vec2.zero()
-  } else {
-    @velocity * (1 - step_seconds * rolling_drag)
+  if @velocity.length() < 0.05 {
+    (@at, @velocity) = (yard.keep_inside(@at, @radius), Vec2.zero())
+    return
   }
 
+  @velocity *= 1 - step_seconds * rolling_drag
   travel = yard.keep_inside(@at + @velocity * step_seconds, @radius) - @at
   heading = travel.normalize() else return
   @at += travel

@@ -151,14 +151,17 @@ fn Hand.carry(edit self, edit world: World) {
 pub fn Hand.undo(edit self, edit world: World) {
   @carry(edit world)
   returning = world.origin?.carried_ball()
+  lay_free = world.discs().filter(((number, _)) => world.ledger.is_lone(number))
   @refusal = world.undo()
   if @refusal is not none { return }
 
   // What was about to be picked up may have left.
   if @aim is not none { @aim = Target.under(world, @at) }
 
-  // Holding on would roll the ball straight back to the pointer.
-  if @held is some(number) and number == returning { @release(edit world) }
+  // A ball that Undo has moved or set free would roll straight to the pointer.
+  if @tool != :roll or returning is none { return }
+  ball = (world.ball(@held) else world.ball(world.ball_under(@at))) else return
+  if not lay_free.has((ball.spiral, world.disc(ball.spiral))) { @release(edit world) }
 }
 
 // A quick drag may be over before the next step, so this first catches up with it.

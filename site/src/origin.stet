@@ -1,9 +1,14 @@
-// Where the load of a carry was picked up, which is where Undo sends it.
-import shading { Vec2, Vec3 }
-import ./ball { Ball }
+// Where the load of a carry was picked up, which is where Undo sends it, and how it finds room.
+import shading { Vec2, Vec3, vec2 }
+import ./ball { Ball, only_moved }
 import ./layout { Disc }
+import ./rules/ledger { Ledger }
 import ./rules/spiral { Spiral }
+import ./snowman { clear_place, disc_of, standing_discs }
 import ./yard { Yard }
+
+// A ball that makes room stops this many cells clear.
+const clearance: F32 = 0.1
 
 // A ball lay on the `lawn`, or was the top of a `snowman`. A thing lay in a cell's `pile`, or was
 // part of a ball's `outfit`, to which it had come from the cell `met_at`.
@@ -34,7 +39,47 @@ pub fn Origin.has_melted(self, spirals: [Spiral]) -> Bool {
   }
 }
 
-// A ball that has grown may no longer fit by the hedge, and would peel snow as it rolled clear.
-pub fn room_at(place: Disc, radius: F32, yard: Yard) -> Vec2 {
-  if radius > place.radius { yard.keep_inside(place.center, radius) } else { place.center }
+// Where a carried ball lands that goes back to this place. Only another carry could have built a
+// snowman there, so it fits as it did, unless it has grown into one or into the hedge.
+pub fn room_at(place: Disc, radius: F32, balls: [Ball], ledger: Ledger, yard: Yard) -> Vec2 {
+  if not (radius > place.radius) { return place.center }
+  home = Disc { center: yard.keep_inside(place.center, radius), radius }
+  standing = standing_discs(balls, ledger)
+  if standing.all(other => other.overlap(home) <= 0) { return home.center }
+  lone = balls.filter(ball => ledger.is_lone(ball.spiral)).map(ball => disc_of(ball, ledger))
+
+  // On a lawn that's full of lone balls, some of them will have to make room.
+  clear_place(Disc { center: clear_place(home, standing + lone, yard), radius }, standing, yard)
+}
+
+// Stops each lone ball just clear of the one that has gone back, and of any that this has moved, so
+// that nothing is left to shove them. Returns the numbers of those that moved.
+pub fn make_room(edit balls: [Ball], returned: Size, ledger: Ledger, yard: Yard) -> List<Size> {
+  claim only_moved(balls, old balls)
+  claim every k, was in old balls {
+    if was.spiral == returned { identical(balls[k], was) }
+  }
+
+  // The lone balls are already clear of what's settled before `next`.
+  var settled = standing_discs(balls, ledger), next = settled.size, moved = List<Size>()
+  for ball in balls {
+    if ledger.top_of(ball.spiral) == returned { settled.push(disc_of(ball, ledger)) }
+  }
+
+  while settled.get(next) is some(pusher) {
+    for edit ball in balls {
+      if ball.spiral == returned or not ball.coasts_into(pusher) { continue }
+      if moved.has(ball.spiral) or not ledger.is_lone(ball.spiral) { continue }
+      overlap = max(pusher.overlap(Disc { center: ball.at, radius: ball.radius }), 0)
+      away = (ball.at - pusher.center).normalize() else vec2(1, 0)
+      wanted = Disc { center: ball.at + away * (overlap + clearance), radius: ball.radius }
+      (ball.at, ball.velocity) = (clear_place(wanted, settled, yard), Vec2.zero())
+      settled.push(Disc { ..wanted, center: ball.at })
+      moved.push(ball.spiral)
+    }
+
+    next += 1
+  }
+
+  moved
 }

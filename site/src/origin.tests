@@ -3,7 +3,9 @@ import ./lawns { lawn }
 import ./rules/cell { Thing }
 import ./rules/ledger { Refusal }
 import ./weather { Season }
-import ./world { World, add_ball, add_thing, dress, melt_down, move_ball, with_balls }
+import ./world {
+  World, add_ball, add_thing, build_snowman, dress, melt_down, move_ball, with_balls,
+}
 
 fn run(edit world: World, seconds: Int) {
   for _ in 0..seconds * 60 { world.step() }
@@ -75,6 +77,54 @@ test "a ball that goes back stops rolling, and one that has taken its place give
   expect world.balls[0].at == vec2(40, 120) and world.balls[0].velocity == Vec2.zero()
   run(edit world, 2)
   expect world.disc(0).overlap(world.disc(other)) <= 0
+}
+
+test "a ball that has outgrown its place by a snowman lands on the nearest clear lawn" {
+  var world = with_balls([200, 80, 20, 5])
+  build_snowman(edit world, vec2(120, 60))
+  neighbor = add_ball(edit world, 5, vec2(143, 60), source: vec2(180, 20))
+  for to in [vec2(135.5, 60), vec2(100, 100)] { expect move_ball(edit world, 3, to) is none }
+  grow(edit world, 3, 40)
+  before = copy world
+  expect world.undo() is none
+  run(edit world, 2)
+  expect world.ledger.spirals == before.ledger.spirals
+    and world.balls[neighbor] == before.balls[neighbor]
+  expect (world.balls[3].at - vec2(135.5, 60)).length() < 12
+  expect world.discs().all(((other, disc)) => other == 3 or disc.overlap(world.disc(3)) <= 0)
+}
+
+test "a ball that's coasting toward the one that goes back stops, and one that will miss goes on" {
+  var world = with_balls([20])
+  coasting = add_ball(edit world, 80, vec2(100, 60))
+  for to in [vec2(135, F32(each(60, 100))), vec2(40, 120)] {
+    expect move_ball(edit world, 0, to) is none
+  }
+
+  for _ in 0..30 {
+    world.push(coasting, vec2(100, 0))
+    world.step()
+  }
+
+  expect world.undo() is none and world.disc(0).overlap(world.disc(coasting)) < -1
+  undone = copy world
+  run(edit world, 3)
+  expect world.balls[0] == undone.balls[0]
+  expect (world.balls[coasting] == undone.balls[coasting]) == (world.balls[0].at.y == 60)
+}
+
+test "a child lets go of a ball that makes room for another" {
+  var world = with_balls([200])
+  world.let_children_in()
+  run(edit world, 2)
+  :rolling(number, _) = world.children[0].errand else panic("the child should be rolling by now")
+  ahead = world.disc(number).center + world.children[0].heading * 22
+  expect move_ball(edit world, 0, ahead) is none and world.lift(0) is none
+  run(edit world, 2)
+  expect world.undo() is none and world.children[0].errand is :resting
+  undone = copy world
+  run(edit world, 2)
+  for ball in [0, number] { expect world.ball(ball) == undone.ball(ball) }
 }
 
 test "there's nothing to undo once a carried ball, or the one that it came off, has melted away" {

@@ -862,6 +862,23 @@ test "a ball that was rolled into another's place moves just clear, even from un
   expect session.world.ledger.spirals == spirals
 }
 
+test "a pointer that's down with Roll doesn't pull at a ball that Undo brings to it, or sets free" {
+  var session = builder_with([(80, vec2(40, 30)), (200, vec2(180, 90))])
+  expect dress(edit session.world, 1, carrot, Vec2.zero()) is none
+  is_stacked = each(true, false)
+  drag(edit session, center(session, 0), if is_stacked { center(session, 1) } else { middle })
+  session.handle(:choose(:roll))
+
+  // The first ball lay in the powder, where a press packs nothing.
+  pressed = if is_stacked { vec2(186, 94) } else { vec2(36, 27) }
+  carry(edit session, pressed, pressed)
+  before = copy session.world.ledger.spirals
+  session.handle(:undo)
+  run(edit session, 2)
+  expect (center(session, 0), center(session, 1)) == (vec2(40, 30), vec2(180, 90))
+  expect session.world.ledger.spirals == before
+}
+
 // A ball, and a place within 32 cells of the crowd's middle.
 data Nudge { ball: u8, x: i8, y: i8 }
 type Nudges = List<Nudge> where it.size <= 3
@@ -906,7 +923,12 @@ test "however the balls were carried and rolled, Undo flings none, and none gath
     }
   }
 
-  run(edit session, 4)
+  // What a ball gathers as it coasts to a stop isn't Undo's doing.
+  run(edit session, 1)
+  for _ in 0..30 {
+    if session.world.balls.any(ball => ball.velocity != Vec2.zero()) { run(edit session, 1) }
+  }
+
   before = copy session.world
   session.handle(:undo)
   if session.hand.refusal is not none { return }
@@ -917,6 +939,11 @@ test "however the balls were carried and rolled, Undo flings none, and none gath
   for (number, disc) in world.discs() {
     expect (world.yard.keep_inside(disc.center, disc.radius) - disc.center).length() < 0.01
       or not ledger.is_lone(number)
+
+    // One that makes room goes no farther than it must.
+    if disc != before.disc(number) and number != before.origin?.carried_ball() {
+      expect world.discs().any(((other, its)) => other != number and its.overlap(disc) > -2)
+    }
   }
 
   // Only a snowman may keep a ball from its place.

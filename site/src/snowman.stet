@@ -30,7 +30,7 @@ pub fn disc_of(ball: Ball, ledger: Ledger) -> Disc {
   disc
 }
 
-fn standing_discs(balls: [Ball], ledger: Ledger) -> List<Disc> {
+pub fn standing_discs(balls: [Ball], ledger: Ledger) -> List<Disc> {
   balls.filter_map(ball => {
     if ledger.is_in_snowman(ball.spiral) { disc_of(ball, ledger) } else { none }
   })

@@ -1,12 +1,12 @@
 // The whole yard, and everything that moves in it. Nothing here needs a GPU.
 import shading { Vec2, mix, saturate, vec2 }
-import ./ball { Ball, Spot, are_paired, are_solid, jostle, pack }
+import ./ball { Ball, Spot, are_paired, are_solid, jostle, only_moved, pack }
 import ./building { Landing }
 import ./child { Child }
 import ./dice { Dice }
 import ./layout { Disc }
 import ./litter
-import ./origin { Origin, room_at }
+import ./origin { Origin, make_room, room_at }
 import ./paint { Spill }
 import ./prints { Prints }
 import ./rules/cell { Paint, Thing }
@@ -82,12 +82,6 @@ pub type World {
 
 spec fn only_grow(now: [Spiral], before: [Spiral]) -> Bool {
   now.size >= before.size and every k, was in before { now[k].has_core(was) }
-}
-
-spec fn only_moved(now: [Ball], before: [Ball]) -> Bool {
-  now.size == before.size and every k, was in before {
-    identical(now[k], Ball { ..was, at: now[k].at, velocity: now[k].velocity })
-  }
 }
 
 spec fn face_the_same_way(now: [Ball], before: [Ball]) -> Bool {
@@ -323,13 +317,16 @@ pub fn World.undo(edit self) -> Refusal? {
   match origin {
     :lawn(number, place) => {
       @lift_again(number)
-      edit ball = @balls[@index_of(number)]
-      (ball.at, ball.velocity) = (room_at(place, ball.radius, @yard), Vec2.zero())
+      k = @index_of(number)
+      at = room_at(place, @balls[k].radius, @balls, @ledger, @yard)
+      (@balls[k].at, @balls[k].velocity) = (at, Vec2.zero())
       @ledger.set_down()
+      @clear_round(number)
     }
     :snowman(number, lower) => {
       @lift_again(number)
       @put_ball(number, Landing { place: @disc(lower), onto: lower })
+      @clear_round(number)
     }
     :pile(cell, position) => {
       @pick_up_again()
@@ -356,6 +353,13 @@ fn World.why_not_return(self, origin: Origin) -> Refusal? {
       some(:in_ball(number, layer, _)) = @ledger.last_put else return none
       if layer < @ledger.spirals[number].wound() { :wound_in } else { none }
     }
+  }
+}
+
+// A child who held on would push its ball straight back.
+fn World.clear_round(edit self, returned: Size) {
+  for number in make_room(edit @balls, returned, @ledger, @yard) {
+    for edit child in @children { child.give_up(number) }
   }
 }
 
