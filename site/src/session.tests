@@ -5,7 +5,9 @@ import ./layout { Disc }
 import ./readout { Readout }
 import ./rules/cell { Thing }
 import ./slice { band_width, place_of }
-import ./world { add_ball, add_thing, build_snowman, dress, melt_down, move_ball, with_balls }
+import ./world {
+  add_ball, add_snowman, add_thing, build_snowman, dress, melt_down, move_ball, with_balls,
+}
 
 fn run(edit session: Session, seconds: Int) {
   for _ in 0..seconds * 60 { session.step() }
@@ -1014,6 +1016,24 @@ test "a small snowman can be tapped behind a large one" {
     session.handle(:release)
     expect session.slicer.ball == ball
   }
+}
+
+test "a snowman behind another stays where it is when its head is lifted" {
+  var session = builder([])
+  behind = vec2(153, 48)
+  add_snowman(edit session.world, [60, 15], behind)
+  add_snowman(edit session.world, [200, 80, 20], vec2(150, 72))
+  before = copy session
+  carry(edit session, center(session, 1), vec2(200, 40))
+  expect session.world.ledger.load == :ball(1)
+  for request in [Request.undo, :release] { session.handle(request) }
+  run(edit session, 1)
+  expect is_as_before(session, before)
+
+  drag(edit session, center(session, 1), vec2(200, 40))
+  expect session.world.ledger.is_lone(0) and center(session, 0) == behind
+  drag(edit session, behind + vec2(4, -2), vec2(100, 40))
+  expect (center(session, 0) - vec2(100, 40)).length() < 0.01
 }
 
 // Places are given from a ball, so that most moves do something.

@@ -1,7 +1,7 @@
 import shading { vec2 }
 import ./lawns { lawn, packed_at, roll_right, snowy }
 import ./paint { pour }
-import ./world { World, build_snowman, dress, move_ball }
+import ./world { World, add_snowman, build_snowman, dress, move_ball }
 
 test "what was gathered last is dropped first, and lies in the widest ring" {
   var ledger = snowy(), thaw = Thaw()
@@ -187,4 +187,41 @@ test "wherever a snowman stands, its bottom ball's rings lie as a lone one's, in
     expect (world.yard.keep_inside(stain.at, 3) - stain.at).length() < 0.001
     expect k == 0 or (stain.at - center).length() < (stains[k - 1].at - center).length()
   }
+}
+
+// Puts six carrots on a ball. Their look is the ball's number, past those of the yard's own things.
+fn put_carrots_on(edit world: World, number: Size) {
+  for _ in 0..6 {
+    expect dress(edit world, number, carrot_of(number), Vec2.zero()) is none
+  }
+}
+
+fn carrot_of(number: Size) -> Thing { Thing { kind: :carrot, look: u16(60_000 + number) } }
+
+// How far from a place a ball's carrots have landed, with the nearest first.
+fn carrot_distances(world: World, number: Size, from: Vec2) -> List<F32> {
+  var distances = List<F32>()
+  for cell, lying in world.ledger.cells {
+    for thing in lying.things {
+      if thing == carrot_of(number) { distances.push((world.yard.center_of(cell) - from).length()) }
+    }
+  }
+
+  expect distances.size == 6
+  distances.sorted()
+}
+
+test "a snowman behind another melts where it stands, with its head's things outermost" {
+  var world = World(Yard.shaped_for(1.6), 1)
+  behind = vec2(126, 67)
+  add_snowman(edit world, [60, 15], behind)
+  for number in [0, 1] { put_carrots_on(edit world, number) }
+  add_snowman(edit world, [400, 200, 80], vec2(126, 90))
+  world.begin(:thaw)
+  while world.ball(0) is some(body) {
+    expect body.at == behind
+    world.step()
+  }
+
+  expect carrot_distances(world, 0, behind)[5] < carrot_distances(world, 1, behind)[0]
 }

@@ -105,6 +105,14 @@ pub fn build_snowman(edit world: World, at: Vec2, bottom: Size = 0) {
   for k in 1..=2 { expect move_ball(edit world, bottom + k, foot) is none }
 }
 
+// Stacks new balls of about these weights, whose snow comes from along the bottom hedge.
+pub fn add_snowman(edit world: World, kilograms: [Int], at: Vec2) {
+  for k, weight in kilograms {
+    number = add_ball(edit world, weight, at, source: vec2(220, 140))
+    if k > 0 { expect move_ball(edit world, number, at) is none and world.ledger.rests_on.has(number) }
+  }
+}
+
 pub fn add_thing(edit world: World, thing: Thing, at: Vec2) {
   world.ledger.scatter(world.yard.cell_at(at), thing)
 }
