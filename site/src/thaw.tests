@@ -225,3 +225,52 @@ test "a snowman behind another melts where it stands, with its head's things out
 
   expect carrot_distances(world, 0, behind)[5] < carrot_distances(world, 1, behind)[0]
 }
+
+type Kilograms = Int where 20 <= it <= 200
+type Aside = Int where -12 <= it <= 12
+
+fn weights(bottom: Kilograms, has_three: Bool) -> List<Int> {
+  if has_three { [bottom, bottom / 2, bottom / 5] } else { [bottom, bottom / 3] }
+}
+
+// Whether a press somewhere on a ball would take it.
+fn can_be_taken(world: World, number: Size) -> Bool {
+  disc = world.disc(number)
+  List
+    .filled_by(24, k => disc.center + direction(F32(k) * 0.26) * (disc.radius * 0.99))
+    .any(at => world.ball_under(at, slack: 0) == number)
+}
+
+test "however two snowmen overlap, each melts at its own foot, and leaves its rings in order" (
+  rear: (Kilograms, Bool),
+  front: (Kilograms, Bool),
+  aside: Aside,
+  lifts_head: Bool,
+) {
+  set_time_limit(5m)
+  var world = World(Yard.shaped_for(1.6), 1)
+  add_snowman(edit world, weights(rear.0, rear.1), foot)
+  count = world.balls.size
+  for number in 0..count { put_carrots_on(edit world, number) }
+  in_front = foot + vec2(F32(aside), world.balls[0].radius + radius_of(front.0 * 1000) + 1)
+  add_snowman(edit world, weights(front.0, front.1), in_front)
+  if lifts_head {
+    expect world.lift(count - 1) is none
+    world.step()
+    expect world.undo() is none
+  }
+
+  world.begin(:thaw)
+  while not world.balls.is_empty() {
+    for ball in world.balls {
+      expect ball.at == if ball.spiral < count { foot } else { in_front }
+    }
+
+    expect world.ball(0) is none or world.ledger.is_built_on(0) or can_be_taken(world, 0)
+    for _ in 0..10 { world.step() }
+  }
+
+  for number in 1..count {
+    expect carrot_distances(world, number - 1, foot)[5] < carrot_distances(world, number, foot)[0]
+  }
+}
