@@ -27,7 +27,7 @@ With the slice closed, the whole lawn lies between the signs and the toolbar, in
 
 **Stacking.** Only a lone ball or a snowman's top one can be lifted. It's over another ball if the hand is, or if the two would overlap. It then goes on top if it's lighter, to the gram, than the top ball there and makes no more than three, and otherwise lands on clear lawn to one side of their foot. Nothing rolls or shoves a snowman, and a child lets go of a ball that's lifted or built on. A tap with Roll or Build slices a ball and moves nothing.
 
-**Seeing it.** A snowman is drawn upright from its foot, over the hedge, the trees and the plate. Lone balls give way to all of that figure, so none is lost behind it. Where two snowmen overlap, the smaller ball is in front. If one would reach under the signs or the toolbar, the view draws back: at once as far as its head's middle, and the rest of the way once the hand has let go.
+**Seeing it.** A snowman is drawn upright from its foot, over the hedge, the trees and the plate. Lone balls give way to all of that figure, so none is lost behind it. A bottom ball whose upper balls have melted or been lifted doesn't: it stays at its foot until it's pushed, carried or knocked, and Undo returns it there. Where such balls or snowmen overlap, the smaller ball is in front. If one would reach under the signs or the toolbar, the view draws back: at once as far as its head's middle, and the rest of the way once the hand has let go.
 
 **Dressing.** A thing that's let go on a ball is worn where it was put, up to twelve, and one more falls beside it. A twig points outward, a carrot points sideways, and a pot has its mouth to the ball. Moving a worn thing puts it on anew. Worn things are their ball's latest finds, in its slice and caption too. A dressed ball slides without turning until it gathers snow, which winds them in for good.
 
@@ -52,7 +52,7 @@ Undo takes back the last carry, with any tool and in any season. A carry is a dr
 - Things rest on whole cells, so two that were met close together can swap order in the rings by about a cell, which is 5 cm.
 - Undo needs some room. If the lawn has none for a ball that's in the way, as when two are each about four meters across, they shove each other and can gather snow.
 - The trees may hide a ball, and the plate may hide things that lie on the lawn.
-- A snowman may hide things that lie on the lawn behind it, or part of another snowman.
+- A snowman may hide things that lie on the lawn behind it, or part of another snowman or of what's left of one. Behind a ball of nearly its own size, only a ball's rim shows.
 - Nothing is saved, so a reload loses the yard.
 
 ## Its rules
@@ -84,7 +84,7 @@ The proofs stop at the bookkeeping. Apart from where Undo puts a load back, they
 - That Undo leaves the balls that it moves at rest and clear of each other, so that none gathers snow afterward.
 - That Z and the button ask for an Undo and do no more, what the rest of a drag does, and the hints.
 - That a carry can be undone until the next one, but not once its ball has melted away. That Undo fetches the right thing from among others that look the same, and that a head goes back to where its snowman now stands.
-- That a snowman stays where it is, that other balls give way, and that each of its balls is in view and can be tapped.
+- That a snowman stays where it is, down to its last ball, that other balls give way, and that each of its balls is in view and can be tapped.
 - That a whole thaw melts every ball, that the cold comes back afterward, and that each ball of a snowman leaves its own band of rings.
 - That what's released lands in rings, with the latest finds outermost and each thing on its own layer's color. Where the hedge cuts a ring off, its share goes to the rest of that ring.
 - That a slice shows each thing where it was met, that pointing at it leads to that part of the track, and that a tap doesn't move a resting ball.

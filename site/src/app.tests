@@ -578,6 +578,25 @@ test "on a small phone too, a snowman shows its eyes, nose, arms and hat" {
   build_and_look(320, 568)
 }
 
+test "a ball that's left behind a snowman still shows, though the snowman is larger" {
+  set_time_limit(10m)
+  var player = Player(1200, 750)
+  player.retire_children()
+  (tab, store, foot) = (player.tab, player.lay_in_store(), vec2(126, 90))
+  behind = foot - vec2(0, 18)
+  tab.press("b")
+  for from in [store.balls[2], player.place(244, 110)] { player.drag([from, behind]) }
+  for from in store.balls[..2] { player.drag([from, foot]) }
+  player.drag([behind - vec2(0, 6), foot + vec2(40, 0)])
+
+  // The snowman's body has maple leaves just there, which the ball is shown over until it's taken.
+  skip(tab, 1s)
+  tab.screenshot("behind")
+  expect count_near(tab, 600, 350, 10, is_snowy) > 22
+  unseen(tab, () => player.drag([behind, foot + vec2(40, 20)]))
+  expect count_near(tab, 600, 350, 10, is_warm) > 5
+}
+
 test "a ring shows where a carried ball will land, and letting go over the toolbar puts it down" {
   set_time_limit(10m)
   var player = Player(800, 500)

@@ -52,7 +52,7 @@ pub data Spot { side: Vec3, radius: F32, ball_at: Vec2 }
 
 // `spiral` is its number in the ledger, and `spots` has an item for each of that spiral's layers.
 // `softened` is how deep the thaw has reached into layers that haven't melted yet, and `drops`
-// counts the layers that have dropped things.
+// counts the layers that have dropped things. `foot` is where it was when it was last built on.
 pub data Ball {
   spiral: Size,
   at: Vec2,
@@ -62,6 +62,7 @@ pub data Ball {
   spots: List<Spot> = [],
   softened: F32 = 0,
   drops: Size = 0,
+  foot: Vec2? = none,
 }
 
 pub spec fn Ball.matches(self, spirals: [Spiral]) -> Bool {
@@ -90,7 +91,7 @@ pub spec fn are_same_balls(now: [Ball], before: [Ball]) -> Bool {
 
 pub spec fn only_moved(now: [Ball], before: [Ball]) -> Bool {
   now.size == before.size and every k, was in before {
-    identical(now[k], Ball { ..was, at: now[k].at, velocity: now[k].velocity })
+    identical(now[k], Ball { ..was, at: now[k].at, velocity: now[k].velocity, foot: now[k].foot })
   }
 }
 
@@ -126,6 +127,9 @@ pub fn pack(edit ledger: Ledger, yard: Yard, at: Vec2) -> Ball? {
 }
 
 pub fn Ball.is_rolling(self) -> Bool { @velocity.length() > 1 }
+
+// Whether it's where its snowman stood, even if the balls above have gone.
+pub fn Ball.is_at_foot(self) -> Bool { @foot == @at }
 
 pub fn Ball.distance_to(self, at: Vec2) -> F32 { (at - @at).length() - @radius }
 
@@ -173,7 +177,8 @@ pub fn Ball.roll(edit self, edit ledger: Ledger, yard: Yard) {
   }
 
   if @velocity.length() < 0.05 {
-    (@at, @velocity) = (yard.keep_inside(@at, @radius), Vec2.zero())
+    @velocity = Vec2.zero()
+    if not @is_at_foot() { @at = yard.keep_inside(@at, @radius) }
     return
   }
 

@@ -1,5 +1,6 @@
 // What the player does in the yard.
 import shading { Vec2, vec2 }
+import ./ball { Ball }
 import ./rules/cell { Paint }
 import ./rules/ledger { Refusal }
 import ./snowman { skyline_of }
@@ -41,6 +42,13 @@ pub fn Hand.choose(edit self, edit world: World, tool: Tool) {
   if tool != :roll { @let_go() }
   if tool != :build { @put_down(edit world) }
   @tool = tool
+}
+
+// Another ball may be shown over this one's middle, so the hand takes it before it goes there.
+pub fn Hand.hold_still(edit self, ball: Ball) {
+  require @tool == :roll
+
+  (@held, @at) = (@held else ball.spiral, ball.at)
 }
 
 // A quick tap may be over before the next step, so a press acts at once.

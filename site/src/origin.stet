@@ -60,21 +60,33 @@ pub fn make_room(edit balls: [Ball], returned: Size, ledger: Ledger, yard: Yard)
     if was.spiral == returned { identical(balls[k], was) }
   }
 
-  // The lone balls are already clear of what's settled before `next`.
-  var settled = standing_discs(balls, ledger), next = settled.size, moved = List<Size>()
+  // A ball at its foot stays there, unless that's the very ground that's wanted.
+  back = balls.first_where(ball => ball.spiral == returned) else panic("that ball has melted")
+  var settled = List<Disc>(), loose = Set<Size>()
+  for ball in balls {
+    stays = ball.is_at_foot() and ball.distance_to(back.at) >= back.radius
+    if stays or ball.spiral == returned or not ledger.is_lone(ball.spiral) {
+      settled.push(disc_of(ball, ledger))
+    } else {
+      loose.add(ball.spiral)
+    }
+  }
+
+  // Only what's settled from `next` on has newly arrived.
+  var next = settled.size, moved = List<Size>()
   for ball in balls {
     if ledger.top_of(ball.spiral) == returned { settled.push(disc_of(ball, ledger)) }
   }
 
   while settled.get(next) is some(pusher) {
     for edit ball in balls {
-      if ball.spiral == returned or not ball.coasts_into(pusher) { continue }
-      if moved.has(ball.spiral) or not ledger.is_lone(ball.spiral) { continue }
+      if not loose.has(ball.spiral) or not ball.coasts_into(pusher) { continue }
       overlap = max(pusher.overlap(Disc { center: ball.at, radius: ball.radius }), 0)
       away = (ball.at - pusher.center).normalize() else vec2(1, 0)
       wanted = Disc { center: ball.at + away * (overlap + clearance), radius: ball.radius }
       (ball.at, ball.velocity) = (clear_place(wanted, settled, yard), Vec2.zero())
       settled.push(Disc { ..wanted, center: ball.at })
+      loose.swap_remove(ball.spiral)
       moved.push(ball.spiral)
     }
 

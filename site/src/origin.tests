@@ -4,7 +4,7 @@ import ./rules/cell { Thing }
 import ./rules/ledger { Refusal }
 import ./weather { Season }
 import ./world {
-  World, add_ball, add_thing, build_snowman, dress, melt_down, move_ball, with_balls,
+  World, add_ball, add_thing, build_snowman, but_for_feet, dress, melt_down, move_ball, with_balls,
 }
 
 fn run(edit world: World, seconds: Int) {
@@ -34,7 +34,7 @@ test "a ball goes back from the hand, the lawn or another ball, and only once" {
   if each(true, false) { expect world.put_down(to) is none }
   for answer in [none, some(Refusal.nothing_to_undo)] {
     expect world.undo() == answer
-    expect world.balls == before.balls and world.ledger == before.ledger
+    expect but_for_feet(world) == but_for_feet(before) and world.ledger == before.ledger
   }
 }
 

@@ -101,7 +101,7 @@ fn Session.press(edit self, at: Vec2) {
     // Until a tap becomes a drag, the hand holds the ball where it is.
     if @hand.tool == :roll and @world.ball(@world.ball_under(@hand.at)) is some(tapped) {
       @tap = at
-      if @world.ledger.is_lone(tapped.spiral) { @hand.at = tapped.at }
+      if @world.ledger.is_lone(tapped.spiral) { @hand.hold_still(tapped) }
     }
 
     @hand.press(edit @world)

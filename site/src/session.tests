@@ -6,7 +6,8 @@ import ./readout { Readout }
 import ./rules/cell { Thing }
 import ./slice { band_width, place_of }
 import ./world {
-  add_ball, add_snowman, add_thing, build_snowman, dress, melt_down, move_ball, with_balls,
+  add_ball, add_snowman, add_thing, build_snowman, but_for_feet, dress, melt_down, move_ball,
+  with_balls,
 }
 
 fn run(edit session: Session, seconds: Int) {
@@ -568,7 +569,7 @@ const middle = vec2(150, 70)
 // Whether every ball and thing is where it was, and the lawn has the same snow.
 fn is_as_before(now: Session, before: Session) -> Bool {
   (ledger, was) = (now.world.ledger, before.world.ledger)
-  now.world.balls == before.world.balls
+  but_for_feet(now.world) == but_for_feet(before.world)
     and (ledger.spirals, ledger.rests_on, ledger.load) == (was.spirals, was.rests_on, was.load)
     and ledger.cells.map(cell => cell.snow) == was.cells.map(cell => cell.snow)
     and ledger.cells.map(cell => cell.things) == was.cells.map(cell => cell.things)
@@ -1036,6 +1037,38 @@ test "a snowman behind another stays where it is when its head is lifted" {
   expect (center(session, 0) - vec2(100, 40)).length() < 0.01
 }
 
+// A ball of 60 kg at its foot, behind a snowman. Its head was last carried to the open lawn.
+fn with_a_ball_behind() -> Session {
+  var session = builder([])
+  add_snowman(edit session.world, [60, 15], vec2(153, 48))
+  add_snowman(edit session.world, [200, 80, 20], vec2(150, 72))
+  drag(edit session, center(session, 1), vec2(200, 40))
+  session
+}
+
+test "a ball stays at its foot through a tap, or an Undo of its own carry or of a head's in front" {
+  var session = with_a_ball_behind()
+  (before, grip) = (copy session, vec2(157, 46))
+  (tool, from, to) = each(
+    (Tool.roll, grip, grip),
+    (Tool.build, grip, vec2(100, 40)),
+    (Tool.build, center(session, 4), vec2(100, 40)),
+  )
+  session.handle(:choose(tool))
+  drag(edit session, from, to)
+  if tool == :build { session.handle(:undo) } else { expect session.slicer.ball == 0 }
+  run(edit session, 1)
+  expect is_as_before(session, before)
+}
+
+test "once it's pushed or knocked from its foot, a ball gives way like any other" {
+  var session = with_a_ball_behind()
+  session.handle(:choose(:roll))
+  drag(edit session, each(vec2(157, 46), center(session, 1)), vec2(159, 44))
+  expect center(session, 0) != vec2(153, 48)
+  for other in 2..5 { expect gap_between(session, 0, other) >= 0 }
+}
+
 // Places are given from a ball, so that most moves do something.
 type Move =
   | press_near(ball: u8, x: i8, y: i8)
@@ -1101,8 +1134,10 @@ test "however the player builds, in the cold or a thaw, every snowman stands sti
       foot = world.ball(number)?.at
       expect stood.all(ball => ball.spiral != number or foot == ball.at)
       expect foot == world.ball(world.ledger.top_of(number))?.at
-      expect world.discs()
-        .all(((other, its)) => not world.ledger.is_lone(other) or disc.overlap(its) <= 0)
+      for ball in world.balls {
+        if not world.ledger.is_lone(ball.spiral) or ball.is_at_foot() { continue }
+        expect disc.overlap(world.disc(ball.spiral)) <= 0
+      }
     }
   }
 }

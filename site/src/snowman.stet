@@ -60,17 +60,16 @@ pub fn clear_place(wanted: Disc, others: [Disc], yard: Yard) -> Vec2 {
   yard.keep_inside(wanted.center, wanted.radius)
 }
 
-// A lone ball that has run into a snowman is put clear of it, and loses its speed toward it.
+// A lone ball that has run into a snowman is put clear of it, and loses its speed toward it. What's
+// left of another snowman hasn't run into anything.
 pub fn give_way(edit balls: [Ball], ledger: Ledger, yard: Yard) {
   claim are_same_balls(balls, old balls)
 
   standing = standing_discs(balls, ledger)
   for edit ball in balls {
     disc = Disc { center: ball.at, radius: ball.radius }
-    if not ledger.is_lone(ball.spiral) or standing.all(other => other.overlap(disc) <= 0) {
-      continue
-    }
-
+    if not ledger.is_lone(ball.spiral) or ball.is_at_foot() { continue }
+    if standing.all(other => other.overlap(disc) <= 0) { continue }
     ball.at = clear_place(disc, standing, yard)
     away = (ball.at - disc.center).normalize_or_zero()
     ball.velocity -= away * min(ball.velocity.dot(away), 0)

@@ -253,6 +253,8 @@ fn World.put_ball(edit self, number: Size, landing: Landing) {
   @carry(@ball(landing.onto)?.at else landing.place.center)
   top = landing.onto else return @ledger.set_down()
   for edit child in @children { child.give_up(top) }
+  edit lower = @balls[@index_of(top)]
+  lower.foot = lower.at
   @ledger.stack(number, top)
 }
 

@@ -83,6 +83,9 @@ pub fn with_balls(kilograms: [Int], ground: Yard = lawn) -> World {
   world
 }
 
+// The balls, apart from where each was last built on, which an Undo doesn't take back.
+pub fn but_for_feet(world: World) -> List<Ball> { world.balls.map(ball => Ball { ..ball, foot: none }) }
+
 pub fn move_ball(edit world: World, number: Size, to: Vec2) -> Refusal? {
   expect world.lift(number) is none
   world.put_down(to)

@@ -9,7 +9,7 @@ import ../layout { Disc }
 import ../paint { color_of }
 import ../rules/ledger { Ledger }
 import ../rules/spiral { Layer }
-import ../snowman { disc_of }
+import ../snowman { disc_of, standing_discs }
 import ../world { World }
 import ../yard { shade, shadow_direction }
 import ./light { Light, dome_exposure, snow_white }
@@ -32,6 +32,11 @@ fn Shown.of(ball: Ball, ledger: Ledger) -> Shown {
   Shown { number: ball.spiral, disc, height: ball.at.y - disc.center.y }
 }
 
+// A snowman's own balls overlap its figure, and so may what's left of one that stood behind it.
+fn Shown.is_among(self, standing: [Disc]) -> Bool {
+  standing.any(other => other.overlap(@disc) > 0)
+}
+
 // A carried ball is a little higher in the picture, and nearer to the viewer.
 pub fn shown_at(ball: Ball, ledger: Ledger) -> Disc {
   if ledger.load != :ball(ball.spiral) { return disc_of(ball, ledger) }
@@ -43,7 +48,7 @@ fn Shown.shadow(self) -> Quad {
   shadow_quad(@disc.center + vec2(0, @height) + shadow_direction * (@height * 1.5), @disc.radius)
 }
 
-// Draws the lone balls, and the shadows of all.
+// Draws the lone balls that are clear of every snowman, and the shadows of all.
 pub fn draw_on_lawn(edit pass: RenderPass, world: World, light: Light) {
   all = world.balls.map(ball => Shown.of(ball, world.ledger))
   quads = Map.of(all, shown => (shown.number, shown.shadow()))
@@ -53,14 +58,20 @@ pub fn draw_on_lawn(edit pass: RenderPass, world: World, light: Light) {
   })
 
   draw_shadows(edit pass, shadows)
-  draw_each(edit pass, all.filter(shown => world.ledger.is_lone(shown.number)), world, light)
+  standing = standing_discs(world.balls, world.ledger)
+  in_the_open =
+    all.filter(shown => world.ledger.is_lone(shown.number) and not shown.is_among(standing))
+  draw_each(edit pass, in_the_open, world, light)
 }
 
-// Draws the snowmen, with the smallest balls in front, and then any ball that's carried.
+// Draws the snowmen and what's among them, with the smallest balls in front, and then any ball
+// that's carried.
 pub fn draw_raised(edit pass: RenderPass, world: World, light: Light) {
   all = world.balls.map(ball => Shown.of(ball, world.ledger))
-  standing = all.filter(shown => world.ledger.is_in_snowman(shown.number))
-  draw_each(edit pass, standing.sorted_by(shown => -shown.disc.radius), world, light)
+  standing = standing_discs(world.balls, world.ledger)
+  upright =
+    all.filter(shown => world.ledger.load != :ball(shown.number) and shown.is_among(standing))
+  draw_each(edit pass, upright.sorted_by(shown => -shown.disc.radius), world, light)
   draw_each(edit pass, all.filter(shown => world.ledger.load == :ball(shown.number)), world, light)
 }
 
