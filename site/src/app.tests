@@ -211,6 +211,30 @@ test "each tool has its key" {
   }
 }
 
+test "a double click leaves the slice open, on the Slice button or where Close then appears" {
+  set_time_limit(10m)
+  tab = open_yard(width: 1200, height: 750)
+  tab.set_gpu_drawing(false)
+  tab.click("Slice")
+  wait(2s)
+  close = tab.bounding_box("Close")
+  tab.press("escape")
+  wait(2s)
+  if each(true, false) {
+    tab.hover("Slice")
+  } else {
+    tab.point_at(css("canvas"), close.x + close.width - 8, close.y + close.height - 8)
+  }
+
+  for _ in 0..2 {
+    tab.pointer_down()
+    wait(100ms)
+    tab.pointer_up()
+    wait(200ms)
+    expect tab.count(css(".caption")) == 1
+  }
+}
+
 test "holding C opens the slice, and leaves it open" {
   set_time_limit(10m)
   tab = open_yard()

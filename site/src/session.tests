@@ -151,6 +151,39 @@ test "a press on the plate opens it, and packs no ball under it" {
   expect session.slicer.is_open and session.world.balls.size == count
 }
 
+// Clicks for 80 ms, and then lets this many steps pass.
+fn click(edit session: Session, at: Vec2, pause: Int) {
+  session.handle(:press(at))
+  for _ in 0..5 { session.step() }
+  session.handle(:release)
+  for _ in 0..pause { session.step() }
+}
+
+const rested = vec2(920, 660)
+
+// The player's ball has come to rest under that pixel, and is on the plate.
+fn with_a_resting_ball() -> Session {
+  var session = Session(vec2(1200, 750), 1)
+  session.handle(:press(vec2(620, 660)))
+  session.handle(:point(rested))
+  run(edit session, 5)
+  session.handle(:release)
+  run(edit session, 2)
+  session
+}
+
+test "a double click slices the ball that was clicked or on the plate, and adds nothing" {
+  var session = with_a_resting_ball()
+  (before, plate) = (copy session.world, session.layout().plate().center)
+  (tool, at) = each((Tool.roll, rested), (Tool.roll, plate), (Tool.scatter, plate))
+  session.handle(:choose(tool))
+  click(edit session, at, each(3, 9, 12, 24))
+  click(edit session, at, 60)
+  expect session.slicer.is_open and session.slicer.ball == 2
+  expect session.world.balls[2..] == before.balls[2..]
+  expect session.world.ledger.scattered == before.ledger.scattered
+}
+
 test "the slice closes when the last ball has melted" {
   var session = with_a_ball()
   session.handle(:toggle_slice)
