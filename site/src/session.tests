@@ -184,6 +184,45 @@ test "a double click slices the ball that was clicked or on the plate, and adds 
   expect session.world.ledger.scattered == before.ledger.scattered
 }
 
+// In steps, up to half a second.
+type Pause = Int where 0 <= it <= 30
+
+test "with any tool, a second tap in the same place leaves everything as one tap does" (
+  place: (u8, u8),
+  on_plate: Bool,
+  is_phone: Bool,
+  tool: Tool,
+  pause: Pause,
+  slip: (i8, i8),
+) {
+  set_time_limit(5m)
+  var once = builder([36, 5], window: if is_phone { vec2(320, 568) } else { vec2(1200, 750) })
+  _ = move_ball(edit once.world, 0, once.world.yard.size() * vec2(F32(place.0), F32(place.1)) / 255)
+  run(edit once, 1)
+  if on_plate or tool == :roll { once.handle(:choose(tool)) }
+  at = if on_plate {
+    once.layout().plate().center
+  } else {
+    once.layout().to_window(center(once, 0))
+  }
+
+  click(edit once, at, pause)
+  expect once.slicer.is_open
+  once.handle(:choose(tool))
+
+  // The finger lands up to five pixels off each way, and slides as far again.
+  var twice = copy once
+  off = vec2(F32(slip.0), F32(slip.1)) / 26
+  for request in [Request.press(at + off), :point(at + off * 2), :release] {
+    twice.handle(request)
+    for _ in 0..10 { twice.step() }
+  }
+
+  for _ in 0..30 { once.step() }
+  expect twice.slicer.is_open and twice.slicer.ball == once.slicer.ball
+  expect twice.world.balls == once.world.balls and twice.world.ledger == once.world.ledger
+}
+
 test "the slice closes when the last ball has melted" {
   var session = with_a_ball()
   session.handle(:toggle_slice)
