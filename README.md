@@ -19,6 +19,8 @@ A snowy yard seen from above, drawn in the browser by WebGPU. Snowballs peel the
 | Scatter things | Choose Scatter, and drag. The handfuls go round: maple leaves, pebbles, birch leaves, berries, fir cones, twigs and carrots. The yard holds 2,000 things. | L |
 | Change the weather | Press Snow or Thaw. Otherwise the thaw waits until half a minute after you last played, or moved the pointer over an open slice. | S and T |
 
+A second click or tap in the same place, within half a second of one that opened a slice, leaves it open and does nothing more. That goes for the Slice button too.
+
 With the slice closed, the whole lawn lies between the signs and the toolbar, in any window from 320 by 568 or 568 by 320 up. The plate in the corner shrinks away from any ball that comes near, at most to a button beside the lawn, and grows back when the ball has gone.
 
 ## Snowmen
@@ -87,7 +89,7 @@ The proofs stop at the bookkeeping. Apart from where Undo puts a load back, they
 - That a snowman stays where it is, down to its last ball, that other balls give way, and that each of its balls is in view and can be tapped.
 - That a whole thaw melts every ball, that the cold comes back afterward, and that each ball of a snowman leaves its own band of rings.
 - That what's released lands in rings, with the latest finds outermost and each thing on its own layer's color. Where the hedge cuts a ring off, its share goes to the rest of that ring.
-- That a slice shows each thing where it was met, that pointing at it leads to that part of the track, and that a tap doesn't move a resting ball.
+- That a slice shows each thing where it was met, that pointing at it leads to that part of the track, that a tap doesn't move a resting ball, and that a double tap does no more than a single one.
 - That the plate, the signs and the toolbar cover no ball's middle while the slice is closed, and that a press there takes the ball.
 - The children, the wind, the tools, the keys, and four years with nobody playing.
 - What the page shows. The tests in site/src/draw check where things are put. site/src/app.tests reads the page's words and figures, and looks in its picture for the snow, track, balls, things, paint, children, snowmen, landing ring, slice, rings, flowers, flakes and lamps. It has only been run on Chromium's software GPU.

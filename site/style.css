@@ -17,6 +17,7 @@ canvas { position: fixed; inset: 0; width: 100%; height: 100%; touch-action: non
 .tally b { color: white; font-variant-numeric: tabular-nums; }
 
 .caption { position: fixed; translate: -50% 10px; width: 42vw; text-align: center; animation: appear 1s; }
+.caption.passive { pointer-events: none; }
 .caption .row { justify-content: center; margin-bottom: 4px; }
 .caption h2 { margin: 0; font-size: 20px; }
 @media (orientation: portrait) { .caption { width: 94vw; } }

@@ -58,7 +58,7 @@ pub view Toolbar(shown: Readout, on.request: Request) {
         command={slice}
         aria-pressed={shown.caption is not none}
         disabled={not shown.can_slice}
-        on.run={on.request(value)}
+        on.run={on.request(:click_slice_button)}
       >
         <Icon name={icons.shell}/>
       </Button>

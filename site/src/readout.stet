@@ -10,8 +10,9 @@ import ./rules/tally { Tally }
 import ./session { Session }
 import ./yard { cell_meters }
 
-// `x` and `y` are where the middle of its top goes, in CSS pixels.
-pub data Caption { size: Text, contents: Text, x: F32, y: F32 }
+// `x` and `y` are where the middle of its top goes, in CSS pixels. It `lets_taps_through` at first,
+// since its Close button may appear right under a double tap.
+pub data Caption { size: Text, contents: Text, x: F32, y: F32, lets_taps_through: Bool }
 
 // There's a caption only while a slice is open.
 pub data Readout {
@@ -94,6 +95,7 @@ fn caption(session: Session) -> Caption? {
     contents: contents_of(sliced),
     x: plate.center.x,
     y: plate.center.y + plate.radius,
+    lets_taps_through: session.is_tapping(),
   }
 }
 

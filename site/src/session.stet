@@ -20,17 +20,29 @@ pub type Request =
   | choose(Tool)
   | undo
   | toggle_slice
+  | click_slice_button
   | close_slice
   | begin(Season)
 
 // A press that strays no more than this many pixels is a tap.
 const tap_slack = 6
 
+// A second tap follows within this many steps, and a finger lands it within this many pixels.
+const double_tap_steps = 30
+const double_tap_slack = 16
+
+// A press that opens a slice, or is the `second` half of a double tap. Each place is where it
+// began.
+type Tap = on_ball(Vec2) | on_plate | second(Vec2)
+
+// A tap that opened the slice this many steps ago. It has no place if it was on the Slice button.
+data Opening { at: Vec2?, steps: Size = 0 }
+
 // The children are already at work in the first picture.
 const head_start_steps = 9 * 60
 
-// While the hand `is_lifted`, the arrow keys move it without pressing. `tap` is where a ball was
-// pressed, until the pointer strays from there.
+// While the hand `is_lifted`, the arrow keys move it without pressing. `tap` lasts until the
+// pointer is let go or strays, and `opening` for as long as a second tap could follow it.
 pub type Session {
   pub readonly world: World,
   pub readonly hand: Hand,
@@ -39,7 +51,8 @@ pub type Session {
   pub window: Vec2,
   skyline: Skyline = Skyline {},
   pointer: Vec2 = Vec2.zero(),
-  tap: Vec2? = none,
+  tap: Tap? = none,
+  opening: Opening? = none,
   steering: Vec2? = none,
 }
 
@@ -71,7 +84,11 @@ pub fn Session.handle(edit self, request: Request) {
     :leave_ball => @hand.leave_ball(edit @world)
     :choose(tool) => @hand.choose(edit @world, tool)
     :undo => @hand.undo(edit @world)
-    :toggle_slice => if @slicer.is_open { @slicer.close() } else { @slicer.open(@slicer.ball) }
+    :toggle_slice => @toggle_slice()
+    :click_slice_button => if not @is_second_tap(none) {
+      @toggle_slice()
+      @opening = Opening { at: none }
+    }
     :close_slice => @slicer.close()
     :begin(season) => @world.begin(season)
   }
@@ -87,30 +104,56 @@ fn Session.is_play(self, request: Request) -> Bool {
   }
 }
 
-fn Session.point(edit self, at: Vec2) {
-  @pointer = at
-  if @tap is some(start) and (at - start).length() > tap_slack { @tap = none }
-  if @tap is none { @hand.at = @layout().to_yard(at) }
+fn Session.toggle_slice(edit self) {
+  if @slicer.is_open { @slicer.close() } else { @slicer.open(@slicer.ball) }
 }
 
+// Whether a tap is under way, or a second one could follow.
+pub fn Session.is_tapping(self) -> Bool { @tap is not none or @opening is not none }
+
+fn Session.is_second_tap(self, at: Vec2?) -> Bool {
+  first = @opening else return false
+  @slicer.is_open and match (first.at, at) {
+    (some(before), some(now)) => (now - before).length() <= double_tap_slack
+    else => first.at == at
+  }
+}
+
+fn Session.point(edit self, at: Vec2) {
+  // What looked like a second tap has turned out to be a drag.
+  if @tap is some(:second(start)) and (at - start).length() > double_tap_slack { @take_hold(start) }
+  @pointer = at
+  if @tap is some(:on_ball(start)) and (at - start).length() > tap_slack { @tap = none }
+  if @tap is none | some(:on_plate) { @hand.at = @layout().to_yard(at) }
+}
+
+// The yard slides aside as a slice opens, so a second tap would land on something else.
 fn Session.press(edit self, at: Vec2) {
-  @point(at)
+  if @is_second_tap(at) { (@pointer, @tap) = (at, :second(at)) } else { @take_hold(at) }
+}
+
+fn Session.take_hold(edit self, at: Vec2) {
+  (@pointer, @tap, @hand.at) = (at, none, @layout().to_yard(at))
   if @pointer_on_slice() is not none {
     @slicer.open(@slicer.ball)
+    @tap = :on_plate
   } else {
     // Until a tap becomes a drag, the hand holds the ball where it is.
     if @hand.tool == :roll and @world.ball(@world.ball_under(@hand.at)) is some(tapped) {
-      @tap = at
+      @tap = :on_ball(at)
       if @world.ledger.is_lone(tapped.spiral) { @hand.hold_still(tapped) }
     }
 
     @hand.press(edit @world)
-    if @hand.aim is not none { @tap = at }
+    if @hand.aim is not none { @tap = :on_ball(at) }
   }
 }
 
 fn Session.release(edit self) {
-  if @tap.take() is not none { @slicer.open(@hand.ball(@world)) }
+  tap = @tap.take()
+  if tap is some(:second(_)) { return }
+  if tap is some(:on_ball(_)) { @slicer.open(@hand.ball(@world)) }
+  if tap is not none { @opening = Opening { at: @pointer } }
   @hand.release(edit @world)
 }
 
@@ -142,6 +185,8 @@ pub fn Session.step(edit self) {
   @world.step()
   reached = if @is_lifted { @world.ball_under(@hand.at) } else { none }
   @slicer.step(@world, @hand.ball(@world) else reached, @pointer_on_slice())
+  if edit @opening is some(opening) { opening.steps += 1 }
+  if (@opening?.steps else 0) > double_tap_steps { @opening = none }
 
   // The yard mustn't slide under a hand that's at work.
   if not @hand.is_pressed { @follow_snowmen() }

@@ -184,6 +184,32 @@ test "a double click slices the ball that was clicked or on the plate, and adds 
   expect session.world.ledger.scattered == before.ledger.scattered
 }
 
+test "a tap that's later or elsewhere counts as usual, and so does a drag from the same place" {
+  var session = builder([36, 5])
+  run(edit session, 1)
+  first = session.layout().to_window(center(session, 0))
+  (pause, off, slide) = each((31, 0, 0), (10, 20, 0), (10, 0, 20))
+  click(edit session, first, pause)
+  session.handle(:choose(:scatter))
+  known = session.world.ledger.scattered.size
+  session.handle(:press(first + vec2(F32(off), 0)))
+  session.handle(:point(first + vec2(F32(off + slide), 0)))
+  expect session.world.ledger.scattered.size == known + 1
+}
+
+test "the Slice button closes the slice after half a second, and the key closes it at once" {
+  var session = builder([36])
+  session.handle(:click_slice_button)
+  (pause, request, stays_open) = each(
+    (30, Request.click_slice_button, true),
+    (31, Request.click_slice_button, false),
+    (0, Request.toggle_slice, false),
+  )
+  for _ in 0..pause { session.step() }
+  session.handle(request)
+  expect session.slicer.is_open == stays_open
+}
+
 // In steps, up to half a second.
 type Pause = Int where 0 <= it <= 30
 
