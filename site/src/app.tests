@@ -306,6 +306,37 @@ test "with Shift, the arrows move a mitten to where the next stroke begins" {
   expect is_white(color(tab, 445, 381)) and is_violet(color(tab, 545, 381))
 }
 
+const home = vec2(200, 120)
+
+// Build is in hand, over a ball that has been rolled home.
+fn with_a_ball_at_home() -> Player {
+  var player = Player(1200, 750)
+  player.drag([home + vec2(-70, 15), home], pause: 4s)
+  player.tab.press("b")
+  player
+}
+
+// A tap opens a slice only if there's a ball under it.
+fn expect_ball_at_home(edit player: Player) {
+  player.drag([home])
+  expect player.tab.count(css(".caption")) == 1
+}
+
+test "turning back with the arrows is one carry, so Undo goes to where it began" {
+  set_time_limit(10m)
+  var player = with_a_ball_at_home()
+  tab = player.tab
+  tab.key_down("left")
+  wait(3s)
+  tab.key_down("right")
+  wait(50ms)
+  tab.key_up("left")
+  wait(500ms)
+  tab.key_up("right")
+  tab.press("z")
+  expect_ball_at_home(edit player)
+}
+
 test "on a phone everything fits, and a second finger doesn't take the ball from the first" {
   set_time_limit(10m)
   tab = open_yard(width: 360, height: 740)
