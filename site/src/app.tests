@@ -337,6 +337,26 @@ test "turning back with the arrows is one carry, so Undo goes to where it began"
   expect_ball_at_home(edit player)
 }
 
+test "a carry lasts through every set of arrows that can be down, and ends when none is" {
+  set_time_limit(10m)
+  var player = with_a_ball_at_home(), held = Set<Text>()
+  tab = player.tab
+
+  // One key changes at a time, which passes through all fifteen sets.
+  for key in "left up left right left up left down left up left right left up left".words() {
+    if held.has(key) { tab.key_up(key) } else { tab.key_down(key) }
+    if held.has(key) { held.swap_remove(key) } else { held.add(key) }
+    wait(300ms)
+    expect (held, tab.has_text(css("hgroup p"), "Let go to put it on")) == (held, true)
+  }
+
+  tab.key_up("down")
+  wait(200ms)
+  expect tab.is_visible("Drag a ball onto a heavier one, or a thing onto a ball.")
+  tab.press("z")
+  expect_ball_at_home(edit player)
+}
+
 test "on a phone everything fits, and a second finger doesn't take the ball from the first" {
   set_time_limit(10m)
   tab = open_yard(width: 360, height: 740)
