@@ -11,7 +11,7 @@ A snowy yard seen from above, drawn in the browser by WebGPU. Snowballs peel the
 | To | Use the pointer | Or the keys |
 |-|-|-|
 | Roll a ball | Drag on sunny snow, or drag any ball. The blue shadows are powder, which barely clings. | R and the arrows. N starts another ball. |
-| Build a snowman | Choose Build, and drag a ball onto a heavier one. Drag things onto it to dress it. | B and the arrows. Letting go of the arrows puts it down. |
+| Build a snowman | Choose Build, and drag a ball onto a heavier one. Drag things onto it to dress it. | B and the arrows. Letting go of the last arrow puts it down. |
 | Take back the last carry | Press Undo. | Z |
 | Slice a ball | Tap a ball, or the plate in the corner. Point at the spiral to see where that snow lay. | C slices the ball that's on the plate, and Escape closes it. |
 | Choose a place or a ball | Move there. | Hold Shift with the arrows. The plate shows the ball that's under the mitten. |
@@ -25,7 +25,7 @@ With the slice closed, the whole lawn lies between the signs and the toolbar, in
 
 ## Snowmen
 
-**Carrying.** A drag with Build carries one ball or one thing, and letting go or changing tool puts it down. A press takes a worn thing before a ball, and a ball before a thing on the lawn. A near miss counts only if the press hits nothing. A carried ball peels and shoves nothing, but counts as rolled and melts in a thaw. A ring and the hint show where it will land. The reason for a refusal stays in the hint until the next press or command.
+**Carrying.** A drag with Build carries one ball or one thing, and letting go or changing tool puts it down. While the arrows cancel each other, the hand stands still and keeps its load. A press takes a worn thing before a ball, and a ball before a thing on the lawn. A near miss counts only if the press hits nothing. A carried ball peels and shoves nothing, but counts as rolled and melts in a thaw. A ring and the hint show where it will land. The reason for a refusal stays in the hint until the next press or command.
 
 **Stacking.** Only a lone ball or a snowman's top one can be lifted. It's over another ball if the hand is, or if the two would overlap. It then goes on top if it's lighter, to the gram, than the top ball there and makes no more than three, and otherwise lands on clear lawn to one side of their foot. Nothing rolls or shoves a snowman, and a child lets go of a ball that's lifted or built on. A tap with Roll or Build slices a ball and moves nothing.
 

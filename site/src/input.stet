@@ -27,7 +27,7 @@ task release_keys {
 fn hold_arrows(take arrows: List<Vec2>) {
   var toward = Vec2.zero()
   for arrow in arrows { toward += arrow }
-  request(:steer(toward))
+  request(:steer(if arrows.is_empty() { none } else { toward }))
   @held_arrows = arrows
 }
 

@@ -9,12 +9,13 @@ import ./weather { Season }
 import ./world { World }
 import ./yard { Yard }
 
-// What the page can ask for. Places are in CSS pixels.
+// What the page can ask for. Places are in CSS pixels. `steer` has the sum of the arrows that are
+// down, or none if there are none.
 pub type Request =
   | point(Vec2)
   | press(Vec2)
   | release
-  | steer(Vec2)
+  | steer(Vec2?)
   | lift(Bool)
   | leave_ball
   | choose(Tool)
@@ -157,8 +158,11 @@ fn Session.release(edit self) {
   @hand.release(edit @world)
 }
 
-fn Session.steer(edit self, toward: Vec2) {
-  was_steering = replace(edit @steering, toward.normalize()) is not none
+// Arrows that cancel each other keep a carry going, but let go with any other tool.
+fn Session.steer(edit self, arrows: Vec2?) {
+  was_steering = @steering is not none
+  is_paused = was_steering and arrows == Vec2.zero() and @hand.tool == :build
+  @steering = if is_paused { arrows } else { arrows?.normalize() }
   if was_steering and @steering is none { @hand.release(edit @world) }
 }
 
@@ -177,7 +181,7 @@ fn Session.is_pointing_at_snowman(self) -> Bool {
 }
 
 pub fn Session.step(edit self) {
-  if @steering is some(toward) {
+  if @steering is some(toward) and toward != Vec2.zero() {
     if @is_lifted { @hand.reach(edit @world, toward) } else { @hand.steer(edit @world, toward) }
   }
 

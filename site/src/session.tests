@@ -129,7 +129,7 @@ test "every kind of play puts off the thaw, and a pointer that only passes by do
     (Request.point(on_lawn), false),
     (Request.point(on_plate), is_open),
     (Request.steer(vec2(1, 0)), true),
-    (Request.steer(Vec2.zero()), false),
+    (Request.steer(none), false),
     (Request.lift(false), false),
     (Request.leave_ball, true),
     (Request.choose(:scatter), true),
@@ -268,7 +268,7 @@ test "one arrow key after another pushes the same ball, until it's left" {
     session.handle(:steer(toward))
     run(edit session, 1)
     pushed.push(session.hand.held)
-    session.handle(:steer(Vec2.zero()))
+    session.handle(:steer(none))
     run(edit session, pause)
   }
 
@@ -288,7 +288,7 @@ fn reach_for(edit session: Session, goal: Vec2) {
     session.step()
   }
 
-  session.handle(:steer(Vec2.zero()))
+  session.handle(:steer(none))
   session.handle(:lift(false))
 }
 
@@ -349,6 +349,7 @@ type Gesture =
   | point(u8, u8)
   | release
   | steer(i8, i8)
+  | stop
   | lift(Bool)
   | leave
   | slice
@@ -363,6 +364,7 @@ fn Gesture.request(self) -> Request {
     :point(x, y) => :point(vec2(F32(x) * 4, F32(y) * 3) - 100)
     :release => :release
     :steer(x, y) => :steer(vec2(F32(x), F32(y)))
+    :stop => :steer(none)
     :lift(is_lifted) => :lift(is_lifted)
     :leave => :leave_ball
     :slice => :toggle_slice
@@ -524,7 +526,48 @@ fn carry_by_keys(edit session: Session, from: Vec2, to: Vec2) {
     session.step()
   }
 
+  session.handle(:steer(none))
+}
+
+// Holds Left, presses Right, and lets go of Left a twentieth of a second later.
+fn turn_back(edit session: Session, steps_left: Int) {
+  session.handle(:steer(vec2(-1, 0)))
+  for _ in 0..steps_left { session.step() }
+  (turned_at, load) = (session.hand.at, session.world.ledger.load)
   session.handle(:steer(Vec2.zero()))
+  for _ in 0..3 { session.step() }
+  expect session.hand.at == turned_at and session.world.ledger.load == load
+  session.handle(:steer(vec2(1, 0)))
+  for _ in 0..30 { session.step() }
+}
+
+test "a ball that turned back by the arrows is undone to where it began" {
+  var session = builder_with([(40, vec2(200, 120))])
+  reach_for(edit session, center(session, 0))
+  turn_back(edit session, 180)
+  for request in [Request.steer(none), :undo] { session.handle(request) }
+  expect center(session, 0) == vec2(200, 120)
+}
+
+test "a hand that turns back over a snowman keeps its own ball" {
+  var session = builder([200, 80, 20, 10])
+  build_snowman(edit session.world, middle)
+  expect move_ball(edit session.world, 3, center(session, 2) + vec2(36, 0)) is none
+  reach_for(edit session, center(session, 3))
+  turn_back(edit session, 60)
+  expect session.world.ledger.load == :ball(3)
+  expect session.world.ledger.rests_on == Map.of_pairs([(1, 0), (2, 1)])
+}
+
+test "arrows that cancel each other neither roll, scatter nor pour" (tool: Tool) {
+  var session = builder([])
+  for request in [Request.choose(tool), :point(vec2(800, 300)), :steer(vec2(1, 0))] {
+    session.handle(request)
+  }
+
+  session.step()
+  session.handle(:steer(Vec2.zero()))
+  expect session.hand.is_pressed == (tool == :build)
 }
 
 test "once the last ball that was rolled is in a snowman, the arrows start another" {
@@ -842,7 +885,7 @@ test "Undo sends back what's in the hand, and the rest of that drag carries noth
     for _ in 0..2 { session.step() }
   }
 
-  for request in [if by_keys { Request.steer(Vec2.zero()) } else { :release }, :undo] {
+  for request in [if by_keys { Request.steer(none) } else { :release }, :undo] {
     session.handle(request)
     run(edit session, 1)
     expect is_as_before(session, before)
