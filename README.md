@@ -41,7 +41,7 @@ Undo takes back the last carry, with any tool and in any season. A carry is a dr
 
 **Where things go.** A ball returns to its place on the lawn, or onto the ball that it rested on, wherever that now is. It keeps its weight and what it wears. One that has grown too large for its place lands just inside the hedge, or on the nearest clear lawn if a snowman is now in its way. A lone ball in its way moves just clear and stops, as does any in that one's way, and none of them gathers anything. One that's about to roll into it stops too. A child lets go of such a ball. A thing returns to its place in its pile, or is put on anew at the same spot of the ball that wore it. That spot turns with the ball, and if it has rolled underneath, the thing shows right above it. A thing comes back even from where a thaw dropped it or the wind blew it.
 
-**During a drag.** What's in the hand goes back, and the rest of that drag carries nothing. A press with Build that hasn't moved yet takes what's under it after the Undo. With Roll, the pointer lets go of a ball that Undo moves or sets free, while the arrows roll it on from there.
+**During a drag.** What's in the hand goes back, and the rest of that drag carries nothing. A press with Build that began on something, and hasn't moved yet, takes what's under it after the Undo. One that began on nothing takes nothing. With Roll, the pointer lets go of a ball that Undo moves or sets free, while the arrows roll it on from there.
 
 **When it does nothing.** There's nothing to undo once the ball that was carried, or that the load came off, has melted away. Nor does Undo break a rule of snowmen: a thing that has been wound in stays there, even if a rolling ball took it the moment it was let go, and a ball doesn't go back on one that's no longer heavier. Such a carry can still be undone later, as when the thing has melted out. Whatever is in the hand stays there, and the hint keeps the reason until the next press or command.
 
@@ -55,6 +55,10 @@ Undo takes back the last carry, with any tool and in any season. A carry is a dr
 - Undo needs some room. If the lawn has none for a ball that's in the way, as when two are each about four meters across, they shove each other and can gather snow.
 - The trees may hide a ball, and the plate may hide things that lie on the lawn.
 - A snowman may hide things that lie on the lawn behind it, or part of another snowman or of what's left of one. Behind a ball of nearly its own size, only a ball's rim shows.
+- A child's ball can wind in a thing before you can undo it, or shove a dressed ball so that it gathers snow.
+- Rolling can make Undo refuse, by winding a thing in or making a head too heavy.
+- The letter keys work only while Shift is up.
+- A long caption may not fit in a window of 568 by 320.
 - Nothing is saved, so a reload loses the yard.
 
 ## Its rules

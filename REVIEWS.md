@@ -1,5 +1,7 @@
 # Reviews
 
+Each review describes the commit that it names. What's still open is under Limits in README.md.
+
 ## 2027-01-08, of 40f9f93, after Undo was added
 
 Places are in cells from the lawn's top left corner, in a window of 1200 by 750.
