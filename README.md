@@ -74,7 +74,7 @@ Every gram of snow and every thing is kept in one `Ledger`, in site/src/rules. O
 - Every stacked ball rests on exactly one heavier ball, which no other rests on, and no snowman has more than three. The ledger refuses to stack a ball only if it's too heavy or would be the fourth, and to lift one only if another rests on it.
 - A ball that's carried, in a snowman or at rest peels nothing. A ball with another on top of it neither melts nor drops anything.
 - If no time has passed since a carry began, Undo puts what was carried just where it was, on the lawn or on its ball.
-- Undo itself moves no snow, changes no figure of the tally, and takes out nothing that's wound in. A refused Undo moves nothing. After one that works, there's nothing to undo.
+- Undo itself moves no snow, changes no figure of the tally, and takes out nothing that's wound in. Any ball that it moves is left at rest. A refused Undo moves nothing. After one that works, there's nothing to undo.
 - No leaf, pebble or other thing is ever lost or copied, even while it's carried or worn. Once the yard is laid out, only scattering adds any, one at a time until there are 2,000. Snowing, dampening, dyeing and melting the lawn move none of them.
 - Each ball in the yard has a spiral of its own in the ledger, and each spiral that holds anything has a ball. So nothing is counted as rolled up in a ball that isn't there.
 
@@ -82,12 +82,12 @@ The compiler also checks that, anywhere on the page, only the weather adds, damp
 
 **The proofs of Undo cover one instant.** In real play, time passes before and after it, so even a quick Undo may not leave things as they were. A rolling ball can wind a thing in first. A ball that's still being pushed, or that glances off something, can knock the one that went back.
 
-The proofs stop at the bookkeeping. Apart from where Undo puts a load back, they say nothing of places, speeds or the picture, and they don't rule out a panic, except in working out the kilograms. Two things are **checked at run time**: that each cell, thing or layer that's changed exists, and that the hand asks only for what the rules allow, such as a lighter ball on top. These are **only tested**:
+The proofs stop at the bookkeeping. Apart from where and how Undo puts a load back, they say nothing of places, speeds or the picture, and they don't rule out a panic, except in working out the kilograms. Two things are **checked at run time**: that each cell, thing or layer that's changed exists, and that the hand asks only for what the rules allow, such as a lighter ball on top. These are **only tested**:
 
 - Which cells a ball rolls over, how balls shove each other, and that they stay on the lawn.
 - That a snowfall turns older snow to powder, that the sun dampens it, and that in the shade only a few cells are damp enough. That's how powder "barely clings" without bending the rule.
 - What a press with Build takes, which ball a load is over, where it lands or is worn, and the hints about that.
-- That Undo leaves the balls that it moves at rest and clear of each other, so that none gathers snow afterward.
+- That Undo leaves the balls clear of each other, and that the pointer and the children let go, so that no ball is set rolling or gathers snow afterward.
 - That Z and the button ask for an Undo and do no more, what the rest of a drag does, and the hints.
 - That a carry can be undone until the next one, but not once its ball has melted away. That Undo fetches the right thing from among others that look the same, and that a head goes back to where its snowman now stands.
 - That a snowman stays where it is, down to its last ball, that other balls give way, and that each of its balls is in view and can be tapped.

@@ -95,6 +95,14 @@ pub spec fn only_moved(now: [Ball], before: [Ball]) -> Bool {
   }
 }
 
+// Each ball goes on as it was going, or else is now at rest.
+pub spec fn moved_only_to_rest(now: [Ball], before: [Ball]) -> Bool {
+  now.size == before.size and every k, was in before {
+    identical((now[k].at, now[k].velocity), (was.at, was.velocity))
+      or identical(now[k].velocity, Vec2.zero())
+  }
+}
+
 spec fn keeps_powder(now: Ledger, before: Ledger) -> Bool {
   now.cells.size == before.cells.size and every k, met in before.cells {
     if met.dampness < 50 { now.cells[k] == met }

@@ -1,6 +1,6 @@
 // Where the load of a carry was picked up, which is where Undo sends it, and how it finds room.
 import shading { Vec2, Vec3, vec2 }
-import ./ball { Ball, only_moved }
+import ./ball { Ball, moved_only_to_rest, only_moved }
 import ./layout { Disc }
 import ./rules/ledger { Ledger }
 import ./rules/spiral { Spiral }
@@ -56,14 +56,15 @@ pub fn room_at(place: Disc, radius: F32, balls: [Ball], ledger: Ledger, yard: Ya
 // that nothing is left to shove them. Returns the numbers of those that moved.
 pub fn make_room(edit balls: [Ball], returned: Size, ledger: Ledger, yard: Yard) -> List<Size> {
   claim only_moved(balls, old balls)
-  claim every k, was in old balls {
-    if was.spiral == returned { identical(balls[k], was) }
-  }
+  claim leaves_alone(returned, balls, old balls)
+  claim moved_only_to_rest(balls, old balls)
 
   // A ball at its foot stays there, unless that's the very ground that's wanted.
   back = balls.first_where(ball => ball.spiral == returned) else panic("that ball has melted")
   var settled = List<Disc>(), loose = Set<Size>()
   for ball in balls {
+    invariant not loose.has(returned)
+
     stays = ball.is_at_foot() and ball.distance_to(back.at) >= back.radius
     if stays or ball.spiral == returned or not ledger.is_lone(ball.spiral) {
       settled.push(disc_of(ball, ledger))
@@ -79,7 +80,11 @@ pub fn make_room(edit balls: [Ball], returned: Size, ledger: Ledger, yard: Yard)
   }
 
   while settled.get(next) is some(pusher) {
+    invariant not loose.has(returned) and leaves_alone(returned, balls, old balls)
+
     for edit ball in balls {
+      invariant not loose.has(returned) and leaves_alone(returned, balls, old balls)
+
       if not loose.has(ball.spiral) or not ball.coasts_into(pusher) { continue }
       overlap = max(pusher.overlap(Disc { center: ball.at, radius: ball.radius }), 0)
       away = (ball.at - pusher.center).normalize() else vec2(1, 0)
@@ -94,4 +99,9 @@ pub fn make_room(edit balls: [Ball], returned: Size, ledger: Ledger, yard: Yard)
   }
 
   moved
+}
+
+spec fn leaves_alone(number: Size, now: [Ball], before: [Ball]) -> Bool {
+  now.size == before.size
+    and every k, was in before { was.spiral != number or identical(now[k], was) }
 }

@@ -15,7 +15,12 @@ pub view Heading(hint: Str, tally: Tally) {
 }
 
 pub view SliceCaption(caption: Caption, on.close) {
-  <div class="caption" class.passive={caption.lets_taps_through} style.left="{caption.x}px" style.top="{caption.y}px">
+  <div
+    class="caption"
+    class.passive={caption.lets_taps_through}
+    style.left="{caption.x}px"
+    style.top="{caption.y}px"
+  >
     <div class="row">
       <h2>{caption.size}</h2>
       <button class="small" on.click={on.close()}>"Close"</button>

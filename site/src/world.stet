@@ -1,6 +1,6 @@
 // The whole yard, and everything that moves in it. Nothing here needs a GPU.
 import shading { Vec2, mix, saturate, vec2 }
-import ./ball { Ball, Spot, are_paired, are_solid, jostle, only_moved, pack }
+import ./ball { Ball, Spot, are_paired, are_solid, jostle, moved_only_to_rest, only_moved, pack }
 import ./building { Landing }
 import ./child { Child }
 import ./dice { Dice }
@@ -276,6 +276,9 @@ pub fn World.undo(edit self) -> Refusal? {
   claim @ledger.spirals.size == old @ledger.spirals.size
   claim every k, was in old @ledger.spirals { @ledger.spirals[k].snow == was.snow }
   claim Tally.of(@ledger) == Tally.of(old @ledger)
+
+  // It sets no ball rolling, and a ball at rest gathers nothing.
+  claim moved_only_to_rest(@balls, old @balls)
 
   // A ball goes back unless it has outgrown the one that it rested on.
   claim if old @origin is some(:lawn(number, place)) {

@@ -84,7 +84,9 @@ pub fn with_balls(kilograms: [Int], ground: Yard = lawn) -> World {
 }
 
 // The balls, apart from where each was last built on, which an Undo doesn't take back.
-pub fn but_for_feet(world: World) -> List<Ball> { world.balls.map(ball => Ball { ..ball, foot: none }) }
+pub fn but_for_feet(world: World) -> List<Ball> {
+  world.balls.map(ball => Ball { ..ball, foot: none })
+}
 
 pub fn move_ball(edit world: World, number: Size, to: Vec2) -> Refusal? {
   expect world.lift(number) is none
@@ -112,7 +114,9 @@ pub fn build_snowman(edit world: World, at: Vec2, bottom: Size = 0) {
 pub fn add_snowman(edit world: World, kilograms: [Int], at: Vec2) {
   for k, weight in kilograms {
     number = add_ball(edit world, weight, at, source: vec2(220, 140))
-    if k > 0 { expect move_ball(edit world, number, at) is none and world.ledger.rests_on.has(number) }
+    if k > 0 {
+      expect move_ball(edit world, number, at) is none and world.ledger.rests_on.has(number)
+    }
   }
 }
 
