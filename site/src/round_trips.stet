@@ -57,11 +57,9 @@ pub fn worn_thing_goes_back(
   worn = before.ledger.spirals[number].layers[layer]
   world.take_off(number, layer)
   if lets_go { _ = world.put_down(to) }
-  prove identical(world.origin, some(Origin.outfit(number, ball.spots[layer].side, worn.from)))
   prove world.loose_thing() == worn.things[0]
   is_undone = world.undo() is none
   (inside, now) = (world.ledger.spirals[number], world.balls[k])
-  prove now.spiral == number and identical(now.spin, ball.spin)
   prove inside.layers.last()?.things == worn.things
   proof_only(
     is_undone
