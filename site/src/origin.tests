@@ -94,6 +94,22 @@ test "a ball that has outgrown its place by a snowman lands on the nearest clear
   expect world.discs().all(((other, disc)) => other == 3 or disc.overlap(world.disc(3)) <= 0)
 }
 
+test "on a lawn that has filled up with small balls, a large one goes back and none gathers" {
+  set_time_limit(5m)
+  var world = with_balls([200])
+  expect move_ball(edit world, 0, vec2(130, 70)) is none and world.lift(0) is none
+  for k in 0..500 {
+    _ = world.pack(vec2(60 + F32(k % 25) * 5.6, 20 + F32(k / 25) * 5.6))
+  }
+
+  run(edit world, 5)
+  before = copy world
+  expect world.balls.size > 400 and world.balls.all(ball => ball.velocity == Vec2.zero())
+  expect world.undo() is none
+  run(edit world, 1)
+  expect world.balls[0].at == vec2(130, 70) and world.ledger.spirals == before.ledger.spirals
+}
+
 test "a ball that's coasting toward the one that goes back stops, and one that will miss goes on" {
   var world = with_balls([20])
   coasting = add_ball(edit world, 80, vec2(100, 60))
