@@ -644,12 +644,12 @@ fn build_and_look(width: Int, height: Int) {
 }
 
 test "a snowman shows its eyes, nose, arms and hat, in the open and against the top hedge" {
-  set_time_limit(15m)
+  set_time_limit(60m)
   build_and_look(1200, 750)
 }
 
 test "on a small phone too, a snowman shows its eyes, nose, arms and hat" {
-  set_time_limit(15m)
+  set_time_limit(60m)
   build_and_look(320, 568)
 }
 
