@@ -1,11 +1,7 @@
 import shading { direction, vec2 }
 import ./lawns { lawn }
 import ./rules/cell { Thing }
-import ./world { build_snowman, dress, move_ball, with_balls }
-
-fn run(edit world: World, seconds: Int) {
-  for _ in 0..seconds * 60 { world.step() }
-}
+import ./world { build_snowman, dress, move_ball, run_world, with_balls }
 
 // The gap between a ball and the nearest other, as they're shown.
 fn gap_round(world: World, number: Size) -> F32 {
@@ -24,7 +20,7 @@ test "a carried ball peels nothing and shoves nothing, and lands where it's let 
   }
 
   expect world.put_down(vec2(170, 120)) is none
-  run(edit world, 1)
+  run_world(edit world, 1)
   expect world.ledger.spirals == before.ledger.spirals and world.balls[1..] == before.balls[1..]
   expect world.balls[0].at == vec2(170, 120) and world.ledger.is_lone(0)
 }
@@ -39,7 +35,7 @@ test "a ball is over another if they would overlap, so landing never shoves one"
   var world = with_balls([200, 80])
   apart = F32(each(0, 18, 20))
   expect move_ball(edit world, 1, vec2(40 + apart, 120)) is none
-  run(edit world, 1)
+  run_world(edit world, 1)
   expect world.ledger.is_built_on(0) == (apart < 20) and world.balls[0].at == vec2(40, 120)
 }
 
@@ -50,7 +46,7 @@ test "wherever a snowman stands, a fourth ball lands beside it, just as was show
   expect world.lift(3) is none
   shown = Landing.of(world, hand)
   expect world.put_down(hand) == :too_tall
-  run(edit world, 1)
+  run_world(edit world, 1)
   expect shown == Landing { place: world.disc(3), refusal: :too_tall }
   expect 0 < gap_round(world, 3) < 4
   expect (world.balls[3].at.y - world.balls[0].at.y).abs() < 2
@@ -80,14 +76,14 @@ test "a small ball isn't lost behind a snowman that's built in front of it" {
   expect move_ball(edit world, 3, vec2(100, 55)) is none
   build_snowman(edit world, vec2(100, 70))
   spirals = copy world.ledger.spirals
-  run(edit world, 1)
+  run_world(edit world, 1)
   expect 0 <= gap_round(world, 3) < 2 and world.ledger.spirals == spirals
 }
 
 test "a child lets go of a ball that's lifted or built on" {
   var world = with_balls([1])
   world.let_children_in()
-  run(edit world, 2)
+  run_world(edit world, 2)
   :rolling(number, _) = world.children[0].errand else panic("the child should be rolling by now")
   expect move_ball(edit world, each(0, number), world.disc(number).center) is none
   expect world.children.map(one => one.errand is :resting) == [true, false]
@@ -97,7 +93,7 @@ test "a carried ball doesn't shove a child" {
   var world = with_balls([200])
   world.let_children_in()
   world.begin(:snowfall)
-  run(edit world, 5)
+  run_world(edit world, 5)
   expect world.lift(0) is none and world.children[0].errand is :walking
   var untouched = copy world
   world.carry(world.children[0].at + vec2(3, 3))

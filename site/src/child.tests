@@ -1,4 +1,5 @@
 import ./lawns { lawn, snowy }
+import ./world { World }
 
 fn play(seconds: Int, may_roll: Bool) -> (Child, List<Ball>) {
   var ledger = snowy(), luck = Dice(1), balls = List<Ball>()
@@ -27,4 +28,13 @@ test "a child lets go of the ball that the player takes, and of no other" {
   expect child.errand is :rolling(0, _)
   child.give_up(0)
   expect child.errand is :resting
+}
+
+test "a child lets go of a ball that's pushed" {
+  var world = World(lawn, 1)
+  world.let_children_in()
+  for _ in 0..60 { world.step() }
+  :rolling(number, _) = world.children[0].errand else panic("the child should be rolling by now")
+  world.push(number, vec2(5, 0))
+  expect world.children.map(one => one.errand is :resting) == [true, false]
 }

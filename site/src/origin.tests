@@ -4,11 +4,8 @@ import ./rules/cell { Thing }
 import ./rules/ledger { Refusal }
 import ./weather { Season }
 import ./world {
-  World, add_ball, add_thing, build_snowman, but_for_feet, dress, melt_down, move_ball, with_balls,
-}
-
-fn run(edit world: World, seconds: Int) {
-  for _ in 0..seconds * 60 { world.step() }
+  World, leaf, pebble_a, spare, add_ball, add_thing, build_snowman, but_for_feet, dress, melt_down,
+  move_ball, run_world, with_balls,
 }
 
 // Pushes a ball until it has this many kilograms, and lets it come to rest.
@@ -18,7 +15,7 @@ fn grow(edit world: World, number: Size, kilograms: Int) {
     world.step()
   }
 
-  run(edit world, 3)
+  run_world(edit world, 3)
 }
 
 test "a ball goes back from the hand, the lawn or another ball, and only once" {
@@ -63,7 +60,7 @@ test "a ball that has outgrown its place by the hedge lands inside it, and peels
   grow(edit world, 0, 40)
   spirals = copy world.ledger.spirals
   expect world.undo() is none
-  run(edit world, 1)
+  run_world(edit world, 1)
   expect world.balls[0].at == vec2(150, 150 - world.balls[0].radius)
   expect world.ledger.spirals == spirals
 }
@@ -75,7 +72,7 @@ test "a ball that goes back stops rolling, and one that has taken its place give
   world.push(0, vec2(30, 0))
   expect world.undo() is none
   expect world.balls[0].at == vec2(40, 120) and world.balls[0].velocity == Vec2.zero()
-  run(edit world, 2)
+  run_world(edit world, 2)
   expect world.disc(0).overlap(world.disc(other)) <= 0
 }
 
@@ -87,7 +84,7 @@ test "a ball that has outgrown its place by a snowman lands on the nearest clear
   grow(edit world, 3, 40)
   before = copy world
   expect world.undo() is none
-  run(edit world, 2)
+  run_world(edit world, 2)
   expect world.ledger.spirals == before.ledger.spirals
     and world.balls[neighbor] == before.balls[neighbor]
   expect (world.balls[3].at - vec2(135.5, 60)).length() < 12
@@ -102,11 +99,11 @@ test "on a lawn that has filled up with small balls, a large one goes back and n
     _ = world.pack(vec2(60 + F32(k % 25) * 5.6, 20 + F32(k / 25) * 5.6))
   }
 
-  run(edit world, 5)
+  run_world(edit world, 5)
   before = copy world
   expect world.balls.size > 400 and world.balls.all(ball => ball.velocity == Vec2.zero())
   expect world.undo() is none
-  run(edit world, 1)
+  run_world(edit world, 1)
   expect world.balls[0].at == vec2(130, 70) and world.ledger.spirals == before.ledger.spirals
 }
 
@@ -124,7 +121,7 @@ test "a ball that's coasting toward the one that goes back stops, and one that w
 
   expect world.undo() is none and world.disc(0).overlap(world.disc(coasting)) < -1
   undone = copy world
-  run(edit world, 3)
+  run_world(edit world, 3)
   expect world.balls[0] == undone.balls[0]
   expect (world.balls[coasting] == undone.balls[coasting]) == (world.balls[0].at.y == 60)
 }
@@ -132,14 +129,14 @@ test "a ball that's coasting toward the one that goes back stops, and one that w
 test "a child lets go of a ball that makes room for another" {
   var world = with_balls([200])
   world.let_children_in()
-  run(edit world, 2)
+  run_world(edit world, 2)
   :rolling(number, _) = world.children[0].errand else panic("the child should be rolling by now")
   ahead = world.disc(number).center + world.children[0].heading * 22
   expect move_ball(edit world, 0, ahead) is none and world.lift(0) is none
-  run(edit world, 2)
+  run_world(edit world, 2)
   expect world.undo() is none and world.children[0].errand is :resting
   undone = copy world
-  run(edit world, 2)
+  run_world(edit world, 2)
   for ball in [0, number] { expect world.ball(ball) == undone.ball(ball) }
 }
 
@@ -155,10 +152,6 @@ test "there's nothing to undo once a carried ball, or the one that it came off, 
   expect world.undo() == :nothing_to_undo
 }
 
-const pebble = Thing { kind: :pebble, look: 1 }
-const leaf = Thing { kind: :maple_leaf, look: 60_000 }
-const home = vec2(150.5, 140.5)
-
 fn things_at(world: World, at: Vec2) -> List<Thing> { world.ledger.cells[lawn.cell_at(at)].things }
 
 fn move_thing(edit world: World, from: Vec2, position: Size, to: Vec2) {
@@ -169,32 +162,32 @@ fn move_thing(edit world: World, from: Vec2, position: Size, to: Vec2) {
 test "a thing goes back to its own place in its pile" {
   var world = with_balls([20])
   for look in 0..3 {
-    add_thing(edit world, Thing { kind: :pebble, look: u16(look) }, home)
+    add_thing(edit world, Thing { kind: :pebble, look: u16(look) }, spare)
   }
 
   before = copy world
-  move_thing(edit world, home, each(0..3), each(home, vec2(100, 60), world.disc(0).center))
+  move_thing(edit world, spare, each(0..3), each(spare, vec2(100, 60), world.disc(0).center))
   expect world.undo() is none
   expect world.ledger.cells == before.ledger.cells and world.balls == before.balls
 }
 
 test "a thing goes back to its place though a ball has taken the rest of its pile" {
   var world = with_balls([])
-  for thing in [leaf, pebble] { add_thing(edit world, thing, home) }
-  move_thing(edit world, home, 1, vec2(100, 60))
-  expect world.pack(home) == 0 and world.undo() is none
-  expect things_at(world, home) == [pebble]
+  for thing in [leaf, pebble_a] { add_thing(edit world, thing, spare) }
+  move_thing(edit world, spare, 1, vec2(100, 60))
+  expect world.pack(spare) == 0 and world.undo() is none
+  expect things_at(world, spare) == [pebble_a]
 }
 
 test "a thirteenth thing goes back, and so does one of twelve, which was met where it was before" {
   var world = with_balls([200, 80])
-  for _ in 0..12 { expect dress(edit world, 0, pebble, vec2(3, 4)) is none }
+  for _ in 0..12 { expect dress(edit world, 0, pebble_a, vec2(3, 4)) is none }
   before = copy world
   expect dress(edit world, 0, leaf, Vec2.zero()) == :fully_dressed
   expect world.undo() is none and things_at(world, Vec2.zero()) == [leaf]
 
   world.take_off(0, world.ledger.spirals[0].wound())
-  expect world.put_down(each(home, world.disc(0).center, world.disc(1).center)) is none
+  expect world.put_down(each(spare, world.disc(0).center, world.disc(1).center)) is none
   expect world.undo() is none
   expect world.ledger.spirals == before.ledger.spirals and world.balls == before.balls
 }
@@ -204,7 +197,7 @@ test "a thing goes back on the same side of a ball that has rolled, outside its 
   expect dress(edit world, 0, leaf, vec2(2, -3)) is none
   (layer, worn_at) = (world.ledger.spirals[0].wound(), world.balls[0].spots.last()?.side)
   world.take_off(0, layer)
-  expect world.put_down(home) is none
+  expect world.put_down(spare) is none
   grow(edit world, 0, 60)
   expect world.undo() is none and world.ledger.spirals[0].worn == 1
   spot = world.balls[0].spots.last() else panic("it has no spots")
@@ -213,8 +206,8 @@ test "a thing goes back on the same side of a ball that has rolled, outside its 
 
 test "a thing comes back from where a thaw dropped it and the wind blew it, and its twin stays" {
   var world = with_balls([5])
-  for at in [home, vec2(5, 5)] { add_thing(edit world, leaf, at) }
-  move_thing(edit world, home, 0, world.disc(0).center)
+  for at in [spare, vec2(5, 5)] { add_thing(edit world, leaf, at) }
+  move_thing(edit world, spare, 0, world.disc(0).center)
   if each(true, false) {
     grow(edit world, 0, 10)
     expect world.undo() == :wound_in
@@ -227,7 +220,7 @@ test "a thing comes back from where a thaw dropped it and the wind blew it, and 
     for season in [Season.spring, :snowfall] { world.begin(season) }
   }
 
-  expect world.undo() is none and things_at(world, home) == [leaf]
+  expect world.undo() is none and things_at(world, spare) == [leaf]
   expect things_at(world, vec2(5, 5)).has(leaf) == not is_blown
   expect world.ledger.cells.sum(cell => cell.things.count(thing => thing == leaf)) == 2
 }
@@ -236,7 +229,7 @@ test "there's nothing to undo once the ball that a thing came off has melted awa
   var world = with_balls([5])
   expect dress(edit world, 0, leaf, Vec2.zero()) is none
   world.take_off(0, world.ledger.spirals[0].wound())
-  if each(true, false) { expect world.put_down(home) is none }
+  if each(true, false) { expect world.put_down(spare) is none }
   melt_down(edit world, 0, 0)
   world.step()
   expect world.pack(vec2(150, 60)) == 0 and world.undo() == :nothing_to_undo

@@ -6,8 +6,8 @@ import ./readout { Readout }
 import ./rules/cell { Thing }
 import ./slice { band_width, place_of }
 import ./world {
-  add_ball, add_snowman, add_thing, build_snowman, but_for_feet, dress, melt_down, move_ball,
-  with_balls,
+  berry, carrot, cone, face, leaf, pebble_a, pebble_b, put_face_on, spare, add_ball, add_thing,
+  build_snowman, but_for_feet, dress, melt_down, move_ball, with_balls,
 }
 
 fn run(edit session: Session, seconds: Int) {
@@ -602,26 +602,21 @@ test "the keys alone build a snowman, and slice each of its balls" {
 
 // ## Dressing
 
-const leaf = Thing { kind: :maple_leaf, look: 1 }
-const berry = Thing { kind: :berry, look: 1 }
-const pebble_a = Thing { kind: :pebble, look: 1 }
-const pebble_b = Thing { kind: :pebble, look: 2 }
-const carrot = Thing { kind: :carrot, look: 1 }
-const cone = Thing { kind: :cone, look: 1 }
-
 const head = vec2(215, 125)
-const spare = vec2(150.5, 140.5)
+
+fn drag_face_onto(edit session: Session, ball: Size) {
+  for (thing, offset) in face {
+    add_thing(edit session.world, thing, spare)
+    drag(edit session, spare, center(session, ball) + offset)
+  }
+}
 
 fn with_a_dressed_head() -> Session {
   var session = builder([])
   add_thing(edit session.world, leaf, head)
   add_thing(edit session.world, berry, head + vec2(5, 0))
   expect add_ball(edit session.world, 20, head) == 0
-  for (thing, offset) in [(pebble_a, vec2(-2, -2)), (pebble_b, vec2(2, -2)), (carrot, vec2(0, 1))] {
-    add_thing(edit session.world, thing, spare)
-    drag(edit session, spare, head + offset)
-  }
-
+  drag_face_onto(edit session, 0)
   drag(edit session, head + vec2(-2, -2), head + vec2(-1, -4))
   session
 }
@@ -719,10 +714,7 @@ fn is_as_before(now: Session, before: Session) -> Bool {
 test "a dressed head that was carried over damp snow goes back on, and leaves no track" {
   var session = builder([200, 80, 20])
   build_snowman(edit session.world, middle)
-  for (thing, offset) in [(pebble_a, vec2(-2, -2)), (pebble_b, vec2(2, -2)), (carrot, vec2(0, 1))] {
-    expect dress(edit session.world, 2, thing, offset) is none
-  }
-
+  put_face_on(edit session.world, 2)
   before = copy session
   drag(edit session, center(session, 2) + vec2(-3, 3), vec2(210, 100))
   expect session.world.ledger.is_lone(2)
@@ -815,11 +807,7 @@ test "an eye that was pulled off goes back exactly where it was, as the latest f
   expect add_ball(edit session.world, 20, head) == 2
   expect session.world.ledger.spirals[2].layers.all(layer => layer.things.is_empty())
   build_snowman(edit session.world, middle)
-  for (thing, offset) in [(pebble_a, vec2(-2, -2)), (pebble_b, vec2(2, -2)), (carrot, vec2(0, 1))] {
-    add_thing(edit session.world, thing, spare)
-    drag(edit session, spare, center(session, 2) + offset)
-  }
-
+  drag_face_onto(edit session, 2)
   worn = outfit(session, 2)
   drag(edit session, center(session, 2) + vec2(-2, -2), vec2(200, 100))
   expect outfit(session, 2) == worn[1..]
@@ -974,10 +962,7 @@ fn gap_between(session: Session, one: Size, other: Size) -> F32 {
 
 test "a dressed head that's stacked and undone at once isn't knocked away by its neighbor" {
   var session = builder_with([(200, vec2(200, 100)), (80, vec2(207, 81)), (20, vec2(218, 72))])
-  for (thing, offset) in [(pebble_a, vec2(-2, -2)), (pebble_b, vec2(2, -2)), (carrot, vec2(0, 1))] {
-    expect dress(edit session.world, 2, thing, offset) is none
-  }
-
+  put_face_on(edit session.world, 2)
   before = copy session
   carry(edit session, center(session, 2) + vec2(-3, 3), center(session, 0))
   session.handle(:release)
@@ -1150,7 +1135,7 @@ test "the keys reach a head that's over the top hedge" {
 
 test "a small snowman can be tapped behind a large one" {
   var session = builder([200, 80, 20, 4, 3, 2])
-  build_snowman(edit session.world, vec2(150, 55), bottom: 3)
+  build_snowman(edit session.world, vec2(150, 55), balls: [3, 4, 5])
   build_snowman(edit session.world, vec2(150, 70))
   for ball in 0..6 {
     disc = session.world.disc(ball)
@@ -1160,11 +1145,18 @@ test "a small snowman can be tapped behind a large one" {
   }
 }
 
+const behind = vec2(153, 48)
+
+// Balls 0 and 1 stand behind a larger snowman.
+fn with_a_snowman_behind() -> Session {
+  var session = builder([60, 15, 200, 80, 20])
+  build_snowman(edit session.world, behind, balls: [0, 1])
+  build_snowman(edit session.world, vec2(150, 72), balls: [2, 3, 4])
+  session
+}
+
 test "a snowman behind another stays where it is when its head is lifted" {
-  var session = builder([])
-  behind = vec2(153, 48)
-  add_snowman(edit session.world, [60, 15], behind)
-  add_snowman(edit session.world, [200, 80, 20], vec2(150, 72))
+  var session = with_a_snowman_behind()
   before = copy session
   carry(edit session, center(session, 1), vec2(200, 40))
   expect session.world.ledger.load == :ball(1)
@@ -1180,9 +1172,7 @@ test "a snowman behind another stays where it is when its head is lifted" {
 
 // A ball of 60 kg at its foot, behind a snowman. Its head was last carried to the open lawn.
 fn with_a_ball_behind() -> Session {
-  var session = builder([])
-  add_snowman(edit session.world, [60, 15], vec2(153, 48))
-  add_snowman(edit session.world, [200, 80, 20], vec2(150, 72))
+  var session = with_a_snowman_behind()
   drag(edit session, center(session, 1), vec2(200, 40))
   session
 }
@@ -1206,7 +1196,7 @@ test "once it's pushed or knocked from its foot, a ball gives way like any other
   var session = with_a_ball_behind()
   session.handle(:choose(:roll))
   drag(edit session, each(vec2(157, 46), center(session, 1)), vec2(159, 44))
-  expect center(session, 0) != vec2(153, 48)
+  expect center(session, 0) != behind
   for other in 2..5 { expect gap_between(session, 0, other) >= 0 }
 }
 

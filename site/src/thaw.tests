@@ -1,7 +1,7 @@
 import shading { vec2 }
 import ./lawns { lawn, packed_at, roll_right, snowy }
 import ./paint { pour }
-import ./world { World, add_snowman, build_snowman, dress, move_ball }
+import ./world { World, build_snowman, dress, move_ball, with_balls }
 
 test "what was gathered last is dropped first, and lies in the widest ring" {
   var ledger = snowy(), thaw = Thaw()
@@ -212,11 +212,11 @@ fn carrot_distances(world: World, number: Size, from: Vec2) -> List<F32> {
 }
 
 test "a snowman behind another melts where it stands, with its head's things outermost" {
-  var world = World(Yard.shaped_for(1.6), 1)
+  var world = with_balls([60, 15, 400, 200, 80], ground: Yard.shaped_for(1.6))
   behind = vec2(126, 67)
-  add_snowman(edit world, [60, 15], behind)
+  build_snowman(edit world, behind, balls: [0, 1])
   for number in [0, 1] { put_carrots_on(edit world, number) }
-  add_snowman(edit world, [400, 200, 80], vec2(126, 90))
+  build_snowman(edit world, vec2(126, 90), balls: [2, 3, 4])
   world.begin(:thaw)
   while world.ball(0) is some(body) {
     expect body.at == behind
@@ -248,12 +248,13 @@ test "however two snowmen overlap, each melts at its own foot, and leaves its ri
   lifts_head: Bool,
 ) {
   set_time_limit(5m)
-  var world = World(Yard.shaped_for(1.6), 1)
-  add_snowman(edit world, weights(rear.0, rear.1), foot)
-  count = world.balls.size
+  (rear_weights, front_weights) = (weights(rear.0, rear.1), weights(front.0, front.1))
+  var world = with_balls(rear_weights + front_weights, ground: Yard.shaped_for(1.6))
+  (numbers, count) = (world.balls.map(ball => ball.spiral), rear_weights.size)
+  build_snowman(edit world, foot, balls: numbers[..count])
   for number in 0..count { put_carrots_on(edit world, number) }
   in_front = foot + vec2(F32(aside), world.balls[0].radius + radius_of(front.0 * 1000) + 1)
-  add_snowman(edit world, weights(front.0, front.1), in_front)
+  build_snowman(edit world, in_front, balls: numbers[count..])
   if lifts_head {
     expect world.lift(count - 1) is none
     world.step()

@@ -1,60 +1,15 @@
+// Helpers that set up a World for the tests of every subject. They're here since only this file may
+// write a World's fields.
 import shading { vec3 }
 import ./ball { Spot, radius_of }
 import ./lawns { lawn }
 import ./rules/cell { Thing }
 
-fn run_through(edit world: World, season: Season) {
-  expect world.weather.season == season
-  deadline = world.time + 120
-  while world.weather.season == season and world.time < deadline { world.step() }
+pub fn run_world(edit world: World, seconds: Int) {
+  for _ in 0..seconds * 60 { world.step() }
 }
 
-test "left alone, the yard has balls and rings year after year, and loses nothing" {
-  set_time_limit(5m)
-  var world = World(lawn, each(1, 2))
-  world.let_children_in()
-  for _ in 0..4 {
-    run_through(edit world, :winter)
-    expect world.balls.count(ball => ball.radius > 8) >= 2
-    expect world.children.all(child => lawn.keep_inside(child.at, -8) == child.at)
-    run_through(edit world, :thaw)
-    expect world.balls.is_empty() and world.thaw.stains.size > 200
-    expect world.ledger.cells.sum(cell => cell.things.size) == world.ledger.scattered.size
-    run_through(edit world, :spring)
-    run_through(edit world, :snowfall)
-    expect world.thaw.stains.is_empty() and world.thaw.slides.is_empty()
-  }
-
-  expect world.ledger.spirals.size <= 6
-}
-
-test "a child lets go of a ball that's pushed" {
-  var world = World(lawn, 1)
-  world.let_children_in()
-  for _ in 0..60 { world.step() }
-  :rolling(number, _) = world.children[0].errand else panic("the child should be rolling by now")
-  world.push(number, vec2(5, 0))
-  expect world.children.map(one => one.errand is :resting) == [true, false]
-}
-
-test "a ball keeps its snow until a thaw, even through a snowfall" {
-  var world = World(lawn, 1)
-  expect world.pack(vec2(120, 60)) == 0
-  season = each(Season.snowfall, Season.winter, Season.thaw)
-  packed = world.ledger.spirals[0].snow
-  world.begin(season)
-  for _ in 0..12 * 60 { world.step() }
-  expect (world.ledger.spirals[0].snow < packed) == (season == :thaw)
-}
-
-test "the wind blows when snow ends the spring, but not when it's called for in winter" {
-  var world = World(lawn, 1)
-  season = each(Season.spring, Season.winter)
-  world.begin(season)
-  before = copy world.ledger.cells
-  world.begin(:snowfall)
-  expect (world.ledger.cells != before) == (season == :spring)
-}
+// ## Balls
 
 // Adds a ball of about this weight, of snow from the cells that are nearest to `source`.
 pub fn add_ball(edit world: World, kilograms: Int, at: Vec2, source: Vec2? = none) -> Size {
@@ -103,22 +58,31 @@ pub fn melt_down(edit world: World, number: Size, kilograms: Int) {
   world.balls.retain(ball => not ball.spots.is_empty())
 }
 
-// Stacks three balls, from this number up.
-pub fn build_snowman(edit world: World, at: Vec2, bottom: Size = 0) {
-  expect move_ball(edit world, bottom, at) is none
-  foot = world.disc(bottom).center
-  for k in 1..=2 { expect move_ball(edit world, bottom + k, foot) is none }
-}
-
-// Stacks new balls of about these weights, whose snow comes from along the bottom hedge.
-pub fn add_snowman(edit world: World, kilograms: [Int], at: Vec2) {
-  for k, weight in kilograms {
-    number = add_ball(edit world, weight, at, source: vec2(220, 140))
-    if k > 0 {
-      expect move_ball(edit world, number, at) is none and world.ledger.rests_on.has(number)
-    }
+// Carries these balls to one place, from the bottom one up.
+pub fn build_snowman(edit world: World, at: Vec2, balls: [Size] = [0, 1, 2]) {
+  expect move_ball(edit world, balls[0], at) is none
+  foot = world.disc(balls[0]).center
+  for number in balls[1..] {
+    expect move_ball(edit world, number, foot) is none and world.ledger.rests_on.has(number)
   }
 }
+
+// ## Things
+
+// This look is past those of the yard's own leaves.
+pub const leaf = Thing { kind: :maple_leaf, look: 60_000 }
+
+pub const berry = Thing { kind: :berry, look: 1 }
+pub const pebble_a = Thing { kind: :pebble, look: 1 }
+pub const pebble_b = Thing { kind: :pebble, look: 2 }
+pub const carrot = Thing { kind: :carrot, look: 1 }
+pub const cone = Thing { kind: :cone, look: 1 }
+
+// Two eyes and a nose, each with its offset from a head's center.
+pub const face = [(pebble_a, vec2(-2, -2)), (pebble_b, vec2(2, -2)), (carrot, vec2(0, 1))]
+
+// The middle of a cell by the bottom hedge, where a test lays out a thing that it needs.
+pub const spare = vec2(150.5, 140.5)
 
 pub fn add_thing(edit world: World, thing: Thing, at: Vec2) {
   world.ledger.scatter(world.yard.cell_at(at), thing)
@@ -129,4 +93,8 @@ pub fn dress(edit world: World, number: Size, thing: Thing, offset: Vec2) -> Ref
   add_thing(edit world, thing, Vec2.zero())
   world.pick_up(0, 0)
   world.put_down(world.disc(number).center + offset)
+}
+
+pub fn put_face_on(edit world: World, number: Size) {
+  for (thing, offset) in face { expect dress(edit world, number, thing, offset) is none }
 }
