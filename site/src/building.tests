@@ -1,6 +1,9 @@
-import shading { direction, vec2 }
+import shading { direction }
+import ./hand { Tool }
 import ./lawns { lawn }
+import ./readout { Readout }
 import ./rules/cell { Thing }
+import ./session { Request, builder, carry, center, drag, hint, press_at, run, world_of }
 import ./world { build_snowman, dress, move_ball, run_world, with_balls }
 
 // The gap between a ball and the nearest other, as they're shown.
@@ -109,4 +112,100 @@ test "a hat that misses a head over the top hedge isn't lost under the snowman" 
   expect dress(edit world, 2, hat, vec2(0, -9)) is none
   fell = world.ledger.cells.find_where(cell => cell.things.has(hat)) else panic("it was worn")
   expect 1 < world.disc(0).distance_to(lawn.center_of(fell)) < 6
+}
+
+// ## With the player's hand
+
+test "three balls stack without a track, and a fourth is refused" {
+  var session = builder([200, 80, 20, 5])
+  (before, foot) = (copy session, center(session, 0))
+  expect hint(session) == "Drag a ball onto a heavier one, or a thing onto a ball."
+  for ball in [1, 2] {
+    carry(edit session, center(session, ball), foot)
+    expect hint(session) == "Let go to put it on the ball."
+    expect Readout.of(session).tally == Readout.of(before).tally
+    session.handle(:release)
+  }
+
+  drag(edit session, center(session, 3), center(session, 2))
+  expect hint(session) == "Three balls is the most, so this one lands beside."
+  (now, was) = (session.world.ledger, before.world.ledger)
+  expect now.rests_on == Map.of_pairs([(1, 0), (2, 1)]) and now.is_lone(3)
+  expect now.spirals == was.spirals and session.world.prints.all.is_empty()
+  expect now.cells.map(cell => cell.snow) == was.cells.map(cell => cell.snow)
+}
+
+test "a ball that's too heavy is said to be, before and after it lands, until the next command" {
+  var session = builder([200, 80, 20])
+  drag(edit session, center(session, 2), center(session, 0))
+  carry(edit session, center(session, 1), center(session, 0))
+  expect hint(session) == "Too heavy to go on top, so it lands beside."
+  session.handle(each(Request.release, Request.choose(:scatter)))
+  session.handle(:release)
+  expect hint(session) == "Too heavy to go on top, so it lands beside."
+  expect session.world.ledger.is_lone(1)
+  session.handle(:toggle_slice)
+  expect hint(session) == "Point at the spiral to see where that snow lay."
+}
+
+test "a snowman doesn't roll until it has been taken apart from the top" {
+  var session = builder([200, 80, 20])
+  build_snowman(edit world_of(edit session), vec2(150, 70))
+  before = copy session.world.balls
+  session.handle(:choose(:roll))
+  for ball in 0..3 {
+    carry(edit session, center(session, ball), vec2(200, 60))
+    expect hint(session) == "A snowman won't roll. Take it apart with Build."
+    session.handle(:release)
+  }
+
+  session.handle(:choose(:build))
+  drag(edit session, center(session, 1), vec2(200, 60))
+  expect hint(session) == "Another ball rests on that. Take the top one first."
+  expect session.world.balls == before
+
+  drag(edit session, center(session, 2), vec2(100, 30))
+  drag(edit session, center(session, 1), vec2(100, 60))
+  session.handle(:choose(:roll))
+  drag(edit session, center(session, 0), vec2(200, 70))
+  expect center(session, 0).x > 160 and session.world.balls[0].radius > before[0].radius
+}
+
+test "a tap with Roll or Build slices any ball of a snowman, and moves nothing" {
+  var session = builder([200, 80, 20])
+  build_snowman(edit world_of(edit session), vec2(150, 70))
+  (before, ball) = (copy session.world, each(0..3))
+  session.handle(:choose(each(Tool.roll, Tool.build)))
+  drag(edit session, center(session, ball) + 2, center(session, ball) + 2.8)
+  expect session.slicer.is_open and session.slicer.ball == ball
+  expect session.world.balls == before.balls
+  expect session.world.ledger.rests_on == before.ledger.rests_on
+}
+
+test "a drag that's over within one frame still carries its ball" {
+  var session = builder([200, 80])
+  press_at(edit session, center(session, 1))
+  session.handle(:point(session.layout().to_window(center(session, 0))))
+  session.handle(:release)
+  expect session.world.ledger.is_built_on(0)
+}
+
+test "changing tool puts a ball down, and choosing Build again doesn't" {
+  var session = builder([80])
+  carry(edit session, center(session, 0), vec2(150, 70))
+  expect hint(session) == "Let go to put it on the lawn."
+  tool = each(Tool.build, Tool.roll, Tool.pour(:sky))
+  session.handle(:choose(tool))
+  expect session.world.ledger.is_lone(0) == (tool != :build)
+}
+
+test "a ball melts away in the hand, whether it's carried or only pressed" {
+  var session = builder([5])
+  carry(edit session, center(session, 0), center(session, 0) + F32(each(0, 20)))
+  session.handle(:begin(:thaw))
+  run(edit session, 25)
+  session.handle(:point(vec2(600, 300)))
+  session.step()
+  expect session.world.balls.is_empty()
+  expect hint(session) == "Your hand is empty. Start on a ball or a thing."
 }

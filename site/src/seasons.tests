@@ -1,6 +1,7 @@
 // The turn of the year in a whole yard.
 import shading { vec2 }
 import ./lawns { lawn }
+import ./session { Request, run, with_a_ball }
 import ./weather { Season }
 import ./world { World }
 
@@ -46,4 +47,43 @@ test "the wind blows when snow ends the spring, but not when it's called for in 
   before = copy world.ledger.cells
   world.begin(:snowfall)
   expect (world.ledger.cells != before) == (season == :spring)
+}
+
+test "the thaw waits for someone who's tracing a slice" {
+  var session = with_a_ball()
+  session.handle(:toggle_slice)
+  for k in 0..110 {
+    session.handle(:point(session.layout().open_plate().center + F32(k % 50)))
+    run(edit session, 1)
+  }
+
+  expect session.world.weather.season == :winter
+}
+
+test "every kind of play puts off the thaw, and a pointer that only passes by doesn't" {
+  var late = with_a_ball()
+  is_open = each(true, false)
+  if is_open { late.handle(:toggle_slice) }
+  while late.world.weather.age < 109.5 { late.step() }
+
+  (on_plate, on_lawn) = (late.layout().plate().center, vec2(200, 250))
+  for (request, is_play) in [
+    (Request.press(on_lawn), true),
+    (Request.press(on_plate), true),
+    (Request.point(on_lawn), false),
+    (Request.point(on_plate), is_open),
+    (Request.steer(vec2(1, 0)), true),
+    (Request.steer(none), false),
+    (Request.lift(false), false),
+    (Request.leave_ball, true),
+    (Request.choose(:scatter), true),
+    (Request.undo, true),
+    (Request.toggle_slice, true),
+    (Request.close_slice, true),
+  ] {
+    var session = copy late
+    session.handle(request)
+    run(edit session, 1)
+    expect (request, session.world.weather.season == :winter) == (request, is_play)
+  }
 }

@@ -9,6 +9,11 @@ pub fn run_world(edit world: World, seconds: Int) {
   for _ in 0..seconds * 60 { world.step() }
 }
 
+// Two places on the open lawn. No leaf or pebble lies near `clean_snow` in the yards of these
+// tests.
+pub const middle = vec2(150, 70)
+pub const clean_snow = vec2(215, 125)
+
 // ## Balls
 
 // Adds a ball of about this weight, of snow from the cells that are nearest to `source`.
@@ -46,6 +51,16 @@ pub fn but_for_feet(world: World) -> List<Ball> {
 pub fn move_ball(edit world: World, number: Size, to: Vec2) -> Refusal? {
   expect world.lift(number) is none
   world.put_down(to)
+}
+
+// Pushes a ball until it has this many kilograms, and lets it come to rest.
+pub fn grow(edit world: World, number: Size, kilograms: Int) {
+  while world.ledger.spirals[number].snow < kilograms * 1000 {
+    world.push(number, vec2(30, 0))
+    world.step()
+  }
+
+  run_world(edit world, 3)
 }
 
 // Melts one ball alone, until it has no more than this many kilograms.
