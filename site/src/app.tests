@@ -198,6 +198,22 @@ test "once snow has cut a thaw short, the melted and rolled figures stand still"
   expect before[2] != "0" and tab.texts(css(".tally b"))[3] != before[3]
 }
 
+test "in spring there's nothing to slice, by the button or the key" {
+  set_time_limit(10m)
+  tab = Player(1200, 750).tab
+  expect not tab.is_disabled("Slice")
+  tab.press("t")
+  spring_hint = "Each ring is part of a journey. It will snow again soon."
+  for _ in 0..60 {
+    if not tab.is_visible(spring_hint) { wait(1s) }
+  }
+
+  expect tab.is_visible(spring_hint) and tab.is_disabled("Slice")
+  tab.press("c")
+  wait(200ms)
+  expect tab.count(css(".caption")) == 0 and tab.is_visible(spring_hint)
+}
+
 test "each tool has its key" {
   set_time_limit(10m)
   tab = open_yard()
@@ -320,6 +336,28 @@ fn with_a_ball_at_home() -> Player {
 fn expect_ball_at_home(edit player: Player) {
   player.drag([home])
   expect player.tab.count(css(".caption")) == 1
+}
+
+test "while Shift is down, Z undoes nothing and C opens no slice" {
+  set_time_limit(10m)
+  var player = with_a_ball_at_home()
+  tab = player.tab
+  player.drag([home, home - vec2(60, 0)])
+  tab.key_down("shift")
+  for key in ["z", "c"] { tab.press("shift+{key}") }
+  wait(200ms)
+  expect tab.count(css(".caption")) == 0
+  tab.key_up("shift")
+  for hint in [
+    "Drag a ball onto a heavier one, or a thing onto a ball.",
+    "There's nothing to undo.",
+  ] {
+    tab.press("z")
+    wait(200ms)
+    expect tab.is_visible(hint)
+  }
+
+  expect_ball_at_home(edit player)
 }
 
 test "turning back with the arrows is one carry, so Undo goes to where it began" {

@@ -1,8 +1,10 @@
 // Whether the view and the plate leave every ball in sight.
 import ./draw/balls { shown_at }
 import ./hand { Tool }
-import ./session { Request, Session, builder, carry, center, drag, press_at, run, world_of }
-import ./world { build_snowman, move_ball }
+import ./session {
+  Request, Session, builder, builder_with, carry, center, drag, press_at, run, world_of,
+}
+import ./world { build_snowman, middle, move_ball }
 
 // ## Keeping snowmen in view
 
@@ -74,6 +76,16 @@ fn expect_in_view(session: Session) {
   for ball in session.world.balls {
     expect is_uncovered(session, shown_at(ball, session.world.ledger).center)
   }
+}
+
+test "the plate shrinks from a ball that's carried to its corner, and Undo brings it back" {
+  var session = builder_with([(40, middle)])
+  whole = session.layout().plate()
+  expect whole == Disc { center: vec2(1087, 637), radius: 99 }
+  drag(edit session, middle, vec2(238, 136))
+  expect session.layout().plate().radius < 50
+  session.handle(:undo)
+  expect session.layout().plate() == whole
 }
 
 test "on a phone, a small ball can be seen and taken at each hedge, and by the plate" {

@@ -1,6 +1,8 @@
 import shading { vec2 }
 import ./rules/cell { Thing }
 import ./rules/spiral { Layer }
+import ./session { Request, builder, press_at }
+import ./world { middle }
 
 test "a caption gives a ball's size, and counts what's in it" {
   var sliced = Spiral()
@@ -40,4 +42,20 @@ test "the player is told just when there's nothing left to scatter" {
   }
 
   expect hint(visit) == "Your pockets are empty."
+}
+
+test "in spring there's no snow to roll or dye, until fresh powder falls" {
+  var visit = builder([])
+  for request in [Request.choose(:roll), :begin(:thaw)] { visit.handle(request) }
+  while visit.world.weather.season != :spring { visit.step() }
+  press_at(edit visit, middle)
+  expect hint(visit) == "There's no snow here."
+  for request in [Request.release, :choose(:pour(:sky))] { visit.handle(request) }
+  expect hint(visit) == "Drag to pour paint on the snow, then roll through it."
+  press_at(edit visit, middle)
+  visit.step()
+  expect hint(visit) == "There's no snow here."
+  expect visit.world.ledger.cells.all(cell => cell.dye is none)
+  for request in [Request.release, :choose(:roll), :begin(:snowfall)] { visit.handle(request) }
+  expect hint(visit) == "Fresh powder is falling. It will stick once the sun is up."
 }

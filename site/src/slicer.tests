@@ -1,5 +1,5 @@
 // What the plate shows, and where its bead goes.
-import ./session { run, with_a_ball }
+import ./session { run, with_a_ball, with_a_resting_ball }
 
 test "the bead goes to the point of the spiral that's pointed at" {
   var session = with_a_ball()
@@ -27,6 +27,20 @@ test "the spiral's round tip is the end of the journey, and beyond it is the tur
     session.step()
     expect session.slicer.bead.is_near(found, 0.001)
   }
+}
+
+test "the plate keeps the player's ball for ten seconds, and then shows one that's rolling" {
+  var session = with_a_resting_ball()
+
+  // It was let go two seconds ago.
+  run(edit session, 7)
+  expect session.slicer.ball == 2
+  run(edit session, 2)
+  shown = session.world.ball(session.slicer.ball) else panic("the plate is empty")
+  expect shown.is_rolling()
+  expect session.world.children.any(
+    child => child.errand is :rolling(number, _) and number == shown.spiral
+  )
 }
 
 test "the slice closes when the last ball has melted" {

@@ -118,6 +118,21 @@ test "the keys reach a head that's over the top hedge" {
   expect center(session, 2).y < -10 and session.world.ledger.spirals[2].worn == 1
 }
 
+test "Shift puts a carried ball down, and the empty hand goes on" {
+  var session = builder_with([(40, vec2(200, 120))])
+  session.handle(:point(session.layout().to_window(vec2(200, 120))))
+  session.handle(:steer(vec2(-1, 0)))
+  run(edit session, 1)
+  carried_to = center(session, 0)
+  session.handle(:lift(true))
+  run(edit session, 1)
+  expect session.world.ledger.is_lone(0) and center(session, 0) == carried_to
+  expect (carried_to - vec2(164, 120)).length() < 0.01
+  expect (session.hand.at - vec2(128, 120)).length() < 0.01
+  for request in [Request.steer(none), :lift(false), :undo] { session.handle(request) }
+  expect center(session, 0) == vec2(200, 120)
+}
+
 // Holds Left, presses Right, and lets go of Left a twentieth of a second later.
 fn turn_back(edit session: Session, steps_left: Int) {
   session.handle(:steer(vec2(-1, 0)))

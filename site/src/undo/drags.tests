@@ -58,6 +58,25 @@ test "a press that hasn't moved yet doesn't fetch a ball that Undo took from und
   expect is_as_before(session, before)
 }
 
+test "a press that began on nothing doesn't take the ball that Undo puts under it" {
+  var session = builder([40])
+  home = vec2(40, 120)
+  drag(edit session, home, middle)
+  press_at(edit session, home)
+  run(edit session, 1)
+  session.handle(:undo)
+  for x in 40..=80 {
+    session.handle(:point(session.layout().to_window(vec2(F32(x), 120))))
+    session.step()
+    expect center(session, 0) == home
+    expect hint(session) == "Your hand is empty. Start on a ball or a thing."
+  }
+
+  session.handle(:release)
+  expect center(session, 0) == home
+  expect hint(session) == "Drag a ball onto a heavier one, or a thing onto a ball."
+}
+
 test "a press that outlasts a refused Undo still carries, and says where its load will land" {
   var session = builder([80])
   press_at(edit session, center(session, 0))
@@ -94,6 +113,41 @@ test "a pointer that's down with Roll doesn't pull at a ball that Undo brings to
   run(edit session, 2)
   expect (center(session, 0), center(session, 1)) == (vec2(40, 30), vec2(180, 90))
   expect session.world.ledger.spirals == before
+}
+
+test "the pointer lets go of a snowman, but keeps the lone ball that a head goes back on" {
+  var session = builder([200, 80, 20, 40, 5])
+  build_snowman(edit world_of(edit session), middle)
+  build_snowman(edit world_of(edit session), vec2(200, 70), balls: [3, 4])
+  drag(edit session, center(session, 4), vec2(200, 120))
+  session.handle(:choose(:roll))
+  pressed = each(0, 3)
+  press_at(edit session, center(session, pressed))
+  session.handle(:undo)
+  expect session.world.ledger.rests_on.get(4) == 3
+  expect session.hand.is_pressed == (pressed == 3)
+}
+
+test "the pointer keeps a ball whose carry ended just where it began" {
+  var session = builder([20])
+  for _ in 0..2 { drag(edit session, center(session, 0), vec2(-10, 160)) }
+  session.handle(:choose(:roll))
+  press_at(edit session, center(session, 0))
+  session.handle(:undo)
+  expect session.world.origin is none and session.hand.held == 0
+}
+
+test "an arrow key rolls a ball on from where Undo has put it" {
+  var session = builder_with([(20, vec2(100, 100))])
+  drag(edit session, vec2(100, 100), middle)
+  for request in [Request.choose(:roll), :steer(vec2(1, 0))] { session.handle(request) }
+  run(edit session, 1)
+  weight = session.world.ledger.spirals[0].snow
+  session.handle(:undo)
+  expect center(session, 0) == vec2(100, 100) and session.world.ledger.spirals[0].snow == weight
+  run(edit session, 1)
+  expect (center(session, 0) - vec2(130, 100)).length() < 2
+  expect session.world.ledger.spirals[0].snow > weight and session.world.balls.size == 1
 }
 
 // A drag from near one ball, or from the heap, to near another.
