@@ -1,5 +1,4 @@
-// Taps, second taps and drags.
-import shading { Vec2, vec2 }
+import shading { vec2 }
 import ./hand { Tool }
 import ./session {
   Request, Session, builder, center, rested, run, with_a_ball, with_a_resting_ball, world_of,

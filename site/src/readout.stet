@@ -95,7 +95,7 @@ fn caption(session: Session) -> Caption? {
     contents: contents_of(sliced),
     x: plate.center.x,
     y: plate.center.y + plate.radius,
-    lets_taps_through: session.is_tapping(),
+    lets_taps_through: session.pointer.is_tapping(),
   }
 }
 

@@ -2,6 +2,7 @@
 import shading { Vec2, smoothstep, vec2 }
 import ./hand { Hand, Tool }
 import ./layout { Layout, Skyline }
+import ./pointer { Pointer, Press, Tapped }
 import ./slicer { Slicer }
 import ./snowman { disc_of, skyline_of }
 import ./target { Target }
@@ -25,35 +26,18 @@ pub type Request =
   | close_slice
   | begin(Season)
 
-// A press that strays no more than this many pixels is a tap.
-const tap_slack = 6
-
-// A second tap follows within this many steps, and a finger lands it within this many pixels.
-const double_tap_steps = 30
-const double_tap_slack = 16
-
-// A press that opens a slice, or is the `second` half of a double tap. Each place is where it
-// began.
-type Tap = on_ball(Vec2) | on_plate | second(Vec2)
-
-// A tap that opened the slice this many steps ago. It has no place if it was on the Slice button.
-data Opening { at: Vec2?, steps: Size = 0 }
-
 // The children are already at work in the first picture.
 const head_start_steps = 9 * 60
 
-// While the hand `is_lifted`, the arrow keys move it without pressing. `tap` lasts until the
-// pointer is let go or strays, and `opening` for as long as a second tap could follow it.
+// While the hand `is_lifted`, the arrow keys move it without pressing.
 pub type Session {
   pub readonly world: World,
   pub readonly hand: Hand,
   pub readonly slicer: Slicer = Slicer(),
+  pub readonly pointer: Pointer = Pointer(),
   pub readonly is_lifted: Bool = false,
   pub window: Vec2,
   skyline: Skyline = Skyline {},
-  pointer: Vec2 = Vec2.zero(),
-  tap: Tap? = none,
-  opening: Opening? = none,
   steering: Vec2? = none,
 }
 
@@ -86,10 +70,7 @@ pub fn Session.handle(edit self, request: Request) {
     :choose(tool) => @hand.choose(edit @world, tool)
     :undo => @hand.undo(edit @world)
     :toggle_slice => @toggle_slice()
-    :click_slice_button => if not @is_second_tap(none) {
-      @toggle_slice()
-      @opening = Opening { at: none }
-    }
+    :click_slice_button => @click_slice_button()
     :close_slice => @slicer.close()
     :begin(season) => @world.begin(season)
   }
@@ -99,7 +80,7 @@ pub fn Session.handle(edit self, request: Request) {
 
 fn Session.is_play(self, request: Request) -> Bool {
   match request {
-    :point(_) => @slicer.is_open and @pointer_on_slice() is not none
+    :point(_) => @slicer.is_open and @place_on_slice(@pointer.at) is not none
     :steer(_) | :lift(_) => @steering is not none
     else => true
   }
@@ -107,77 +88,6 @@ fn Session.is_play(self, request: Request) -> Bool {
 
 fn Session.toggle_slice(edit self) {
   if @slicer.is_open { @slicer.close() } else { @slicer.open(@slicer.ball) }
-}
-
-// Whether a tap is under way, or a second one could follow.
-pub fn Session.is_tapping(self) -> Bool { @tap is not none or @opening is not none }
-
-fn Session.is_second_tap(self, at: Vec2?) -> Bool {
-  first = @opening else return false
-  @slicer.is_open and match (first.at, at) {
-    (some(before), some(now)) => (now - before).length() <= double_tap_slack
-    else => first.at == at
-  }
-}
-
-fn Session.point(edit self, at: Vec2) {
-  // What looked like a second tap has turned out to be a drag.
-  if @tap is some(:second(start)) and (at - start).length() > double_tap_slack { @take_hold(start) }
-  @pointer = at
-  if @tap is some(:on_ball(start)) and (at - start).length() > tap_slack { @tap = none }
-  if @tap is none | some(:on_plate) { @hand.at = @layout().to_yard(at) }
-}
-
-// The yard slides aside as a slice opens, so a second tap would land on something else.
-fn Session.press(edit self, at: Vec2) {
-  if @is_second_tap(at) { (@pointer, @tap) = (at, :second(at)) } else { @take_hold(at) }
-}
-
-fn Session.take_hold(edit self, at: Vec2) {
-  (@pointer, @tap, @hand.at) = (at, none, @layout().to_yard(at))
-  if @pointer_on_slice() is not none {
-    @slicer.open(@slicer.ball)
-    @tap = :on_plate
-  } else {
-    // Until a tap becomes a drag, the hand holds the ball where it is.
-    if @hand.tool == :roll and @world.ball(@world.ball_under(@hand.at)) is some(tapped) {
-      @tap = :on_ball(at)
-      if @world.ledger.is_lone(tapped.spiral) { @hand.hold_still(tapped) }
-    }
-
-    @hand.press(edit @world)
-    if @hand.aim is not none { @tap = :on_ball(at) }
-  }
-}
-
-fn Session.release(edit self) {
-  tap = @tap.take()
-  if tap is some(:second(_)) { return }
-  if tap is some(:on_ball(_)) { @slicer.open(@hand.ball(@world)) }
-  if tap is not none { @opening = Opening { at: @pointer } }
-  @hand.release(edit @world)
-}
-
-// Arrows that cancel each other keep a carry going, but let go with any other tool.
-fn Session.steer(edit self, arrows: Vec2?) {
-  was_steering = @steering is not none
-  is_paused = was_steering and arrows == Vec2.zero() and @hand.tool == :build
-  @steering = if is_paused { arrows } else { arrows?.normalize() }
-  if was_steering and @steering is none { @hand.release(edit @world) }
-}
-
-// Where the pointer is, in cells from the center of the slice, if it's on the plate and no snowman
-// is in front of that.
-fn Session.pointer_on_slice(self) -> Vec2? {
-  ball = try @world.ball(@slicer.ball)
-  plate = @layout().plate()
-  if not plate.has(@pointer) or @is_pointing_at_snowman() { return none }
-  (@pointer - plate.center) / @layout().slice_scale(ball.radius)
-}
-
-fn Session.is_pointing_at_snowman(self) -> Bool {
-  number = Target.under(@world, @layout().to_yard(@pointer))?.ball_number() else return false
-  @world.ledger.is_in_snowman(number)
 }
 
 pub fn Session.step(edit self) {
@@ -188,9 +98,8 @@ pub fn Session.step(edit self) {
   @hand.step(edit @world)
   @world.step()
   reached = if @is_lifted { @world.ball_under(@hand.at) } else { none }
-  @slicer.step(@world, @hand.ball(@world) else reached, @pointer_on_slice())
-  if edit @opening is some(opening) { opening.steps += 1 }
-  if (@opening?.steps else 0) > double_tap_steps { @opening = none }
+  @slicer.step(@world, @hand.ball(@world) else reached, @place_on_slice(@pointer.at))
+  @pointer.step()
 
   // The yard mustn't slide under a hand that's at work.
   if not @hand.is_pressed { @follow_snowmen() }
@@ -202,4 +111,79 @@ fn Session.follow_snowmen(edit self) {
   // Easing from rows that no snowman stands in would nudge the view for nothing.
   if @skyline.weight < 0.001 { @skyline = Skyline { ..wanted, weight: 0 } }
   @skyline += (wanted - @skyline) * 0.1
+}
+
+// ## The pointer
+
+// `Press` says what each kind of press does, and `Pointer` keeps track of which one it is.
+fn Session.press(edit self, at: Vec2) {
+  press = if @is_second_tap(:canvas(at)) { Press.second_tap } else { @take_hold(at) }
+  @pointer.begin(press, at)
+}
+
+fn Session.point(edit self, at: Vec2) {
+  if @pointer.false_second_tap(at) is some(start) {
+    press = @take_hold(start)
+    @pointer.begin(press, start)
+  }
+
+  @pointer.move_to(at)
+  if @pointer.leads_hand() { @hand.at = @layout().to_yard(at) }
+}
+
+fn Session.release(edit self) {
+  press = @pointer.release()
+  if press == :tap_in_yard { @slicer.open(@hand.ball(@world)) }
+  if press != :second_tap { @hand.release(edit @world) }
+}
+
+fn Session.click_slice_button(edit self) {
+  if @is_second_tap(:slice_button) { return }
+  @toggle_slice()
+  @pointer.remember(:slice_button)
+}
+
+fn Session.is_second_tap(self, tapped: Tapped) -> Bool {
+  @slicer.is_open and @pointer.would_repeat(tapped)
+}
+
+// Presses on whatever is at this pixel, and returns the kind of press that this begins.
+fn Session.take_hold(edit self, at: Vec2) -> Press {
+  @hand.at = @layout().to_yard(at)
+  if @place_on_slice(at) is not none {
+    @slicer.open(@slicer.ball)
+    return :tap_on_plate
+  }
+
+  to_roll = if @hand.tool == :roll { @world.ball_under(@hand.at) } else { none }
+  if @world.ball(to_roll) is some(ball) and @world.ledger.is_lone(ball.spiral) {
+    @hand.hold_still(ball)
+  }
+
+  @hand.press(edit @world)
+  if to_roll is not none or @hand.aim is not none { :tap_in_yard } else { :drag }
+}
+
+// Where a pixel is, in cells from the center of the slice, if it's on the plate and no snowman is
+// in front of that.
+fn Session.place_on_slice(self, at: Vec2) -> Vec2? {
+  ball = try @world.ball(@slicer.ball)
+  plate = @layout().plate()
+  if not plate.has(at) or @is_on_snowman(at) { return none }
+  (at - plate.center) / @layout().slice_scale(ball.radius)
+}
+
+fn Session.is_on_snowman(self, at: Vec2) -> Bool {
+  number = Target.under(@world, @layout().to_yard(at))?.ball_number() else return false
+  @world.ledger.is_in_snowman(number)
+}
+
+// ## The arrows
+
+// Arrows that cancel each other keep a carry going, but let go with any other tool.
+fn Session.steer(edit self, arrows: Vec2?) {
+  was_steering = @steering is not none
+  is_paused = was_steering and arrows == Vec2.zero() and @hand.tool == :build
+  @steering = if is_paused { arrows } else { arrows?.normalize() }
+  if was_steering and @steering is none { @hand.release(edit @world) }
 }
