@@ -19,7 +19,7 @@ pub fn take_requests() -> List<Request> { @requests.take() }
 task release_keys {
   loop {
     await Window.wait_for(["blur"])
-    request(:lift(false))
+    request(:shift(false))
     hold_arrows([])
   }
 }
@@ -32,7 +32,7 @@ fn hold_arrows(take arrows: List<Vec2>) {
 }
 
 pub fn press_key(event: KeyEvent) {
-  request(:lift(event.shift))
+  request(:shift(event.shift))
   if @listener.press(event, commands) is some(command) and not event.repeat { request(command) }
   if arrow_of(event.key) is some(arrow) and not @held_arrows.has(arrow) {
     hold_arrows(@held_arrows + [arrow])
@@ -40,7 +40,7 @@ pub fn press_key(event: KeyEvent) {
 }
 
 pub fn release_key(event: KeyEvent) {
-  request(:lift(event.shift))
+  request(:shift(event.shift))
   hold_arrows(@held_arrows.filter(arrow => arrow != arrow_of(event.key)))
 }
 

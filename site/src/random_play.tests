@@ -12,7 +12,7 @@ type Gesture =
   | release
   | steer(i8, i8)
   | stop
-  | lift(Bool)
+  | shift(Bool)
   | leave
   | slice
   | choose(Tool)
@@ -27,7 +27,7 @@ fn Gesture.request(self) -> Request {
     :release => :release
     :steer(x, y) => :steer(vec2(F32(x), F32(y)))
     :stop => :steer(none)
-    :lift(is_lifted) => :lift(is_lifted)
+    :shift(is_down) => :shift(is_down)
     :leave => :leave_ball
     :slice => :toggle_slice
     :choose(tool) => :choose(tool)

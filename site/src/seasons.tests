@@ -74,7 +74,7 @@ test "every kind of play puts off the thaw, and a pointer that only passes by do
     (Request.point(on_plate), is_open),
     (Request.steer(vec2(1, 0)), true),
     (Request.steer(none), false),
-    (Request.lift(false), false),
+    (Request.shift(false), false),
     (Request.leave_ball, true),
     (Request.choose(:scatter), true),
     (Request.undo, true),

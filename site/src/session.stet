@@ -5,6 +5,7 @@ import ./layout { Layout, Skyline }
 import ./pointer { Pointer, Press, Tapped }
 import ./slicer { Slicer }
 import ./snowman { disc_of, skyline_of }
+import ./steering { Steering }
 import ./target { Target }
 import ./weather { Season }
 import ./world { World }
@@ -17,7 +18,7 @@ pub type Request =
   | press(Vec2)
   | release
   | steer(Vec2?)
-  | lift(Bool)
+  | shift(is_down: Bool)
   | leave_ball
   | choose(Tool)
   | undo
@@ -29,16 +30,15 @@ pub type Request =
 // The children are already at work in the first picture.
 const head_start_steps = 9 * 60
 
-// While the hand `is_lifted`, the arrow keys move it without pressing.
 pub type Session {
   pub readonly world: World,
   pub readonly hand: Hand,
   pub readonly slicer: Slicer = Slicer(),
   pub readonly pointer: Pointer = Pointer(),
-  pub readonly is_lifted: Bool = false,
+  pub readonly is_shift_down: Bool = false,
   pub window: Vec2,
   skyline: Skyline = Skyline {},
-  steering: Vec2? = none,
+  steering: Steering = :idle,
 }
 
 pub fn Session.new(window: Vec2, seed: Int) -> Session {
@@ -59,13 +59,13 @@ pub fn Session.layout(self) -> Layout {
 }
 
 pub fn Session.handle(edit self, request: Request) {
-  if request is not (:point(_) | :release | :steer(_) | :lift(_)) { @hand.refusal = none }
+  if request is not (:point(_) | :release | :steer(_) | :shift(_)) { @hand.refusal = none }
   match request {
     :point(at) => @point(at)
     :press(at) => @press(at)
     :release => @release()
     :steer(toward) => @steer(toward)
-    :lift(is_lifted) => @is_lifted = is_lifted
+    :shift(is_down) => @is_shift_down = is_down
     :leave_ball => @hand.leave_ball(edit @world)
     :choose(tool) => @hand.choose(edit @world, tool)
     :undo => @hand.undo(edit @world)
@@ -81,7 +81,7 @@ pub fn Session.handle(edit self, request: Request) {
 fn Session.is_play(self, request: Request) -> Bool {
   match request {
     :point(_) => @slicer.is_open and @place_on_slice(@pointer.at) is not none
-    :steer(_) | :lift(_) => @steering is not none
+    :steer(_) | :shift(_) => @steering != :idle
     else => true
   }
 }
@@ -91,13 +91,10 @@ fn Session.toggle_slice(edit self) {
 }
 
 pub fn Session.step(edit self) {
-  if @steering is some(toward) and toward != Vec2.zero() {
-    if @is_lifted { @hand.reach(edit @world, toward) } else { @hand.steer(edit @world, toward) }
-  }
-
+  @follow_arrows()
   @hand.step(edit @world)
   @world.step()
-  reached = if @is_lifted { @world.ball_under(@hand.at) } else { none }
+  reached = if @is_shift_down { @world.ball_under(@hand.at) } else { none }
   @slicer.step(@world, @hand.ball(@world) else reached, @place_on_slice(@pointer.at))
   @pointer.step()
 
@@ -180,10 +177,14 @@ fn Session.is_on_snowman(self, at: Vec2) -> Bool {
 
 // ## The arrows
 
-// Arrows that cancel each other keep a carry going, but let go with any other tool.
 fn Session.steer(edit self, arrows: Vec2?) {
-  was_steering = @steering is not none
-  is_paused = was_steering and arrows == Vec2.zero() and @hand.tool == :build
-  @steering = if is_paused { arrows } else { arrows?.normalize() }
-  if was_steering and @steering is none { @hand.release(edit @world) }
+  was_steering = @steering != :idle
+  @steering = @steering.after(arrows, @hand.tool)
+  if was_steering and @steering == :idle { @hand.release(edit @world) }
+}
+
+// With Shift, the hand moves without touching anything.
+fn Session.follow_arrows(edit self) {
+  :toward(heading) = @steering else return
+  if @is_shift_down { @hand.reach(edit @world, heading) } else { @hand.steer(edit @world, heading) }
 }

@@ -112,7 +112,7 @@ pub fn near_ball(session: Session, ball: u8, x: i8, y: i8) -> Vec2 {
 }
 
 pub fn reach_for(edit session: Session, goal: Vec2) {
-  session.handle(:lift(true))
+  session.handle(:shift(true))
   session.step()
   while (goal - session.hand.at).length() > 1 {
     session.handle(:steer(goal - session.hand.at))
@@ -120,7 +120,7 @@ pub fn reach_for(edit session: Session, goal: Vec2) {
   }
 
   session.handle(:steer(none))
-  session.handle(:lift(false))
+  session.handle(:shift(false))
 }
 
 pub fn carry_by_keys(edit session: Session, from: Vec2, to: Vec2) {

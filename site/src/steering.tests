@@ -1,6 +1,4 @@
-// The arrow keys, and Shift.
-import shading { Vec2, vec2 }
-import ./hand { Tool }
+import shading { vec2 }
 import ./session {
   Request, Session, builder, builder_with, carry_by_keys, center, drag, reach_for, run, with_a_ball,
   world_of,
@@ -26,7 +24,11 @@ test "one arrow key after another pushes the same ball, until it's left" {
   expect session.hand.held is some(other) and other != 2
 }
 
-test "with any tool, a lifted hand goes anywhere and touches nothing" (tool: Tool, x: u8, y: u8) {
+test "with Shift and any tool, the hand goes anywhere and touches nothing" (
+  tool: Tool,
+  x: u8,
+  y: u8,
+) {
   set_time_limit(5m)
   var session = Session(vec2(800, 500), 1), untouched = copy session
   session.handle(:choose(tool))
@@ -124,12 +126,12 @@ test "Shift puts a carried ball down, and the empty hand goes on" {
   session.handle(:steer(vec2(-1, 0)))
   run(edit session, 1)
   carried_to = center(session, 0)
-  session.handle(:lift(true))
+  session.handle(:shift(true))
   run(edit session, 1)
   expect session.world.ledger.is_lone(0) and center(session, 0) == carried_to
   expect (carried_to - vec2(164, 120)).length() < 0.01
   expect (session.hand.at - vec2(128, 120)).length() < 0.01
-  for request in [Request.steer(none), :lift(false), :undo] { session.handle(request) }
+  for request in [Request.steer(none), :shift(false), :undo] { session.handle(request) }
   expect center(session, 0) == vec2(200, 120)
 }
 

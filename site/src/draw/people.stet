@@ -12,9 +12,9 @@ import ./shapes { Sample, disc, stroke }
 import ./things { Figure }
 
 // All that shows of the player is a pair of red mittens, behind the ball that they're pushing or on
-// each side of one that they carry. A hand that's lifted, or is building without a ball, is one
-// mitten.
-pub fn mittens(hand: Hand, world: World, is_lifted: Bool) -> List<Figure> {
+// each side of one that they carry. A hand that's only reaching, with Shift down, or is building
+// without a ball, is one mitten.
+pub fn mittens(hand: Hand, world: World, is_shift_down: Bool) -> List<Figure> {
   if world.ledger.load is :ball(number) and world.ball(number) is some(carried) {
     held = shown_at(carried, world.ledger)
     return [-1, 1].map(side => {
@@ -26,12 +26,12 @@ pub fn mittens(hand: Hand, world: World, is_lifted: Bool) -> List<Figure> {
   }
 
   // With Build, the hand is the mitten's tip, so that it doesn't hide what it's about to take.
-  if hand.tool == :build and (is_lifted or hand.is_pressed) {
+  if hand.tool == :build and (is_shift_down or hand.is_pressed) {
     return [mitten(hand.at + vec2(0, 3), vec2(0, -1))]
   }
 
   ball = world.ball(hand.held) else {
-    return if is_lifted { [mitten(hand.at, hand.heading)] } else { [] }
+    return if is_shift_down { [mitten(hand.at, hand.heading)] } else { [] }
   }
 
   reach = ball.radius + 1.6

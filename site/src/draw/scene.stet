@@ -35,7 +35,7 @@ pub fn draw(canvas: HTMLCanvasElement, session: Session, scenery: Scenery) {
     things.draw(edit pass, things.on_lawn(world), light)
     balls.draw_on_lawn(edit pass, world, light)
     people.draw_children(edit pass, world.children, light)
-    mittens = people.mittens(session.hand, world, session.is_lifted)
+    mittens = people.mittens(session.hand, world, session.is_shift_down)
     if session.hand.held is not none { things.draw(edit pass, mittens, light) }
     canopy.draw(edit pass, scenery, world.mood.frost, light)
     evening.draw(edit pass, world.yard, world.mood.dusk, light.time)
