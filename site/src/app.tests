@@ -1,7 +1,8 @@
 import shading { Vec2, vec2 }
 import test_tabs { BrowserTab, becomes_true, css, open_tab, wait }
 import ./controls { commands }
-import ./layout { Disc, Layout }
+import ./disc { Disc }
+import ./layout { Layout }
 import ./looking {
   around, color, count_near, drag_through, is_brown, is_dark, is_dusky, is_gold, is_green, is_leafy,
   is_lemon, is_navy, is_red, is_shaded_snow, is_sky_blue, is_snowy, is_stony, is_violet, is_warm,

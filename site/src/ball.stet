@@ -1,6 +1,6 @@
 // A snowball as a thing that rolls. What it's made of is kept in the ledger, as a spiral.
 import shading { Vec2, Vec3, direction, saturate, sqrt, vec2, vec3 }
-import ./layout { Disc }
+import ./disc { Disc }
 import ./rules/cell { Grams }
 import ./rules/ledger { Ledger, same_except }
 import ./rules/spiral { Spiral }

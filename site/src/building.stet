@@ -1,7 +1,7 @@
 // What letting go would do with the player's load. The world, the hint and the picture all ask
 // here, so what's shown is what happens.
 import shading { Vec2, vec2 }
-import ./layout { Disc }
+import ./disc { Disc }
 import ./rules/ledger { Refusal }
 import ./rules/spiral { most_worn }
 import ./snowman { clear_place, perched, radii_beneath }

@@ -1,5 +1,7 @@
 // Where things are in the window, in CSS pixels.
 import shading { Camera2d, Vec2, mix, vec2 }
+import ./disc { Disc }
+import ./snowman { Skyline }
 import ./yard { Yard }
 
 // The room that style.css gives to the words and the buttons.
@@ -18,33 +20,6 @@ const plate_berth: F32 = 4
 
 // A small ball that's carried along the top hedge is shown up to this many cells beyond it.
 const carried_overhang: F32 = 2
-
-pub data Disc { center: Vec2, radius: F32 }
-
-pub fn Disc.has(self, at: Vec2) -> Bool { (at - @center).length() <= @radius }
-
-// How far two discs reach into each other, which is negative if they're apart.
-pub fn Disc.overlap(self, other: Disc) -> F32 {
-  @radius + other.radius - (other.center - @center).length()
-}
-
-// This is 0 anywhere on the disc.
-pub fn Disc.distance_to(self, at: Vec2) -> F32 { max((at - @center).length() - @radius, 0) }
-
-pub fn Disc.nearest_to(self, at: Vec2) -> Vec2 {
-  at + (@center - at).normalize_or_zero() * @distance_to(at)
-}
-
-fn Disc.toward(self, other: Disc, share: F32) -> Disc {
-  Disc { center: @center.mix(other.center, share), radius: mix(@radius, other.radius, share) }
-}
-
-// The rows of the yard that snowmen take up, in cells. `top` may be far beyond the hedge. As
-// `weight` goes from 0 to 1, the view draws back until they're all between the signs and the
-// toolbar.
-pub data Skyline { top: F32 = 0, bottom: F32 = 0, weight: F32 = 0 }
-
-pub Skyline is vector
 
 // As `openness` goes from 0 to 1, the yard makes room and the plate grows to fill it. `top_row` is
 // the lawn's, or that of a ball's middle if one is higher. As `tuck` goes from 0 to 1, the plate in

@@ -1,7 +1,7 @@
 // Where the load of a carry was picked up, which is where Undo sends it, and how it finds room.
 import shading { Vec2, Vec3, vec2 }
 import ./ball { Ball, moved_only_to_rest, only_moved }
-import ./layout { Disc }
+import ./disc { Disc }
 import ./rules/ledger { Ledger }
 import ./rules/spiral { Spiral }
 import ./snowman { clear_place, disc_of, standing_discs }

@@ -2,10 +2,11 @@
 // cells.
 import shading { Vec2, vec2 }
 import test_tabs { BrowserTab, TestColor, css, wait }
-import ./layout { Disc, Layout, Skyline }
+import ./disc { Disc }
+import ./layout { Layout }
 import ./looking { open_yard }
 import ./paint { first_place }
-import ./snowman { perched }
+import ./snowman { Skyline, perched }
 import ./yard { Yard }
 
 // How far an arrow key moves the hand in one frame of a test's tab.

@@ -1,10 +1,10 @@
 // One person's visit: the world, their hand in it, and how it's laid out in their window.
 import shading { Vec2, smoothstep, vec2 }
 import ./hand { Hand, Tool }
-import ./layout { Layout, Skyline }
+import ./layout { Layout }
 import ./pointer { Pointer, Press, Tapped }
 import ./slicer { Slicer }
-import ./snowman { disc_of, skyline_of }
+import ./snowman { Skyline, disc_of, skyline_of }
 import ./steering { Steering }
 import ./target { Target }
 import ./weather { Season }

@@ -4,12 +4,19 @@
 import math { tau }
 import shading { Vec2, direction, vec2 }
 import ./ball { Ball, are_same_balls, radius_of }
-import ./layout { Disc, Skyline }
+import ./disc { Disc }
 import ./rules/ledger { Ledger }
 import ./yard { Yard }
 
 // No hat or twig reaches more than this many cells above a head.
 const headroom: F32 = 11
+
+// The rows of the yard that snowmen take up, in cells. `top` may be far beyond the hedge. As
+// `weight` goes from 0 to 1, the view draws back until they're all between the signs and the
+// toolbar.
+pub data Skyline { top: F32 = 0, bottom: F32 = 0, weight: F32 = 0 }
+
+pub Skyline is vector
 
 // Where a ball of this radius is shown when it rests on another.
 pub fn perched(lower: Disc, radius: F32) -> Disc {

@@ -4,7 +4,7 @@ import ./ball { Ball, Spot, are_paired, are_solid, jostle, moved_only_to_rest, o
 import ./building { Landing }
 import ./child { Child }
 import ./dice { Dice }
-import ./layout { Disc }
+import ./disc { Disc }
 import ./litter
 import ./origin { Origin, make_room, room_at }
 import ./paint { Spill }

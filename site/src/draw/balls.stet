@@ -5,7 +5,7 @@ import shading {
   Quad, Rgba, Vec2, Vec3, noise, random, rgb, saturate, smoothstep, sqrt, vec2, white,
 }
 import ../ball { Ball, Spin }
-import ../layout { Disc }
+import ../disc { Disc }
 import ../paint { color_of }
 import ../rules/ledger { Ledger }
 import ../rules/spiral { Layer }

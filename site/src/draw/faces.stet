@@ -3,7 +3,7 @@ import gpu
 import graphics { RenderPass, Texture }
 import shading { Quad, Rgba, Vec2, abs, mix, noise, random, rgb, smoothstep, sqrt, vec2 }
 import ../ball { Ball }
-import ../layout { Disc }
+import ../disc { Disc }
 import ../rules/spiral { Layer }
 import ../slice { band_width, dye_at, place_of, place_past, radius_at }
 import ../yard { shadow_direction }
