@@ -2,7 +2,7 @@
 // here, so what's shown is what happens.
 import shading { Vec2, vec2 }
 import ./disc { Disc }
-import ./rules/ledger { Refusal }
+import ./refusal { Refusal }
 import ./rules/spiral { most_worn }
 import ./snowman { clear_place, perched, radii_beneath }
 import ./thaw { hedge_overhang }
@@ -33,7 +33,7 @@ fn ball_landing(world: World, number: Size, hand: Vec2) -> Landing {
     else return Landing { place: here }
   top = world.ledger.top_of(over)
   match world.ledger.why_not_stack(number, top) {
-    some(refusal) => Landing { place: beside(world, over, here), refusal }
+    some(why) => Landing { place: beside(world, over, here), refusal: :stacking(why) }
     none => Landing { place: perched(world.disc(top), radius), onto: top }
   }
 }

@@ -48,9 +48,9 @@ test "wherever a snowman stands, a fourth ball lands beside it, just as was show
   hand = world.disc(each(0, 2)).center - vec2(0, 3)
   expect world.lift(3) is none
   shown = Landing.of(world, hand)
-  expect world.put_down(hand) == :too_tall
+  expect world.put_down(hand) == :stacking(:too_tall)
   run_world(edit world, 1)
-  expect shown == Landing { place: world.disc(3), refusal: :too_tall }
+  expect shown == Landing { place: world.disc(3), refusal: :stacking(:too_tall) }
   expect 0 < gap_round(world, 3) < 4
   expect (world.balls[3].at.y - world.balls[0].at.y).abs() < 2
   expect lawn.keep_inside(world.balls[3].at, world.balls[3].radius) == world.balls[3].at

@@ -1,8 +1,8 @@
 // What the player does in the yard.
 import shading { Vec2, vec2 }
 import ./ball { Ball }
+import ./refusal { Refusal }
 import ./rules/cell { Paint }
-import ./rules/ledger { Refusal }
 import ./snowman { skyline_of }
 import ./target { Target }
 import ./world { World }
@@ -147,7 +147,7 @@ fn Hand.carry(edit self, edit world: World) {
     @refusal = none
     match taken {
       :worn(number, layer) => world.take_off(number, layer)
-      :ball(number) => @refusal = world.lift(number)
+      :ball(number) => @refusal = world.lift(number).map(why => Refusal.stacking(why))
       :lying(cell, position) => world.pick_up(cell, position)
     }
   }

@@ -3,8 +3,8 @@ import ./ball { radius_of }
 import ./building { Landing }
 import ./hand { Tool }
 import ./litter { most_things }
+import ./refusal { Refusal }
 import ./rules/cell { Kind }
-import ./rules/ledger { Refusal }
 import ./rules/spiral { Spiral }
 import ./rules/tally { Tally }
 import ./session { Session }
@@ -59,13 +59,13 @@ fn forecast(landing: Landing) -> Str {
 }
 
 table reason_for(refusal: Refusal) -> Str {
-  :not_on_top      => "Another ball rests on that. Take the top one first."
-  :too_heavy       => "Too heavy to go on top, so it lands beside."
-  :too_tall        => "Three balls is the most, so this one lands beside."
-  :fully_dressed   => "A ball wears twelve things at most, so this one falls."
-  :nothing_to_undo => "There's nothing to undo."
-  :outgrown        => "That ball is now too heavy to go back on top."
-  :wound_in        => "That's wound into a ball now, so it can't go back."
+  :stacking(:not_on_top) => "Another ball rests on that. Take the top one first."
+  :stacking(:too_heavy)  => "Too heavy to go on top, so it lands beside."
+  :stacking(:too_tall)   => "Three balls is the most, so this one lands beside."
+  :fully_dressed         => "A ball wears twelve things at most, so this one falls."
+  :nothing_to_undo       => "There's nothing to undo."
+  :outgrown              => "That ball is now too heavy to go back on top."
+  :wound_in              => "That's wound into a ball now, so it can't go back."
 }
 
 // Why the player's press is doing nothing.

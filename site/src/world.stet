@@ -9,8 +9,9 @@ import ./litter
 import ./origin { Origin, make_room, room_at }
 import ./paint { Spill }
 import ./prints { Prints }
+import ./refusal { Refusal }
 import ./rules/cell { Paint, Thing }
-import ./rules/ledger { Ledger, Refusal }
+import ./rules/ledger { Ledger, StackRefusal }
 import ./rules/spiral { Layer, Spiral }
 import ./rules/tally { Tally }
 import ./snowman { disc_of, give_way }
@@ -166,7 +167,7 @@ pub fn World.push(edit self, number: Size, velocity: Vec2) {
 
 // ## Building
 
-pub fn World.lift(edit self, number: Size) -> Refusal? {
+pub fn World.lift(edit self, number: Size) -> StackRefusal? {
   // A lift that's refused isn't a carry.
   claim every was in old @balls {
     if was.spiral == number {

@@ -6,14 +6,8 @@ import ./spiral { Layer, Spiral, most_worn }
 // What the player is carrying. `from` is the cell where a thing last lay.
 pub type Load = nothing | ball(Size) | thing(thing: Thing, from: Size)
 
-pub type Refusal =
-  | not_on_top
-  | too_heavy
-  | too_tall
-  | fully_dressed
-  | nothing_to_undo
-  | outgrown
-  | wound_in
+// Why a ball can't be lifted, or can't go on another.
+pub type StackRefusal = not_on_top | too_heavy | too_tall
 
 // Where a thing is: in a cell's pile, or among the things of one of a ball's layers.
 pub type Place =
@@ -330,7 +324,7 @@ fn Ledger.next_up(self, ball: Size) -> Size {
   ball
 }
 
-pub fn Ledger.lift(edit self, ball: Size) -> Refusal? {
+pub fn Ledger.lift(edit self, ball: Size) -> StackRefusal? {
   require @load == :nothing and ball < @spirals.size and @spirals[ball].layers.size > 0
 
   claim (result is none) == every _, lower in old @rests_on { lower != ball }
@@ -346,7 +340,7 @@ pub fn Ledger.lift(edit self, ball: Size) -> Refusal? {
 }
 
 // Why one ball can't go on another, which is lone or a snowman's top.
-pub fn Ledger.why_not_stack(self, ball: Size, top: Size) -> Refusal? {
+pub fn Ledger.why_not_stack(self, ball: Size, top: Size) -> StackRefusal? {
   spec is_third = any middle, _ in @rests_on { @rests_on.get(top) == middle }
   claim (result == :too_tall) == is_third
   claim (result is none) == (not is_third and @spirals[ball].snow + 1 <= @spirals[top].snow)

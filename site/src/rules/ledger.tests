@@ -65,7 +65,7 @@ fn with_balls(weights: [Grams]) -> Ledger {
   ledger
 }
 
-fn build(edit ledger: Ledger, ball: Size, over: Size) -> Refusal? {
+fn build(edit ledger: Ledger, ball: Size, over: Size) -> StackRefusal? {
   expect ledger.lift(ball) is none
   top = ledger.top_of(over)
   refusal = ledger.why_not_stack(ball, top)
@@ -76,7 +76,7 @@ fn build(edit ledger: Ledger, ball: Size, over: Size) -> Refusal? {
 test "a ball goes only on one that's heavier, to the gram" {
   weight = each(19_999, 20_000, 20_001)
   var ledger = with_balls([20_000, weight])
-  expect build(edit ledger, 1, 0) == if weight == 19_999 { none } else { Refusal.too_heavy }
+  expect build(edit ledger, 1, 0) == if weight == 19_999 { none } else { StackRefusal.too_heavy }
   expect ledger.is_lone(1) == (weight != 19_999)
 }
 

@@ -1,7 +1,7 @@
 // Undoing the carry of a ball.
 import shading { vec2 }
 import ../readout { Readout }
-import ../rules/ledger { Refusal }
+import ../refusal { Refusal }
 import ../session {
   builder, carry, center, drag, hint, is_as_before, nothing_to_undo, run, world_of,
 }
