@@ -61,9 +61,12 @@ pub fn Child.step(
   @stride += (@at - before).length()
 }
 
-// The player has taken hold of this ball, or built on it.
-pub fn Child.give_up(edit self, ball: Size) {
-  if @errand is :rolling(number, _) and number == ball { @begin(:resting) }
+// Makes any child who's rolling this ball let go of it, since the player has moved it or built on
+// it.
+pub fn call_off(edit children: [Child], ball: Size) {
+  for edit child in children {
+    if child.errand is :rolling(number, _) and number == ball { child.begin(:resting) }
+  }
 }
 
 fn Child.begin(edit self, errand: Errand) { (@errand, @seconds) = (errand, 0) }

@@ -23,11 +23,11 @@ test "out of season, a child only walks about" {
 }
 
 test "a child lets go of the ball that the player takes, and of no other" {
-  var child = play(5, true).0
-  child.give_up(1)
-  expect child.errand is :rolling(0, _)
-  child.give_up(0)
-  expect child.errand is :resting
+  var children = [play(5, true).0]
+  call_off(edit children, 1)
+  expect children[0].errand is :rolling(0, _)
+  call_off(edit children, 0)
+  expect children[0].errand is :resting
 }
 
 test "a child lets go of a ball that's pushed" {

@@ -2,7 +2,7 @@
 import shading { Vec2, mix, saturate, vec2 }
 import ./ball { Ball, Spot, are_paired, are_solid, jostle, moved_only_to_rest, only_moved, pack }
 import ./building { Landing }
-import ./child { Child }
+import ./child { Child, call_off }
 import ./dice { Dice }
 import ./disc { Disc }
 import ./litter
@@ -159,7 +159,7 @@ pub fn World.pack(edit self, at: Vec2) -> Size? {
 }
 
 pub fn World.push(edit self, number: Size, velocity: Vec2) {
-  for edit child in @children { child.give_up(number) }
+  call_off(edit @children, number)
   for edit ball in @balls {
     if ball.spiral == number { ball.push(velocity) }
   }
@@ -182,7 +182,7 @@ pub fn World.lift(edit self, number: Size) -> StackRefusal? {
     }
   }
 
-  for edit child in @children { child.give_up(number) }
+  call_off(edit @children, number)
   origin = Origin.of_ball(@balls[@index_of(number)], @ledger.rests_on.get(number))
   refusal = @ledger.lift(number)
   if refusal is none { @origin = origin }
@@ -253,7 +253,7 @@ pub fn World.put_down(edit self, hand: Vec2) -> Refusal? {
 fn World.put_ball(edit self, number: Size, landing: Landing) {
   @carry(@ball(landing.onto)?.at else landing.place.center)
   top = landing.onto else return @ledger.set_down()
-  for edit child in @children { child.give_up(top) }
+  call_off(edit @children, top)
   edit lower = @balls[@index_of(top)]
   lower.foot = lower.at
   @ledger.stack(number, top)
@@ -365,7 +365,7 @@ fn World.why_not_return(self, origin: Origin) -> Refusal? {
 // A child who held on would push its ball straight back.
 fn World.clear_round(edit self, returned: Size) {
   for number in make_room(edit @balls, returned, @ledger, @yard) {
-    for edit child in @children { child.give_up(number) }
+    call_off(edit @children, number)
   }
 }
 
