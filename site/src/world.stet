@@ -6,7 +6,6 @@ import ./child { Child, call_off }
 import ./dice { Dice }
 import ./disc { Disc }
 import ./litter
-import ./origin { Origin, make_room, room_at }
 import ./paint { Spill }
 import ./prints { Prints }
 import ./refusal { Refusal }
@@ -16,6 +15,8 @@ import ./rules/spiral { Layer, Spiral }
 import ./rules/tally { Tally }
 import ./snowman { disc_of, give_way }
 import ./thaw { Thaw }
+import ./undo/origin { Origin }
+import ./undo/room { make_room, room_at }
 import ./weather { Season, Weather, step_seconds }
 import ./wind
 import ./yard { Yard }

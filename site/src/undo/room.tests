@@ -1,6 +1,3 @@
-// How a ball that goes back finds room, and how the others make it.
-import shading { Vec2, vec2 }
-import ../disc { Disc }
 import ../readout { Readout }
 import ../session { Session, builder_with, carry, center, drag, gap_between, outfit, run, world_of }
 import ../world {

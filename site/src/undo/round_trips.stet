@@ -1,8 +1,8 @@
 // A carry that's undone at once leaves its load just where it was. A claim can't make calls that
 // edit, so each of these functions makes one kind of carry, and is proved always to return true.
 import shading { Vec2 }
+import ../world { World }
 import ./origin { Origin }
-import ./world { World }
 
 pub fn ball_goes_back(before: World, k: Size, to: Vec2, lets_go: Bool) -> ProofOnly<Bool> {
   claim result

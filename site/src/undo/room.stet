@@ -1,43 +1,13 @@
-// Where the load of a carry was picked up, which is where Undo sends it, and how it finds room.
-import shading { Vec2, Vec3, vec2 }
-import ./ball { Ball, moved_only_to_rest, only_moved }
-import ./disc { Disc }
-import ./rules/ledger { Ledger }
-import ./rules/spiral { Spiral }
-import ./snowman { clear_place, disc_of, standing_discs }
-import ./yard { Yard }
+// How a ball that goes back finds room, and how other balls make room for it.
+import shading { Vec2, vec2 }
+import ../ball { Ball, moved_only_to_rest, only_moved }
+import ../disc { Disc }
+import ../rules/ledger { Ledger }
+import ../snowman { clear_place, disc_of, standing_discs }
+import ../yard { Yard }
 
 // A ball that makes room stops this many cells clear.
 const clearance: F32 = 0.1
-
-// A ball lay on the `lawn`, or was the top of a `snowman`. A thing lay in a cell's `pile`, or was
-// part of a ball's `outfit`, to which it had come from the cell `met_at`.
-pub type Origin =
-  | lawn(ball: Size, place: Disc)
-  | snowman(ball: Size, lower: Size)
-  | pile(cell: Size, position: Size)
-  | outfit(ball: Size, side: Vec3, met_at: Size)
-
-pub fn Origin.of_ball(ball: Ball, lower: Size?) -> Origin {
-  if lower is some(number) { return :snowman(ball.spiral, number) }
-  :lawn(ball.spiral, Disc { center: ball.at, radius: ball.radius })
-}
-
-pub fn Origin.carried_ball(self) -> Size? {
-  match self {
-    :lawn(ball, _) | :snowman(ball, _) => ball
-    :pile(_, _) | :outfit(_, _, _) => none
-  }
-}
-
-// Whether the ball that was carried, or that the load came off, has melted away.
-pub fn Origin.has_melted(self, spirals: [Spiral]) -> Bool {
-  match self {
-    :pile(_, _) => false
-    :lawn(ball, _) | :outfit(ball, _, _) => spirals[ball].layers.is_empty()
-    :snowman(ball, lower) => spirals[ball].layers.is_empty() or spirals[lower].layers.is_empty()
-  }
-}
 
 // Where a carried ball lands that goes back to this place. Only another carry could have built a
 // snowman there, so it fits as it did, unless it has grown into one or into the hedge.
