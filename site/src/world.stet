@@ -1,5 +1,5 @@
 // The whole yard, and everything that moves in it. Nothing here needs a GPU.
-import shading { Vec2, mix, saturate, vec2 }
+import shading { Vec2, Vec3, mix, saturate, vec2 }
 import ./ball { Ball, Spot, are_paired, are_solid, jostle, moved_only_to_rest, only_moved, pack }
 import ./building { Landing }
 import ./child { Child, call_off }
@@ -11,11 +11,12 @@ import ./prints { Prints }
 import ./refusal { Refusal }
 import ./rules/cell { Paint, Thing }
 import ./rules/ledger { Ledger, StackRefusal }
-import ./rules/spiral { Layer, Spiral }
+import ./rules/spiral { Spiral }
 import ./rules/tally { Tally }
 import ./snowman { disc_of, give_way }
 import ./thaw { Thaw }
 import ./undo/origin { Origin }
+import ./undo/promises
 import ./undo/room { make_room, room_at }
 import ./weather { Season, Weather, step_seconds }
 import ./wind
@@ -272,79 +273,24 @@ fn World.put_thing(edit self, landing: Landing) {
 
 // Sends back the load of the last carry, which may still be in the hand, or else says why not.
 pub fn World.undo(edit self) -> Refusal? {
-  // It peels nothing, and changes no figure of the tally.
-  claim @ledger.cells.size == old @ledger.cells.size
-  claim every k, was in old @ledger.cells { @ledger.cells[k].snow == was.snow }
-  claim @ledger.spirals.size == old @ledger.spirals.size
-  claim every k, was in old @ledger.spirals { @ledger.spirals[k].snow == was.snow }
-  claim Tally.of(@ledger) == Tally.of(old @ledger)
+  claim promises.moves_no_snow(@ledger, old @ledger) and Tally.of(@ledger) == Tally.of(old @ledger)
+  claim promises.keeps_each_ball(self, old self)
+  claim promises.returns_ball_to_lawn(self, old self, result)
+  claim promises.returns_ball_to_snowman(self, old self, result)
+  claim promises.returns_thing_to_outfit(self, old self, result)
+  claim promises.works_once(self, old self, result)
 
   // It sets no ball rolling, and a ball at rest gathers nothing.
   claim moved_only_to_rest(@balls, old @balls)
 
-  // A ball goes back unless it has outgrown the one that it rested on.
-  claim if old @origin is some(:lawn(number, place)) {
-    result is none and @ledger.is_lone(number) and every ball in @balls {
-      if ball.spiral == number and not (ball.radius > place.radius) {
-        identical(ball.at, place.center)
-      }
-    }
-  }
-
-  claim if old @origin is some(:snowman(number, lower)) {
-    (result is none) == (old @ledger.why_not_stack(number, lower) is none)
-      and if result is none {
-        @ledger.rests_on.get(number) == lower and @ledger.load == :nothing
-      }
-  }
-
-  claim @balls.size == old @balls.size and every k, was in old @balls {
-    @balls[k].spiral == was.spiral
-      and identical((@balls[k].radius, @balls[k].spin), (was.radius, was.spin))
-  }
-
-  // A thing goes back unless it has been wound in.
-  claim if old @origin is some(:outfit(number, side, met_at))
-      and old @loose_thing() is some(thing) {
-    result is none
-      and @ledger.spirals[number].worn > 0
-      and @ledger.spirals[number].layers.last()
-        == Layer { from: met_at, snow: 0, dye: none, things: [thing] }
-      and every ball in @balls {
-        if ball.spiral == number { identical(ball.spots[ball.spots.size - 1].side, side) }
-      }
-  }
-
-  // There's one step and no redo, and a refusal changes nothing.
-  claim (result == :nothing_to_undo) == (old @origin is none)
-  claim if result is none { @origin is none } else { identical(self, old self) }
-
   origin = @origin else return :nothing_to_undo
   if @why_not_return(origin) is some(refusal) { return refusal }
+  if origin.carried_ball() is some(number) { @lift_again(number) } else { @pick_up_again() }
   match origin {
-    :lawn(number, place) => {
-      @lift_again(number)
-      k = @index_of(number)
-      at = room_at(place, @balls[k].radius, @balls, @ledger, @yard)
-      (@balls[k].at, @balls[k].velocity) = (at, Vec2.zero())
-      @ledger.set_down()
-      @clear_round(number)
-    }
-    :snowman(number, lower) => {
-      @lift_again(number)
-      @put_ball(number, Landing { place: @disc(lower), onto: lower })
-      @clear_round(number)
-    }
-    :pile(cell, position) => {
-      @pick_up_again()
-      @ledger.lay(cell, position: position)
-    }
-    :outfit(number, side, met_at) => {
-      @pick_up_again()
-      edit ball = @balls[@index_of(number)]
-      @ledger.put_on(number, met_at: met_at)
-      ball.spots.push(Spot { side, radius: ball.radius, ball_at: ball.at })
-    }
+    :lawn(number, place) => @return_to_lawn(number, place)
+    :snowman(number, lower) => @return_to_snowman(number, lower)
+    :pile(cell, position) => @ledger.lay(cell, position: position)
+    :outfit(number, side, met_at) => @return_to_outfit(number, side, met_at)
   }
 
   @origin = none
@@ -363,13 +309,6 @@ fn World.why_not_return(self, origin: Origin) -> Refusal? {
   }
 }
 
-// A child who held on would push its ball straight back.
-fn World.clear_round(edit self, returned: Size) {
-  for number in make_room(edit @balls, returned, @ledger, @yard) {
-    call_off(edit @children, number)
-  }
-}
-
 fn World.lift_again(edit self, number: Size) {
   if @ledger.load == :ball(number) { return }
   if @lift(number) is not none { panic("only a later carry could have built on that ball") }
@@ -381,6 +320,32 @@ fn World.pick_up_again(edit self) {
   match place {
     :lying(cell, position) => @pick_up(cell, position)
     :in_ball(number, layer, _) => @take_off(number, layer)
+  }
+}
+
+fn World.return_to_lawn(edit self, number: Size, place: Disc) {
+  k = @index_of(number)
+  at = room_at(place, @balls[k].radius, @balls, @ledger, @yard)
+  (@balls[k].at, @balls[k].velocity) = (at, Vec2.zero())
+  @ledger.set_down()
+  @clear_round(number)
+}
+
+fn World.return_to_snowman(edit self, number: Size, lower: Size) {
+  @put_ball(number, Landing { place: @disc(lower), onto: lower })
+  @clear_round(number)
+}
+
+fn World.return_to_outfit(edit self, number: Size, side: Vec3, met_at: Size) {
+  edit ball = @balls[@index_of(number)]
+  @ledger.put_on(number, met_at: met_at)
+  ball.spots.push(Spot { side, radius: ball.radius, ball_at: ball.at })
+}
+
+// A child who held on would push its ball straight back.
+fn World.clear_round(edit self, returned: Size) {
+  for number in make_room(edit @balls, returned, @ledger, @yard) {
+    call_off(edit @children, number)
   }
 }
 
