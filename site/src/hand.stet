@@ -129,11 +129,16 @@ fn Hand.pour(self, edit world: World, paint: Paint) {
   for k in 1..=drops { world.pour(paint, @last_at.mix(@at, F32(k) / F32(drops))) }
 }
 
-// An empty hand takes the ball that's under it, or else tries to pack a new one.
+// An empty hand takes the ball that's under it.
+fn Hand.ball_to_roll(self, world: World) -> Size? {
+  if world.ball(@held) is none { world.ball_under(@at) } else { @held }
+}
+
+// With no ball to roll, it tries to pack a new one.
 fn Hand.roll(edit self, edit world: World) {
   proved require @tool == :roll
 
-  if world.ball(@held) is none { @held = world.ball_under(@at) }
+  @held = @ball_to_roll(world)
   if @held is none { @held = world.pack(@at) }
   ball = world.ball(@held) else return
   (number, toward) = (ball.spiral, @at - ball.at)
@@ -158,18 +163,17 @@ fn Hand.carry(edit self, edit world: World) {
 // A quick drag may have begun since the last step, so this first catches up with it.
 pub fn Hand.undo(edit self, edit world: World) {
   @carry(edit world)
-  returning = world.origin?.carried_ball()
-  lay_free = world.discs().filter(((number, _)) => world.ledger.is_lone(number))
-  @refusal = world.undo()
+  undone = world.undo()
+  @refusal = undone.refusal
   if @refusal is not none { return }
 
   // What was about to be picked up may have left.
   if @aim is not none { @aim = Target.under(world, @at) }
 
   // A ball that Undo has moved or set free would roll straight to the pointer.
-  if @tool != :roll or returning is none { return }
-  ball = (world.ball(@held) else world.ball(world.ball_under(@at))) else return
-  if not lay_free.has((ball.spiral, world.disc(ball.spiral))) { @release(edit world) }
+  if @tool == :roll and @ball_to_roll(world) is some(number) and undone.disturbed.has(number) {
+    @release(edit world)
+  }
 }
 
 // A quick drag may be over before the next step, so this first catches up with it.

@@ -258,7 +258,7 @@ test "however two snowmen overlap, each melts at its own foot, and leaves its ri
   if lifts_head {
     expect world.lift(count - 1) is none
     world.step()
-    expect world.undo() is none
+    expect world.undo().refusal is none
   }
 
   world.begin(:thaw)

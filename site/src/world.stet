@@ -17,7 +17,7 @@ import ./snowman { disc_of, give_way }
 import ./thaw { Thaw }
 import ./undo/origin { Origin }
 import ./undo/promises
-import ./undo/room { make_room, room_at }
+import ./undo/room { leaves_alone, make_room, room_at }
 import ./weather { Season, Weather, step_seconds }
 import ./wind
 import ./yard { Yard }
@@ -253,6 +253,8 @@ pub fn World.put_down(edit self, hand: Vec2) -> Refusal? {
 }
 
 fn World.put_ball(edit self, number: Size, landing: Landing) {
+  claim moved_only_to_rest(@balls, old @balls)
+
   @carry(@ball(landing.onto)?.at else landing.place.center)
   top = landing.onto else return @ledger.set_down()
   call_off(edit @children, top)
@@ -271,30 +273,49 @@ fn World.put_thing(edit self, landing: Landing) {
 
 // ## Undoing
 
+// `refusal` is why an Undo did nothing. If it sent back a ball, `disturbed` has each ball that it
+// moved, and each that stood in a snowman, which it may have set free.
+pub data Undone { refusal: Refusal? = none, disturbed: List<Size> = [] }
+
 // Sends back the load of the last carry, which may still be in the hand, or else says why not.
-pub fn World.undo(edit self) -> Refusal? {
+pub fn World.undo(edit self) -> Undone {
   claim promises.moves_no_snow(@ledger, old @ledger) and Tally.of(@ledger) == Tally.of(old @ledger)
   claim promises.keeps_each_ball(self, old self)
-  claim promises.returns_ball_to_lawn(self, old self, result)
-  claim promises.returns_ball_to_snowman(self, old self, result)
-  claim promises.returns_thing_to_outfit(self, old self, result)
-  claim promises.works_once(self, old self, result)
+  claim promises.returns_ball_to_lawn(self, old self, result.refusal)
+  claim promises.returns_ball_to_snowman(self, old self, result.refusal)
+  claim promises.returns_thing_to_outfit(self, old self, result.refusal)
+  claim promises.works_once(self, old self, result.refusal)
 
   // It sets no ball rolling, and a ball at rest gathers nothing.
   claim moved_only_to_rest(@balls, old @balls)
 
-  origin = @origin else return :nothing_to_undo
-  if @why_not_return(origin) is some(refusal) { return refusal }
-  if origin.carried_ball() is some(number) { @lift_again(number) } else { @pick_up_again() }
+  origin = @origin else return Undone { refusal: :nothing_to_undo }
+  if @why_not_return(origin) is some(refusal) { return Undone { refusal } }
+
+  // The load goes back into the hand, and from there to its origin.
+  standing = @balls.map(ball => ball.spiral).filter(ball => @ledger.is_in_snowman(ball))
+  var disturbed = List<Size>()
   match origin {
-    :lawn(number, place) => @return_to_lawn(number, place)
-    :snowman(number, lower) => @return_to_snowman(number, lower)
-    :pile(cell, position) => @ledger.lay(cell, position: position)
-    :outfit(number, side, met_at) => @return_to_outfit(number, side, met_at)
+    :lawn(number, place) => {
+      @lift_again(number)
+      disturbed = standing + @return_to_lawn(number, place)
+    }
+    :snowman(number, lower) => {
+      @lift_again(number)
+      disturbed = standing + @return_to_snowman(number, lower)
+    }
+    :pile(cell, position) => {
+      @pick_up_again()
+      @ledger.lay(cell, position: position)
+    }
+    :outfit(number, side, met_at) => {
+      @pick_up_again()
+      @return_to_outfit(number, side, met_at)
+    }
   }
 
   @origin = none
-  none
+  Undone { disturbed }
 }
 
 // Only another carry could have made a snowman taller, but rolling and melting change weights.
@@ -310,6 +331,8 @@ fn World.why_not_return(self, origin: Origin) -> Refusal? {
 }
 
 fn World.lift_again(edit self, number: Size) {
+  claim @ledger.load == :ball(number) and identical(@balls, old @balls)
+
   if @ledger.load == :ball(number) { return }
   if @lift(number) is not none { panic("only a later carry could have built on that ball") }
 }
@@ -323,17 +346,26 @@ fn World.pick_up_again(edit self) {
   }
 }
 
-fn World.return_to_lawn(edit self, number: Size, place: Disc) {
+// Returns the balls that have moved. A carry may have ended just where it began.
+fn World.return_to_lawn(edit self, number: Size, place: Disc) -> List<Size> {
+  claim if old @ledger.load == :ball(number) { @ledger.is_lone(number) }
+  claim moved_only_to_rest(@balls, old @balls)
+
   k = @index_of(number)
   at = room_at(place, @balls[k].radius, @balls, @ledger, @yard)
+  has_moved = at != @balls[k].at
   (@balls[k].at, @balls[k].velocity) = (at, Vec2.zero())
   @ledger.set_down()
-  @clear_round(number)
+  others = @clear_round(number)
+  if has_moved { others + [number] } else { others }
 }
 
-fn World.return_to_snowman(edit self, number: Size, lower: Size) {
+// Returns the balls that have moved.
+fn World.return_to_snowman(edit self, number: Size, lower: Size) -> List<Size> {
+  claim moved_only_to_rest(@balls, old @balls)
+
   @put_ball(number, Landing { place: @disc(lower), onto: lower })
-  @clear_round(number)
+  @clear_round(number) + [number]
 }
 
 fn World.return_to_outfit(edit self, number: Size, side: Vec3, met_at: Size) {
@@ -342,11 +374,16 @@ fn World.return_to_outfit(edit self, number: Size, side: Vec3, met_at: Size) {
   ball.spots.push(Spot { side, radius: ball.radius, ball_at: ball.at })
 }
 
-// A child who held on would push its ball straight back.
-fn World.clear_round(edit self, returned: Size) {
-  for number in make_room(edit @balls, returned, @ledger, @yard) {
-    call_off(edit @children, number)
-  }
+// Returns the balls that have moved to make room.
+fn World.clear_round(edit self, returned: Size) -> List<Size> {
+  claim identical(@ledger, old @ledger) and only_moved(@balls, old @balls)
+  claim moved_only_to_rest(@balls, old @balls) and leaves_alone(returned, @balls, old @balls)
+
+  stops = make_room(edit @balls, returned, @ledger, @yard)
+
+  // A child who held on would push its ball straight back.
+  for stop in stops { call_off(edit @children, stop.ball) }
+  stops.filter(stop => stop.has_moved).map(stop => stop.ball)
 }
 
 // ## Time

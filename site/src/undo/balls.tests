@@ -22,7 +22,7 @@ test "a ball goes back from the hand, the lawn or another ball, and only once" {
   world.carry(to)
   if each(true, false) { expect world.put_down(to) is none }
   for answer in [none, some(Refusal.nothing_to_undo)] {
-    expect world.undo() == answer
+    expect world.undo().refusal == answer
     expect but_for_feet(world) == but_for_feet(before) and world.ledger == before.ledger
   }
 }
@@ -30,7 +30,7 @@ test "a ball goes back from the hand, the lawn or another ball, and only once" {
 test "a lift that's refused isn't a carry" {
   var world = with_balls([200, 80])
   expect move_ball(edit world, 1, world.disc(0).center) is none
-  expect world.lift(0) == :not_on_top and world.undo() is none
+  expect world.lift(0) == :not_on_top and world.undo().refusal is none
   expect world.ledger.is_lone(1) and world.balls[1].at == vec2(80, 120)
 }
 
@@ -40,10 +40,10 @@ test "a ball doesn't go back on one that it has outgrown, until that has grown t
   expect move_ball(edit world, 1, vec2(100, 60)) is none
   grow(edit world, 1, 26)
   before = copy world
-  expect world.undo() == :outgrown
+  expect world.undo().refusal == :outgrown
   expect world.balls == before.balls and world.ledger == before.ledger
   grow(edit world, 0, 60)
-  expect world.undo() is none and world.ledger.rests_on.get(1) == 0
+  expect world.undo().refusal is none and world.ledger.rests_on.get(1) == 0
 }
 
 test "there's nothing to undo once a carried ball, or the one that it came off, has melted away" {
@@ -55,7 +55,7 @@ test "there's nothing to undo once a carried ball, or the one that it came off, 
   world.begin(:thaw)
   while world.balls.size == 2 { world.step() }
   expect add_ball(edit world, 1, vec2(20, 20)) == 1 - lasting
-  expect world.undo() == :nothing_to_undo
+  expect world.undo().refusal == :nothing_to_undo
 }
 
 // ## With the player's hand

@@ -22,9 +22,12 @@ pub fn room_at(place: Disc, radius: F32, balls: [Ball], ledger: Ledger, yard: Ya
   clear_place(Disc { center: clear_place(home, standing + lone, yard), radius }, standing, yard)
 }
 
+// A ball that was in the way. It may be stopped without moving, as when it's against the hedge.
+pub data Stop { ball: Size, has_moved: Bool }
+
 // Stops each lone ball just clear of the one that has gone back, and of any that this has moved, so
-// that nothing is left to shove them. Returns the numbers of those that moved.
-pub fn make_room(edit balls: [Ball], returned: Size, ledger: Ledger, yard: Yard) -> List<Size> {
+// that nothing is left to shove them.
+pub fn make_room(edit balls: [Ball], returned: Size, ledger: Ledger, yard: Yard) -> List<Stop> {
   claim only_moved(balls, old balls)
   claim leaves_alone(returned, balls, old balls)
   claim moved_only_to_rest(balls, old balls)
@@ -44,7 +47,7 @@ pub fn make_room(edit balls: [Ball], returned: Size, ledger: Ledger, yard: Yard)
   }
 
   // Only what's settled from `next` on has newly arrived.
-  var next = settled.size, moved = List<Size>()
+  var next = settled.size, stops = List<Stop>()
   for ball in balls {
     if ledger.top_of(ball.spiral) == returned { settled.push(disc_of(ball, ledger)) }
   }
@@ -59,19 +62,20 @@ pub fn make_room(edit balls: [Ball], returned: Size, ledger: Ledger, yard: Yard)
       overlap = max(pusher.overlap(Disc { center: ball.at, radius: ball.radius }), 0)
       away = (ball.at - pusher.center).normalize() else vec2(1, 0)
       wanted = Disc { center: ball.at + away * (overlap + clearance), radius: ball.radius }
-      (ball.at, ball.velocity) = (clear_place(wanted, settled, yard), Vec2.zero())
-      settled.push(Disc { ..wanted, center: ball.at })
+      at = clear_place(wanted, settled, yard)
+      stops.push(Stop { ball: ball.spiral, has_moved: at != ball.at })
+      (ball.at, ball.velocity) = (at, Vec2.zero())
+      settled.push(Disc { ..wanted, center: at })
       loose.swap_remove(ball.spiral)
-      moved.push(ball.spiral)
     }
 
     next += 1
   }
 
-  moved
+  stops
 }
 
-spec fn leaves_alone(number: Size, now: [Ball], before: [Ball]) -> Bool {
+pub spec fn leaves_alone(number: Size, now: [Ball], before: [Ball]) -> Bool {
   now.size == before.size
     and every k, was in before { was.spiral != number or identical(now[k], was) }
 }

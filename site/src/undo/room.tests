@@ -9,7 +9,7 @@ test "a ball that has outgrown its place by the hedge lands inside it, and peels
   for to in [vec2(150, 150), vec2(100, 60)] { expect move_ball(edit world, 0, to) is none }
   grow(edit world, 0, 40)
   spirals = copy world.ledger.spirals
-  expect world.undo() is none
+  expect world.undo().refusal is none
   run_world(edit world, 1)
   expect world.balls[0].at == vec2(150, 150 - world.balls[0].radius)
   expect world.ledger.spirals == spirals
@@ -20,7 +20,7 @@ test "a ball that goes back stops rolling, and one that has taken its place give
   expect move_ball(edit world, 0, vec2(100, 60)) is none
   other = add_ball(edit world, 5, vec2(43, 120), source: vec2(150, 120))
   world.push(0, vec2(30, 0))
-  expect world.undo() is none
+  expect world.undo().refusal is none
   expect world.balls[0].at == vec2(40, 120) and world.balls[0].velocity == Vec2.zero()
   run_world(edit world, 2)
   expect world.disc(0).overlap(world.disc(other)) <= 0
@@ -33,7 +33,7 @@ test "a ball that has outgrown its place by a snowman lands on the nearest clear
   for to in [vec2(135.5, 60), vec2(100, 100)] { expect move_ball(edit world, 3, to) is none }
   grow(edit world, 3, 40)
   before = copy world
-  expect world.undo() is none
+  expect world.undo().refusal is none
   run_world(edit world, 2)
   expect world.ledger.spirals == before.ledger.spirals
     and world.balls[neighbor] == before.balls[neighbor]
@@ -52,7 +52,7 @@ test "on a lawn that has filled up with small balls, a large one goes back and n
   run_world(edit world, 5)
   before = copy world
   expect world.balls.size > 400 and world.balls.all(ball => ball.velocity == Vec2.zero())
-  expect world.undo() is none
+  expect world.undo().refusal is none
   run_world(edit world, 1)
   expect world.balls[0].at == vec2(130, 70) and world.ledger.spirals == before.ledger.spirals
 }
@@ -69,7 +69,7 @@ test "a ball that's coasting toward the one that goes back stops, and one that w
     world.step()
   }
 
-  expect world.undo() is none and world.disc(0).overlap(world.disc(coasting)) < -1
+  expect world.undo().refusal is none and world.disc(0).overlap(world.disc(coasting)) < -1
   undone = copy world
   run_world(edit world, 3)
   expect world.balls[0] == undone.balls[0]
@@ -84,7 +84,7 @@ test "a child lets go of a ball that makes room for another" {
   ahead = world.disc(number).center + world.children[0].heading * 22
   expect move_ball(edit world, 0, ahead) is none and world.lift(0) is none
   run_world(edit world, 2)
-  expect world.undo() is none and world.children[0].errand is :resting
+  expect world.undo().refusal is none and world.children[0].errand is :resting
   undone = copy world
   run_world(edit world, 2)
   for ball in [0, number] { expect world.ball(ball) == undone.ball(ball) }

@@ -16,7 +16,7 @@ pub fn ball_goes_back(before: World, k: Size, to: Vec2, lets_go: Bool) -> ProofO
   prove identical(world.balls[k].radius, ball.radius) and world.balls[k].spiral == number
   prove identical(world.origin, some(Origin.of_ball(ball, lower)))
   prove if lower is some(top) { world.ledger.why_not_stack(number, top) is none }
-  is_undone = world.undo() is none
+  is_undone = world.undo().refusal is none
   prove is_undone
   prove world.ledger.rests_on.get(number) == lower
   proof_only(
@@ -39,7 +39,7 @@ pub fn lying_thing_goes_back(
   var world = copy before
   world.pick_up(cell, position)
   if lets_go { _ = world.put_down(to) }
-  is_undone = world.undo() is none
+  is_undone = world.undo().refusal is none
   proof_only(is_undone and world.ledger.cells[cell].things == before.ledger.cells[cell].things)
 }
 
@@ -58,7 +58,7 @@ pub fn worn_thing_goes_back(
   world.take_off(number, layer)
   if lets_go { _ = world.put_down(to) }
   prove world.loose_thing() == worn.things[0]
-  is_undone = world.undo() is none
+  is_undone = world.undo().refusal is none
   (inside, now) = (world.ledger.spirals[number], world.balls[k])
   prove inside.layers.last()?.things == worn.things
   proof_only(

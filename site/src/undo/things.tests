@@ -30,7 +30,7 @@ test "a thing goes back to its own place in its pile" {
 
   before = copy world
   move_thing(edit world, spare, each(0..3), each(spare, vec2(100, 60), world.disc(0).center))
-  expect world.undo() is none
+  expect world.undo().refusal is none
   expect world.ledger.cells == before.ledger.cells and world.balls == before.balls
 }
 
@@ -38,7 +38,7 @@ test "a thing goes back to its place though a ball has taken the rest of its pil
   var world = with_balls([])
   for thing in [leaf, pebble_a] { add_thing(edit world, thing, spare) }
   move_thing(edit world, spare, 1, vec2(100, 60))
-  expect world.pack(spare) == 0 and world.undo() is none
+  expect world.pack(spare) == 0 and world.undo().refusal is none
   expect things_at(world, spare) == [pebble_a]
 }
 
@@ -47,11 +47,11 @@ test "a thirteenth thing goes back, and so does one of twelve, which was met whe
   for _ in 0..12 { expect dress(edit world, 0, pebble_a, vec2(3, 4)) is none }
   before = copy world
   expect dress(edit world, 0, leaf, Vec2.zero()) == :fully_dressed
-  expect world.undo() is none and things_at(world, Vec2.zero()) == [leaf]
+  expect world.undo().refusal is none and things_at(world, Vec2.zero()) == [leaf]
 
   world.take_off(0, world.ledger.spirals[0].wound())
   expect world.put_down(each(spare, world.disc(0).center, world.disc(1).center)) is none
-  expect world.undo() is none
+  expect world.undo().refusal is none
   expect world.ledger.spirals == before.ledger.spirals and world.balls == before.balls
 }
 
@@ -62,7 +62,7 @@ test "a thing goes back on the same side of a ball that has rolled, outside its 
   world.take_off(0, layer)
   expect world.put_down(spare) is none
   grow(edit world, 0, 60)
-  expect world.undo() is none and world.ledger.spirals[0].worn == 1
+  expect world.undo().refusal is none and world.ledger.spirals[0].worn == 1
   spot = world.balls[0].spots.last() else panic("it has no spots")
   expect spot.side == worn_at and spot.radius == world.balls[0].radius
 }
@@ -73,7 +73,7 @@ test "a thing comes back from where a thaw dropped it and the wind blew it, and 
   move_thing(edit world, spare, 0, world.disc(0).center)
   if each(true, false) {
     grow(edit world, 0, 10)
-    expect world.undo() == :wound_in
+    expect world.undo().refusal == :wound_in
   }
 
   world.begin(:thaw)
@@ -83,7 +83,7 @@ test "a thing comes back from where a thaw dropped it and the wind blew it, and 
     for season in [Season.spring, :snowfall] { world.begin(season) }
   }
 
-  expect world.undo() is none and things_at(world, spare) == [leaf]
+  expect world.undo().refusal is none and things_at(world, spare) == [leaf]
   expect things_at(world, vec2(5, 5)).has(leaf) == not is_blown
   expect world.ledger.cells.sum(cell => cell.things.count(thing => thing == leaf)) == 2
 }
@@ -95,7 +95,7 @@ test "there's nothing to undo once the ball that a thing came off has melted awa
   if each(true, false) { expect world.put_down(spare) is none }
   melt_down(edit world, 0, 0)
   world.step()
-  expect world.pack(vec2(150, 60)) == 0 and world.undo() == :nothing_to_undo
+  expect world.pack(vec2(150, 60)) == 0 and world.undo().refusal == :nothing_to_undo
 }
 
 // ## With the player's hand
