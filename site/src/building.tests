@@ -6,7 +6,7 @@ import ./rules/cell { Thing }
 import ./session { Request, builder, carry, center, drag, hint, press_at, run, world_of }
 import ./world { build_snowman, dress, move_ball, run_world, with_balls }
 
-// The gap between a ball and the nearest other, as they're shown.
+// The gap between a ball and the nearest other.
 fn gap_round(world: World, number: Size) -> F32 {
   others = world.discs().filter(((other, _)) => other != number)
   others.map(((_, disc)) => -disc.overlap(world.disc(number))).min()

@@ -1,9 +1,9 @@
 // Whether the view and the plate leave every ball in sight.
-import ./draw/balls { shown_at }
 import ./hand { Tool }
 import ./session {
   Request, Session, builder, builder_with, carry, center, drag, press_at, run, world_of,
 }
+import ./snowman { shown_at }
 import ./world { build_snowman, middle, move_ball }
 
 // ## Keeping snowmen in view

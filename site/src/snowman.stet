@@ -1,6 +1,9 @@
-// The room that a snowman takes. All of its balls are at its foot, but it's shown upright, with
-// each one farther up the picture than the last. That figure is what's tapped, and what balls bump
-// into.
+// Where each ball is, and the room that a snowman takes. A ball has up to three places:
+//
+// - `Ball.at` is the point of the lawn that it's over. All of a snowman's balls have the same one.
+// - `disc_of` is the room that it takes in the yard, which is what's tapped and what other balls
+//   bump into. A snowman stands upright there, with each ball farther up the picture than the last.
+// - `shown_at` is where it's drawn. That's its disc, unless it's being carried.
 import math { tau }
 import shading { Vec2, direction, vec2 }
 import ./ball { Ball, are_same_balls, radius_of }
@@ -18,7 +21,7 @@ pub data Skyline { top: F32 = 0, bottom: F32 = 0, weight: F32 = 0 }
 
 pub Skyline is vector
 
-// Where a ball of this radius is shown when it rests on another.
+// The disc of a ball of this radius when it rests on another.
 pub fn perched(lower: Disc, radius: F32) -> Disc {
   Disc { center: lower.center - vec2(0, lower.radius * 0.9 + radius * 0.55), radius }
 }
@@ -29,12 +32,18 @@ pub fn radii_beneath(ball: Size, ledger: Ledger) -> List<F32> {
   radii_beneath(lower, ledger) + [radius_of(ledger.spirals[lower].snow)]
 }
 
-// Where any ball is shown.
+// The room that a ball takes. A carried ball's is on the lawn beneath it.
 pub fn disc_of(ball: Ball, ledger: Ledger) -> Disc {
   radii = radii_beneath(ball.spiral, ledger) + [ball.radius]
   var disc = Disc { center: ball.at, radius: radii[0] }
   for radius in radii[1..] { disc = perched(disc, radius) }
   disc
+}
+
+// Where a ball is drawn. A carried one is a little higher in the picture, and nearer to the viewer.
+pub fn shown_at(ball: Ball, ledger: Ledger) -> Disc {
+  if ledger.load != :ball(ball.spiral) { return disc_of(ball, ledger) }
+  Disc { center: ball.at - vec2(0, 2 + ball.radius * 0.4), radius: ball.radius * 1.1 }
 }
 
 pub fn standing_discs(balls: [Ball], ledger: Ledger) -> List<Disc> {

@@ -139,10 +139,10 @@ pub fn World.ball(self, number: Size?) -> read Ball? {
   @balls.first_where(ball => ball.spiral == number)
 }
 
-// Where a ball is shown.
+// The room that a ball takes, as `disc_of` gives it.
 pub fn World.disc(self, number: Size) -> Disc { disc_of(@balls[@index_of(number)], @ledger) }
 
-// Each ball that isn't being carried, and where it's shown.
+// Each ball that isn't being carried, and the room that it takes.
 pub fn World.discs(self) -> List<(Size, Disc)> {
   @balls.filter_map(ball => {
     if @ledger.load == :ball(ball.spiral) { none } else { (ball.spiral, disc_of(ball, @ledger)) }

@@ -9,7 +9,7 @@ import ../disc { Disc }
 import ../paint { color_of }
 import ../rules/ledger { Ledger }
 import ../rules/spiral { Layer }
-import ../snowman { disc_of, standing_discs }
+import ../snowman { shown_at, standing_discs }
 import ../world { World }
 import ../yard { shade, shadow_direction }
 import ./light { Light, dome_exposure, snow_white }
@@ -32,47 +32,56 @@ fn Shown.of(ball: Ball, ledger: Ledger) -> Shown {
   Shown { number: ball.spiral, disc, height: ball.at.y - disc.center.y }
 }
 
-// A snowman's own balls overlap its figure, and so may what's left of one that stood behind it.
-fn Shown.is_among(self, standing: [Disc]) -> Bool {
-  standing.any(other => other.overlap(@disc) > 0)
-}
-
-// A carried ball is a little higher in the picture, and nearer to the viewer.
-pub fn shown_at(ball: Ball, ledger: Ledger) -> Disc {
-  if ledger.load != :ball(ball.spiral) { return disc_of(ball, ledger) }
-  Disc { center: ball.at - vec2(0, 2 + ball.radius * 0.4), radius: ball.radius * 1.1 }
-}
-
 // The higher a ball is, the farther its shadow falls from the place that it's over.
 fn Shown.shadow(self) -> Quad {
   shadow_quad(@disc.center + vec2(0, @height) + shadow_direction * (@height * 1.5), @disc.radius)
 }
 
-// Draws the lone balls that are clear of every snowman, and the shadows of all.
-pub fn draw_on_lawn(edit pass: RenderPass, world: World, light: Light) {
-  all = world.balls.map(ball => Shown.of(ball, world.ledger))
-  quads = Map.of(all, shown => (shown.number, shown.shadow()))
-  shadows = quads.map((number, own) => Shadow {
-    own,
-    beneath: world.ledger.rests_on.get(number).map(lower => quads[lower]),
-  })
-
-  draw_shadows(edit pass, shadows)
-  standing = standing_discs(world.balls, world.ledger)
-  in_the_open =
-    all.filter(shown => world.ledger.is_lone(shown.number) and not shown.is_among(standing))
-  draw_each(edit pass, in_the_open, world, light)
+// The balls of one frame, sorted by when they're drawn. Each is in just one of the three lists.
+// Those `on_lawn` may be hidden by the trees or the plate. Those that are `upright` are the snowmen
+// and whatever overlaps them, with the smallest last so that it's in front.
+pub type Tiers {
+  shadows: List<Shadow>,
+  on_lawn: List<Shown> = [],
+  upright: List<Shown> = [],
+  carried: List<Shown> = [],
 }
 
-// Draws the snowmen and what's among them, with the smallest balls in front, and then any ball
-// that's carried.
-pub fn draw_raised(edit pass: RenderPass, world: World, light: Light) {
+pub fn Tiers.of(world: World) -> Tiers {
   all = world.balls.map(ball => Shown.of(ball, world.ledger))
   standing = standing_discs(world.balls, world.ledger)
-  upright =
-    all.filter(shown => world.ledger.load != :ball(shown.number) and shown.is_among(standing))
-  draw_each(edit pass, upright.sorted_by(shown => -shown.disc.radius), world, light)
-  draw_each(edit pass, all.filter(shown => world.ledger.load == :ball(shown.number)), world, light)
+  var tiers = Tiers { shadows: shadows_of(all, world.ledger) }
+  for shown in all {
+    if world.ledger.load == :ball(shown.number) {
+      tiers.carried.push(shown)
+    } else if standing.any(other => other.overlap(shown.disc) > 0) {
+      tiers.upright.push(shown)
+    } else {
+      tiers.on_lawn.push(shown)
+    }
+  }
+
+  tiers.upright.sort_by(shown => -shown.disc.radius)
+  tiers
+}
+
+fn shadows_of(all: [Shown], ledger: Ledger) -> List<Shadow> {
+  quads = Map.of(all, shown => (shown.number, shown.shadow()))
+  quads.map((number, own) => Shadow {
+    own,
+    beneath: ledger.rests_on.get(number).map(lower => quads[lower]),
+  })
+}
+
+// Every ball's shadow lies on the lawn.
+pub fn Tiers.draw_on_lawn(self, edit pass: RenderPass, world: World, light: Light) {
+  draw_shadows(edit pass, @shadows)
+  draw_each(edit pass, @on_lawn, world, light)
+}
+
+pub fn Tiers.draw_raised(self, edit pass: RenderPass, world: World, light: Light) {
+  draw_each(edit pass, @upright, world, light)
+  draw_each(edit pass, @carried, world, light)
 }
 
 // What they wear comes last, so that no ball hides any of it.

@@ -1,6 +1,8 @@
 import ../lawns { lawn, packed_at, roll_right, snowy }
 import ../rules/cell { Thing }
-import ../world { build_snowman, with_balls }
+import ../snowman { disc_of }
+import ../world { build_snowman, move_ball, with_balls }
+import ../yard { Yard }
 
 test "a pebble rides over the top of a ball, on the side that it was met on" {
   aside = F32(each(-2.5, 2.5))
@@ -36,4 +38,16 @@ test "a carried ball is shown higher and larger, and away from its shadow" {
   lifted = Shown.of(world.balls[0], world.ledger)
   expect lifted.disc.center.y < lying.disc.center.y - 3 and lifted.disc.radius > lying.disc.radius
   expect lifted.shadow().center.y > lying.shadow().center.y + 3
+}
+
+test "each ball is drawn once, and one that overlaps a snowman is drawn with it, by its size" {
+  var world = with_balls([200, 80, 20, 40, 5, 10], ground: Yard.shaped_for(1.6))
+  expect move_ball(edit world, 3, vec2(100, 50)) is none
+  build_snowman(edit world, vec2(100, 70))
+  expect world.lift(5) is none
+  world.carry(vec2(100, 70))
+  tiers = Tiers.of(world)
+  expect tiers.on_lawn.map(shown => shown.number) == [4]
+  expect tiers.upright.map(shown => shown.number) == [0, 1, 3, 2]
+  expect tiers.carried.map(shown => shown.number) == [5] and tiers.shadows.size == 6
 }

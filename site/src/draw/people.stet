@@ -4,9 +4,10 @@ import graphics { RenderPass }
 import shading { Quad, Rgb, Vec2, abs, direction, rgb, sign, sin, smoothstep, srgb, vec2 }
 import ../child { Child }
 import ../hand { Hand }
+import ../snowman { shown_at }
 import ../world { World }
 import ../yard { shadow_direction }
-import ./balls { shadow_color, shadow_quad, shown_at }
+import ./balls { shadow_color, shadow_quad }
 import ./light { Light, dome_exposure }
 import ./shapes { Sample, disc, stroke }
 import ./things { Figure }

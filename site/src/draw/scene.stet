@@ -3,7 +3,8 @@ import browser
 import graphics { Frame, RenderPass }
 import shading { Camera2d, Vec2 }
 import ../session { Session }
-import ./balls
+import ../snowman { shown_at }
+import ./balls { Tiers }
 import ./canopy
 import ./evening
 import ./faces
@@ -27,13 +28,14 @@ pub fn draw(canvas: HTMLCanvasElement, session: Session, scenery: Scenery) {
   light = Light(world.mood.dusk, F32(world.time.floor_mod(3600)), camera.size.y / F32(frame.height))
   stains = meltwater.paint_stains(edit frame, world, scenery.detail)
   daylight = Light(0, light.time, layout.window.y / F32(frame.height))
+  tiers = Tiers.of(world)
   frame.render_to_screen(backdrop, (edit pass) => {
     pass.camera = camera
     ground.draw(edit pass, world, stains, scenery, light)
     meltwater.draw_puddles(edit pass, world, light)
     flowers.draw(edit pass, world, light)
     things.draw(edit pass, things.on_lawn(world), light)
-    balls.draw_on_lawn(edit pass, world, light)
+    tiers.draw_on_lawn(edit pass, world, light)
     people.draw_children(edit pass, world.children, light)
     mittens = people.mittens(session.hand, world, session.is_shift_down)
     if session.hand.held is not none { things.draw(edit pass, mittens, light) }
@@ -45,7 +47,7 @@ pub fn draw(canvas: HTMLCanvasElement, session: Session, scenery: Scenery) {
 
     // Neither the hedge, the trees nor the plate may hide a snowman.
     pass.camera = camera
-    balls.draw_raised(edit pass, world, light)
+    tiers.draw_raised(edit pass, world, light)
     if session.hand.held is none { things.draw(edit pass, mittens, light) }
     preview.draw(edit pass, world, session.hand.at, light)
 
@@ -67,7 +69,7 @@ fn draw_cut(edit pass: RenderPass, session: Session, light: Light) {
   ball = session.world.ball(session.slicer.ball) else return
   (layout, layers) = (session.layout(), session.world.ledger.spirals[ball.spiral].layers)
   if layout.openness == 0 { return }
-  center = layout.to_window(balls.shown_at(ball, session.world.ledger).center)
+  center = layout.to_window(shown_at(ball, session.world.ledger).center)
   faces.draw(edit pass, ball, layers, center, layout.pixels_per_cell() * layout.openness, light)
   journey.draw_thread(edit pass, ball, session.slicer.bead, layout, light)
 }
