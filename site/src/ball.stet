@@ -52,7 +52,8 @@ pub data Spot { side: Vec3, radius: F32, ball_at: Vec2 }
 
 // `spiral` is its number in the ledger, and `spots` has an item for each of that spiral's layers.
 // `softened` is how deep the thaw has reached into layers that haven't melted yet, and `drops`
-// counts the layers that have dropped things. `foot` is where it was when it was last built on.
+// counts the layers that have dropped things. `last_foot` is where it was when it was last built
+// on, which `is_at_foot` goes by.
 pub data Ball {
   spiral: Size,
   at: Vec2,
@@ -62,7 +63,7 @@ pub data Ball {
   spots: List<Spot> = [],
   softened: F32 = 0,
   drops: Size = 0,
-  foot: Vec2? = none,
+  last_foot: Vec2? = none,
 }
 
 pub spec fn Ball.matches(self, spirals: [Spiral]) -> Bool {
@@ -91,7 +92,12 @@ pub spec fn are_same_balls(now: [Ball], before: [Ball]) -> Bool {
 
 pub spec fn only_moved(now: [Ball], before: [Ball]) -> Bool {
   now.size == before.size and every k, was in before {
-    identical(now[k], Ball { ..was, at: now[k].at, velocity: now[k].velocity, foot: now[k].foot })
+    identical(now[k], Ball {
+      ..was,
+      at: now[k].at,
+      velocity: now[k].velocity,
+      last_foot: now[k].last_foot,
+    })
   }
 }
 
@@ -136,8 +142,13 @@ pub fn pack(edit ledger: Ledger, yard: Yard, at: Vec2) -> Ball? {
 
 pub fn Ball.is_rolling(self) -> Bool { @velocity.length() > 1 }
 
-// Whether it's where its snowman stood, even if the balls above have gone.
-pub fn Ball.is_at_foot(self) -> Bool { @foot == @at }
+// Whether it's where its snowman stood, even if the balls above have gone. Such a ball doesn't give
+// way to a snowman in front of it, so that its rings stay around its foot.
+//
+// The places are meant to be exactly equal, and `last_foot` is never cleared. Nothing rounds a
+// resting ball's place, so the least push or knock takes it off its foot, and Undo, which restores
+// that place exactly, puts it back on. No code that moves a ball has to know about feet.
+pub fn Ball.is_at_foot(self) -> Bool { @last_foot == @at }
 
 pub fn Ball.distance_to(self, at: Vec2) -> F32 { (at - @at).length() - @radius }
 

@@ -4,9 +4,7 @@ import ./draw/outfits
 import ./draw/things { Figure }
 import ./readout { Readout }
 import ./rules/cell { Thing }
-import ./world {
-  add_ball, add_thing, berry, build_snowman, but_for_feet, dress, face, spare, with_balls,
-}
+import ./world { add_ball, add_thing, berry, build_snowman, dress, face, spare, with_balls }
 
 // For a test to arrange the yard without using the player's hand.
 pub fn world_of(session: Session) -> edit World { session.world }
@@ -153,10 +151,10 @@ pub fn outfit(session: Session, number: Size) -> List<(Thing, Figure)> {
   List.filled_by(inside.worn, k => (inside.layers[inside.wound() + k].things[0], figures[k]))
 }
 
-// Whether every ball and thing is where it was, and the lawn has the same snow.
+// Whether every ball and thing is as it was, and the lawn has the same snow.
 pub fn is_as_before(now: Session, before: Session) -> Bool {
   (ledger, was) = (now.world.ledger, before.world.ledger)
-  but_for_feet(now.world) == but_for_feet(before.world)
+  now.world.balls == before.world.balls
     and (ledger.spirals, ledger.rests_on, ledger.load) == (was.spirals, was.rests_on, was.load)
     and ledger.cells.map(cell => cell.snow) == was.cells.map(cell => cell.snow)
     and ledger.cells.map(cell => cell.things) == was.cells.map(cell => cell.things)

@@ -259,7 +259,7 @@ fn World.put_ball(edit self, number: Size, landing: Landing) {
   top = landing.onto else return @ledger.set_down()
   call_off(edit @children, top)
   edit lower = @balls[@index_of(top)]
-  lower.foot = lower.at
+  lower.last_foot = lower.at
   @ledger.stack(number, top)
 }
 

@@ -43,9 +43,10 @@ pub fn with_balls(kilograms: [Int], ground: Yard = lawn) -> World {
   world
 }
 
-// The balls, apart from where each was last built on, which an Undo doesn't take back.
-pub fn but_for_feet(world: World) -> List<Ball> {
-  world.balls.map(ball => Ball { ..ball, foot: none })
+// Leaves a ball at its foot, as it is once another has been put on it and taken off again.
+pub fn mark_foot(edit world: World, number: Size) {
+  edit ball = world.balls[world.index_of(number)]
+  ball.last_foot = ball.at
 }
 
 pub fn move_ball(edit world: World, number: Size, to: Vec2) -> Refusal? {

@@ -6,7 +6,7 @@ import ../session {
   builder, carry, center, drag, hint, is_as_before, nothing_to_undo, run, world_of,
 }
 import ../world {
-  add_ball, add_thing, build_snowman, but_for_feet, carrot, grow, melt_down, middle, move_ball,
+  add_ball, add_thing, build_snowman, carrot, grow, mark_foot, melt_down, middle, move_ball,
   put_face_on, spare, with_balls,
 }
 
@@ -16,14 +16,21 @@ test "a ball goes back from the hand, the lawn or another ball, and only once" {
     expect move_ball(edit world, 2, world.disc(1).center) is none
   }
 
-  before = copy world
+  var expected = copy world
   expect world.lift(2) is none
-  to = each(vec2(150, 60), world.disc(0).center, world.disc(1).center)
+  onto: Size? = each(none, some(0), some(1))
+  to = world.ball(onto)?.at else vec2(150, 60)
   world.carry(to)
-  if each(true, false) { expect world.put_down(to) is none }
+  if each(true, false) {
+    expect world.put_down(to) is none
+
+    // Undo doesn't take back that a ball has been built on.
+    if onto is some(lower) { mark_foot(edit expected, lower) }
+  }
+
   for answer in [none, some(Refusal.nothing_to_undo)] {
     expect world.undo().refusal == answer
-    expect but_for_feet(world) == but_for_feet(before) and world.ledger == before.ledger
+    expect world.balls == expected.balls and world.ledger == expected.ledger
   }
 }
 
@@ -75,11 +82,12 @@ test "a dressed head that was carried over damp snow goes back on, and leaves no
 
 test "a ball comes back off another, and both roll again" {
   var session = builder([200, 80])
-  before = copy session
+  var expected = copy session
+  mark_foot(edit world_of(edit expected), 0)
   drag(edit session, center(session, 1), center(session, 0))
   expect session.world.ledger.is_built_on(0)
   session.handle(:undo)
-  expect is_as_before(session, before)
+  expect is_as_before(session, expected)
   session.handle(:choose(:roll))
   for ball in [0, 1] {
     drag(edit session, center(session, ball), center(session, ball) - vec2(0, 30))
