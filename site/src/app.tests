@@ -1,17 +1,34 @@
+// Tests of the real page, which a `Player` drives. Places are in cells from the lawn's top left
+// corner. In a window of 800 by 500 or 1200 by 750, the lawn is 252 cells across and 150 down.
 import shading { Vec2, vec2 }
-import test_tabs { BrowserTab, becomes_true, css, open_tab, wait }
+import test_tabs { TestColor, becomes_true, css, open_tab, wait }
+import ./colors {
+  is_brown, is_dark, is_dusky, is_gold, is_green, is_leafy, is_lemon, is_navy, is_red,
+  is_shaded_snow, is_sky_blue, is_snowy, is_stony, is_violet, is_warm, is_watery, is_white,
+}
 import ./controls { commands }
 import ./disc { Disc }
 import ./layout { Layout }
-import ./looking {
-  around, color, count_near, drag_through, is_brown, is_dark, is_dusky, is_gold, is_green, is_leafy,
-  is_lemon, is_navy, is_red, is_shaded_snow, is_sky_blue, is_snowy, is_stony, is_violet, is_warm,
-  is_watery, is_white, open_yard, point, skip, unseen,
-}
 import ./player { Player }
 import ./yard { Yard }
 
 with test_tabs
+
+// A straight run over sunny snow, along the bottom hedge.
+const run_start = vec2(105, 137)
+const mid_run = vec2(157, 137)
+const run_end = vec2(191, 137)
+
+// A way from the bottom hedge, round through the violet pot's spill, to the open lawn.
+const tour = [vec2(150, 137), vec2(229, 126), vec2(212, 72), vec2(181, 58)]
+
+// Clean snow by the bottom hedge, where a test scatters a handful of maple leaves.
+const leaf_heap = vec2(146.5, 135)
+
+// This is where the hand begins, and so where the arrows start from.
+const first_hand = vec2(126, 127.5)
+
+// ## The picture
 
 test "a browser without WebGPU is told so" {
   tab = open_tab("/")
@@ -21,149 +38,233 @@ test "a browser without WebGPU is told so" {
 
 test "the lawn is white in the sun, blue in the fir's shadow, and has a hedge" {
   set_time_limit(10m)
-  tab = open_yard()
-  expect is_white(color(tab, 400, 107))
-  expect is_shaded_snow(color(tab, 192, 139))
-  expect count_near(tab, 741, 243, 5, is_leafy) > 8
+  player = Player()
+  (in_the_sun, under_the_fir, right_hedge) = (vec2(126, 23.5), vec2(47, 35.5), vec2(255.5, 75))
+  expect is_white(player.color(in_the_sun))
+  expect is_shaded_snow(player.color(under_the_fir))
+  expect player.count_near(right_hedge, 2, is_leafy) > 8
 }
 
 test "leaves, pebbles and spilled paint lie in their own patches" {
   set_time_limit(10m)
-  tab = open_yard()
-  expect count_near(tab, 367, 345, 14, is_warm) > 3
-  expect count_near(tab, 420, 211, 11, is_stony) > 1
-  skip(tab, 1s)
-  expect count_near(tab, 460, 306, 45, is_sky_blue) > 1
+  player = Player()
+  (maple_leaves, pebbles, sky_pot) = (vec2(113.5, 114), vec2(133.5, 63), vec2(149, 99))
+  expect player.count_near(maple_leaves, 5.3, is_warm) > 3
+  expect player.count_near(pebbles, 4.2, is_stony) > 1
+  wait(1s)
+  player.look()
+  expect player.count_near(sky_pot, 17, is_sky_blue) > 1
 }
 
 test "a drag rolls a ball, which has mittens behind it, a shadow and a green track" {
   set_time_limit(10m)
-  tab = open_yard()
-  expect is_white(color(tab, 481, 406))
-  drag_through(tab, [(346, 406), (572, 406), (572, 315)])
-  expect is_green(color(tab, 481, 406))
-  expect is_shaded_snow(color(tab, 595, 331))
-  expect count_near(tab, 572, 340, 11, is_red) > 2
+  var player = Player()
+  ball = run_end - vec2(0, 34.5)
+  expect is_white(player.color(mid_run))
+  player.drag([run_start, run_end, ball], pause: 2s, lets_go: false)
+  player.look()
+  expect is_green(player.color(mid_run))
+  (shadow, mittens) = (ball + vec2(9, 6), ball + vec2(0, 9.5))
+  expect is_shaded_snow(player.color(shadow))
+  expect player.count_near(mittens, 4.2, is_red) > 2
 
-  // Back on its own track, the ball stands out against the grass.
-  tab.pointer_up()
-  drag_through(tab, [(572, 315), (572, 406), (481, 406)])
-  expect count_near(tab, 477, 402, 5, is_white) > 15
+  // Back on its own track, the ball's sunny side stands out against the grass.
+  player.tab.pointer_up()
+  player.drag([ball, run_end, mid_run], pause: 2s, lets_go: false)
+  player.look()
+  expect player.count_near(mid_run - 1.5, 2, is_white) > 15
 }
 
 test "the thaw bares the lawn, and melts a ball into a puddle and a ring of its color" {
   set_time_limit(10m)
-  tab = open_yard()
-  drag_through(tab, [(463, 406), (672, 378), (626, 234), (545, 197)])
-  tab.pointer_up()
-  tab.click("Thaw")
-  skip(tab, 21s)
-  expect is_green(color(tab, 400, 415))
-  expect count_near(tab, 545, 175, 2, is_watery) > 12
-  skip(tab, 20s)
-  expect is_green(color(tab, 545, 197))
-  for side in [-1, 1] {
-    expect List.filled_by(27, k => color(tab, 545 + side * (41 + k), 197)).any(is_violet)
+  var player = Player()
+  player.drag(tour, pause: 2s)
+  player.tab.click("Thaw")
+  wait(21s)
+  player.look()
+  (untouched_lawn, ball) = (vec2(126, 140.5), tour[3])
+  puddle = ball - vec2(0, 7.5)
+  expect is_green(player.color(untouched_lawn))
+  expect player.count_near(puddle, 0.8, is_watery) > 12
+  wait(20s)
+  player.look()
+  expect is_green(player.color(ball))
+  for outward in [vec2(-1, 0), vec2(1, 0)] {
+    expect player.along(ball + outward * 15.5, ball + outward * 25.5, 27).any(is_violet)
   }
 }
 
 test "the plate in the corner shows the spiral of the ball that's being rolled" {
   set_time_limit(10m)
-  tab = open_yard()
-  drag_through(tab, [(463, 406), (672, 378), (626, 234), (545, 197)])
-  across = List.filled_by(60, k => color(tab, 712 - k, 352))
+  var player = Player()
+  player.drag(tour, pause: 2s, lets_go: false)
+  player.look()
+  plate = player.plate()
+  across = player.along(plate.center, plate.center - vec2(plate.radius * 0.8, 0), 60)
   expect across.count(is_green) > 3 and across.count(is_white) > 10
-  expect count_near(tab, 712, 352, 48, is_violet) > 0
+  expect player.count_near(plate.center, plate.radius * 0.65, is_violet) > 0
 }
 
 test "tapping a ball opens its slice, where the core is tied to the start of its path" {
   set_time_limit(10m)
-  tab = open_yard()
-  drag_through(tab, [(463, 406), (672, 378), (626, 234), (545, 197)])
-  tab.pointer_up()
-  tab.pointer_down()
-  tab.pointer_up()
-  point(tab, 620, 190)
-  skip(tab, 1s)
-  expect is_gold(color(tab, 620, 190)) and is_gold(color(tab, 247, 340))
+  var player = Player()
+  player.drag(tour, pause: 2s)
+  player.drag([tour[3]])
+  player.let_slice_open()
+  plate = player.plate()
+  player.point(plate.center)
+  player.look()
+  expect is_gold(player.color(plate.center)) and is_gold(player.color(tour[0]))
 
   // The path is a white line with a dark edge, down the middle of the track.
-  expect is_white(color(tab, 305, 332))
-  expect List.filled_by(6, k => color(tab, 305, 332 + k)).any(is_dark)
-  expect count_near(tab, 620, 190, 80, is_white) > 10
+  on_path = tour[0].mix(tour[1], 0.5)
+  expect is_white(player.color(on_path))
+  expect player.along(on_path, on_path + vec2(0, 3.4), 6).any(is_dark)
+  expect player.count_near(plate.center, plate.radius * 0.53, is_white) > 10
 }
 
 test "leaves show on one side of a slice, and pointing at them ties them to where they lay" {
   set_time_limit(10m)
-  tab = open_yard()
-  tab.click("Scatter")
-  drag_through(tab, [(454, 401)])
-  tab.pointer_up()
-  tab.click("Roll")
-  drag_through(tab, [(672, 415), (346, 397)])
-  tab.pointer_up()
-  tab.click("Slice")
-  skip(tab, 1s)
-  expect count_near(tab, 592, 88, 10, is_warm) > 15 and count_near(tab, 648, 292, 10, is_warm) == 0
+  var player = Player()
+  player.tab.click("Scatter")
+  player.drag([leaf_heap, leaf_heap], pause: 2200ms)
+  player.tab.click("Roll")
+  player.drag([leaf_heap + vec2(83, 5.5), leaf_heap - vec2(41, 1.5)], pause: 2200ms)
+  player.tab.click("Slice")
+  player.let_slice_open()
+  player.look()
+  plate = player.plate()
+  (to_leaves, reach) = (vec2(-0.19, -0.68) * plate.radius, plate.radius / 15)
+  expect player.count_near(plate.center + to_leaves, reach, is_warm) > 15
+  expect player.count_near(plate.center - to_leaves, reach, is_warm) == 0
 
   // In the yard, which has shrunk to make room, their ghosts lie on the track.
-  expect count_near(tab, 241, 338, 6, is_warm) > 12 and count_near(tab, 241, 338, 6, is_gold) == 0
-  point(tab, 592, 88)
-  wait(200ms)
-  expect is_gold(color(tab, 592, 88)) and count_near(tab, 241, 338, 6, is_gold) > 0
+  expect player.count_near(leaf_heap, 4, is_warm) > 12
+  expect player.count_near(leaf_heap, 4, is_gold) == 0
+  player.point(plate.center + to_leaves)
+  player.look()
+  expect is_gold(player.color(plate.center + to_leaves))
+  expect player.count_near(leaf_heap, 4, is_gold) > 0
 }
 
 test "two children are already rolling in the first picture" {
   set_time_limit(10m)
-  tab = open_yard()
-  expect count_near(tab, 312, 231, 11, is_navy) > 2
-  expect count_near(tab, 576, 257, 11, is_warm) > 2
+  player = Player()
+  (blue_coat, yellow_coat) = (vec2(92.5, 70.5), vec2(193, 80.5))
+  expect player.count_near(blue_coat, 4.2, is_navy) > 2
+  expect player.count_near(yellow_coat, 4.2, is_warm) > 2
 }
 
 test "a ball only presses a groove in the powder under the fir" {
   set_time_limit(10m)
-  tab = open_yard()
-  untouched = color(tab, 192, 107)
-  drag_through(tab, [(337, 107), (119, 107)])
-  groove = color(tab, 192, 107)
+  var player = Player()
+  (in_the_sun, powder, by_the_fir) = (vec2(102, 23.5), vec2(47, 23.5), vec2(19, 23.5))
+  untouched = player.color(powder)
+  player.drag([in_the_sun, by_the_fir], pause: 2s, lets_go: false)
+  player.look()
+  groove = player.color(powder)
   expect groove.r < untouched.r - 15 and groove.b > groove.g
 }
 
 test "daisies follow the thaw, and then snow falls by lamplight and covers the lawn again" {
   set_time_limit(10m)
-  tab = open_yard()
-  tab.click("Thaw")
-  skip(tab, 28s)
-  expect count_near(tab, 239, 263, 7, is_white) == 0
-  skip(tab, 18s)
-  expect count_near(tab, 239, 263, 7, is_white) > 0
+  player = Player()
+  (daisies, lamp) = (vec2(64.8, 82.7), vec2(107, -1))
+  player.tab.click("Thaw")
+  wait(28s)
+  player.look()
+  expect player.count_near(daisies, 2.7, is_white) == 0
+  wait(18s)
+  player.look()
+  expect player.count_near(daisies, 2.7, is_white) > 0
 
-  tab.click("Snow")
-  skip(tab, 11s)
+  player.tab.click("Snow")
+  wait(11s)
+  player.look()
 
-  // Flakes cover about one point in a hundred.
-  lawn = List.filled_by(500, k => color(tab, 264 + k % 50 * 11 / 2, 365 + k / 50 * 9 / 2))
+  // Flakes cover about one point in a hundred, here in ten rows above the bottom hedge.
+  var lawn = List<TestColor>()
+  for row in 0..10 {
+    y = 121.5 + F32(row) * 1.7
+    lawn.append(player.along(vec2(74, y), vec2(177, y), 50))
+  }
+
   expect lawn.count(is_dusky) > 400 and lawn.any(is_white)
-  expect count_near(tab, 350, 43, 4, seen => seen.r > 240) > 5
+  expect player.count_near(lamp, 1.5, seen => seen.r > 240) > 5
 }
 
 test "the tools pour a stroke of paint, and scatter leaves" {
   set_time_limit(10m)
-  tab = open_yard()
+  var player = Player()
+  tab = player.tab
   tab.click("Pour violet")
-  drag_through(tab, [(264, 401), (445, 401)])
-  tab.pointer_up()
+  player.drag([run_start - vec2(31, 0), mid_run], pause: 2s)
+  player.look()
   expect tab.attribute("Pour violet", "aria-pressed") == "true"
-  expect is_violet(color(tab, 355, 401)) and count_near(tab, 572, 397, 9, is_warm) == 0
+  expect is_violet(player.color(run_start)) and player.count_near(run_end, 3.4, is_warm) == 0
   tab.click("Scatter")
-  drag_through(tab, [(572, 397)])
-  expect count_near(tab, 572, 397, 9, is_warm) > 12
+  player.drag([run_end, run_end], pause: 2s, lets_go: false)
+  player.look()
+  expect player.count_near(run_end, 3.4, is_warm) > 12
 }
+
+test "the yard is as it was after the GPU has been lost and found" {
+  set_time_limit(10m)
+  var player = Player()
+  tab = player.tab
+  player.drag([run_start, run_end], pause: 2s)
+
+  // Drawing stays on, since the page has to paint its scenery again.
+  tab.set_gpu_drawing(true)
+  tab.lose_gpu()
+  expect becomes_true(1s, () => not tab.is_visible("Thaw"))
+  expect becomes_true(10s, () => tab.is_visible("Thaw"))
+  player.look()
+  expect is_green(player.color(mid_run)) and is_white(player.color(run_start - vec2(31, 0)))
+}
+
+test "paint and leaves show on a ball, then in its slice, and at last in a ring that flowers" {
+  set_time_limit(10m)
+  var player = Player()
+  (tab, paint_start, paint_end) = (player.tab, vec2(57, 135), vec2(126, 135))
+  tab.click("Pour violet")
+  player.drag([paint_start, paint_start, paint_end], pause: 2100ms)
+  tab.click("Scatter")
+  player.drag([leaf_heap, leaf_heap], pause: 2200ms)
+
+  tab.click("Roll")
+  (in_the_paint, past_the_leaves) = (paint_end - vec2(7, 0), leaf_heap + vec2(17.5, -5))
+  player.drag([paint_start, in_the_paint], pause: 2s, lets_go: false)
+  player.look()
+  expect player.count_near(in_the_paint, 2.7, is_violet) > 12
+  player.point(past_the_leaves)
+  wait(2s)
+  player.look()
+  expect player.count_near(past_the_leaves, 4.2, is_red) > 3
+  expect player.around(player.plate().center, player.plate().radius * 0.81).any(is_red)
+
+  tab.pointer_up()
+  tab.click("Thaw")
+  wait(32s)
+  player.look()
+  expect player.around(past_the_leaves, 16.3).count(is_warm) > 20
+  inner_ring = player.around(past_the_leaves, 9.1)
+  expect inner_ring.count(is_violet) > 40
+  wait(14s)
+  player.look()
+
+  // A crocus is a paler violet than the ring that it grows on.
+  flowering = player.around(past_the_leaves, 9.1)
+  petals =
+    List.filled_by(60, k => is_violet(flowering[k]) and flowering[k].g > inner_ring[k].g + 15)
+  expect petals.count(is_petal => is_petal) > 8
+}
+
+// ## The words and the buttons
 
 test "the page shows a tally that adds up, and a caption for an open slice" {
   set_time_limit(10m)
-  tab = open_yard()
-  tab.set_gpu_drawing(false)
+  tab = Player().tab
   expect tab.is_visible("Drag on sunny snow to roll a ball. Tap a ball to slice it.")
   tab.click("Slice")
   wait(2s)
@@ -182,8 +283,7 @@ test "the page shows a tally that adds up, and a caption for an open slice" {
 
 test "once snow has cut a thaw short, the melted and rolled figures stand still" {
   set_time_limit(10m)
-  tab = open_yard()
-  tab.set_gpu_drawing(false)
+  tab = Player().tab
   expect tab.texts(css(".tally")) == ["2,678 lawn + 96 rolled + 0 melted = 2,774 kg fallen"]
   for key in ["t", "s"] {
     tab.press(key)
@@ -201,7 +301,7 @@ test "once snow has cut a thaw short, the melted and rolled figures stand still"
 
 test "in spring there's nothing to slice, by the button or the key" {
   set_time_limit(10m)
-  tab = Player(1200, 750).tab
+  tab = Player(width: 1200, height: 750).tab
   expect not tab.is_disabled("Slice")
   tab.press("t")
   spring_hint = "Each ring is part of a journey. It will snow again soon."
@@ -215,23 +315,9 @@ test "in spring there's nothing to slice, by the button or the key" {
   expect tab.count(css(".caption")) == 0 and tab.is_visible(spring_hint)
 }
 
-test "each tool has its key" {
-  set_time_limit(10m)
-  tab = open_yard()
-  tab.set_gpu_drawing(false)
-  for (key, label) in [
-    ("1", "Pour cherry"), ("5", "Pour violet"), ("l", "Scatter"), ("b", "Build"), ("r", "Roll"),
-  ] {
-    tab.press(key)
-    wait(200ms)
-    expect tab.attribute(label, "aria-pressed") == "true"
-  }
-}
-
 test "a double click leaves the slice open, on the Slice button or where Close then appears" {
   set_time_limit(10m)
-  tab = open_yard(width: 1200, height: 750)
-  tab.set_gpu_drawing(false)
+  tab = Player(width: 1200, height: 750).tab
   tab.click("Slice")
   wait(2s)
   close = tab.bounding_box("Close")
@@ -252,10 +338,23 @@ test "a double click leaves the slice open, on the Slice button or where Close t
   }
 }
 
+// ## The keys
+
+test "each tool has its key" {
+  set_time_limit(10m)
+  tab = Player().tab
+  for (key, label) in [
+    ("1", "Pour cherry"), ("5", "Pour violet"), ("l", "Scatter"), ("b", "Build"), ("r", "Roll"),
+  ] {
+    tab.press(key)
+    wait(200ms)
+    expect tab.attribute(label, "aria-pressed") == "true"
+  }
+}
+
 test "holding C opens the slice, and leaves it open" {
   set_time_limit(10m)
-  tab = open_yard()
-  tab.set_gpu_drawing(false)
+  tab = Player().tab
   tab.key_down("c")
   for _ in 0..3 {
     tab.key_repeat("c")
@@ -266,8 +365,7 @@ test "holding C opens the slice, and leaves it open" {
 
 test "no key that's still held undoes what was chosen after it" {
   set_time_limit(10m)
-  tab = open_yard()
-  tab.set_gpu_drawing(false)
+  tab = Player().tab
   for command in commands { tab.key_down(command.keys) }
   for label in ["Scatter", "Roll", "Snow", "Thaw", "Slice", "Slice"] {
     tab.click(label)
@@ -283,19 +381,17 @@ test "no key that's still held undoes what was chosen after it" {
 
 test "the keys alone can roll a ball and slice it" {
   set_time_limit(10m)
-  tab = open_yard()
-  unseen(tab, () => {
-    for key in ["right", "up"] {
-      tab.key_down(key)
-      wait(2s)
-      tab.key_up(key)
-      wait(1s)
-    }
-  })
+  player = Player()
+  tab = player.tab
+  for key in ["right", "up"] {
+    tab.key_down(key)
+    wait(2s)
+    tab.key_up(key)
+    wait(1s)
+  }
 
-  expect is_green(color(tab, 491, 381))
-
-  tab.set_gpu_drawing(false)
+  player.look()
+  expect is_green(player.color(first_hand + vec2(35, 0)))
   for (key, captions) in [("c", 1), ("escape", 0)] {
     tab.press(key)
     wait(1s)
@@ -305,29 +401,29 @@ test "the keys alone can roll a ball and slice it" {
 
 test "with Shift, the arrows move a mitten to where the next stroke begins" {
   set_time_limit(10m)
-  tab = open_yard()
+  player = Player()
+  tab = player.tab
   tab.press("5")
-  unseen(tab, () => {
-    for key in ["shift", "right"] { tab.key_down(key) }
-    wait(1s)
-    tab.key_up("right")
-  })
+  for key in ["shift", "right"] { tab.key_down(key) }
+  wait(1s)
+  tab.key_up("right")
+  player.look()
 
-  expect is_white(color(tab, 445, 381)) and is_red(color(tab, 495, 381))
-  unseen(tab, () => {
-    tab.key_up("shift")
-    tab.key_down("right")
-    wait(1s)
-  })
-
-  expect is_white(color(tab, 445, 381)) and is_violet(color(tab, 545, 381))
+  // The arrows move the hand 36 cells a second.
+  (passed, reached) = (first_hand + vec2(17, 0), first_hand + vec2(36, 0))
+  expect is_white(player.color(passed)) and is_red(player.color(reached))
+  tab.key_up("shift")
+  tab.key_down("right")
+  wait(1s)
+  player.look()
+  expect is_white(player.color(passed)) and is_violet(player.color(reached + vec2(19, 0)))
 }
 
 const home = vec2(200, 120)
 
 // Build is in hand, over a ball that has been rolled home.
 fn with_a_ball_at_home() -> Player {
-  var player = Player(1200, 750)
+  var player = Player(width: 1200, height: 750)
   player.drag([home + vec2(-70, 15), home], pause: 4s)
   player.tab.press("b")
   player
@@ -396,28 +492,29 @@ test "a carry lasts through every set of arrows that can be down, and ends when 
   expect_ball_at_home(edit player)
 }
 
+// ## Windows of every shape
+
 test "on a phone everything fits, and a second finger doesn't take the ball from the first" {
   set_time_limit(10m)
-  tab = open_yard(width: 360, height: 740)
-  for panel in tab.bounding_boxes(css(".panel")) { expect 0 <= panel.x <= 360 - panel.width }
-  unseen(tab, () => {
-    tab.finger_down(css("canvas"), 198, 637)
-    wait(200ms)
-    tab.finger_down(css("canvas"), 285, 488, finger: 2)
-    tab.finger_up(finger: 2)
-    tab.finger_move(css("canvas"), 110, 620)
-    wait(2s)
-  })
+  player = Player(width: 360, height: 740)
+  for panel in player.tab.bounding_boxes(css(".panel")) { expect 0 <= panel.x <= 360 - panel.width }
 
-  expect is_green(color(tab, 154, 628)) and is_white(color(tab, 285, 488))
+  // This lawn is 139 cells across and 272 down, so the first finger is by the bottom hedge.
+  (from, to, elsewhere) = (vec2(79, 261), vec2(34, 252.5), vec2(123, 185))
+  player.touch(from)
+  wait(200ms)
+  player.touch(elsewhere, finger: 2)
+  player.tab.finger_up(finger: 2)
+  player.slide_finger(to)
+  wait(2s)
+  player.look()
+  expect is_green(player.color(from.mix(to, 0.5))) and is_white(player.color(elsewhere))
 }
 
-fn panels_over_slice(tab: BrowserTab, width: Int, height: Int, openness: F32 = 1) -> Int {
-  tab.resize(width, height)
-  wait(200ms)
-  window = vec2(F32(width), F32(height))
-  plate = Layout { window, yard: Yard.shaped_for(1.6), openness }.plate()
-  tab.bounding_boxes(css(".panel")).count(panel => {
+// How many of the signs and the toolbar reach over the plate, whether that's open or in its corner.
+fn panels_over_plate(player: Player) -> Int {
+  plate = player.layout.plate()
+  player.tab.bounding_boxes(css(".panel")).count(panel => {
     (corner, size) = (vec2(F32(panel.x), F32(panel.y)), vec2(F32(panel.width), F32(panel.height)))
     plate.has(plate.center.max(corner).min(corner + size))
   })
@@ -425,115 +522,59 @@ fn panels_over_slice(tab: BrowserTab, width: Int, height: Int, openness: F32 = 1
 
 test "on a phone that's held sideways, no words cover an open slice" {
   set_time_limit(10m)
-  tab = open_yard()
-  tab.set_gpu_drawing(false)
-  tab.press("c")
-  expect panels_over_slice(tab, 740, 340) == 0
+  var player = Player()
+  player.tab.press("c")
+  player.let_slice_open()
+  player.resize(740, 340)
+  expect panels_over_plate(player) == 0
 }
 
 test "in a window of any shape, no words or buttons cover an open slice" {
   set_time_limit(10m)
-  tab = open_yard()
-  tab.set_gpu_drawing(false)
-  tab.press("c")
-  var covered = List<(Int, Int)>()
+  var player = Player(), covered = List<(Int, Int)>()
+  player.tab.press("c")
+  player.let_slice_open()
   for width in [320, 568, 667, 721, 900, 1001, 1400] {
     for height in [320, 400, 568, 800] {
-      if panels_over_slice(tab, width, height) > 0 { covered.push((width, height)) }
+      player.resize(width, height)
+      if panels_over_plate(player) > 0 { covered.push((width, height)) }
     }
   }
 
   expect covered == []
 }
 
-test "the yard is as it was after the GPU has been lost and found" {
-  set_time_limit(10m)
-  tab = open_yard()
-  drag_through(tab, [(346, 406), (572, 406)])
-  tab.pointer_up()
-
-  // Drawing stays on, since the page has to paint its scenery again.
-  tab.lose_gpu()
-  expect becomes_true(1s, () => not tab.is_visible("Thaw"))
-  expect becomes_true(10s, () => tab.is_visible("Thaw"))
-  wait(200ms)
-  expect is_green(color(tab, 481, 406)) and is_white(color(tab, 264, 406))
-}
-
-test "paint and leaves show on a ball, then in its slice, and at last in a ring that flowers" {
-  set_time_limit(10m)
-  tab = open_yard()
-  tab.click("Pour violet")
-  drag_through(tab, [(219, 401), (400, 401)])
-  tab.pointer_up()
-  tab.click("Scatter")
-  drag_through(tab, [(454, 401)])
-  tab.pointer_up()
-
-  tab.click("Roll")
-  drag_through(tab, [(219, 401), (382, 401)])
-  expect count_near(tab, 382, 401, 7, is_violet) > 12
-  unseen(tab, () => {
-    point(tab, 500, 387)
-    wait(2s)
-  })
-
-  expect count_near(tab, 500, 387, 11, is_red) > 3
-  expect around(tab, 712, 352, 60).any(is_red)
-
-  tab.pointer_up()
-  tab.click("Thaw")
-  skip(tab, 32s)
-  expect around(tab, 500, 387, 43).count(is_warm) > 20
-  inner_ring = around(tab, 500, 387, 24)
-  expect inner_ring.count(is_violet) > 40
-  skip(tab, 14s)
-
-  // A crocus is a paler violet than the ring that it grows on.
-  flowering = around(tab, 500, 387, 24)
-  petals =
-    List.filled_by(60, k => is_violet(flowering[k]) and flowering[k].g > inner_ring[k].g + 15)
-  expect petals.count(is_petal => is_petal) > 8
-}
-
 test "every button is in view, and the signs end where the layout expects" {
   set_time_limit(10m)
-  tab = open_yard()
-  tab.set_gpu_drawing(false)
+  var player = Player()
+  tab = player.tab
   tab.press("b")
   for (width, height) in [(1200, 750), (320, 568), (361, 640), (421, 700), (721, 400)] {
-    tab.resize(width, height)
-    wait(200ms)
+    player.resize(width, height)
     buttons = tab.bounding_boxes(css(".toolbar button"))
     expect buttons.size == 12
     for box in buttons {
       expect 0 <= box.x <= F64(width) - box.width and 0 <= box.y <= F64(height) - box.height
     }
 
-    expected = Layout {
-      window: vec2(F32(width), F32(height)),
-      yard: Yard.shaped_for(1.6),
-      openness: 0,
-    }
-
     signs = tab.bounding_box(css(".signs"))
-    expect F32(signs.y + signs.height) <= expected.signs_bottom()
+    expect F32(signs.y + signs.height) <= player.layout.signs_bottom()
   }
 }
 
 test "the toolbar doesn't cover the plate in the corner" {
   set_time_limit(10m)
-  tab = open_yard()
-  tab.set_gpu_drawing(false)
+  var player = Player()
   for (width, height) in [(320, 568), (1100, 1000), (1200, 1000), (1200, 750)] {
-    expect panels_over_slice(tab, width, height, openness: 0) == 0
+    player.resize(width, height)
+    expect panels_over_plate(player) == 0
   }
 }
 
 test "no sign or button is over the lawn, by mouse or touch, even once the tally has grown long" {
   set_time_limit(10m)
-  tab = open_yard(has_touch: each(false, true))
-  tab.set_gpu_drawing(false)
+  var player = Player(has_touch: each(false, true))
+  tab = player.tab
   for (key, time) in [("t", 40s), ("s", 14s)] {
     tab.press(key)
     wait(time)
@@ -543,12 +584,11 @@ test "no sign or button is over the lawn, by mouse or touch, even once the tally
   for width in [320, 375, 421, 568, 667, 721, 799, 800, 1001, 1200] {
     for height in [320, 375, 568, 750] {
       if max(width, height) < 568 { continue }
-      tab.resize(width, height)
-      wait(200ms)
+      player.resize(width, height)
       panels = tab.bounding_boxes(css(".panel"))
       expect panels.size == 3
       for yard in [Yard.shaped_for(0.56), Yard.shaped_for(1.78)] {
-        laid_out = Layout { window: vec2(F32(width), F32(height)), yard, openness: 0 }
+        laid_out = Layout { ..player.layout, yard }
         (top, bottom) = (laid_out.to_window(Vec2.zero()).y, laid_out.to_window(yard.size()).y)
         if panels.any(box => F32(box.y + box.height) > top and F32(box.y) < bottom - 0.01) {
           covered.push((width, height))
@@ -562,31 +602,33 @@ test "no sign or button is over the lawn, by mouse or touch, even once the tally
 
 test "a ball shows in the plate's corner, and the plate shrinks to make room" {
   set_time_limit(10m)
-  var player = Player(1200, 750)
+  var player = Player(width: 1200, height: 750)
   (tab, corner) = (player.tab, vec2(238, 136))
   player.drag([vec2(130, 136), corner], pause: 4s)
-  skip(tab, 12s)
-  tab.screenshot("corner")
+  wait(12s)
+  player.look(save_as: "corner")
 
   // The track runs up to the ball, where the plate would have been.
   expect player.sees(corner - vec2(10, 0), is_green)
-  expect count_near(tab, 1079, 630, 8, is_snowy) > 20
-  tab.set_gpu_drawing(false)
+  expect player.count_near(corner, 1.9, is_snowy) > 20
   player.drag([corner, corner + vec2(6, 0)], pause: 1s)
   expect tab.count(css(".caption")) == 0
-  point(tab, 1178, 716)
+
+  // Even at its smallest, the plate is a button beside the lawn.
+  player.layout.tuck = 1
+  player.point(player.plate().center)
   tab.pointer_down()
   wait(200ms)
   expect tab.count(css(".caption")) == 1
 }
 
+// ## Snowmen
+
 const eyes = [vec2(-2, -1.2), vec2(2, -1.2)]
 const nose = vec2(0, 1.5)
 
 fn expect_snowman(player: Player, discs: [Disc], picture: Str) {
-  player.tab.set_gpu_drawing(true)
-  wait(200ms)
-  player.tab.screenshot(picture)
+  player.look(save_as: picture)
   (body, head) = (discs[1], discs[2])
   for disc in discs {
     expect player.sees(disc.center + vec2(-0.7, 0.3) * disc.radius, is_snowy)
@@ -598,8 +640,6 @@ fn expect_snowman(player: Player, discs: [Disc], picture: Str) {
   for side in [-1, 1] {
     expect player.sees(body.center + vec2(F32(side) * (body.radius + 2.5), 0), is_brown)
   }
-
-  player.tab.set_gpu_drawing(false)
 }
 
 // Drags the hat off and takes that back, by the button and then by Z with an arrow key still down.
@@ -607,15 +647,15 @@ fn slip_and_undo(edit player: Player, discs: [Disc], picture: Str) {
   (tab, head) = (player.tab, discs[2])
   (hat, landed) = (head.center - vec2(0, head.radius + 2.4), discs[0].center + vec2(-22, 14))
   player.drag([hat, landed])
-  unseen(tab, () => wait(100ms))
-  tab.screenshot("{picture}-slipped")
+  wait(100ms)
+  player.look(save_as: "{picture}-slipped")
   expect player.sees(landed, is_lemon) and not player.sees(hat, is_lemon)
   tab.click("Undo")
   expect_snowman(player, discs, picture)
-  unseen(tab, () => wait(100ms))
+  wait(100ms)
+  player.look()
   expect not player.sees(landed, is_lemon)
 
-  tab.set_gpu_drawing(false)
   player.drag([hat])
   tab.press("escape")
   wait(1500ms)
@@ -631,7 +671,7 @@ fn slip_and_undo(edit player: Player, discs: [Disc], picture: Str) {
 }
 
 fn build_and_look(width: Int, height: Int) {
-  var player = Player(width, height)
+  var player = Player(width: width, height: height)
   player.retire_children()
   (store, foot) = (player.lay_in_store(), player.layout.yard.size() * vec2(0.5, 0.55))
   player.tab.press("b")
@@ -694,7 +734,7 @@ test "on a small phone too, a snowman shows its eyes, nose, arms and hat" {
 
 test "a ball that's left behind a snowman still shows, though the snowman is larger" {
   set_time_limit(10m)
-  var player = Player(1200, 750)
+  var player = Player(width: 1200, height: 750)
   player.retire_children()
   (tab, store, foot) = (player.tab, player.lay_in_store(), vec2(126, 90))
   behind = foot - vec2(0, 18)
@@ -704,16 +744,18 @@ test "a ball that's left behind a snowman still shows, though the snowman is lar
   player.drag([behind - vec2(0, 6), foot + vec2(40, 0)])
 
   // The snowman's body has maple leaves just there, which the ball is shown over until it's taken.
-  skip(tab, 1s)
-  tab.screenshot("behind")
-  expect count_near(tab, 600, 350, 10, is_snowy) > 22
-  unseen(tab, () => player.drag([behind, foot + vec2(40, 20)]))
-  expect count_near(tab, 600, 350, 10, is_warm) > 5
+  wait(1s)
+  player.look(save_as: "behind")
+  maple_leaves = behind - vec2(0, 1.5)
+  expect player.count_near(maple_leaves, 2.3, is_snowy) > 22
+  player.drag([behind, foot + vec2(40, 20)])
+  player.look()
+  expect player.count_near(maple_leaves, 2.3, is_warm) > 5
 }
 
 test "a ring shows where a carried ball will land, and letting go over the toolbar puts it down" {
   set_time_limit(10m)
-  var player = Player(800, 500)
+  var player = Player()
   (tab, large, small) = (player.tab, vec2(160, 130), vec2(60, 130))
   player.drag([vec2(100, 130), large], pause: 3s)
   player.drag([small])
@@ -724,14 +766,13 @@ test "a ring shows where a carried ball will land, and letting go over the toolb
   ] {
     if from == small { tab.pointer_up() }
     player.drag([from, to + vec2(1, 0)], lets_go: false)
-    unseen(tab, () => wait(100ms))
-    tab.screenshot("carried")
+    wait(100ms)
+    player.look(save_as: "carried")
     expect tab.is_visible(hint)
     expect player.sees(ring, seen => if from == large { is_red(seen) } else { is_green(seen) })
-    tab.set_gpu_drawing(false)
   }
 
-  point(tab, 400, 475)
+  tab.hover(css(".toolbar"))
   tab.pointer_up()
   wait(200ms)
   expect tab.is_visible("Drag a ball onto a heavier one, or a thing onto a ball.")

@@ -1,10 +1,30 @@
-// Whether the view and the plate leave every ball in sight.
 import ./hand { Tool }
 import ./session {
   Request, Session, builder, builder_with, carry, center, drag, press_at, run, world_of,
 }
 import ./snowman { shown_at }
 import ./world { build_snowman, middle, move_ball }
+
+// The page's tests go by cells, so this is the one place that says which pixels those are.
+test "the lawn and the plate are at these pixels, with the slice closed and open" {
+  (window, openness, lawn_from, lawn_to, plate_at, plate_radius) = each(
+    (vec2(800, 500), 0, vec2(68.4, 45.3), vec2(731.6, 440), vec2(712, 352), 74),
+    (vec2(800, 500), 1, vec2(27.8, 140.3), vec2(396.2, 359.7), vec2(620, 190.2), 150),
+    (vec2(360, 740), 0, vec2(44, 125.9), vec2(316, 658.2), vec2(286, 606), 60),
+    (vec2(360, 740), 1, vec2(117.7, 87), vec2(242.3, 330.8), vec2(180, 472.6), 110),
+    (vec2(1200, 750), 0, vec2(61.2, 48.6), vec2(1138.8, 690), vec2(1087, 637), 99),
+  )
+  shown = Layout { window, yard: Yard.shaped_for(window.x / window.y), openness: F32(openness) }
+  expect (shown.to_window(Vec2.zero()) - lawn_from).length() < 0.1
+  expect (shown.to_window(shown.yard.size()) - lawn_to).length() < 0.1
+  expect (shown.plate().center - plate_at).length() < 0.1
+  expect shown.plate().radius.round() == F32(plate_radius)
+}
+
+test "at its smallest, the plate is a button of 40 pixels beside the lawn" {
+  tucked = Layout { window: vec2(1200, 750), yard: Yard.shaped_for(1.6), openness: 0, tuck: 1 }
+  expect tucked.plate() == Disc { center: vec2(1178, 716), radius: 20 }
+}
 
 // ## Keeping snowmen in view
 
