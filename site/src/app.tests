@@ -3,7 +3,7 @@
 import shading { Vec2, vec2 }
 import test_tabs { TestColor, becomes_true, css, open_tab, wait }
 import ./colors {
-  is_brown, is_dark, is_dusky, is_gold, is_green, is_leafy, is_lemon, is_navy, is_red,
+  is_brown, is_dark, is_dusky, is_gold, is_green, is_leafy, is_lemon, is_navy, is_pink, is_red,
   is_shaded_snow, is_sky_blue, is_snowy, is_stony, is_violet, is_warm, is_watery, is_white,
 }
 import ./controls { commands }
@@ -258,6 +258,37 @@ test "paint and leaves show on a ball, then in its slice, and at last in a ring 
   petals =
     List.filled_by(60, k => is_violet(flowering[k]) and flowering[k].g > inner_ring[k].g + 15)
   expect petals.count(is_petal => is_petal) > 8
+}
+
+test "README.md's first visit shows two stripes, then a spiral, and then two rings" {
+  set_time_limit(10m)
+  var player = Player()
+  (tab, open_lawn) = (player.tab, vec2(150, 105))
+  (left, halfway, right) = (vec2(63, 145), vec2(126, 145), vec2(189, 145))
+  for (key, from, to) in [("1", left, halfway), ("3", halfway, right)] {
+    tab.press(key)
+    player.drag([from, to])
+  }
+
+  player.look(save_as: "visit-stripes")
+  expect is_pink(player.color(left.mix(halfway, 0.5)))
+  expect is_lemon(player.color(halfway.mix(right, 0.5)))
+
+  tab.press("r")
+  player.drag([left, right, open_lawn], pause: 3s)
+  player.drag([open_lawn])
+  player.let_slice_open()
+  player.look(save_as: "visit-slice")
+  plate = player.plate()
+  expect player.around(plate.center, plate.radius * 0.3).count(is_pink) > 20
+  expect player.around(plate.center, plate.radius * 0.65).count(is_lemon) > 20
+
+  for key in ["escape", "t"] { tab.press(key) }
+  player.layout.openness = 0
+  wait(35s)
+  player.look(save_as: "visit-rings")
+  expect player.around(open_lawn, 8).count(is_pink) > 40
+  expect player.around(open_lawn, 13).count(is_lemon) > 40
 }
 
 // ## The words and the buttons

@@ -19,6 +19,8 @@ pub fn is_sky_blue(seen: TestColor) -> Bool { seen.b > seen.r + 80 and seen.g > 
 
 pub fn is_red(seen: TestColor) -> Bool { seen.r > seen.g + 90 and seen.r > seen.b + 90 }
 
+pub fn is_pink(seen: TestColor) -> Bool { seen.r > seen.g + 80 and seen.r > seen.b > seen.g }
+
 pub fn is_watery(seen: TestColor) -> Bool { seen.b > seen.r + 15 and seen.g > seen.r + 15 }
 
 pub fn is_violet(seen: TestColor) -> Bool { seen.b > seen.g + 60 and seen.r > seen.g + 15 }
