@@ -1,5 +1,7 @@
 // Fits the lawn and the balls into the window. Rows are the yard's, in cells, and bands are the
 // window's, in CSS pixels. A scale is in cells to a pixel, so a larger one draws the view back.
+// The functions are `inline`, since a frame with an open slice asks for the camera hundreds of
+// times.
 import shading { Camera2d, Vec2, vec2 }
 import ./snowman { Skyline }
 
@@ -8,18 +10,18 @@ const carried_overhang: F32 = 2
 
 pub data Span { top: F32, bottom: F32 }
 
-pub fn Span.new(top: F32, bottom: F32) -> Span { Span { top, bottom } }
+pub inline fn Span.new(top: F32, bottom: F32) -> Span { Span { top, bottom } }
 
-fn Span.height(self) -> F32 { @bottom - @top }
+inline fn Span.height(self) -> F32 { @bottom - @top }
 
 // Some rows that have to show within a band. The view meets every need in the same way: it draws
 // back until the rows fit, and slides up or down until they're inside.
 data Need { rows: Span, band: Span }
 
-fn Need.least_scale(self) -> F32 { @rows.height() / @band.height() }
+inline fn Need.least_scale(self) -> F32 { @rows.height() / @band.height() }
 
 // Moves the place that's at the window's top left corner, no farther than it must.
-fn Need.slide(self, top_left: Vec2, scale: F32) -> Vec2 {
+inline fn Need.slide(self, top_left: Vec2, scale: F32) -> Vec2 {
   (least, most) = (@rows.bottom - @band.bottom * scale, @rows.top - @band.top * scale)
   vec2(top_left.x, min(max(top_left.y, least), most))
 }
@@ -27,7 +29,7 @@ fn Need.slide(self, top_left: Vec2, scale: F32) -> Vec2 {
 // The part of the window that's for the yard, and how many cells of hedge show around the lawn.
 pub data Room { center: Vec2, size: Vec2, hedge: F32 }
 
-fn Room.band(self) -> Span { Span(@center.y - @size.y / 2, @center.y + @size.y / 2) }
+inline fn Room.band(self) -> Span { Span(@center.y - @size.y / 2, @center.y + @size.y / 2) }
 
 // `lawn` is the lawn's size. `clear` is the band between the signs and the toolbar, and
 // `clear_width` is the part of it that the plate can always keep off.
@@ -46,10 +48,10 @@ pub data Framing {
 }
 
 // While the slice is open, the view only eases.
-pub fn Framing.open_camera(self, room: Room) -> Camera2d { @wanted(room) }
+pub inline fn Framing.open_camera(self, room: Room) -> Camera2d { @wanted(room) }
 
 // While it's closed, the view comes as near to the wanted one as it can with nothing under a panel.
-pub fn Framing.closed_camera(self, room: Room) -> Camera2d {
+pub inline fn Framing.closed_camera(self, room: Room) -> Camera2d {
   (wanted, need) = (@wanted(room), @lawn_need())
   width = max(@clear_width, @window.x / 4)
   scale = max(wanted.size.y / @window.y, max(need.least_scale(), @lawn.x / width))
@@ -58,9 +60,13 @@ pub fn Framing.closed_camera(self, room: Room) -> Camera2d {
 }
 
 // The lawn and its hedge fill the room, and the skyline's weight eases the view back for snowmen.
-fn Framing.wanted(self, room: Room) -> Camera2d {
+inline fn Framing.wanted(self, room: Room) -> Camera2d {
   usual_scale = ((@lawn + 2 * room.hedge) / room.size).max_abs_component()
   usual = @centered(room, usual_scale)
+  if @skyline.weight == 0 {
+    return Camera2d { top_left: usual, size: @window * usual_scale }
+  }
+
   need = @snowmen_need(room)
   snowmen_scale = max(@scale_with_hedges(need, room), usual_scale)
   for_snowmen = need.slide(@centered(room, snowmen_scale), snowmen_scale)
@@ -71,25 +77,25 @@ fn Framing.wanted(self, room: Room) -> Camera2d {
 }
 
 // The place that's at the window's top left corner when the lawn is in the middle of the room.
-fn Framing.centered(self, room: Room, scale: F32) -> Vec2 { @lawn / 2 - room.center * scale }
+inline fn Framing.centered(self, room: Room, scale: F32) -> Vec2 { @lawn / 2 - room.center * scale }
 
 // The lawn and the balls above it go between the signs and the toolbar. In a window that's too
 // small for that, they still get a quarter of its height.
-fn Framing.lawn_need(self) -> Need {
+inline fn Framing.lawn_need(self) -> Need {
   highest = min(@highest_middle - carried_overhang, @skyline.top * @skyline.weight)
   top = min(@clear.top, @window.y / 2)
   Need { rows: Span(highest, @lawn.y), band: Span(top, max(@clear.bottom, top + @window.y / 4)) }
 }
 
 // The snowmen go between the signs and the toolbar too, and get at least a quarter of the room.
-fn Framing.snowmen_need(self, room: Room) -> Need {
+inline fn Framing.snowmen_need(self, room: Room) -> Need {
   top = min(@clear.top, room.center.y)
   bottom = max(min(@clear.bottom, room.band().bottom), room.center.y + room.size.y / 4)
   Need { rows: Span(@skyline.top, @skyline.bottom), band: Span(top, bottom) }
 }
 
 // The least scale that meets a need, and lets the view slide for it with both hedges in the room.
-fn Framing.scale_with_hedges(self, need: Need, room: Room) -> F32 {
+inline fn Framing.scale_with_hedges(self, need: Need, room: Room) -> F32 {
   down_to_hedge = Need {
     rows: Span(need.rows.top, @lawn.y + room.hedge),
     band: Span(need.band.top, room.band().bottom),

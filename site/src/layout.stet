@@ -57,7 +57,9 @@ pub fn Layout.yard_camera(self) -> Camera2d {
     highest_middle: @highest_middle,
   }
 
-  (closed, open) = (framing.closed_camera(@room(0)), framing.open_camera(@room(1)))
+  closed = framing.closed_camera(@room(0))
+  if @openness == 0 { return closed }
+  open = framing.open_camera(@room(1))
   Camera2d {
     top_left: closed.top_left.mix(open.top_left, @openness),
     size: closed.size.mix(open.size, @openness),
@@ -66,7 +68,7 @@ pub fn Layout.yard_camera(self) -> Camera2d {
 
 // The yard has the whole window, until the open plate takes the right of a wide one or the bottom
 // of an upright one.
-fn Layout.room(self, openness: F32) -> Room {
+inline fn Layout.room(self, openness: F32) -> Room {
   (top_left, share) = if @is_wide() {
     (Vec2.zero(), vec2(0.53, 1))
   } else {
