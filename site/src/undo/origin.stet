@@ -17,13 +17,6 @@ pub fn Origin.of_ball(ball: Ball, lower: Size?) -> Origin {
   :lawn(ball.spiral, Disc { center: ball.at, radius: ball.radius })
 }
 
-pub fn Origin.carried_ball(self) -> Size? {
-  match self {
-    :lawn(ball, _) | :snowman(ball, _) => ball
-    :pile(_, _) | :outfit(_, _, _) => none
-  }
-}
-
 // Whether the ball that was carried, or that the load came off, has melted away.
 pub fn Origin.has_melted(self, spirals: [Spiral]) -> Bool {
   match self {

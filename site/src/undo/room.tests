@@ -3,6 +3,7 @@ import ../session { Session, builder_with, carry, center, drag, gap_between, out
 import ../world {
   add_ball, build_snowman, carrot, dress, grow, move_ball, put_face_on, run_world, with_balls,
 }
+import ./origin { Origin }
 
 test "a ball that has outgrown its place by the hedge lands inside it, and peels nothing" {
   var world = with_balls([5])
@@ -145,6 +146,10 @@ fn with_a_crowd(crowd: Vec2) -> Session {
   session
 }
 
+fn carried_ball(origin: Origin?) -> Size? {
+  if origin is some(:lawn(ball, _) | :snowman(ball, _)) { ball } else { none }
+}
+
 test "however the balls were carried and rolled, Undo flings none, and none gathers anything" (
   is_in_corner: Bool,
   earlier: Nudges,
@@ -186,7 +191,7 @@ test "however the balls were carried and rolled, Undo flings none, and none gath
       or not ledger.is_lone(number)
 
     // One that makes room goes no farther than it must.
-    if disc != before.disc(number) and number != before.origin?.carried_ball() {
+    if disc != before.disc(number) and number != carried_ball(before.origin) {
       expect world.discs().any(((other, its)) => other != number and its.overlap(disc) > -2)
     }
   }
