@@ -147,7 +147,7 @@ pub fn Ball.is_rolling(self) -> Bool { @velocity.length() > 1 }
 //
 // The places are meant to be exactly equal, and `last_foot` is never cleared. Nothing rounds a
 // resting ball's place, so the least push or knock takes it off its foot, and Undo, which restores
-// that place exactly, puts it back on. No code that moves a ball has to know about feet.
+// that place exactly, puts it back on. So nothing that moves a ball has to update it.
 pub fn Ball.is_at_foot(self) -> Bool { @last_foot == @at }
 
 pub fn Ball.distance_to(self, at: Vec2) -> F32 { (at - @at).length() - @radius }

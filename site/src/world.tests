@@ -85,7 +85,7 @@ pub fn build_snowman(edit world: World, at: Vec2, balls: [Size] = [0, 1, 2]) {
 
 // ## Things
 
-// This look is past those of the yard's own leaves.
+// None of the yard's own leaves has this look, so a test can find this one again.
 pub const leaf = Thing { kind: :maple_leaf, look: 60_000 }
 
 pub const berry = Thing { kind: :berry, look: 1 }
